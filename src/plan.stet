@@ -13,6 +13,7 @@ pub data Function {
   writes: List<Text> = [],
   current: List<Text> = [],  // These reads have to see every change.
   reads: List<Text> = [],    // These can make do with a copy that lags.
+  takes: Duration = 20ms,
 }
 
 // The tables that have to be owned by the system where this function runs.

@@ -1,0 +1,132 @@
+// The rules that a system follows for one group. The old and the new system follow the same ones.
+import ./protocol { BackendTimer, Call, Message, Node, Outbox, Reading, Setup }
+import ./replica { CallId, Change, Replica, Shipment, Side, other }
+
+// A system that may be down is only sent this many entries, until it answers.
+const probe_size = 16
+
+pub type Backend { pub readonly replica: Replica, memory: Memory = Memory {} }
+
+// All that a crash wipes.
+data Memory {
+  running: Set<CallId> = Set(),
+  confirmed: Size = 0,  // The other system's log is at least this long.
+  batches_sent: Size = 0,
+  awaited: Batch? = none,  // Only one batch is unanswered at a time.
+}
+
+data Batch { number: Size, end: Size }
+
+pub fn Backend.new(side: Side) -> Backend { Backend { replica: Replica(side) } }
+
+pub fn Backend.receive(edit self, setup: Setup, from: Node, message: Message, edit out: Outbox) {
+  match message {
+    :call(call) => @start_call(setup, call, edit out)
+    :who_serves => if @is_serving() { out.send(from, :serving) }
+    :entries(shipments) => @apply_entries(shipments, edit out)
+    :copied(log_size) => @confirm(log_size)
+    else => panic("a system was sent another node's message")
+  }
+
+  @ship_news(setup, edit out)
+}
+
+pub fn Backend.wake(edit self, setup: Setup, timer: BackendTimer, edit out: Outbox) {
+  match timer {
+    :call_ends(call) => @finish_call(setup, call, edit out)
+    :batch_overdue(number) => if @memory.awaited?.number == number { @probe(setup, edit out) }
+  }
+
+  @ship_news(setup, edit out)
+}
+
+// Calls that were running have changed nothing, and their routers will send them again.
+pub fn Backend.restart(edit self, setup: Setup, edit out: Outbox) {
+  claim identical(@replica, old @replica)
+
+  @memory = Memory {}
+  if @replica.is_owner() {
+    out.note(:reopened)
+    tell_routers(setup, :serving, edit out)
+  }
+
+  @probe(setup, edit out)
+}
+
+fn Backend.is_serving(self) -> Bool { @replica.is_owner() }
+fn Backend.peer(self) -> Node { :system(other(@replica.side)) }
+
+fn tell_routers(setup: Setup, message: Message, edit out: Outbox) {
+  for router in 0..setup.routers.size { out.send(:router(router), message) }
+}
+
+// Running calls
+
+fn Backend.start_call(edit self, setup: Setup, call: Call, edit out: Outbox) {
+  if @memory.running.has(call.id) { return }
+  if @replica.has_run(call.id) {
+    out.send(:router(call.router), :done(call.id))
+  } else if @is_serving() {
+    @memory.running.add(call.id)
+    out.wake(setup.plan.functions[call.function].takes, :backend(:call_ends(call)))
+  } else {
+    out.send(:router(call.router), :refused(call.id))
+  }
+}
+
+// A call does all of its reading and writing as it ends, in one transaction.
+fn Backend.finish_call(edit self, setup: Setup, call: Call, edit out: Outbox) {
+  require @replica.is_owner()
+
+  function = setup.plan.functions[call.function]
+  used = function.tied_tables() + function.reads
+  out.note(:ran(call, used.map(name => Reading { name, rows: @replica.rows(name).size })))
+  if not function.writes.is_empty() {
+    @replica.write(Change { call: call.id, tables: function.writes })
+  }
+
+  @memory.running.swap_remove(call.id)
+  out.send(:router(call.router), :done(call.id))
+}
+
+// Copying the log
+
+fn Backend.first_unconfirmed(self) -> Size { max(@memory.confirmed, @replica.own_from) }
+fn Backend.has_news(self) -> Bool { @first_unconfirmed() < @replica.log.size }
+
+fn Backend.ship_news(edit self, setup: Setup, edit out: Outbox) {
+  if @memory.awaited is none and @has_news() { @ship(setup, @replica.log.size, edit out) }
+}
+
+fn Backend.probe(edit self, setup: Setup, edit out: Outbox) {
+  @memory.awaited = none
+  end = min(@first_unconfirmed() + probe_size, @replica.log.size)
+  if @has_news() { @ship(setup, end, edit out) }
+}
+
+fn Backend.ship(edit self, setup: Setup, end: Size, edit out: Outbox) {
+  var shipments = List<Shipment>()
+  for position in @first_unconfirmed()..end { shipments.push(@replica.shipment(position)) }
+  out.send(@peer(), :entries(shipments))
+
+  @memory.batches_sent += 1
+  number = @memory.batches_sent
+  @memory.awaited = Batch { number, end }
+  out.wake(setup.timeout(), :backend(:batch_overdue(number)))
+}
+
+fn Backend.apply_entries(edit self, shipments: [Shipment], edit out: Outbox) {
+  for shipment in shipments {
+    if not @replica.apply(shipment) { continue }
+    out.note(:applied(shipment.entry))
+  }
+
+  out.send(@peer(), :copied(@replica.log.size))
+}
+
+fn Backend.confirm(edit self, log_size: Size) {
+  @memory.confirmed = max(@memory.confirmed, log_size)
+  batch = @memory.awaited else return
+  if log_size < batch.end { return }
+  @memory.awaited = none
+}

@@ -1,0 +1,52 @@
+// What the nodes say to each other, and how their rules reach the world. Groups never wait for one
+// another, so each node follows its rules for each group separately, and each message, timer and
+// event is about one group.
+import ./plan { FunctionId, Plan }
+import ./replica { CallId, Entry, Shipment, Side }
+
+// A position in a setup's list of routers.
+pub type RouterId = Size
+
+pub type Node = router(RouterId) | system(Side)
+
+// What every node knows from the start.
+pub data Setup { plan: Plan, routers: List<Text> = ["r1", "r2"], latency: Duration = 5ms }
+
+// How long a node waits for an answer before it tries again: a round trip, and a margin.
+pub fn Setup.timeout(self) -> Duration { @latency * 2 + 40ms }
+
+pub data Call { id: CallId, function: FunctionId, router: RouterId }
+
+pub type Message =
+  // From a router to a system.
+  | call(Call)
+  | who_serves
+  // From a system to a router.
+  | done(CallId)
+  | refused(CallId)
+  | serving
+  // Between the systems.
+  | entries(List<Shipment>)
+  | copied(log_size: Size)
+
+pub type BackendTimer = call_ends(Call) | batch_overdue(number: Size)
+pub type Timer = backend(BackendTimer)
+
+// How many rows a call found in a table.
+pub data Reading { name: Text, rows: Size }
+
+// What a node has done. No rule depends on these, which are only for those who watch.
+pub type Event =
+  | ran(Call, List<Reading>)
+  | applied(Entry)
+  | reopened  // The owner is serving again after a crash.
+
+pub type Effect = send(to: Node, Message) | wake(after: Duration, Timer) | note(Event)
+
+pub data Outbox { effects: List<Effect> = [] }
+
+pub fn Outbox.send(edit self, to: Node, take message: Message) { @effects.push(:send(to, message)) }
+pub fn Outbox.note(edit self, take event: Event) { @effects.push(:note(event)) }
+
+// A crash cancels all of a node's timers.
+pub fn Outbox.wake(edit self, after: Duration, timer: Timer) { @effects.push(:wake(after, timer)) }

@@ -1,21 +1,34 @@
 // The rules that a system follows for one group. The old and the new system follow the same ones.
-import ./protocol { BackendTimer, Call, Message, Node, Outbox, Reading, Setup }
+//
+// When the team wants a group elsewhere, its owner lets the other system catch up, stops taking
+// calls, waits for those that are running, and hands over. A retreat is the same move the other
+// way.
+import ./protocol { BackendTimer, Call, Message, Node, Order, Outbox, Reading, Setup }
 import ./replica { CallId, Change, Replica, Shipment, Side, other }
 
 // A system that may be down is only sent this many entries, until it answers.
 const probe_size = 16
 
-pub type Backend { pub readonly replica: Replica, memory: Memory = Memory {} }
+pub type Backend {
+  pub readonly replica: Replica,
+  order: Order = Order {},  // The latest that it has heard. This is on disk too.
+  memory: Memory = Memory {},
+}
 
 // All that a crash wipes.
 data Memory {
+  phase: Phase = :steady,
   running: Set<CallId> = Set(),
   confirmed: Size = 0,  // The other system's log is at least this long.
   batches_sent: Size = 0,
-  awaited: Batch? = none,  // Only one batch is unanswered at a time.
+  awaited: Batch? = none,  // New changes wait until this is answered.
 }
 
-data Batch { number: Size, end: Size }
+// How far an owner has got with giving the group away.
+type Phase = steady | catching_up | draining
+
+// A complete batch reached the end of the log when it was sent.
+data Batch { number: Size, end: Size, is_complete: Bool }
 
 pub fn Backend.new(side: Side) -> Backend { Backend { replica: Replica(side) } }
 
@@ -23,11 +36,16 @@ pub fn Backend.receive(edit self, setup: Setup, from: Node, message: Message, ed
   match message {
     :call(call) => @start_call(setup, call, edit out)
     :who_serves => if @is_serving() { out.send(from, :serving) }
-    :entries(shipments) => @apply_entries(shipments, edit out)
-    :copied(log_size) => @confirm(log_size)
+    :entries(shipments) => @apply_entries(setup, shipments, edit out)
+    :copied(log_size) => @confirm(setup, log_size, edit out)
+    :order(order) => {
+      @learn(order)
+      out.send(:console, :noted(order.number))
+    }
     else => panic("a system was sent another node's message")
   }
 
+  @follow_order(setup, edit out)
   @ship_news(setup, edit out)
 }
 
@@ -37,6 +55,7 @@ pub fn Backend.wake(edit self, setup: Setup, timer: BackendTimer, edit out: Outb
     :batch_overdue(number) => if @memory.awaited?.number == number { @probe(setup, edit out) }
   }
 
+  @follow_order(setup, edit out)
   @ship_news(setup, edit out)
 }
 
@@ -50,10 +69,11 @@ pub fn Backend.restart(edit self, setup: Setup, edit out: Outbox) {
     tell_routers(setup, :serving, edit out)
   }
 
+  @follow_order(setup, edit out)
   @probe(setup, edit out)
 }
 
-fn Backend.is_serving(self) -> Bool { @replica.is_owner() }
+fn Backend.is_serving(self) -> Bool { @replica.is_owner() and @memory.phase != :draining }
 fn Backend.peer(self) -> Node { :system(other(@replica.side)) }
 
 fn tell_routers(setup: Setup, message: Message, edit out: Outbox) {
@@ -89,10 +109,43 @@ fn Backend.finish_call(edit self, setup: Setup, call: Call, edit out: Outbox) {
   out.send(:router(call.router), :done(call.id))
 }
 
+// Moving the group
+
+fn Backend.learn(edit self, order: Order) {
+  if order.number > @order.number { @order = order }
+}
+
+fn Backend.follow_order(edit self, setup: Setup, edit out: Outbox) {
+  if not @replica.is_owner() { return }
+  if @order.target == @replica.side {
+    if @memory.phase != :steady { out.note(:called_off) }
+    if @memory.phase == :draining { tell_routers(setup, :serving, edit out) }
+    @memory.phase = :steady
+    return
+  }
+
+  match @memory.phase {
+    :steady => @memory.phase = :catching_up
+    :catching_up => {}  // This ends in `confirm`.
+    :draining => if @memory.running.is_empty() {
+      @replica.hand_over(@order.number)
+      @memory.phase = :steady
+      out.note(:handed_over)
+
+      // Callers are waiting, so don't wait for an earlier batch to be answered.
+      @ship(setup, @replica.log.size, edit out)
+    }
+  }
+}
+
 // Copying the log
 
 fn Backend.first_unconfirmed(self) -> Size { max(@memory.confirmed, @replica.own_from) }
-fn Backend.has_news(self) -> Bool { @first_unconfirmed() < @replica.log.size }
+
+// While catching up, even an empty batch is worth sending, since its answer is a sign of life.
+fn Backend.has_news(self) -> Bool {
+  @first_unconfirmed() < @replica.log.size or @memory.phase == :catching_up
+}
 
 fn Backend.ship_news(edit self, setup: Setup, edit out: Outbox) {
   if @memory.awaited is none and @has_news() { @ship(setup, @replica.log.size, edit out) }
@@ -111,22 +164,35 @@ fn Backend.ship(edit self, setup: Setup, end: Size, edit out: Outbox) {
 
   @memory.batches_sent += 1
   number = @memory.batches_sent
-  @memory.awaited = Batch { number, end }
+  @memory.awaited = Batch { number, end, is_complete: end == @replica.log.size }
   out.wake(setup.timeout(), :backend(:batch_overdue(number)))
 }
 
-fn Backend.apply_entries(edit self, shipments: [Shipment], edit out: Outbox) {
+fn Backend.apply_entries(edit self, setup: Setup, shipments: [Shipment], edit out: Outbox) {
   for shipment in shipments {
     if not @replica.apply(shipment) { continue }
     out.note(:applied(shipment.entry))
+    if shipment.entry.action is :handover(number) {
+      // Without this, an older order that it still held would send the group straight back.
+      @learn(Order { number, target: @replica.side })
+      out.note(:took_over)
+      tell_routers(setup, :serving, edit out)
+    }
   }
 
   out.send(@peer(), :copied(@replica.log.size))
 }
 
-fn Backend.confirm(edit self, log_size: Size) {
+fn Backend.confirm(edit self, setup: Setup, log_size: Size, edit out: Outbox) {
   @memory.confirmed = max(@memory.confirmed, log_size)
   batch = @memory.awaited else return
   if log_size < batch.end { return }
   @memory.awaited = none
+
+  // The pause only starts once the other system is up and nearly level, so that it's short.
+  if @memory.phase == :catching_up and batch.is_complete {
+    @memory.phase = :draining
+    out.note(:draining(@memory.running.size))
+    tell_routers(setup, :paused, edit out)
+  }
 }

@@ -62,3 +62,62 @@ test "after a timeout or a crash, a short batch goes first, and its answer bring
   expect modern.replica.rows("orders").size == 40
   expect sent_to(new_system, legacy.hear_peer(last_answer)).is_empty()
 }
+
+fn Backend.hear_order(edit self, number: Size, target: Side) -> Outbox {
+  @hear(:console, :order(Order { number, target }))
+}
+
+// Orders a move, and lets the owner hear that the other system is level.
+fn start_draining(edit owner: Backend, edit heir: Backend, order: Size) -> Outbox {
+  answer = heir.hear_peer(owner.hear_order(order, heir.replica.side))
+  owner.hear_peer(answer)
+}
+
+test "the owner goes on serving until the other system answers" {
+  var legacy = Backend(:legacy)
+  expect sent_to(:console, legacy.hear_order(1, :modern)) == [:noted(1)]
+  expect sent_to(new_system, legacy.ring(:batch_overdue(1))) == [:entries([])]
+  expect legacy.is_serving()
+}
+
+test "a move refuses new calls, waits for running ones, and reverses the copying" {
+  var legacy = Backend(:legacy), modern = Backend(:modern)
+  _ = legacy.hear(router, :call(call(1)))
+  expect sent_to(router, start_draining(edit legacy, edit modern, 1)) == [:paused]
+  expect sent_to(router, legacy.hear(router, :call(call(2)))) == [:refused(CallId(2))]
+  expect legacy.replica.is_owner()
+
+  expect sent_to(router, modern.hear_peer(legacy.ring(:call_ends(call(1))))) == [:serving]
+  expect modern.is_serving() and not legacy.replica.is_owner()
+  _ = legacy.hear_peer(modern.run_call(2))
+  expect legacy.replica.rows("orders") == [CallId(1), CallId(2)]
+}
+
+test "a retreat during the drain calls the move off, and a late repeat doesn't revive it" {
+  var legacy = Backend(:legacy), modern = Backend(:modern)
+  _ = legacy.hear(router, :call(call(1)))
+  _ = start_draining(edit legacy, edit modern, 1)
+  expect sent_to(router, legacy.hear_order(2, :legacy)) == [:serving]
+  _ = legacy.hear_order(1, :modern)
+  _ = legacy.ring(:call_ends(call(1)))
+  expect legacy.is_serving() and legacy.memory.phase == :steady
+}
+
+test "a handover overrides an older order that the new owner still holds" {
+  var legacy = Backend(:legacy), modern = Backend(:modern)
+  _ = modern.hear_order(2, :legacy)
+  handover = start_draining(edit legacy, edit modern, 3)
+  _ = modern.hear_peer(handover)
+  expect modern.is_serving() and modern.memory.phase == :steady
+}
+
+test "an order and a handover both survive a crash" {
+  var legacy = Backend(:legacy), modern = Backend(:modern), first = Outbox {}, second = Outbox {}
+  _ = legacy.hear_order(1, :modern)
+  legacy.restart(shop(), edit first)
+  _ = legacy.hear_peer(modern.hear_peer(first))
+  legacy.restart(shop(), edit second)
+  expect not legacy.is_serving() and not modern.is_serving()
+  _ = modern.hear_peer(second)
+  expect modern.is_serving()
+}

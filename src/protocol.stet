@@ -7,7 +7,7 @@ import ./replica { CallId, Entry, Shipment, Side }
 // A position in a setup's list of routers.
 pub type RouterId = Size
 
-pub type Node = router(RouterId) | system(Side)
+pub type Node = console | router(RouterId) | system(Side)
 
 // What every node knows from the start.
 pub data Setup { plan: Plan, routers: List<Text> = ["r1", "r2"], latency: Duration = 5ms }
@@ -17,6 +17,9 @@ pub fn Setup.timeout(self) -> Duration { @latency * 2 + 40ms }
 
 pub data Call { id: CallId, function: FunctionId, router: RouterId }
 
+// The team's wish for where a group should run. It replaces any order with a lower number.
+pub data Order { number: Size = 0, target: Side = :legacy }
+
 pub type Message =
   // From a router to a system.
   | call(Call)
@@ -25,9 +28,13 @@ pub type Message =
   | done(CallId)
   | refused(CallId)
   | serving
+  | paused
   // Between the systems.
   | entries(List<Shipment>)
   | copied(log_size: Size)
+  // From the console to a system, and back.
+  | order(Order)
+  | noted(order: Size)
 
 pub type BackendTimer = call_ends(Call) | batch_overdue(number: Size)
 pub type Timer = backend(BackendTimer)
@@ -39,6 +46,10 @@ pub data Reading { name: Text, rows: Size }
 pub type Event =
   | ran(Call, List<Reading>)
   | applied(Entry)
+  | draining(running_calls: Size)
+  | called_off  // The owner is keeping the group after all.
+  | handed_over
+  | took_over
   | reopened  // The owner is serving again after a crash.
 
 pub type Effect = send(to: Node, Message) | wake(after: Duration, Timer) | note(Event)

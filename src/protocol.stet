@@ -37,13 +37,16 @@ pub type Message =
   | noted(order: Size)
 
 pub type BackendTimer = call_ends(Call) | batch_overdue(number: Size)
-pub type Timer = backend(BackendTimer)
+pub type RouterTimer = call_overdue(CallId, attempt: Size) | ask_again
+pub type Timer = backend(BackendTimer) | router(RouterTimer)
 
 // How many rows a call found in a table.
 pub data Reading { name: Text, rows: Size }
 
 // What a node has done. No rule depends on these, which are only for those who watch.
 pub type Event =
+  | held(CallId)
+  | answered(Call)
   | ran(Call, List<Reading>)
   | applied(Entry)
   | draining(running_calls: Size)

@@ -1,0 +1,80 @@
+// The rules that a router follows for one group. It sends calls to the system that last said it was
+// serving, and holds them while none does.
+//
+// Its route is only a guess, since a system refuses any call that it mustn't run. So a move never
+// waits for a router, and a router needs no disk.
+import ./protocol { Call, Message, Outbox, RouterTimer, Setup }
+import ./replica { CallId, Side }
+
+pub type Router {
+  route: Side?,
+  held: Map<CallId, Call> = Map(),
+  sent: Map<CallId, Attempt> = Map(),
+  attempts_made: Size = 0,
+  is_asking: Bool = false,  // Whether an `ask_again` timer is set.
+}
+
+data Attempt { call: Call, to: Side, number: Size }
+
+pub fn Router.new() -> Router { Router { route: :legacy } }
+
+// A router that has crashed has lost its calls, and doesn't know where the group is.
+pub fn Router.restarted() -> Router { Router { route: none } }
+
+pub fn Router.dispatch(edit self, setup: Setup, call: Call, edit out: Outbox) {
+  to = @route else {
+    @held[call.id] = call
+    out.note(:held(call.id))
+    if not @is_asking { @ask_who_serves(setup, edit out) }
+    return
+  }
+
+  @attempts_made += 1
+  @sent[call.id] = Attempt { call, to, number: @attempts_made }
+  out.send(:system(to), :call(call))
+  patience = setup.plan.functions[call.function].takes + setup.timeout()
+  out.wake(patience, :router(:call_overdue(call.id, @attempts_made)))
+}
+
+pub fn Router.receive(edit self, setup: Setup, from: Side, message: Message, edit out: Outbox) {
+  match message {
+    :done(id) => {
+      // A late answer may find its call held again, and a repeated one finds nothing.
+      if @sent.swap_remove(id) is some(attempt) { out.note(:answered(attempt.call)) }
+      if @held.swap_remove(id) is some(call) { out.note(:answered(call)) }
+    }
+    :refused(id) => if @sent.get(id)?.to == from { @retry(setup, id, edit out) }
+    :paused => @distrust(from)
+    :serving => {
+      @route = from
+      for _, call in replace(edit @held, Map()) { @dispatch(setup, call, edit out) }
+    }
+    else => panic("a router was sent another node's message")
+  }
+}
+
+pub fn Router.wake(edit self, setup: Setup, timer: RouterTimer, edit out: Outbox) {
+  match timer {
+    :call_overdue(id, number) => if @sent.get(id)?.number == number { @retry(setup, id, edit out) }
+    :ask_again => {
+      @is_asking = false
+      if not @held.is_empty() { @ask_who_serves(setup, edit out) }
+    }
+  }
+}
+
+fn Router.retry(edit self, setup: Setup, id: CallId, edit out: Outbox) {
+  attempt = @sent.swap_remove(id) else panic("only a call that was sent is retried")
+  @distrust(attempt.to)
+  @dispatch(setup, attempt.call, edit out)
+}
+
+fn Router.distrust(edit self, side: Side) {
+  if @route == side { @route = none }
+}
+
+fn Router.ask_who_serves(edit self, setup: Setup, edit out: Outbox) {
+  @is_asking = true
+  for side in Side.all { out.send(:system(side), :who_serves) }
+  out.wake(setup.timeout(), :router(:ask_again))
+}

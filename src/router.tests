@@ -1,0 +1,56 @@
+import ./helpers { call, new_system, old_system, sent_to, shop }
+
+fn Router.hear(edit self, from: Side, message: Message) -> Outbox {
+  var out = Outbox {}
+  @receive(shop(), from, message, edit out)
+  out
+}
+
+fn Router.ring(edit self, timer: RouterTimer) -> Outbox {
+  var out = Outbox {}
+  @wake(shop(), timer, edit out)
+  out
+}
+
+fn Router.accept(edit self, id: Int) -> Outbox {
+  var out = Outbox {}
+  @dispatch(shop(), call(id), edit out)
+  out
+}
+
+test "calls are held through a pause, and then go to the new owner" {
+  var router = Router()
+  expect sent_to(old_system, router.accept(1)) == [:call(call(1))]
+  _ = router.hear(:legacy, :paused)
+  expect sent_to(old_system, router.accept(2)) == [:who_serves]
+  expect router.hear(:legacy, :refused(CallId(1))).effects == [:note(:held(CallId(1)))]
+  expect sent_to(new_system, router.hear(:modern, :serving)) == [:call(call(2)), :call(call(1))]
+}
+
+test "late news from the former owner doesn't close the new route" {
+  var router = Router()
+  _ = router.accept(1)
+  _ = router.hear(:modern, :serving)
+  _ = router.hear(:legacy, :paused)
+  expect sent_to(new_system, router.hear(:legacy, :refused(CallId(1)))) == [:call(call(1))]
+  expect router.hear(:legacy, :refused(CallId(1))).effects.is_empty()
+  expect router.ring(:call_overdue(CallId(1), 1)).effects.is_empty()
+}
+
+test "an overdue call is held, and its late answer is passed on once" {
+  var router = Router()
+  _ = router.accept(1)
+  expect sent_to(new_system, router.ring(:call_overdue(CallId(1), 1))) == [:who_serves]
+  expect router.hear(:legacy, :done(CallId(1))).effects == [:note(:answered(call(1)))]
+  expect router.hear(:legacy, :done(CallId(1))).effects.is_empty()
+  expect router.ring(:ask_again).effects.is_empty()
+}
+
+test "a restarted router asks both systems until one is serving" {
+  var router = Router.restarted()
+  first = router.accept(1)
+  again = router.ring(:ask_again)
+  for system in [old_system, new_system] {
+    expect sent_to(system, first) == [:who_serves] and sent_to(system, again) == [:who_serves]
+  }
+}

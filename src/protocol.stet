@@ -38,13 +38,14 @@ pub type Message =
 
 pub type BackendTimer = call_ends(Call) | batch_overdue(number: Size)
 pub type RouterTimer = call_overdue(CallId, attempt: Size) | ask_again
-pub type Timer = backend(BackendTimer) | router(RouterTimer)
+pub type Timer = backend(BackendTimer) | router(RouterTimer) | order_overdue(number: Size)
 
 // How many rows a call found in a table.
 pub data Reading { name: Text, rows: Size }
 
 // What a node has done. No rule depends on these, which are only for those who watch.
 pub type Event =
+  | ordered(Order)
   | held(CallId)
   | answered(Call)
   | ran(Call, List<Reading>)

@@ -1,0 +1,65 @@
+const sample = """
+  # Cues may come before the declarations that they use.
+  at 0ms call order browse every 30ms for 100ms
+  function order writes orders stock current prices takes 35ms
+  function browse reads prices  # It may lag.
+  routers east west
+  latency 2ms
+
+  at 5ms call browse via west
+  at 1s move order
+  at 2s retreat order browse
+  at 3s crash   east for 1m
+  at 4s lose 30% between old new for 1s
+  at 5s duplicate 5% from console for 2s
+  at 6s delay 80ms to west for 3s
+  """
+
+test "a script with every kind of line" {
+  script = parse(sample)
+  expect script.setup.routers == ["east", "west"] and script.setup.latency == 2ms
+  expect script.setup.plan.functions == [
+    Function { name: "order", writes: ["orders", "stock"], current: ["prices"], takes: 35ms },
+    Function { name: "browse", reads: ["prices"], takes: 20ms },
+  ]
+
+  expect script.cues.map(cue => cue.act) == [
+    :call(Traffic { functions: [0, 1], via: none, rounds: 4, gap: 30ms }),
+    :call(Traffic { functions: [1], via: 1 }),
+    :order([0], :modern),
+    :order([0, 1], :legacy),
+    :crash(:router(0), 1m),
+    :fault(Fault { harm: :lose(30), links: :between(:system(:legacy), :system(:modern)) }, 1s),
+    :fault(Fault { harm: :duplicate(5), links: :one_way(:console, none) }, 2s),
+    :fault(Fault { harm: :delay(80ms), links: :one_way(none, :router(1)) }, 3s),
+  ]
+
+  expect script.cues[4].at == 3s and script.cues[4].text == "crash east for 1m"
+}
+
+fn complaint(lines: Str) -> Text {
+  _ = parse("function f\n{lines}") catch error { return "{error.line}: {error.message}" }
+  "none"
+}
+
+test complaint {
+  "table t"                     => "2: expected function, routers, latency or at, not 'table'"
+  "function f"                  => "2: there's already a function 'f'"
+  "function g write t"          => "2: expected one name, and then writes, current, reads or takes"
+  "function g writes t t"       => "2: 't' is listed twice"
+  "function g writes t reads t" => "none"
+  "routers"                     => "2: 'routers' needs at least one name"
+  "routers old"                 => "2: 'old' is a reserved word"
+  "routers a\nrouters b"        => "3: 'routers' is given twice"
+  "latency 1ms\nlatency 2ms"    => "3: 'latency' is given twice"
+  "at 1s"                       => "2: 'at' needs a time and an action"
+  "at 1s move"                  => "2: name at least one function"
+  "at 1s move g"                => "2: there's no function 'g'"
+  "at 1s call f via old"        => "2: there's no router 'old'"
+  "at 1s call f every 5ms"      => "2: 'every' and 'for' go together"
+  "at 1s crash old"             => "2: say how long it lasts, as in 'for 200ms'"
+  "at 1s crash r3 for 1s"       => "2: 'r3' isn't old, new, console or a router"
+  "at 1s crash console for 1s"  => "2: only a system or a router can crash"
+  "at 1s lose 5% between old"   => "2: 'between' needs two nodes, and no 'from' or 'to'"
+  "at 1s lose 5% from r1 to r2" => "2: those nodes never send each other messages"
+}

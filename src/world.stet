@@ -1,0 +1,163 @@
+// Plays a script on a simulated clock, until no message or timer is left.
+import ./cluster { Cluster, Input }
+import ./network { Network }
+import ./plan { FunctionId, GroupId }
+import ./protocol { Call, Event, Message, Node, RouterId, Setup, Timer }
+import ./replica { CallId }
+import ./script { Cue, Script, Traffic }
+
+pub data Envelope { from: Node, to: Node, group: GroupId, message: Message }
+
+// All that a watcher sees of a run.
+pub type Happening =
+  | cue(Cue)
+  | arrived(Call)
+  | turned_away(FunctionId)  // No router was up to take the call.
+  | crashed(Node)
+  | restarted(Node)
+  | sent(Envelope, arrivals: List<Duration>)
+  | missed(Envelope)  // It arrived while its receiver was down.
+  | noted(Node, GroupId, Event)
+
+// Returns the nodes as the run leaves them. The same script and seed always give the same run.
+pub fn play(script: Script, seed: Int, watch: fn(Duration, Happening)) -> Cluster {
+  var world = World(script, seed)
+  while world.agenda.pop(is_sooner) is some(next) {
+    world.now = next.at
+    world.perform(script.setup, next.task)
+    for happening in world.happenings { watch(world.now, happening) }
+    world.happenings.clear()
+  }
+
+  world.cluster
+}
+
+type World {
+  cluster: Cluster,
+  network: Network,
+  now: Duration = 0s,
+  agenda: Heap<Appointment> = Heap(),
+  appointments_made: Size = 0,
+  down_until: Map<Node, Duration> = Map(),
+  calls_made: Size = 0,
+  next_router: RouterId = 0,
+  happenings: List<Happening> = [],
+}
+
+data Appointment { at: Duration, number: Size, task: Task }
+
+type Task =
+  | cue(Cue)
+  | round(Traffic, number: Size)
+  | deliver(Envelope)
+  | ring(Node, GroupId, Timer)
+  | restart(Node)
+
+fn is_sooner(a: Appointment, b: Appointment) -> Bool { (a.at, a.number) < (b.at, b.number) }
+
+// Within one instant, restarts come first, then cues in the script's order, and then the rest.
+fn World.new(script: Script, seed: Int) -> World {
+  var world = World { cluster: Cluster(script.setup), network: Network(script.setup.latency, seed) }
+  for cue in script.cues {
+    if cue.act is :crash(node, lasts) { world.schedule(cue.at + lasts, :restart(node)) }
+  }
+
+  for cue in script.cues { world.schedule(cue.at, :cue(cue)) }
+  world
+}
+
+fn World.schedule(edit self, at: Duration, take task: Task) {
+  @appointments_made += 1
+  @agenda.push(Appointment { at, number: @appointments_made, task }, is_sooner)
+}
+
+fn World.perform(edit self, setup: Setup, task: Task) {
+  match task {
+    :cue(cue) => @follow_cue(setup, cue)
+    :round(traffic, number) => @make_calls(setup, traffic, number)
+    :deliver(envelope) => if @down_until.has(envelope.to) {
+      @happenings.push(:missed(envelope))
+    } else {
+      @give(setup, envelope.to, envelope.group, :message(envelope.from, envelope.message))
+    }
+    :ring(node, group, timer) => @give(setup, node, group, :timer(timer))
+    :restart(node) => @restart(setup, node)
+  }
+}
+
+fn World.follow_cue(edit self, setup: Setup, cue: Cue) {
+  @happenings.push(:cue(cue))
+  match cue.act {
+    :call(traffic) => @make_calls(setup, traffic, 1)
+    :order(functions, target) => for group in Set.of(functions.map(id => setup.plan.group_of[id])) {
+      @give(setup, :console, group, :order(target))
+    }
+    :crash(node, lasts) => @crash(node, @now + lasts)
+    :fault(fault, lasts) => @network.start_fault(fault, @now + lasts)
+  }
+}
+
+fn World.make_calls(edit self, setup: Setup, traffic: Traffic, round: Size) {
+  if round < traffic.rounds { @schedule(@now + traffic.gap, :round(traffic, round + 1)) }
+  for function in traffic.functions {
+    router = @choose_router(setup, traffic.via) else {
+      @happenings.push(:turned_away(function))
+      continue
+    }
+
+    @calls_made += 1
+    call = Call { id: CallId(@calls_made), function, router }
+    @happenings.push(:arrived(call))
+    @give(setup, :router(router), setup.plan.group_of[function], :call(call))
+  }
+}
+
+// Unless the script names a router, those that are up take turns.
+fn World.choose_router(edit self, setup: Setup, via: RouterId?) -> RouterId? {
+  if via is some(named) {
+    return if @down_until.has(:router(named)) { none } else { named }
+  }
+
+  for _ in setup.routers {
+    router = @next_router
+    @next_router = (router + 1) % setup.routers.size
+    if not @down_until.has(:router(router)) { return router }
+  }
+
+  none
+}
+
+fn World.crash(edit self, node: Node, until: Duration) {
+  if edit @down_until.get(node) is some(end) {
+    end = max(end, until)
+    return
+  }
+
+  @down_until[node] = until
+  @agenda.retain(next => not (next.task is :ring(owner, _, _) and owner == node), is_sooner)
+  @happenings.push(:crashed(node))
+}
+
+fn World.restart(edit self, setup: Setup, node: Node) {
+  if @down_until.get(node) != @now { return }  // Another crash overlaps this one.
+  @down_until.swap_remove(node)
+  @happenings.push(:restarted(node))
+  for group in 0..setup.plan.groups.size { @give(setup, node, group, :restart) }
+}
+
+// Gives a node an input, and carries out what its rules ask for.
+fn World.give(edit self, setup: Setup, node: Node, group: GroupId, input: Input) {
+  out = @cluster.handle(setup, node, group, input)
+  for effect in out.effects {
+    match effect {
+      :send(to, message) => {
+        envelope = Envelope { from: node, to, group, message }
+        arrivals = @network.arrivals(@now, node, to)
+        for at in arrivals { @schedule(at, :deliver(envelope)) }
+        @happenings.push(:sent(envelope, arrivals))
+      }
+      :wake(after, timer) => @schedule(@now + after, :ring(node, group, timer))
+      :note(event) => @happenings.push(:noted(node, group, event))
+    }
+  }
+}

@@ -1,0 +1,44 @@
+import ./helpers { new_system, old_system }
+import ./replica { Side }
+
+data Played { cluster: Cluster, history: List<(Duration, Happening)> }
+
+fn played(cues: Str) -> Played {
+  var history = List<(Duration, Happening)>()
+  cluster = play(
+    script.parse("function f writes t\n{cues}"),
+    1,
+    (at, happening) => history.push((at, happening)),
+  )
+  Played { cluster, history }
+}
+
+fn Played.times(self, is_wanted: fn(Happening) -> Bool) -> List<Duration> {
+  @history.filter(entry => is_wanted(entry.1)).map(entry => entry.0)
+}
+
+test "a move takes an order, a round trip and a handover, and both systems end with every row" {
+  run = played("at 0ms call f every 100ms for 300ms\nat 50ms move f")
+  expect run.times(it => it is :noted(_, _, :answered(_))) == [30ms, 130ms, 230ms]
+  expect run.times(it => it == :noted(old_system, 0, :handed_over)) == [65ms]
+  expect run.times(it => it == :noted(new_system, 0, :took_over)) == [70ms]
+  for side in Side.all {
+    expect run.cluster.replica(0, side).rows("t") == [CallId(1), CallId(2), CallId(3)]
+  }
+}
+
+test "a crash ends a running call, which its router then sends again" {
+  run = played("at 0ms call f\nat 10ms crash old for 1ms")
+  expect run.times(it => it is :noted(_, _, :ran(_, _))) == [105ms]
+}
+
+test "overlapping crashes keep a node down until the last of them ends" {
+  run = played("at 0ms crash old for 50ms\nat 10ms crash old for 90ms\nat 20ms crash old for 5ms")
+  expect run.times(it => it is :crashed(_) | :restarted(_)) == [0ms, 100ms]
+}
+
+test "calls go round a router that's down, unless they name it" {
+  run = played("at 0ms crash r1 for 1s\nat 0ms call f f\nat 5ms call f via r1\nat 1s call f via r1")
+  expect run.times(it => it is :arrived(call) and call.router == 1) == [0ms, 0ms]
+  expect run.times(it => it is :turned_away(_)) == [5ms]
+}

@@ -1,0 +1,144 @@
+// Checks the rules on a run, from outside. It keeps its own record of who owns each group and what
+// each table should hold, as if there were only one system, and compares the nodes with that.
+import ./cluster { Cluster }
+import ./plan { GroupId, Plan }
+import ./protocol { Call, Event, Reading }
+import ./replica { CallId, Entry, Side, other }
+import ./world { Envelope, Happening }
+
+pub table Rule | text: Str {
+  one_writer   | "No table had two writing systems at once"
+  together     | "Functions only ran where their group was"
+  current      | "Reads that had to be current saw every change"
+  copied_once  | "Each copied change was applied once, and none echoed"
+  made_once    | "No call's change was lost or made twice"
+  settles      | "Every pause ended, and every group is where it was last ordered"
+}
+
+pub type Audit {
+  // The first breach of each rule that was broken.
+  pub readonly breaches: Map<Rule, Text> = Map(),
+  now: Duration = 0s,
+  groups: List<Custody>,
+  rows: Map<Text, List<CallId>> = Map(),
+  made_by: Map<CallId, Side> = Map(),
+  copied: Set<CallId> = Set(),
+  unanswered: Set<Call> = Set(),
+}
+
+data Custody { owner: Side? = :legacy, target: Side = :legacy, is_paused: Bool = false }
+
+pub fn Audit.new(plan: Plan) -> Audit {
+  Audit { groups: List.filled(plan.groups.size, Custody {}) }
+}
+
+pub fn Audit.observe(edit self, plan: Plan, now: Duration, happening: Happening) {
+  @now = now
+  match happening {
+    :arrived(call) => @unanswered.add(call)
+    :crashed(:router(router)) => @unanswered.retain(call => call.router != router)
+    :sent(Envelope { from: :system(side), message: :entries(shipments), .. }, _) => {
+      if shipments.any(shipment => @source_of(shipment.entry) != side) {
+        @flag(:copied_once, "{side.text} sent an entry that it didn't make")
+      }
+    }
+    :noted(:system(side), group, event) => @observe_system(plan, side, group, event)
+    :noted(_, group, :ordered(order)) => @groups[group].target = order.target
+    :noted(_, _, :answered(call)) => @check_answer(plan, call)
+    else => {}
+  }
+}
+
+fn Audit.flag(edit self, rule: Rule, what: Str) {
+  if not @breaches.has(rule) { @breaches[rule] = "at {@now}, {what}" }
+}
+
+fn Audit.source_of(self, entry: Entry) -> Side? {
+  if entry.action is :change(change) { @made_by.get(change.call) } else { entry.author }
+}
+
+fn Audit.true_rows(self, name: Text) -> [CallId] {
+  if @rows.get(name) is some(rows) { rows } else { [] }
+}
+
+fn Audit.observe_system(edit self, plan: Plan, side: Side, group: GroupId, event: Event) {
+  match event {
+    :ran(call, readings) => {
+      @check_reads(plan, side, call, readings)
+      @check_writes(plan, side, call)
+    }
+    :applied(entry) => if entry.action is :change(change) {
+      if not @copied.add(change.call) or @source_of(entry) != other(side) {
+        @flag(:copied_once, "{side.text} applied call {Int(change.call)} again")
+      }
+    }
+    :draining(_) => @groups[group].is_paused = true
+    :called_off | :reopened => @groups[group].is_paused = false
+    :handed_over => if @groups[group].owner == side { @groups[group].owner = none }
+    :took_over => {
+      if @groups[group].owner is not none {
+        @flag(:one_writer, "{side.text} took group {group + 1} before it was given up")
+      }
+
+      @groups[group].owner = side
+      @groups[group].is_paused = false
+    }
+    else => {}
+  }
+}
+
+fn Audit.check_reads(edit self, plan: Plan, side: Side, call: Call, readings: [Reading]) {
+  function = plan.functions[call.function]
+  if @groups[plan.group_of[call.function]].owner != side {
+    @flag(:together, "{function.name} ran on {side.text}")
+  }
+
+  for name in function.writes + function.current {
+    if not readings.has(Reading { name, rows: @true_rows(name).size }) {
+      @flag(:current, "{function.name} saw a stale copy of {name}")
+    }
+  }
+}
+
+fn Audit.check_writes(edit self, plan: Plan, side: Side, call: Call) {
+  writes = plan.functions[call.function].writes
+  if writes.is_empty() { return }
+  if @made_by.put(call.id, side) is not none { @flag(:made_once, "call {Int(call.id)} ran twice") }
+  for name in writes {
+    if @groups[plan.group_of_table[name]].owner != side {
+      @flag(:one_writer, "{side.text} wrote {name} without owning it")
+    }
+
+    @rows.get_or_insert(name, []).push(call.id)
+  }
+}
+
+fn Audit.check_answer(edit self, plan: Plan, call: Call) {
+  if not @unanswered.swap_remove(call) {
+    @flag(:made_once, "call {Int(call.id)} was answered twice")
+  }
+
+  if not plan.functions[call.function].writes.is_empty() and not @made_by.has(call.id) {
+    @flag(:made_once, "call {Int(call.id)} was answered without having run")
+  }
+}
+
+// Checks what the systems really hold once the run is over.
+pub fn Audit.finish(edit self, plan: Plan, cluster: Cluster) {
+  if not @unanswered.is_empty() { @flag(:settles, "a call was still unanswered") }
+  for group, custody in copy @groups {
+    if custody.is_paused { @flag(:settles, "group {group + 1} was still paused") }
+    for side in Side.all {
+      held = cluster.replica(group, side)
+      if held.is_owner() != (side == custody.target) {
+        @flag(:settles, "group {group + 1} wasn't on {custody.target.text} alone")
+      }
+
+      for name in plan.groups[group].tables {
+        if held.rows(name) != @true_rows(name) {
+          @flag(:made_once, "{name} on {side.text} didn't hold just what was written")
+        }
+      }
+    }
+  }
+}

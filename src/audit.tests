@@ -1,0 +1,64 @@
+// The real nodes break no rule, so these histories are made up, to show that the audit would
+// notice.
+import ./helpers { call, new_system, old_system, shop }
+import ./protocol { Node, Order }
+import ./replica { Change, Replica }
+
+fn audit_of(history: [Happening]) -> Audit {
+  var audit = Audit(shop().plan)
+  for happening in history { audit.observe(shop().plan, 1s, happening) }
+  audit
+}
+
+fn broken_by(history: [Happening]) -> List<Rule> { audit_of(history).breaches.keys() }
+
+// The rules that are broken if the systems are then found as they started.
+fn broken_at_end(history: [Happening]) -> List<Rule> {
+  var audit = audit_of(history)
+  audit.finish(shop().plan, Cluster(shop()))
+  audit.breaches.keys()
+}
+
+fn ran(system: Node, id: Int, rows_seen: Size) -> Happening {
+  :noted(system, 0, :ran(call(id), [Reading { name: "orders", rows: rows_seen }]))
+}
+
+test "a second writer is noticed" {
+  expect broken_by([:noted(new_system, 0, :took_over)]) == [:one_writer]
+  expect broken_by([ran(new_system, 1, 0)]) == [:together, :one_writer]
+  expect broken_by([:noted(old_system, 0, :handed_over), ran(old_system, 1, 0)])
+    == [:together, :one_writer]
+}
+
+test "a stale read is noticed" {
+  audit = audit_of([ran(old_system, 1, 0), ran(old_system, 2, 0)])
+  expect audit.breaches.get(:current) == "at 1s, order saw a stale copy of orders"
+}
+
+test "a change that's applied twice or echoed is noticed" {
+  var source = Replica(:legacy)
+  source.write(Change { call: CallId(1), tables: ["orders"] })
+  shipment = source.shipment(0)
+  made = ran(old_system, 1, 0)
+  applied: Happening = :noted(new_system, 0, :applied(shipment.entry))
+  echo = Envelope { from: new_system, to: old_system, group: 0, message: :entries([shipment]) }
+
+  expect broken_by([made, applied]).is_empty()
+  expect broken_by([made, applied, applied]) == [:copied_once]
+  expect broken_by([made, applied, :sent(echo, [])]) == [:copied_once]
+  expect broken_by([made, :noted(old_system, 0, :applied(shipment.entry))]) == [:copied_once]
+}
+
+test "a call that runs twice, or whose change is lost, is noticed" {
+  expect broken_by([ran(old_system, 1, 0), ran(old_system, 1, 1)]) == [:made_once]
+  expect broken_by([:arrived(call(1)), :noted(:router(0), 0, :answered(call(1)))]) == [:made_once]
+  expect broken_at_end([ran(old_system, 1, 0)]) == [:made_once]
+}
+
+test "unfinished work is noticed" {
+  expect broken_at_end([:arrived(call(1))]) == [:settles]
+  expect broken_at_end([:arrived(call(1)), :crashed(:router(0))]).is_empty()
+  expect broken_at_end([:noted(old_system, 0, :draining(0))]) == [:settles]
+  expect broken_at_end([:noted(:console, 0, :ordered(Order { number: 1, target: :modern }))])
+    == [:settles]
+}

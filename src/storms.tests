@@ -1,0 +1,83 @@
+// Plays whole scripts with many faults, and has the audit check every rule on each.
+import random
+import ./audit { Audit }
+import ./script
+import ./world
+
+// Three groups: a chain of three functions, one writer, and one function that only reads.
+const functions = """
+  function a writes x reads z takes 7ms
+  function b writes x y takes 30ms
+  function c current y takes 12ms
+  function d writes z reads x
+  function e reads x z
+
+  """
+
+fn breaches_in(cues: Str, seed: Int) -> List<Text> {
+  parsed = script.parse(functions + cues)
+  plan = parsed.setup.plan
+  var checker = Audit(plan)
+  cluster = world.play(parsed, seed, (now, happening) => {
+    if now > 10s { panic("the run should have settled by now:\n{cues}") }
+    checker.observe(plan, now, happening)
+  })
+
+  checker.finish(plan, cluster)
+  checker.breaches.values().map(breach => "{breach}, in:\n{cues}")
+}
+
+const move_under_load = "at 0ms call a b c every 15ms for 120ms\nat 20ms move a\n"
+
+test "a move survives each mishap at every millisecond" {
+  mishap = each(
+    "crash old for 1ms",
+    "crash old for 90ms",
+    "crash new for 1ms",
+    "crash new for 90ms",
+    "crash r1 for 1ms",
+    "lose 100% for 1ms",
+    "lose 100% between old new for 90ms",
+    "retreat c",
+  )
+
+  for ms in 15..90 {
+    expect breaches_in("{move_under_load}at {ms}ms {mishap}", 1) == []
+  }
+}
+
+test "a retreat at any stage of a move survives a crash at any stage" {
+  victim = each("old", "new")
+  for retreat in 20..90 by 5 {
+    for crash in 22..130 by 5 {
+      cues = "at {retreat}ms retreat b\nat {crash}ms crash {victim} for 12ms"
+      expect breaches_in(move_under_load + cues, 1) == []
+    }
+  }
+}
+
+fn pick(edit rng: random.Rng, choices: [Str]) -> Text { choices[rng.below(choices.size)] }
+
+fn random_cue(edit rng: random.Rng) -> Text {
+  function = pick(edit rng, ["a", "b", "c", "d", "e"])
+  links = pick(edit rng, ["", "", "between old new", "from old", "to new", "from console", "to r1"])
+  lasts = "for {rng.between(1, 300)}ms"
+  act = match rng.below(9) {
+    0 | 1 => "move {function}"
+    2 | 3 => "retreat {function}"
+    4 | 5 => "crash {pick(edit rng, ["old", "new", "r1", "r2"])} for {rng.between(1, 80)}ms"
+    6 => "lose {rng.between(10, 100)}% {links} {lasts}"
+    7 => "duplicate {rng.between(10, 100)}% {links} {lasts}"
+    else => "delay {rng.between(1, 400)}ms {links} {lasts}"
+  }
+
+  "at {rng.below(900)}ms {act}\n"
+}
+
+test "every rule holds in a random storm of moves, retreats, crashes and faults" (seed: Int) {
+  var rng = random.new(seed)
+  var cues = "latency {rng.between(1, 20)}ms\n"
+  cues += "at 0ms call a b c d e every {rng.between(15, 200)}ms for {rng.between(1, 1000)}ms\n"
+  for _ in 0..rng.between(1, 40) { cues += random_cue(edit rng) }
+  expect breaches_in(cues, seed) == []
+}

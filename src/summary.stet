@@ -1,0 +1,135 @@
+// Measures a run for its report: each group's orders, pauses, calls and copied changes.
+import ./plan { GroupId }
+import ./protocol { Call, Event, Message, Order, Reading, Setup }
+import ./replica { Side }
+import ./world { Happening }
+
+pub type Ending = moved | called_off | restarted
+
+// The time from when an owner stopped taking calls until either system took them again.
+pub data Pause {
+  owner: Side,
+  began: Duration,
+  running_calls: Size,
+  handover: Handover? = none,
+  end: (Duration, Ending)? = none,
+  // The calls that overlapped the pause and took longer than usual, and the most that one lost.
+  late_calls: Size = 0,
+  worst_delay: Duration = 0s,
+}
+
+pub data Handover { at: Duration, uncopied_changes: Size, times_sent: Size = 0 }
+
+// The reads of one table that missed a change, and the most changes that one missed.
+pub data Lag { reads: Size = 0, worst: Size = 0 }
+
+pub data GroupSummary {
+  owner: Side = :legacy,
+  orders: List<(Duration, Order)> = [],
+  pauses: List<Pause> = [],
+  answered: Size = 0,
+  cut_off: Size = 0,  // Their routers crashed before they were answered.
+  turned_away: Size = 0,
+  changes: Size = 0,
+  copied_to: [Size; 2] = [0, 0],  // By side.
+  copies_received: Size = 0,      // This includes repeats.
+  lags: Map<Text, Lag> = Map(),
+}
+
+pub type Summary {
+  pub readonly groups: List<GroupSummary>,
+  arrival_times: Map<Call, Duration> = Map(),
+  rows_written: Map<Text, Int> = Map(),
+}
+
+pub fn Summary.new(setup: Setup) -> Summary {
+  Summary { groups: List.filled(setup.plan.groups.size, GroupSummary {}) }
+}
+
+pub fn Summary.observe(edit self, setup: Setup, now: Duration, happening: Happening) {
+  group_of = setup.plan.group_of
+  match happening {
+    :arrived(call) => @arrival_times[call] = now
+    :turned_away(function) => @groups[group_of[function]].turned_away += 1
+    :crashed(:router(router)) => for call in @arrival_times.keys()
+        .filter(call => call.router == router) {
+      @arrival_times.swap_remove(call)
+      @groups[group_of[call.function]].cut_off += 1
+    }
+    :sent(envelope, arrivals) => @groups[envelope.group].count_sent(envelope.message, arrivals.size)
+    :missed(envelope) => @groups[envelope.group].copies_received -= changes_in(envelope.message)
+    :noted(_, group, :ran(call, readings)) => @count_run(setup, group, call, readings)
+    :noted(_, group, :answered(call)) => if @arrival_times.swap_remove(call) is some(arrived) {
+      usual = setup.plan.functions[call.function].takes + setup.latency * 2
+      @groups[group].count_answer(arrived, now - arrived - usual)
+    }
+    :noted(_, group, :ordered(order)) => @groups[group].orders.push((now, order))
+    :noted(:system(side), group, event) => @groups[group].follow_system(now, side, event)
+    else => {}
+  }
+}
+
+fn Summary.count_run(edit self, setup: Setup, group: GroupId, call: Call, readings: [Reading]) {
+  for reading in readings {
+    missed = (@rows_written.get(reading.name) else 0) - reading.rows
+    if missed > 0 {
+      edit lag = @groups[group].lags.get_or_insert(reading.name, Lag {})
+      lag = Lag { reads: lag.reads + 1, worst: max(lag.worst, missed) }
+    }
+  }
+
+  writes = setup.plan.functions[call.function].writes
+  for name in writes { @rows_written.increment(name) }
+  if not writes.is_empty() { @groups[group].changes += 1 }
+}
+
+fn changes_in(message: Message) -> Size {
+  :entries(shipments) = message else return 0
+  shipments.count(shipment => shipment.entry.action is :change(_))
+}
+
+fn GroupSummary.count_sent(edit self, message: Message, copies: Size) {
+  @copies_received += changes_in(message) * copies
+  :entries(shipments) = message else return
+  last = shipments.last() else return
+  edit pause = @pauses.last() else return
+  is_its_handover = last.entry.action is :handover(_) and last.entry.author == pause.owner
+  if is_its_handover and pause.end is none {
+    if edit pause.handover is some(handover) { handover.times_sent += 1 }
+  }
+}
+
+fn GroupSummary.count_answer(edit self, arrived: Duration, delay: Duration) {
+  @answered += 1
+  if delay == 0s { return }
+  for at in reverse 0..@pauses.size {
+    edit pause = @pauses[at]
+    if pause.end is some((ended, _)) and ended < arrived { break }
+    pause.late_calls += 1
+    pause.worst_delay = max(pause.worst_delay, delay)
+  }
+}
+
+fn GroupSummary.follow_system(edit self, now: Duration, side: Side, event: Event) {
+  match event {
+    :applied(entry) => if entry.action is :change(_) { @copied_to[Int(side)] += 1 }
+    :draining(running_calls) => @pauses.push(Pause { owner: side, began: now, running_calls })
+    :handed_over => {
+      uncopied_changes = @changes - @copied_to.sum()
+      edit pause = @pauses.last() else panic("a handover follows a drain")
+      pause.handover = Handover { at: now, uncopied_changes }
+    }
+    :took_over => {
+      @owner = side
+      @end_pause(now, :moved)
+    }
+    :called_off => @end_pause(now, :called_off)
+    :reopened => @end_pause(now, :restarted)
+    else => {}
+  }
+}
+
+fn GroupSummary.end_pause(edit self, now: Duration, ending: Ending) {
+  edit pause = @pauses.last() else return
+  if pause.end is none { pause.end = (now, ending) }
+}

@@ -1,0 +1,55 @@
+// Each figure here was worked out by hand. A message takes 5ms, and a call of f takes 100ms.
+import ./script
+
+fn groups_after(cues: Str) -> List<GroupSummary> {
+  parsed = script.parse("function f writes t takes 100ms\nfunction g reads t\n{cues}")
+  var summary = Summary(parsed.setup)
+  _ = world.play(parsed, 1, (now, happening) => summary.observe(parsed.setup, now, happening))
+  summary.groups
+}
+
+// The call runs from 5ms to 105ms, and the drain starts at 25ms.
+const busy_move = "at 0ms call f via r1\nat 10ms move f\n"
+
+test "a pause lasts through the drain and the handover, and delays the calls that it holds" {
+  group = groups_after("{busy_move}at 40ms call f")[0]
+  expect group.pauses == [
+    Pause {
+      owner: :legacy,
+      began: 25ms,
+      running_calls: 1,
+      handover: Handover { at: 105ms, uncopied_changes: 1, times_sent: 1 },
+      end: (110ms, :moved),
+      late_calls: 1,
+      worst_delay: 75ms,
+    },
+  ]
+
+  expect group.owner == :modern and group.answered == 2
+  expect group.copied_to == [1, 1] and group.copies_received == 2
+}
+
+test "a handover is sent until the new system is back" {
+  group = groups_after("{busy_move}at 100ms crash new for 100ms")[0]
+  expect group.pauses[0].handover?.times_sent == 3 and group.pauses[0].end == (210ms, :moved)
+  expect group.copies_received == 1
+}
+
+test "a retreat or a restart ends a pause without a move" {
+  expect groups_after("{busy_move}at 50ms retreat f")[0].pauses.map(pause => pause.end)
+    == [(55ms, :called_off)]
+  expect groups_after("{busy_move}at 50ms crash old for 10ms")[0].pauses.map(pause => pause.end)
+    == [(60ms, :restarted), (75ms, :moved)]
+}
+
+test "a call that a router's crash cuts off may still make its change" {
+  group = groups_after("{busy_move}at 50ms crash r1 for 10ms\nat 55ms call f via r1")[0]
+  expect (group.answered, group.cut_off, group.turned_away, group.changes) == (0, 1, 1, 1)
+}
+
+test "a plain read lags while the systems are cut apart" {
+  groups = groups_after(
+    "at 0s move g\nat 1s lose 100% between old new for 1s\nat 1s call f f\nat 1.5s call g"
+  )
+  expect groups[1].lags.get("t") == Lag { reads: 1, worst: 2 }
+}

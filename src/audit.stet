@@ -10,6 +10,7 @@ pub table Rule | text: Str {
   one_writer   | "No table had two writing systems at once"
   together     | "Functions only ran where their group was"
   current      | "Reads that had to be current saw every change"
+  local        | "Other reads saw every change that had reached their system"
   copied_once  | "Each copied change was applied once, and none echoed"
   made_once    | "No call's change was lost or made twice"
   settles      | "Every pause ended, and every group is where it was last ordered"
@@ -21,6 +22,7 @@ pub type Audit {
   now: Duration = 0s,
   groups: List<Custody>,
   rows: Map<Text, List<CallId>> = Map(),
+  rows_held: Map<(Side, Text), Int> = Map(),
   made_by: Map<CallId, Side> = Map(),
   copied: Set<CallId> = Set(),
   unanswered: Set<Call> = Set(),
@@ -71,6 +73,8 @@ fn Audit.observe_system(edit self, plan: Plan, side: Side, group: GroupId, event
       if not @copied.add(change.call) or @source_of(entry) != other(side) {
         @flag(:copied_once, "{side.text} applied call {Int(change.call)} again")
       }
+
+      for name in change.tables { @rows_held.increment((side, name)) }
     }
     :draining(_) => @groups[group].is_paused = true
     :called_off | :reopened => @groups[group].is_paused = false
@@ -98,6 +102,12 @@ fn Audit.check_reads(edit self, plan: Plan, side: Side, call: Call, readings: [R
       @flag(:current, "{function.name} saw a stale copy of {name}")
     }
   }
+
+  for name in function.reads {
+    if not readings.has(Reading { name, rows: @rows_held.get((side, name)) else 0 }) {
+      @flag(:local, "{function.name} didn't see what {side.text} holds of {name}")
+    }
+  }
 }
 
 fn Audit.check_writes(edit self, plan: Plan, side: Side, call: Call) {
@@ -110,6 +120,7 @@ fn Audit.check_writes(edit self, plan: Plan, side: Side, call: Call) {
     }
 
     @rows.get_or_insert(name, []).push(call.id)
+    @rows_held.increment((side, name))
   }
 }
 

@@ -3,6 +3,7 @@
 // When the team wants a group elsewhere, its owner lets the other system catch up, stops taking
 // calls, waits for those that are running, and hands over. A retreat is the same move the other
 // way.
+import ./plan { GroupId, Plan }
 import ./protocol { BackendTimer, Call, Message, Node, Order, Outbox, Reading, Setup }
 import ./replica { CallId, Change, Replica, Shipment, Side, other }
 
@@ -49,7 +50,19 @@ pub fn Backend.receive(edit self, setup: Setup, from: Node, message: Message, ed
   @ship_news(setup, edit out)
 }
 
-pub fn Backend.wake(edit self, setup: Setup, timer: BackendTimer, edit out: Outbox) {
+// This takes all of a system's groups, since a call may read tables that move with other groups.
+pub fn wake(
+  edit system: [Backend],
+  group: GroupId,
+  setup: Setup,
+  timer: BackendTimer,
+  edit out: Outbox,
+) {
+  if timer is :call_ends(call) { out.note(:ran(call, read_tables(system, setup.plan, call))) }
+  system[group].wake(setup, timer, edit out)
+}
+
+fn Backend.wake(edit self, setup: Setup, timer: BackendTimer, edit out: Outbox) {
   match timer {
     :call_ends(call) => @finish_call(setup, call, edit out)
     :batch_overdue(number) => if @memory.awaited?.number == number { @probe(setup, edit out) }
@@ -94,13 +107,19 @@ fn Backend.start_call(edit self, setup: Setup, call: Call, edit out: Outbox) {
   }
 }
 
+fn read_tables(system: [Backend], plan: Plan, call: Call) -> List<Reading> {
+  function = plan.functions[call.function]
+  (function.tied_tables() + function.reads).map(name => match plan.group_of_table.get(name) {
+    some(group) => Reading { name, rows: system[group].replica.rows(name).size }
+    none => Reading { name, rows: 0 }  // No function writes it.
+  })
+}
+
 // A call does all of its reading and writing as it ends, in one transaction.
 fn Backend.finish_call(edit self, setup: Setup, call: Call, edit out: Outbox) {
   require @replica.is_owner()
 
   function = setup.plan.functions[call.function]
-  used = function.tied_tables() + function.reads
-  out.note(:ran(call, used.map(name => Reading { name, rows: @replica.rows(name).size })))
   if not function.writes.is_empty() {
     @replica.write(Change { call: call.id, tables: function.writes })
   }

@@ -13,47 +13,63 @@ pub type Input =
   | order(target: Side)
   | restart
 
-pub type Cluster { groups: List<GroupState> }
-data GroupState { orders: Orders, routers: List<Router>, backends: [Backend; 2] }
+// Each node has a list with its state for each group.
+pub type Cluster { console: List<Orders>, routers: List<List<Router>>, systems: [List<Backend>; 2] }
 
 pub fn Cluster.new(setup: Setup) -> Cluster {
-  first = GroupState {
-    orders: Orders(),
-    routers: List.filled(setup.routers.size, Router()),
-    backends: [Backend(:legacy), Backend(:modern)],
+  groups = setup.plan.groups.size
+  Cluster {
+    console: List.filled(groups, Orders()),
+    routers: List.filled(setup.routers.size, List.filled(groups, Router())),
+    systems: [List.filled(groups, Backend(:legacy)), List.filled(groups, Backend(:modern))],
   }
-
-  Cluster { groups: List.filled(setup.plan.groups.size, first) }
 }
 
 pub fn Cluster.replica(self, group: GroupId, side: Side) -> read Replica {
-  @groups[group].backends[Int(side)].replica
+  @systems[Int(side)][group].replica
 }
 
 pub fn Cluster.handle(edit self, setup: Setup, node: Node, group: GroupId, input: Input) -> Outbox {
   var out = Outbox {}
-  edit state = @groups[group]
   match node {
-    :console => match input {
-      :order(target) => state.orders.issue(setup, target, edit out)
-      :message(:system(from), :noted(number)) => state.orders.confirm(from, number)
-      :timer(:order_overdue(number)) => state.orders.repeat(setup, number, edit out)
-      else => panic("the console was given another node's input")
-    }
-    :router(id) => match input {
-      :call(call) => state.routers[id].dispatch(setup, call, edit out)
-      :message(:system(from), message) => state.routers[id].receive(setup, from, message, edit out)
-      :timer(:router(timer)) => state.routers[id].wake(setup, timer, edit out)
-      :restart => state.routers[id] = Router.restarted()
-      else => panic("a router was given another node's input")
-    }
-    :system(side) => match input {
-      :message(from, message) => state.backends[Int(side)].receive(setup, from, message, edit out)
-      :timer(:backend(timer)) => state.backends[Int(side)].wake(setup, timer, edit out)
-      :restart => state.backends[Int(side)].restart(setup, edit out)
-      else => panic("a system was given another node's input")
-    }
+    :console => give_console(edit @console[group], setup, input, edit out)
+    :router(id) => give_router(edit @routers[id][group], setup, input, edit out)
+    :system(side) => give_system(edit @systems[Int(side)], group, setup, input, edit out)
   }
 
   out
+}
+
+fn give_console(edit orders: Orders, setup: Setup, input: Input, edit out: Outbox) {
+  match input {
+    :order(target) => orders.issue(setup, target, edit out)
+    :message(:system(from), :noted(number)) => orders.confirm(from, number)
+    :timer(:order_overdue(number)) => orders.repeat(setup, number, edit out)
+    else => panic("the console was given another node's input")
+  }
+}
+
+fn give_router(edit router: Router, setup: Setup, input: Input, edit out: Outbox) {
+  match input {
+    :call(call) => router.dispatch(setup, call, edit out)
+    :message(:system(from), message) => router.receive(setup, from, message, edit out)
+    :timer(:router(timer)) => router.wake(setup, timer, edit out)
+    :restart => router = Router.restarted()
+    else => panic("a router was given another node's input")
+  }
+}
+
+fn give_system(
+  edit system: [Backend],
+  group: GroupId,
+  setup: Setup,
+  input: Input,
+  edit out: Outbox,
+) {
+  match input {
+    :message(from, message) => system[group].receive(setup, from, message, edit out)
+    :timer(:backend(timer)) => backend.wake(edit system, group, setup, timer, edit out)
+    :restart => system[group].restart(setup, edit out)
+    else => panic("a system was given another node's input")
+  }
 }

@@ -53,3 +53,8 @@ test "a plain read lags while the systems are cut apart" {
   )
   expect groups[1].lags.get("t") == Lag { reads: 1, worst: 2 }
 }
+
+test "a plain read sees another group's changes, in the same system or once they're copied" {
+  cues = each("", "at 0s move g", "at 0s move f")
+  expect groups_after("{cues}\nat 1s call f\nat 2s call g")[1].lags.is_empty()
+}

@@ -1,14 +1,24 @@
 import cli
 import io
 import system
+import ./audit { Audit }
 import ./plan_report
+import ./run_report
 import ./script { Script, ScriptError }
+import ./summary { Summary }
+import ./world
 
 // Simulates moving an application's functions from an old system to a new one.
 type Command =
-  | plan(script: cli.FileOrDash)  // show which functions have to move together, and why
+  | plan(script: cli.FileOrDash)             // show which functions have to move together, and why
+  | run(script: cli.FileOrDash, RunOptions)  // play the script, and explain each group's pauses
+
+data RunOptions {
+  seed: Int = 1,  // decides which messages the faults hit
+}
 
 Command is cli.Cli
+RunOptions is cli.Cli
 
 fn load(file: cli.FileOrDash) -> Script {
   reader = io.reader_or_stdin(file.path())
@@ -23,7 +33,22 @@ fn execute(command: Command) -> u8 {
       print(plan_report.describe_plan(load(file).setup.plan))
       0
     }
+    :run(file, options) => if run(load(file), options) { 0 } else { 1 }
   }
+}
+
+// Returns whether every rule held.
+fn run(script: Script, options: RunOptions) -> Bool {
+  setup = script.setup
+  var audit = Audit(setup.plan), summary = Summary(setup)
+  cluster = world.play(script, options.seed, (now, happening) => {
+    audit.observe(setup.plan, now, happening)
+    summary.observe(setup, now, happening)
+  })
+
+  audit.finish(setup.plan, cluster)
+  print(run_report.describe_run(script, options.seed, summary, audit))
+  audit.breaches.is_empty()
 }
 
 fn print(text: Str) {

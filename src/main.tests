@@ -46,3 +46,81 @@ test "a bad command line, file or script exits with 2" with scenarios {
       == CommandResult { exit_code: 2, stderr: "cutover: line 2: there's no function 'f'\n" }
   })
 }
+
+const every_ending = """
+  function pay writes ledger takes 100ms
+  function audit current ledger
+  at 0ms call pay via r1
+  at 10ms move pay
+  at 40ms call pay
+  at 100ms crash new for 100ms
+  at 500ms move pay audit
+  at 1s call pay via r1
+  at 1010ms retreat pay audit
+  at 1030ms crash r1 for 10ms
+  at 1035ms call pay via r1
+  at 1050ms move pay audit
+  at 2s call audit
+  at 2010ms retreat pay audit
+  at 2015ms call pay
+  at 2030ms crash new for 10ms
+  """
+
+const every_ending_report = """
+  2 functions in 1 group, played with seed 1
+
+  Group 1: pay, audit
+    Tables that move with it
+      ledger  written by pay; needed current by audit
+    Orders and pauses
+      10ms    move pay, which takes 1 other function along
+      25ms    paused for 185ms, until new took over and began copying to old
+              - 80ms to drain 1 running call
+              - 105ms to hand over, in 3 tries, with 1 change left to copy
+              - meanwhile: at 100ms crash new for 100ms
+              - 1 call was late, by up to 175ms
+      500ms   move pay audit, which changes nothing for this group
+      1.01s   retreat pay audit
+      1.025s  paused for 30ms, until a later order kept it on new
+              - the drain of 1 running call was cut short
+              - no call was late
+      1.05s   move pay audit
+      2.01s   retreat pay audit
+      2.025s  paused for 15ms, until new restarted and took calls again
+              - the drain of 1 running call was cut short
+              - meanwhile: at 2.03s crash new for 10ms
+              - 1 call was late, by up to 150ms
+      2.05s   paused for 5ms, until old took over and began copying to new
+              - there were no calls to drain
+              - 5ms to hand over, in 1 try, with 0 changes left to copy
+              - 1 call was late, by up to 150ms
+    In the end
+      runs on  old
+      calls    4 answered, 1 cut off by a router's crash, 1 turned away
+      changes  2 copied to new, 2 to old, 2 repeats ignored
+
+  Checks
+    ok  No table had two writing systems at once
+    ok  Functions only ran where their group was
+    ok  Reads that had to be current saw every change
+    ok  Other reads saw every change that had reached their system
+    ok  Each copied change was applied once, and none echoed
+    ok  No call's change was lost or made twice
+    ok  Every pause ended, and every group is where it was last ordered
+
+  """
+
+test "run explains each way that a pause can end" with scenarios {
+  with_tool(() => {
+    expect run_command("run -", input: every_ending)
+      == CommandResult { stdout: every_ending_report }
+  })
+}
+
+test "a seed repeats its run, and another seed gives another" with scenarios {
+  with_tool(() => {
+    first = run_command("run shop --seed 7")
+    expect first.exit_code == 0 and run_command("run shop --seed 7") == first
+    expect run_command("run shop --seed 8").stdout.lines()[1..] != first.stdout.lines()[1..]
+  })
+}

@@ -53,6 +53,11 @@ pub fn Plan.new(take functions: List<Function>) -> Plan {
   Plan { functions, group_of, groups, group_of_table }
 }
 
+// The groups that have to move if these functions do.
+pub fn Plan.groups_with(self, functions: [FunctionId]) -> Set<GroupId> {
+  Set.of(functions.map(id => @group_of[id]))
+}
+
 spec fn is_tied(function: Function, name: Text) -> Bool {
   function.writes.has(name) or function.current.has(name)
 }

@@ -65,7 +65,8 @@ fn describe_source(plan: Plan, name: Text) -> Text {
   "moves with group {group + 1}, so it may lag"
 }
 
-fn section(title: Str, rows: [List<Text>]) -> Text {
+// A title and a table under it, or nothing if there are no rows.
+pub fn section(title: Str, rows: [List<Text>]) -> Text {
   if rows.is_empty() { return "" }
   "  {title}\n" + unicode.format_table(rows, []).lines().map(line => "    {line}\n").join("")
 }

@@ -1,7 +1,8 @@
 // Measures a run for its report: each group's orders, pauses, calls and copied changes.
 import ./plan { GroupId }
-import ./protocol { Call, Event, Message, Order, Reading, Setup }
+import ./protocol { Call, Event, Message, Reading, Setup }
 import ./replica { Side }
+import ./script { Cue }
 import ./world { Happening }
 
 pub type Ending = moved | called_off | restarted
@@ -25,7 +26,7 @@ pub data Lag { reads: Size = 0, worst: Size = 0 }
 
 pub data GroupSummary {
   owner: Side = :legacy,
-  orders: List<(Duration, Order)> = [],
+  orders: List<Cue> = [],
   pauses: List<Pause> = [],
   answered: Size = 0,
   cut_off: Size = 0,  // Their routers crashed before they were answered.
@@ -49,6 +50,9 @@ pub fn Summary.new(setup: Setup) -> Summary {
 pub fn Summary.observe(edit self, setup: Setup, now: Duration, happening: Happening) {
   group_of = setup.plan.group_of
   match happening {
+    :cue(cue) => if cue.act is :order(functions, _) {
+      for group in setup.plan.groups_with(functions) { @groups[group].orders.push(cue) }
+    }
     :arrived(call) => @arrival_times[call] = now
     :turned_away(function) => @groups[group_of[function]].turned_away += 1
     :crashed(:router(router)) => for call in @arrival_times.keys()
@@ -63,7 +67,6 @@ pub fn Summary.observe(edit self, setup: Setup, now: Duration, happening: Happen
       usual = setup.plan.functions[call.function].takes + setup.latency * 2
       @groups[group].count_answer(arrived, now - arrived - usual)
     }
-    :noted(_, group, :ordered(order)) => @groups[group].orders.push((now, order))
     :noted(:system(side), group, event) => @groups[group].follow_system(now, side, event)
     else => {}
   }

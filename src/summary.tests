@@ -1,5 +1,4 @@
 // Each figure here was worked out by hand. A message takes 5ms, and a call of f takes 100ms.
-import ./script
 
 fn groups_after(cues: Str) -> List<GroupSummary> {
   parsed = script.parse("function f writes t takes 100ms\nfunction g reads t\n{cues}")

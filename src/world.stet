@@ -89,7 +89,7 @@ fn World.follow_cue(edit self, setup: Setup, cue: Cue) {
   @happenings.push(:cue(cue))
   match cue.act {
     :call(traffic) => @make_calls(setup, traffic, 1)
-    :order(functions, target) => for group in Set.of(functions.map(id => setup.plan.group_of[id])) {
+    :order(functions, target) => for group in setup.plan.groups_with(functions) {
       @give(setup, :console, group, :order(target))
     }
     :crash(node, lasts) => @crash(node, @now + lasts)

@@ -1,0 +1,156 @@
+// Explains a run: what each group was told to do, why it paused, and whether the rules held.
+import ./audit { Audit, Rule }
+import ./plan { FunctionId, GroupId }
+import ./plan_report
+import ./replica { Side, other }
+import ./script { Cue, Script }
+import ./summary { Ending, GroupSummary, Pause, Summary }
+
+pub fn describe_run(script: Script, seed: Int, summary: Summary, audit: Audit) -> Text {
+  plan = script.setup.plan
+  var text = "{plan_report.headline(plan)}, played with seed {seed}\n"
+  for id, group in summary.groups {
+    text += "\n{plan_report.describe_group(plan, id)}"
+    text += plan_report.section("Orders and pauses", timeline(script, id, group))
+    text += plan_report.section("In the end", totals(group))
+  }
+
+  "{text}\n{verdicts(audit)}"
+}
+
+fn verdicts(audit: Audit) -> Text {
+  var text = "Checks\n"
+  for rule in Rule.all {
+    text += if audit.breaches.get(rule) is some(breach) {
+      "  BROKEN  {rule.text}: {breach}\n"
+    } else {
+      "  ok  {rule.text}\n"
+    }
+  }
+
+  text
+}
+
+data Item { at: Duration, title: Text, details: List<Text> = [] }
+
+fn timeline(script: Script, id: GroupId, group: GroupSummary) -> List<List<Text>> {
+  var items = describe_orders(script.setup.plan.groups[id].functions, group.orders)
+  for pause in group.pauses { items.push(describe_pause(script.cues, pause)) }
+  items.sort_by(item => item.at)
+
+  var rows = List<List<Text>>()
+  for item in items {
+    rows.push(["{item.at}", item.title])
+    for detail in item.details { rows.push(["", "- {detail}"]) }
+  }
+
+  rows
+}
+
+fn describe_orders(members: [FunctionId], orders: [Cue]) -> List<Item> {
+  var items = List<Item>(), last_target = Side.legacy
+  for cue in orders {
+    :order(named, target) = cue.act else panic("a summary only lists the cues that are orders")
+    unnamed = members.count(id => not named.has(id))
+    var title = cue.text
+    if target == last_target {
+      title += ", which changes nothing for this group"
+    } else if unnamed > 0 {
+      title += ", which takes {unnamed.with_noun("other function", "other functions")} along"
+    }
+
+    items.push(Item { at: cue.at, title })
+    last_target = target
+  }
+
+  items
+}
+
+fn describe_pause(cues: [Cue], pause: Pause) -> Item {
+  (ended, ending) = pause.end
+    else return Item { at: pause.began, title: "paused, and never resumed" }
+  var details = describe_stages(pause, ended)
+  for cue in cues {
+    if disturbs_systems(cue, pause.began, ended) {
+      details.push("meanwhile: at {cue.at} {cue.text}")
+    }
+  }
+
+  late_calls = pause.late_calls.with_noun("call was", "calls were")
+  details.push(
+    if pause.late_calls == 0 {
+      "no call was late"
+    } else {
+      "{late_calls} late, by up to {pause.worst_delay}"
+    }
+  )
+  Item {
+    at: pause.began,
+    title: "paused for {ended - pause.began}, {describe_ending(ending, pause.owner)}",
+    details,
+  }
+}
+
+fn describe_ending(ending: Ending, owner: Side) -> Text {
+  heir = other(owner)
+  match ending {
+    :moved => "until {heir.text} took over and began copying to {owner.text}"
+    :called_off => "until a later order kept it on {owner.text}"
+    :restarted => "until {owner.text} restarted and took calls again"
+  }
+}
+
+fn describe_stages(pause: Pause, ended: Duration) -> List<Text> {
+  running = pause.running_calls.with_noun("running call", "running calls")
+  handover = pause.handover else return ["the drain of {running} was cut short"]
+  drain = if pause.running_calls == 0 {
+    "there were no calls to drain"
+  } else {
+    "{handover.at - pause.began} to drain {running}"
+  }
+
+  changes = handover.uncopied_changes.with_noun("change", "changes")
+  tries = handover.times_sent.with_noun("try", "tries")
+  [drain, "{ended - handover.at} to hand over, in {tries}, with {changes} left to copy"]
+}
+
+// Whether a system was down, or the link between the two was faulty, at some time in this span.
+fn disturbs_systems(cue: Cue, from: Duration, to: Duration) -> Bool {
+  lasts = match cue.act {
+    :crash(:system(_), span) => span
+    :fault(fault, span)
+      if Side.all.any(side => fault.links.covers(:system(side), :system(other(side)))) => span
+    else => return false
+  }
+
+  cue.at < to and from < cue.at + lasts
+}
+
+fn totals(group: GroupSummary) -> List<List<Text>> {
+  var calls = "{group.answered.with_commas()} answered"
+  if group.cut_off > 0 {
+    calls += ", {group.cut_off.with_commas()} cut off by a router's crash"
+  }
+
+  if group.turned_away > 0 { calls += ", {group.turned_away.with_commas()} turned away" }
+
+  to_new = group.copied_to[Int(Side.modern)]
+  to_old = group.copied_to[Int(Side.legacy)]
+  repeats = group.copies_received - to_new - to_old
+  var changes = "{to_new.with_commas()} copied to new, {to_old.with_commas()} to old"
+  if repeats > 0 {
+    changes += ", {repeats.with_noun("repeat", "repeats")} ignored"
+  }
+
+  var rows: List<List<Text>> = [
+    ["runs on", group.owner.text],
+    ["calls", calls],
+    ["changes", changes],
+  ]
+  for name, lag in group.lags {
+    reads = lag.reads.with_noun("read", "reads")
+    rows.push(["lag", "{reads} of {name}, by up to {lag.worst.with_noun("change", "changes")}"])
+  }
+
+  rows
+}

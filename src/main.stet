@@ -6,6 +6,7 @@ import ./plan_report
 import ./run_report
 import ./script { Script, ScriptError }
 import ./summary { Summary }
+import ./trace_report
 import ./world
 
 // Simulates moving an application's functions from an old system to a new one.
@@ -15,6 +16,7 @@ type Command =
 
 data RunOptions {
   seed: Int = 1,  // decides which messages the faults hit
+  trace: Bool,    // print every step before the report
 }
 
 Command is cli.Cli
@@ -42,11 +44,13 @@ fn run(script: Script, options: RunOptions) -> Bool {
   setup = script.setup
   var audit = Audit(setup.plan), summary = Summary(setup)
   cluster = world.play(script, options.seed, (now, happening) => {
+    if options.trace { Console.print(trace_report.line(setup, now, happening)) }
     audit.observe(setup.plan, now, happening)
     summary.observe(setup, now, happening)
   })
 
   audit.finish(setup.plan, cluster)
+  if options.trace { Console.print("") }
   print(run_report.describe_run(script, options.seed, summary, audit))
   audit.breaches.is_empty()
 }

@@ -124,3 +124,39 @@ test "a seed repeats its run, and another seed gives another" with scenarios {
     expect run_command("run shop --seed 8").stdout.lines()[1..] != first.stdout.lines()[1..]
   })
 }
+
+const lost_order = """
+  routers r
+  function f
+  at 0ms lose 100% to new for 1ms
+  at 0ms move f
+  """
+
+const lost_order_trace: List<Text> = [
+  "     0ms  script: lose 100% to new for 1ms",
+  "     0ms  script: move f",
+  "     0ms  group 1: console issues order 1",
+  "     0ms  group 1: console -> old: order 1, run on new (due at 5ms)",
+  "     0ms  group 1: console -> new: order 1, run on new (lost)",
+  "     5ms  group 1: old -> console: has order 1 (due at 10ms)",
+  "     5ms  group 1: old -> new: are you level? (due at 10ms)",
+  "    10ms  group 1: new -> old: has 0 entries (due at 15ms)",
+  "    15ms  group 1: old stops taking calls, with 0 running",
+  "    15ms  group 1: old -> r: paused (due at 20ms)",
+  "    15ms  group 1: old gives up the group",
+  "    15ms  group 1: old -> new: 1 entry, from entry 1 (due at 20ms)",
+  "    20ms  group 1: new applies the handover for order 1",
+  "    20ms  group 1: new takes over",
+  "    20ms  group 1: new -> r: serving (due at 25ms)",
+  "    20ms  group 1: new -> old: has 1 entry (due at 25ms)",
+  "    50ms  group 1: console -> new: order 1, run on new (due at 55ms)",
+  "    55ms  group 1: new -> console: has order 1 (due at 60ms)",
+]
+
+test "--trace prints every step, and then the same report" with scenarios {
+  with_tool(() => {
+    report = run_command("run -", input: lost_order).stdout
+    expect run_command("run - --trace", input: lost_order)
+      == CommandResult { stdout: "{lost_order_trace.join("\n")}\n\n{report}" }
+  })
+}

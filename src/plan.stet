@@ -7,10 +7,12 @@ pub type FunctionId = Size
 // A position in a plan's list of groups.
 pub type GroupId = Size
 
+pub type DistinctNames = List<Text> where every at, name in it { not it[..at].has(name) }
+
 // A business function, and the names of the tables that it uses.
 pub data Function {
   name: Text,
-  writes: List<Text> = [],
+  writes: DistinctNames = [],
   current: List<Text> = [],  // These reads have to see every change.
   reads: List<Text> = [],    // These can make do with a copy that lags.
   takes: Duration = 20ms,

@@ -5,6 +5,7 @@
 // group until it has every change, and from then on the copying runs the other way.
 //
 // Each method that edits a Replica stands for one database transaction.
+import ./plan { DistinctNames }
 
 pub table Side | text: Str {
   legacy       | "old"
@@ -20,8 +21,7 @@ pub type CallId = distinct Int
 
 // A call adds one row to each table that it writes. The row is just the call's id, so a change that
 // was applied twice would show.
-pub data Change { call: CallId, tables: List<Text> }
-  where every at, name in tables { not tables[..at].has(name) }
+pub data Change { call: CallId, tables: DistinctNames }
 
 // A handover holds the number of the team's order that it carries out.
 pub type Action = change(Change) | handover(order: Size)

@@ -12,3 +12,26 @@ awk 'BEGIN {
 }' > wide
 "$PROGRAM" plan wide > out
 expect_line '5,000 functions in 500 groups'
+
+# Each of them is called and moved, on a lossy network. A broken rule would exit with 1.
+awk 'BEGIN {
+  for (i = 0; i < 5000; i++) print "at " i "ms call f" i "\nat " i "ms move f" i
+  print "at 0s lose 20% for 5s\nat 1s crash new for 2s"
+}' >> wide
+"$PROGRAM" run wide > out
+test "$(grep -c 'runs on  new' out)" = 500
+
+# One group takes 100,000 calls, and has a long backlog to copy before it can move.
+"$PROGRAM" run - > out <<'END'
+function pay writes ledger balances
+at 0s call pay every 1ms for 100s
+at 0s lose 10% for 100s
+at 0s delay 100ms for 100s
+at 10s crash new for 30s
+at 20s move pay
+at 50s crash new for 10s
+at 55s retreat pay
+END
+expect_line '    calls    100,000 answered'
+expect_line '    runs on  old'
+test "$(grep -c 'took over' out)" = 2

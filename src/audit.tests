@@ -1,6 +1,7 @@
 // The real nodes break no rule, so these histories are made up, to show that the audit would
 // notice.
 import ./helpers { call, new_system, old_system, shop }
+import ./plan { Function }
 import ./protocol { Node, Order }
 import ./replica { Change, Replica }
 
@@ -61,4 +62,16 @@ test "unfinished work is noticed" {
   expect broken_at_end([:noted(old_system, 0, :draining(0))]) == [:settles]
   expect broken_at_end([:noted(:console, 0, :ordered(Order { number: 1, target: :modern }))])
     == [:settles]
+}
+
+test "a plain read that isn't what its system holds is noticed" {
+  plan = Plan([Function { name: "browse", reads: ["orders"] }])
+  var audit = Audit(plan)
+  audit.observe(plan, 1s, ran(old_system, 1, 3))
+  expect audit.breaches.keys() == [:local]
+}
+
+test "a second answer is noticed" {
+  answer: Happening = :noted(:router(0), 0, :answered(call(1)))
+  expect broken_by([:arrived(call(1)), ran(old_system, 1, 0), answer, answer]) == [:made_once]
 }

@@ -1,7 +1,9 @@
 // Plays whole scripts with many faults, and has the audit check every rule on each.
 import random
 import ./audit { Audit }
+import ./run_report
 import ./script
+import ./summary { Summary }
 import ./world
 
 // Three groups: a chain of three functions, one writer, and one function that only reads.
@@ -14,16 +16,23 @@ const functions = """
 
   """
 
+// It also expects the report to account for every call, change and pause.
 fn breaches_in(cues: Str, seed: Int) -> List<Text> {
   parsed = script.parse(functions + cues)
   plan = parsed.setup.plan
-  var checker = Audit(plan)
+  var checker = Audit(plan), figures = Summary(parsed.setup), calls = 0
   cluster = world.play(parsed, seed, (now, happening) => {
     if now > 10s { panic("the run should have settled by now:\n{cues}") }
+    if happening is :arrived(_) { calls += 1 }
     checker.observe(plan, now, happening)
+    figures.observe(parsed.setup, now, happening)
   })
 
   checker.finish(plan, cluster)
+  expect figures.groups.sum(group => group.answered + group.cut_off) == calls
+  expect figures.groups.all(group => group.copied_to.sum() == group.changes)
+  report = run_report.describe_run(parsed, seed, figures, checker)
+  expect report.count("paused for") == figures.groups.sum(group => group.pauses.size)
   checker.breaches.values().map(breach => "{breach}, in:\n{cues}")
 }
 

@@ -57,3 +57,10 @@ test "a plain read sees another group's changes, in the same system or once they
   cues = each("", "at 0s move g", "at 0s move f")
   expect groups_after("{cues}\nat 1s call f\nat 2s call g")[1].lags.is_empty()
 }
+
+test "a backlog is copied before the pause, and not during it" {
+  pauses =
+    groups_after("at 0s call f every 10ms for 2s\nat 0s crash new for 3s\nat 1s move f")[0].pauses
+  expect pauses.size == 1 and pauses[0].began > 3s
+  expect pauses[0].handover?.uncopied_changes == 0
+}

@@ -13,3 +13,25 @@
 4. A copied change is applied once, and is never sent back to the system that made it.
 5. No call's change is lost or made twice, whatever is retried, moved or moved back.
 6. Once the faults are over, every pause ends, and each group is where the team last ordered it.
+
+## Other rules
+- A call reads and writes at the instant that it ends, and adds one row to each table that it writes.
+- A call that writes nothing may run more than once if it's retried.
+- If the receiving system goes down after the drain has begun, the handover goes ahead, and the
+  group stays paused until that system is back.
+- An owner that crashes during a drain takes calls again when it restarts, and begins the move anew.
+- A later order replaces an earlier one, which may then never be carried out.
+- A node tries again after a round trip plus 40ms, and for a call, the time that it takes. It never
+  backs off or gives up.
+- Routers that are up take calls in turn. A call is turned away if its `via` router is down, or all are.
+- A router's crash cuts off its unanswered calls. Each of those makes its change once or not at all.
+- A pause's late calls are the answered ones that overlapped it and took longer than usual, for any
+  reason.
+- `every A for B` makes its first call at once, and none at the very end of B.
+- A fault hits the messages that are sent while it lasts. Overlapping losses each get their chance,
+  the longest of overlapping delays applies, and no message arrives more than twice.
+- Overlapping crashes keep a node down until the last of them ends.
+- Within one instant, restarts come first, then the script's lines in their order, and then the rest.
+- Names are ASCII letters, digits, `_`, `-` and `.`, and case matters. No function or router may be
+  called old, new, console, via, every, for, from, to or between, and no function or table may be
+  called writes, current, reads or takes.

@@ -102,6 +102,8 @@ fn number_groups(functions: [Function]) -> List<GroupId> {
   var group_of: List<GroupId> = List.filled_by(functions.size, id => id)
   for id, function in functions {
     invariant group_of.size == functions.size and is_forced(functions, group_of)
+
+    // Two functions that share a table end up together because each is with that table's anchor.
     invariant every done in 0..id { is_anchored(functions, anchors, group_of, done) }
 
     names = function.tied_tables()
@@ -110,7 +112,6 @@ fn number_groups(functions: [Function]) -> List<GroupId> {
       invariant every done in 0..id { is_anchored(functions, anchors, group_of, done) }
       invariant every done in names[..at] { group_of[anchors[done]] == group_of[id] }
 
-      prove is_tied(functions[id], name) and is_tied(functions[anchors[name]], name)
       join(edit group_of, anchors[name], id)
     }
   }

@@ -39,28 +39,79 @@ pub type Plan {
   claim keeps_ties(@functions, @group_of)
   // No group could be split without breaking that rule.
   claim is_forced(@functions, @group_of)
+  // The other two fields say the same as `group_of`.
+  claim lists_functions(@groups, @group_of)
+  claim places_tables(@group_of_table, @functions, @group_of)
+  claim lists_tables(@groups, @group_of_table)
 
 pub fn Plan.new(take functions: List<Function>) -> Plan {
+  claim result.functions == old functions
+
   group_of = number_groups(functions)
-  var groups = List<Group>(), group_of_table = Map<Text, GroupId>()
-  for id, group in group_of {
-    groups.grow_to(group + 1, Group {})
-    groups[group].functions.push(id)
-    for name in functions[id].tied_tables() {
-      groups[group].tables.add(name)
-      group_of_table[name] = group
+  group_of_table = place_tables(functions, group_of)
+  var groups = gather_functions(group_of)
+  for name, group in group_of_table {
+    invariant lists_functions(groups, group_of)
+    invariant every number, gathered in groups {
+      every done: Text {
+        gathered.tables.has(done) == (group_of_table.get(done) == number and not _rest.has(done))
+      }
     }
+
+    groups[group].tables.add(name)
   }
 
   Plan { functions, group_of, groups, group_of_table }
 }
 
+fn gather_functions(group_of: [GroupId]) -> List<Group> {
+  claim lists_functions(result, group_of)
+  claim every group in result { group.tables.is_empty() }
+
+  var groups = List<Group>()
+  for id, group in group_of {
+    invariant lists_functions(groups, group_of[..id])
+    invariant every gathered in groups { gathered.tables.is_empty() }
+
+    groups.grow_to(group + 1, Group {})
+    groups[group].functions.push(id)
+  }
+
+  groups
+}
+
+fn place_tables(functions: [Function], group_of: [GroupId]) -> Map<Text, GroupId> {
+  proved require keeps_ties(functions, group_of)
+  claim places_tables(result, functions, group_of)
+
+  var group_of_table = Map<Text, GroupId>()
+  for name, anchor in find_anchors(functions) { group_of_table[name] = group_of[anchor] }
+  group_of_table
+}
+
 // The groups that have to move if these functions do.
 pub fn Plan.groups_with(self, functions: [FunctionId]) -> Set<GroupId> {
+  claim every group: GroupId {
+    result.has(group) == any id in functions { @group_of[id] == group }
+  }
+
   Set.of(functions.map(id => @group_of[id]))
 }
 
-spec fn is_tied(function: Function, name: Text) -> Bool {
+// No table is in two groups.
+pub proof fn table_is_in_one_group(plan: Plan, name: Text, a: GroupId, b: GroupId) {
+  require a < plan.groups.size and b < plan.groups.size
+  claim if plan.groups[a].tables.has(name) and plan.groups[b].tables.has(name) { a == b }
+}
+
+// A function's group has each table that it writes or needs current.
+pub proof fn tables_move_with_function(plan: Plan, id: FunctionId, name: Text) {
+  require id < plan.functions.size and is_tied(plan.functions[id], name)
+  claim plan.groups[plan.group_of[id]].functions.has(id)
+  claim plan.groups[plan.group_of[id]].tables.has(name)
+}
+
+pub spec fn is_tied(function: Function, name: Text) -> Bool {
   function.writes.has(name) or function.current.has(name)
 }
 
@@ -90,6 +141,39 @@ spec fn refines(fine: [GroupId], coarse: [GroupId]) -> Bool {
 spec fn is_forced(functions: [Function], group_of: [GroupId]) -> Bool {
   every other: List<GroupId> {
     if keeps_ties(functions, other) { refines(group_of, other) }
+  }
+}
+
+// Each group lists its own functions, and no others.
+spec fn lists_functions(groups: [Group], group_of: [GroupId]) -> Bool {
+  (every group in group_of { group < groups.size }) and every number, group in groups {
+    every id: FunctionId { group.functions.has(id) == (group_of.get(id) == number) }
+  }
+}
+
+// A table is in the group of the functions that are tied to it, or in none if there aren't any.
+spec fn places_tables(
+  group_of_table: Map<Text, GroupId>,
+  functions: [Function],
+  group_of: [GroupId],
+) -> Bool {
+  group_of.size == functions.size
+    and (every name, _ in group_of_table {
+      any id in 0..functions.size { is_tied(functions[id], name) }
+    })
+    and every id, function in functions {
+      every name: Text {
+        if is_tied(function, name) { group_of_table.get(name) == group_of[id] }
+      }
+    }
+}
+
+// Each group lists its own tables, and no others.
+spec fn lists_tables(groups: [Group], group_of_table: Map<Text, GroupId>) -> Bool {
+  every number, group in groups {
+    every name: Text {
+      group.tables.has(name) == (group_of_table.get(name) == number)
+    }
   }
 }
 

@@ -3,7 +3,7 @@
 // When the team wants a group elsewhere, its owner lets the other system catch up, stops taking
 // calls, waits for those that are running, and hands over. A retreat is the same move the other
 // way.
-import ./plan { GroupId, Plan }
+import ./plan { GroupId, Plan, is_tied }
 import ./protocol { BackendTimer, Call, Message, Node, Order, Outbox, Reading, Setup }
 import ./replica { CallId, Change, Replica, Shipment, Side, other }
 
@@ -15,6 +15,10 @@ pub type Backend {
   order: Order = Order {},  // The latest that it has heard. This is on disk too.
   memory: Memory = Memory {},
 }
+  // Only the owner has calls running, so a group is never given away before it has drained.
+  claim @replica.is_owner() or (@memory.running.is_empty() and @memory.phase == :steady)
+  // A call whose change has been made isn't running again.
+  claim every id in @memory.running { not @replica.has_run(id) }
 
 // All that a crash wipes.
 data Memory {
@@ -86,6 +90,7 @@ pub fn Backend.restart(edit self, setup: Setup, edit out: Outbox) {
   @probe(setup, edit out)
 }
 
+pub fn Backend.is_running(self, id: CallId) -> Bool { @memory.running.has(id) }
 fn Backend.is_serving(self) -> Bool { @replica.is_owner() and @memory.phase != :draining }
 fn Backend.peer(self) -> Node { :system(other(@replica.side)) }
 
@@ -96,7 +101,7 @@ fn tell_routers(setup: Setup, message: Message, edit out: Outbox) {
 // Running calls
 
 fn Backend.start_call(edit self, setup: Setup, call: Call, edit out: Outbox) {
-  if @memory.running.has(call.id) { return }
+  if @is_running(call.id) { return }
   if @replica.has_run(call.id) {
     out.send(:router(call.router), :done(call.id))
   } else if @is_serving() {
@@ -108,6 +113,13 @@ fn Backend.start_call(edit self, setup: Setup, call: Call, edit out: Outbox) {
 }
 
 fn read_tables(system: [Backend], plan: Plan, call: Call) -> List<Reading> {
+  // A table that the function writes or needs current is read from the function's own group.
+  claim every reading in result {
+    if is_tied(plan.functions[call.function], reading.name) {
+      reading.rows == system[plan.group_of[call.function]].replica.rows(reading.name).size
+    }
+  }
+
   function = plan.functions[call.function]
   (function.tied_tables() + function.reads).map(name => match plan.group_of_table.get(name) {
     some(group) => Reading { name, rows: system[group].replica.rows(name).size }
@@ -117,7 +129,7 @@ fn read_tables(system: [Backend], plan: Plan, call: Call) -> List<Reading> {
 
 // A call does all of its reading and writing as it ends, in one transaction.
 fn Backend.finish_call(edit self, setup: Setup, call: Call, edit out: Outbox) {
-  require @replica.is_owner()
+  require @is_running(call.id)
 
   function = setup.plan.functions[call.function]
   if not function.writes.is_empty() {
@@ -189,6 +201,7 @@ fn Backend.ship(edit self, setup: Setup, end: Size, edit out: Outbox) {
 
 fn Backend.apply_entries(edit self, setup: Setup, shipments: [Shipment], edit out: Outbox) {
   for shipment in shipments {
+    if @replica.is_owner() { break }  // It has every entry, so these are repeats.
     if not @replica.apply(shipment) { continue }
     out.note(:applied(shipment.entry))
     if shipment.entry.action is :handover(number) {

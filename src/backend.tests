@@ -121,3 +121,12 @@ test "an order and a handover both survive a crash" {
   _ = modern.hear_peer(second)
   expect modern.is_serving()
 }
+
+test "an owner applies no entry, and still acknowledges what it holds" {
+  var legacy = Backend(:legacy), stranger = Replica(:legacy)
+  _ = legacy.hear(router, :call(call(1)))
+  stranger.hand_over(1)
+  expect sent_to(new_system, legacy.hear(new_system, :entries([stranger.shipment(0)])))
+    == [:copied(0)]
+  expect legacy.is_serving() and legacy.is_running(CallId(1))
+}

@@ -88,6 +88,7 @@ pub fn Replica.has_run(self, call: CallId) -> Bool { @calls.has(call) }
 
 pub fn Replica.write(edit self, change: Change) {
   require @is_owner() and not @has_run(change.call)
+  proved require @is_owner() and not @has_run(change.call)
   claim @log == old @log + [Entry { author: @side, action: :change(change) }]
 
   @append(Entry { author: @side, action: :change(change) })
@@ -95,6 +96,7 @@ pub fn Replica.write(edit self, change: Change) {
 
 pub fn Replica.hand_over(edit self, order: Size) {
   require @is_owner()
+  proved require @is_owner()
   claim @log == old @log + [Entry { author: @side, action: :handover(order) }]
   claim not @is_owner()
 

@@ -4,8 +4,8 @@
 // calls, waits for those that are running, and hands over. A retreat is the same move the other
 // way.
 import ./plan { GroupId, Plan, is_tied }
-import ./protocol { BackendTimer, Call, Message, Node, Order, Outbox, Reading, Setup }
-import ./replica { CallId, Change, Replica, Shipment, Side, other }
+import ./protocol { BackendTimer, Call, Effect, Message, Node, Order, Outbox, Reading, Setup }
+import ./replica { CallId, Change, Replica, Shipment, Side, is_by, other, owner_after }
 
 // A system that may be down is only sent this many entries, until it answers.
 const probe_size = 16
@@ -38,6 +38,16 @@ data Batch { number: Size, end: Size, is_complete: Bool }
 pub fn Backend.new(side: Side) -> Backend { Backend { replica: Replica(side) } }
 
 pub fn Backend.receive(edit self, setup: Setup, from: Node, message: Message, edit out: Outbox) {
+  claim only_made(old @replica, @replica)
+    or (message is :entries(shipments) and only_copied(old @replica, @replica, shipments))
+  claim adds_no_echo(old out, out, @replica)
+
+  // Each call that starts gets one timer.
+  claim every id: CallId {
+    count_timers(out.effects, id) - count_timers(old out.effects, id)
+      == timers_due(self, id) - timers_due(old self, id)
+  }
+
   match message {
     :call(call) => @start_call(setup, call, edit out)
     :who_serves => if @is_serving() { out.send(from, :serving) }
@@ -66,7 +76,15 @@ pub fn wake(
   system[group].wake(setup, timer, edit out)
 }
 
-fn Backend.wake(edit self, setup: Setup, timer: BackendTimer, edit out: Outbox) {
+pub fn Backend.wake(edit self, setup: Setup, timer: BackendTimer, edit out: Outbox) {
+  claim only_made(old @replica, @replica) and is_routine(old out, out, @replica)
+
+  // Only the call whose timer has rung ends.
+  claim every id: CallId {
+    @is_running(id)
+      == ((old self).is_running(id) and not (timer is :call_ends(call) and call.id == id))
+  }
+
   match timer {
     :call_ends(call) => @finish_call(setup, call, edit out)
     :batch_overdue(number) => if @memory.awaited?.number == number { @probe(setup, edit out) }
@@ -79,6 +97,8 @@ fn Backend.wake(edit self, setup: Setup, timer: BackendTimer, edit out: Outbox) 
 // Calls that were running have changed nothing, and their routers will send them again.
 pub fn Backend.restart(edit self, setup: Setup, edit out: Outbox) {
   claim identical(@replica, old @replica)
+  claim is_routine(old out, out, @replica)
+  claim every id: CallId { not @is_running(id) }
 
   @memory = Memory {}
   if @replica.is_owner() {
@@ -95,6 +115,13 @@ fn Backend.is_serving(self) -> Bool { @replica.is_owner() and @memory.phase != :
 fn Backend.peer(self) -> Node { :system(other(@replica.side)) }
 
 fn tell_routers(setup: Setup, message: Message, edit out: Outbox) {
+  claim (old out.effects).is_prefix_of(out.effects)
+  claim every at in old out.effects.size..out.effects.size {
+    out.effects[at] is :send(_, sent) and sent == message
+  }
+
+  claim times_no_call(old out, out)
+
   for router in 0..setup.routers.size { out.send(:router(router), message) }
 }
 
@@ -147,6 +174,8 @@ fn Backend.learn(edit self, order: Order) {
 }
 
 fn Backend.follow_order(edit self, setup: Setup, edit out: Outbox) {
+  claim only_made(old @replica, @replica) and is_routine(old out, out, @replica)
+
   if not @replica.is_owner() { return }
   if @order.target == @replica.side {
     if @memory.phase != :steady { out.note(:called_off) }
@@ -189,6 +218,8 @@ fn Backend.probe(edit self, setup: Setup, edit out: Outbox) {
 }
 
 fn Backend.ship(edit self, setup: Setup, end: Size, edit out: Outbox) {
+  claim is_routine(old out, out, @replica)
+
   var shipments = List<Shipment>()
   for position in @first_unconfirmed()..end { shipments.push(@replica.shipment(position)) }
   out.send(@peer(), :entries(shipments))
@@ -200,7 +231,14 @@ fn Backend.ship(edit self, setup: Setup, end: Size, edit out: Outbox) {
 }
 
 fn Backend.apply_entries(edit self, setup: Setup, shipments: [Shipment], edit out: Outbox) {
+  claim only_copied(old @replica, @replica, shipments) and is_routine(old out, out, @replica)
+  claim @replica.log == old @replica.log or @memory.phase == :steady
+
   for shipment in shipments {
+    invariant only_copied(old @replica, @replica, shipments)
+    invariant is_routine(old out, out, @replica)
+    invariant @replica.log == old @replica.log or @memory.phase == :steady
+
     if @replica.is_owner() { break }  // It has every entry, so these are repeats.
     if not @replica.apply(shipment) { continue }
     out.note(:applied(shipment.entry))
@@ -216,6 +254,8 @@ fn Backend.apply_entries(edit self, setup: Setup, shipments: [Shipment], edit ou
 }
 
 fn Backend.confirm(edit self, setup: Setup, log_size: Size, edit out: Outbox) {
+  claim is_routine(old out, out, @replica)
+
   @memory.confirmed = max(@memory.confirmed, log_size)
   batch = @memory.awaited else return
   if log_size < batch.end { return }
@@ -227,4 +267,66 @@ fn Backend.confirm(edit self, setup: Setup, log_size: Size, edit out: Outbox) {
     out.note(:draining(@memory.running.size))
     tell_routers(setup, :paused, edit out)
   }
+}
+
+// Terms for the claims
+
+// The log has only gained entries that this system made while it owned the group.
+pub spec fn only_made(before: Replica, after: Replica) -> Bool {
+  before.side == after.side
+    and before.log.is_prefix_of(after.log)
+    and every at in before.log.size..after.log.size {
+      after.log[at].author == after.side
+        and owner_after(after.log, at) == after.side
+        and if after.log[at].action is :change(change) {
+          every earlier in 0..at { not is_by(after.log[earlier], change.call) }
+        }
+    }
+}
+
+// The log has only gained entries from these shipments, each at its own position.
+pub spec fn only_copied(before: Replica, after: Replica, shipments: [Shipment]) -> Bool {
+  before.side == after.side
+    and before.log.is_prefix_of(after.log)
+    and every at in before.log.size..after.log.size {
+      any shipment in shipments { shipment.position == at and shipment.entry == after.log[at] }
+    }
+}
+
+// What every step does, unless it starts a call.
+pub spec fn is_routine(before: Outbox, after: Outbox, replica: Replica) -> Bool {
+  adds_no_echo(before, after, replica) and times_no_call(before, after)
+}
+
+pub spec fn adds_no_echo(before: Outbox, after: Outbox, replica: Replica) -> Bool {
+  before.effects.is_prefix_of(after.effects)
+    and every at in before.effects.size..after.effects.size {
+      ships_own_entries(after.effects[at], replica)
+    }
+}
+
+// It sets no timer to end a call.
+pub spec fn times_no_call(before: Outbox, after: Outbox) -> Bool {
+  every id: CallId {
+    count_timers(after.effects, id) == count_timers(before.effects, id)
+  }
+}
+
+// Each entry that it ships is in this system's log, and is one that the system made itself.
+pub spec fn ships_own_entries(effect: Effect, replica: Replica) -> Bool {
+  if effect is :send(_, :entries(shipments)) {
+    every shipment in shipments {
+      shipment.entry.author == replica.side and replica.log.get(shipment.position) == shipment.entry
+    }
+  }
+}
+
+// How many timers are set to end this call.
+pub spec fn count_timers(effects: [Effect], id: CallId) -> Int {
+  effects.count(effect => effect is :wake(_, :backend(:call_ends(call))) and call.id == id)
+}
+
+// How many there should be.
+pub spec fn timers_due(backend: Backend, id: CallId) -> Int {
+  if backend.is_running(id) { 1 } else { 0 }
 }

@@ -1,34 +1,40 @@
-// Proves the rules that span both systems, for one group. It runs the real Replicas, and lets an
-// adversary choose every step, so nothing here depends on routers, timers or acknowledgments.
+// Proves the rules that span both systems, for one group. It runs the real Backends, and lets an
+// adversary choose every step, so nothing here depends on routers, the console or the clock.
 //
-// A crash needs no step, since it leaves a Replica as it was. Whatever has been sent stays in
-// `sent` and can be delivered at any time, any number of times or never, which covers each message
-// fault.
-import ./replica { CallId, Change, Entry, Replica, Shipment, Side, is_by, owner_after, rows_after }
+// The adversary can make up any message except a batch of entries. A batch that has been sent can
+// be delivered at any time, any number of times or never, which covers each message fault. A call's
+// timer rings at most once, and not after a crash.
+import ./backend { Backend, count_timers, ships_own_entries, timers_due }
+import ./protocol { Effect, Message, Node, Outbox, Setup }
+import ./replica { CallId, Entry, Replica, Side, is_by, owner_after, rows_after }
 
-pub type Step = write(Change) | hand_over(order: Size) | ship(position: Size) | deliver(index: Size)
+pub type Step =
+  | forge(from: Node, Message)
+  | deliver(index: Size)  // A position in the other system's effects.
+  | ring(index: Size)     // A position in its own.
+  | crash
 
-pub type Pair {
-  pub readonly legacy: Replica,
-  pub readonly modern: Replica,
-  pub readonly sent: List<Shipment> = [],
-}
-  claim @legacy.side == :legacy and @modern.side == :modern
-  claim is_in_step(@legacy, @modern, @sent) and is_in_step(@modern, @legacy, @sent)
+// A system, with every message that it has sent and each timer that has yet to ring.
+pub type Host { pub readonly backend: Backend, pub readonly effects: List<Effect> = [] }
+  claim every effect in @effects { ships_own_entries(effect, @backend.replica) }
+  // Each running call has one timer to end it, and no other call has any. So a call never ends
+  // after its system has given the group away.
+  claim every id: CallId { count_timers(@effects, id) == timers_due(@backend, id) }
+
+pub fn Host.replica(self) -> read Replica { @backend.replica }
+
+pub type Pair { pub readonly legacy: Host, pub readonly modern: Host }
+  claim @legacy.replica().side == :legacy and @modern.replica().side == :modern
+  claim is_in_step(@legacy.replica(), @modern.replica())
+  claim is_in_step(@modern.replica(), @legacy.replica())
 
 // What each step preserves, from one system's point of view.
-spec fn is_in_step(here: Replica, there: Replica, sent: [Shipment]) -> Bool {
-  here.own_from <= there.log.size
-    and (every at, entry in here.log {
-      if at < there.log.size { there.log[at] == entry }
-    })
+spec fn is_in_step(here: Replica, there: Replica) -> Bool {
+  (every at, entry in here.log {
+    if at < there.log.size { there.log[at] == entry } else { entry.author == here.side }
+  })
     and is_made_by_owners(here.log)
     and has_no_call_twice(here.log)
-    and every shipment in sent {
-      if shipment.entry.author == here.side {
-        shipment.position < here.log.size and here.log[shipment.position] == shipment.entry
-      }
-    }
 }
 
 spec fn is_made_by_owners(log: [Entry]) -> Bool {
@@ -43,53 +49,103 @@ spec fn has_no_call_twice(log: [Entry]) -> Bool {
   }
 }
 
-pub fn Pair.new() -> Pair { Pair { legacy: Replica(:legacy), modern: Replica(:modern) } }
+pub fn Pair.new() -> Pair {
+  Pair { legacy: Host { backend: Backend(:legacy) }, modern: Host { backend: Backend(:modern) } }
+}
 
-pub fn Pair.step(edit self, side: Side, step: Step) {
+pub fn Pair.step(edit self, setup: Setup, side: Side, step: Step) {
   // Nothing that's in a log is ever changed or lost.
-  claim (old @legacy.log).is_prefix_of(@legacy.log) and (old @modern.log).is_prefix_of(@modern.log)
+  claim (old @legacy.replica().log).is_prefix_of(@legacy.replica().log)
+  claim (old @modern.replica().log).is_prefix_of(@modern.replica().log)
 
   match side {
-    :legacy => act(edit @legacy, @modern, edit @sent, step)
-    :modern => act(edit @modern, @legacy, edit @sent, step)
+    :legacy => @legacy.act(setup, @modern, step)
+    :modern => @modern.act(setup, @legacy, step)
   }
 }
 
-// Each condition here is the `require` of the method that it guards, so no caller can do more.
-fn act(edit here: Replica, there: Replica, edit sent: List<Shipment>, step: Step) {
-  proved require here.side != there.side
-  proved require is_in_step(here, there, sent) and is_in_step(there, here, sent)
-  claim is_in_step(here, there, sent) and is_in_step(there, here, sent)
-  claim here.side == old here.side and (old here.log).is_prefix_of(here.log)
+fn Host.act(edit self, setup: Setup, there: Host, step: Step) {
+  proved require @replica().side != there.replica().side
+  proved require is_in_step(@replica(), there.replica())
+  proved require is_in_step(there.replica(), @replica())
+  claim is_in_step(@replica(), there.replica())
+  claim is_in_step(there.replica(), @replica())
+  claim @replica().side == old @replica().side
+  claim (old @replica().log).is_prefix_of(@replica().log)
 
   match step {
-    :write(change) => if here.is_owner() and not here.has_run(change.call) { here.write(change) }
-    :hand_over(order) => if here.is_owner() { here.hand_over(order) }
-    :ship(at) => if here.own_from <= at < here.log.size { sent.push(here.shipment(at)) }
-    :deliver(index) => if sent.get(index) is some(shipment) { _ = here.apply(shipment) }
+    :forge(from, message) => if message is not :entries(_) { @hear(setup, from, message) }
+    :deliver(index) => if there.effects.get(index) is some(:send(:system(_), message)) {
+      @hear(setup, :system(there.replica().side), message)
+    }
+    :ring(index) => @ring(setup, index)
+    :crash => @crash(setup)
   }
+}
+
+fn Host.hear(edit self, setup: Setup, from: Node, message: Message) {
+  var out = Outbox {}
+  @backend.receive(setup, from, message, edit out)
+  @effects += out.effects
+}
+
+fn Host.ring(edit self, setup: Setup, index: Size) {
+  some(:wake(_, :backend(timer))) = @effects.get(index) else return
+  var out = Outbox {}
+  @backend.wake(setup, timer, edit out)
+  @effects.remove(index)
+  @effects += out.effects
+}
+
+fn Host.crash(edit self, setup: Setup) {
+  var out = Outbox {}
+  @backend.restart(setup, edit out)
+  @effects.retain(effect => effect is not :wake(_, _))
+  @effects += out.effects
 }
 
 // The two systems never both own the group.
 pub proof fn has_one_writer_at_most(pair: Pair) {
-  claim not (pair.legacy.is_owner() and pair.modern.is_owner())
+  claim not (pair.legacy.replica().is_owner() and pair.modern.replica().is_owner())
+}
+
+// Whenever a call can end, its system owns the group, and the other has no call running.
+pub proof fn calls_end_on_the_owner(pair: Pair, id: CallId, another: CallId) {
+  claim if count_timers(pair.legacy.effects, id) > 0 {
+    pair.legacy.replica().is_owner() and not pair.modern.backend.is_running(another)
+  }
+
+  claim if count_timers(pair.modern.effects, id) > 0 {
+    pair.modern.replica().is_owner() and not pair.legacy.backend.is_running(another)
+  }
 }
 
 // The owner's copy of a table has every row that the other system's has.
 pub proof fn owner_is_current(pair: Pair, name: Text) {
-  claim if pair.legacy.is_owner() { pair.modern.rows(name).is_prefix_of(pair.legacy.rows(name)) }
-  claim if pair.modern.is_owner() { pair.legacy.rows(name).is_prefix_of(pair.modern.rows(name)) }
+  claim if pair.legacy.replica().is_owner() {
+    pair.modern.replica().rows(name).is_prefix_of(pair.legacy.replica().rows(name))
+  }
 
-  if pair.legacy.is_owner() { rows_only_grow(pair.modern.log, pair.legacy.log, name) }
-  if pair.modern.is_owner() { rows_only_grow(pair.legacy.log, pair.modern.log, name) }
+  claim if pair.modern.replica().is_owner() {
+    pair.legacy.replica().rows(name).is_prefix_of(pair.modern.replica().rows(name))
+  }
+
+  if pair.legacy.replica().is_owner() {
+    rows_only_grow(pair.modern.replica().log, pair.legacy.replica().log, name)
+  }
+
+  if pair.modern.replica().is_owner() {
+    rows_only_grow(pair.legacy.replica().log, pair.modern.replica().log, name)
+  }
 }
 
 // No call's change is in a table twice, in either system.
 pub proof fn applies_once(pair: Pair, name: Text, call: CallId) {
-  claim pair.legacy.rows(name).count_of(call) <= 1 and pair.modern.rows(name).count_of(call) <= 1
+  claim pair.legacy.replica().rows(name).count_of(call) <= 1
+    and pair.modern.replica().rows(name).count_of(call) <= 1
 
-  one_row_for_each_call(pair.legacy.log, name, call)
-  one_row_for_each_call(pair.modern.log, name, call)
+  one_row_for_each_call(pair.legacy.replica().log, name, call)
+  one_row_for_each_call(pair.modern.replica().log, name, call)
 }
 
 proof fn rows_only_grow(short: [Entry], long: [Entry], name: Text) {
@@ -105,16 +161,4 @@ proof fn one_row_for_each_call(log: [Entry], name: Text, call: CallId) {
     <= if any entry in log { is_by(entry, call) } { 1 } else { 0 }
 
   if log.size > 0 { one_row_for_each_call(log[..log.size - 1], name, call) }
-}
-
-test "the steps can move a group over and back" {
-  var pair = Pair()
-  change = Change { call: CallId(1), tables: ["orders"] }
-  for step in [Step.write(change), :hand_over(1), :ship(0), :ship(1)] { pair.step(:legacy, step) }
-  for step in [Step.deliver(1), :deliver(0), :deliver(0), :deliver(1)] { pair.step(:modern, step) }
-  expect pair.modern.is_owner()
-
-  for step in [Step.write(change), :hand_over(2), :ship(2)] { pair.step(:modern, step) }
-  pair.step(:legacy, :deliver(2))
-  expect pair.legacy.is_owner() and pair.legacy.rows("orders") == [CallId(1)]
 }

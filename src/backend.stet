@@ -38,7 +38,8 @@ data Batch { number: Size, end: Size, is_complete: Bool }
 pub fn Backend.new(side: Side) -> Backend { Backend { replica: Replica(side) } }
 
 pub fn Backend.receive(edit self, setup: Setup, from: Node, message: Message, edit out: Outbox) {
-  claim only_made(old @replica, @replica)
+  // A message never makes a change. It can only bring copies, or lead to a handover.
+  claim only_handed_over(old @replica, @replica)
     or (message is :entries(shipments) and only_copied(old @replica, @replica, shipments))
   claim adds_no_echo(old out, out, @replica)
 
@@ -72,12 +73,30 @@ pub fn wake(
   timer: BackendTimer,
   edit out: Outbox,
 ) {
+  require if timer is :call_ends(call) { setup.plan.group_of[call.function] == group }
+
+  // Only a group's owner writes to a table, and only to one of that group's own.
+  claim every name: Text {
+    if system[group].replica.rows(name) != (old system)[group].replica.rows(name) {
+      (old system)[group].replica.is_owner() and setup.plan.groups[group].tables.has(name)
+    }
+  }
+
   if timer is :call_ends(call) { out.note(:ran(call, read_tables(system, setup.plan, call))) }
   system[group].wake(setup, timer, edit out)
 }
 
 pub fn Backend.wake(edit self, setup: Setup, timer: BackendTimer, edit out: Outbox) {
   claim only_made(old @replica, @replica) and is_routine(old out, out, @replica)
+
+  // A call that ends adds one row to each table that its function writes, and nothing else changes.
+  claim every name: Text {
+    if timer is :call_ends(call) and setup.plan.functions[call.function].writes.has(name) {
+      @replica.rows(name) == (old @replica).rows(name) + [call.id]
+    } else {
+      @replica.rows(name) == (old @replica).rows(name)
+    }
+  }
 
   // Only the call whose timer has rung ends.
   claim every id: CallId {
@@ -174,7 +193,7 @@ fn Backend.learn(edit self, order: Order) {
 }
 
 fn Backend.follow_order(edit self, setup: Setup, edit out: Outbox) {
-  claim only_made(old @replica, @replica) and is_routine(old out, out, @replica)
+  claim only_handed_over(old @replica, @replica) and is_routine(old out, out, @replica)
 
   if not @replica.is_owner() { return }
   if @order.target == @replica.side {
@@ -282,6 +301,14 @@ pub spec fn only_made(before: Replica, after: Replica) -> Bool {
           every earlier in 0..at { not is_by(after.log[earlier], change.call) }
         }
     }
+}
+
+// The log has gained nothing but a handover, if that.
+pub spec fn only_handed_over(before: Replica, after: Replica) -> Bool {
+  only_made(before, after)
+    and (after.log == before.log
+      or (after.log.size == before.log.size + 1
+        and after.log[before.log.size].action is :handover(_)))
 }
 
 // The log has only gained entries from these shipments, each at its own position.

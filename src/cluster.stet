@@ -30,6 +30,11 @@ pub fn Cluster.replica(self, group: GroupId, side: Side) -> read Replica {
 }
 
 pub fn Cluster.handle(edit self, setup: Setup, node: Node, group: GroupId, input: Input) -> Outbox {
+  // No node's state for any other group changes.
+  claim every bystander: GroupId {
+    if bystander != group { is_left_alone(old self, self, bystander) }
+  }
+
   var out = Outbox {}
   match node {
     :console => give_console(edit @console[group], setup, input, edit out)
@@ -38,6 +43,17 @@ pub fn Cluster.handle(edit self, setup: Setup, node: Node, group: GroupId, input
   }
 
   out
+}
+
+spec fn is_left_alone(before: Cluster, after: Cluster, group: GroupId) -> Bool {
+  identical(after.console.get(group), before.console.get(group))
+    and after.routers.size == before.routers.size
+    and (every id, router in after.routers {
+      identical(router.get(group), before.routers[id].get(group))
+    })
+    and every side in 0..2 {
+      identical(after.systems[side].get(group), before.systems[side].get(group))
+    }
 }
 
 fn give_console(edit orders: Orders, setup: Setup, input: Input, edit out: Outbox) {

@@ -5,6 +5,7 @@
 // be delivered at any time, any number of times or never, which covers each message fault. A call's
 // timer rings at most once, and not after a crash.
 import ./backend { Backend, count_timers, ships_own_entries, timers_due }
+import ./plan { Plan }
 import ./protocol { Effect, Message, Node, Outbox, Setup }
 import ./replica { CallId, Entry, Replica, Side, is_by, owner_after, rows_after }
 
@@ -107,6 +108,18 @@ fn Host.crash(edit self, setup: Setup) {
 // The two systems never both own the group.
 pub proof fn has_one_writer_at_most(pair: Pair) {
   claim not (pair.legacy.replica().is_owner() and pair.modern.replica().is_owner())
+}
+
+// No table is in a group that the old system owns and also in one that the new system owns. Here
+// `pairs` has one for each of the plan's groups.
+pub proof fn table_has_one_writer_at_most(plan: Plan, pairs: [Pair], name: Text) {
+  require pairs.size == plan.groups.size
+  claim not ((any group, pair in pairs {
+    plan.groups[group].tables.has(name) and pair.legacy.replica().is_owner()
+  })
+    and any group, pair in pairs {
+      plan.groups[group].tables.has(name) and pair.modern.replica().is_owner()
+    })
 }
 
 // Whenever a call can end, its system owns the group, and the other has no call running.

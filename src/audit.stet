@@ -1,5 +1,8 @@
 // Checks the rules on a run, from outside. It keeps its own record of who owns each group and what
 // each table should hold, as if there were only one system, and compares the nodes with that.
+//
+// The nodes' notes tell it what to expect, and after each of a system's steps it looks at that
+// system's disk, so a note can't be false or missing.
 import ./cluster { Cluster }
 import ./plan { GroupId, Plan }
 import ./protocol { Call, Event, Reading }
@@ -26,15 +29,23 @@ pub type Audit {
   made_by: Map<CallId, Side> = Map(),
   copied: Set<CallId> = Set(),
   unanswered: Set<Call> = Set(),
+  new_rows: List<Row> = [],  // What the step that's under way should have put on disk.
 }
 
-data Custody { owner: Side? = :legacy, target: Side = :legacy, is_paused: Bool = false }
+data Custody {
+  owner: Side? = :legacy,
+  target: Side = :legacy,
+  is_paused: Bool = false,
+  log_sizes: [Size; 2] = [0, 0],  // By side.
+}
+
+data Row { name: Text, position: Int }
 
 pub fn Audit.new(plan: Plan) -> Audit {
   Audit { groups: List.filled(plan.groups.size, Custody {}) }
 }
 
-pub fn Audit.observe(edit self, plan: Plan, now: Duration, happening: Happening) {
+pub fn Audit.observe(edit self, plan: Plan, now: Duration, happening: Happening, cluster: Cluster) {
   @now = now
   match happening {
     :arrived(call) => @unanswered.add(call)
@@ -45,6 +56,7 @@ pub fn Audit.observe(edit self, plan: Plan, now: Duration, happening: Happening)
       }
     }
     :noted(:system(side), group, event) => @observe_system(plan, side, group, event)
+    :stepped(side, group) => @check_disk(cluster, side, group)
     :noted(_, group, :ordered(order)) => @groups[group].target = order.target
     :noted(_, _, :answered(call)) => @check_answer(plan, call)
     else => {}
@@ -67,18 +79,23 @@ fn Audit.observe_system(edit self, plan: Plan, side: Side, group: GroupId, event
   match event {
     :ran(call, readings) => {
       @check_reads(plan, side, call, readings)
-      @check_writes(plan, side, call)
+      @check_writes(plan, side, group, call)
     }
-    :applied(entry) => if entry.action is :change(change) {
+    :applied(entry) => {
+      @groups[group].log_sizes[Int(side)] += 1
+      :change(change) = entry.action else return
       if not @copied.add(change.call) or @source_of(entry) != other(side) {
         @flag(:copied_once, "{side.text} applied call {Int(change.call)} again")
       }
 
-      for name in change.tables { @rows_held.increment((side, name)) }
+      for name in change.tables { @expect_row(side, name) }
     }
     :draining(_) => @groups[group].is_paused = true
     :called_off | :reopened => @groups[group].is_paused = false
-    :handed_over => if @groups[group].owner == side { @groups[group].owner = none }
+    :handed_over => {
+      @groups[group].log_sizes[Int(side)] += 1
+      if @groups[group].owner == side { @groups[group].owner = none }
+    }
     :took_over => {
       if @groups[group].owner is not none {
         @flag(:one_writer, "{side.text} took group {group + 1} before it was given up")
@@ -110,9 +127,10 @@ fn Audit.check_reads(edit self, plan: Plan, side: Side, call: Call, readings: [R
   }
 }
 
-fn Audit.check_writes(edit self, plan: Plan, side: Side, call: Call) {
+fn Audit.check_writes(edit self, plan: Plan, side: Side, group: GroupId, call: Call) {
   writes = plan.functions[call.function].writes
   if writes.is_empty() { return }
+  @groups[group].log_sizes[Int(side)] += 1
   if @made_by.put(call.id, side) is not none { @flag(:made_once, "call {Int(call.id)} ran twice") }
   for name in writes {
     if @groups[plan.group_of_table[name]].owner != side {
@@ -120,7 +138,35 @@ fn Audit.check_writes(edit self, plan: Plan, side: Side, call: Call) {
     }
 
     @rows.get_or_insert(name, []).push(call.id)
-    @rows_held.increment((side, name))
+    @expect_row(side, name)
+  }
+}
+
+fn Audit.expect_row(edit self, side: Side, name: Text) {
+  edit held = @rows_held.get_or_insert((side, name), 0)
+  @new_rows.push(Row { name, position: held })
+  held += 1
+}
+
+// This only looks at what the step should have changed, so that it stays quick as tables grow. Any
+// other change would have made the log longer.
+fn Audit.check_disk(edit self, cluster: Cluster, side: Side, group: GroupId) {
+  disk = cluster.replica(group, side)
+  custody = @groups[group]
+  if disk.is_owner() and cluster.replica(group, other(side)).is_owner() {
+    @flag(:one_writer, "both systems held group {group + 1}")
+  } else if disk.is_owner() != (custody.owner == side) {
+    @flag(:one_writer, "{side.text}'s disk and its notes differed on who owned group {group + 1}")
+  }
+
+  if disk.log.size != custody.log_sizes[Int(side)] {
+    @flag(:made_once, "{side.text}'s log of group {group + 1} wasn't what it had made and copied")
+  }
+
+  while @new_rows.pop() is some(row) {
+    if disk.rows(row.name).get(row.position) != @true_rows(row.name).get(row.position) {
+      @flag(:made_once, "{row.name} on {side.text} didn't get the row that was written")
+    }
   }
 }
 

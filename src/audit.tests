@@ -1,13 +1,15 @@
 // The real nodes break no rule, so these histories are made up, to show that the audit would
 // notice.
 import ./helpers { call, new_system, old_system, shop }
+import ./cluster { Input }
 import ./plan { Function }
 import ./protocol { Node, Order }
 import ./replica { Change, Replica }
 
-fn audit_of(history: [Happening]) -> Audit {
+// The systems' disks are as they started, unless `cluster` is given.
+fn audit_of(history: [Happening], cluster: Cluster = Cluster(shop())) -> Audit {
   var audit = Audit(shop().plan)
-  for happening in history { audit.observe(shop().plan, 1s, happening) }
+  for happening in history { audit.observe(shop().plan, 1s, happening, cluster) }
   audit
 }
 
@@ -67,11 +69,46 @@ test "unfinished work is noticed" {
 test "a plain read that isn't what its system holds is noticed" {
   plan = Plan([Function { name: "browse", reads: ["orders"] }])
   var audit = Audit(plan)
-  audit.observe(plan, 1s, ran(old_system, 1, 3))
+  audit.observe(plan, 1s, ran(old_system, 1, 3), Cluster(shop()))
   expect audit.breaches.keys() == [:local]
 }
 
 test "a second answer is noticed" {
   answer: Happening = :noted(:router(0), 0, :answered(call(1)))
   expect broken_by([:arrived(call(1)), ran(old_system, 1, 0), answer, answer]) == [:made_once]
+}
+
+// The nodes after one system has had these inputs, with nobody watching.
+fn cluster_after(system: Node, inputs: [Input]) -> Cluster {
+  var cluster = Cluster(shop())
+  for input in inputs { _ = cluster.handle(shop(), system, 0, input) }
+  cluster
+}
+
+test "a second owner is noticed on disk, though no note tells of it" {
+  var stranger = Replica(:legacy)
+  stranger.hand_over(1)
+  cluster = cluster_after(new_system, [:message(old_system, :entries([stranger.shipment(0)]))])
+  expect audit_of([:stepped(:modern, 0)], cluster).breaches.get(:one_writer)
+    == "at 1s, both systems held group 1"
+}
+
+test "a note that the disk doesn't bear out is noticed at once" {
+  expect broken_by([:stepped(:legacy, 0), :stepped(:modern, 0)]).is_empty()
+  expect broken_by([:noted(old_system, 0, :handed_over), :stepped(:legacy, 0)])
+    == [:one_writer, :made_once]
+  expect broken_by([ran(old_system, 1, 0), :stepped(:legacy, 0)]) == [:made_once]
+}
+
+test "a change that no note tells of, or the wrong change, is noticed at once" {
+  cluster = cluster_after(old_system, [
+    :message(:router(0), :call(call(1))),
+    :timer(:backend(:call_ends(call(1)))),
+  ])
+  step: Happening = :stepped(:legacy, 0)
+  expect audit_of([ran(old_system, 1, 0), step], cluster).breaches.is_empty()
+  expect audit_of([step], cluster).breaches.get(:made_once)
+    == "at 1s, old's log of group 1 wasn't what it had made and copied"
+  expect audit_of([ran(old_system, 2, 0), step], cluster).breaches.get(:made_once)
+    == "at 1s, orders on old didn't get the row that was written"
 }

@@ -43,9 +43,12 @@ fn execute(command: Command) -> u8 {
 fn run(script: Script, options: RunOptions) -> Bool {
   setup = script.setup
   var audit = Audit(setup.plan), summary = Summary(setup)
-  cluster = world.play(script, options.seed, (now, happening) => {
-    if options.trace { Console.print(trace_report.line(setup, now, happening)) }
-    audit.observe(setup.plan, now, happening)
+  cluster = world.play(script, options.seed, (now, happening, nodes) => {
+    if options.trace and trace_report.line(setup, now, happening) is some(line) {
+      Console.print(line)
+    }
+
+    audit.observe(setup.plan, now, happening, nodes)
     summary.observe(setup, now, happening)
   })
 

@@ -21,10 +21,10 @@ fn breaches_in(cues: Str, seed: Int) -> List<Text> {
   parsed = script.parse(functions + cues)
   plan = parsed.setup.plan
   var checker = Audit(plan), figures = Summary(parsed.setup), calls = 0
-  cluster = world.play(parsed, seed, (now, happening) => {
+  cluster = world.play(parsed, seed, (now, happening, nodes) => {
     if now > 10s { panic("the run should have settled by now:\n{cues}") }
     if happening is :arrived(_) { calls += 1 }
-    checker.observe(plan, now, happening)
+    checker.observe(plan, now, happening, nodes)
     figures.observe(parsed.setup, now, happening)
   })
 

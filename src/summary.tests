@@ -3,7 +3,7 @@
 fn groups_after(cues: Str) -> List<GroupSummary> {
   parsed = script.parse("function f writes t takes 100ms\nfunction g reads t\n{cues}")
   var summary = Summary(parsed.setup)
-  _ = world.play(parsed, 1, (now, happening) => summary.observe(parsed.setup, now, happening))
+  _ = world.play(parsed, 1, (now, happening, _) => summary.observe(parsed.setup, now, happening))
   summary.groups
 }
 

@@ -2,11 +2,12 @@
 import ./protocol { Call, Event, Message, Node, Setup }
 import ./world { Envelope, Happening }
 
-pub fn line(setup: Setup, now: Duration, happening: Happening) -> Text {
-  "{now.ms()}ms  ".pad_start(10) + describe(setup, happening)
+pub fn line(setup: Setup, now: Duration, happening: Happening) -> Text? {
+  what = try describe(setup, happening)
+  "{now.ms()}ms  ".pad_start(10) + what
 }
 
-fn describe(setup: Setup, happening: Happening) -> Text {
+fn describe(setup: Setup, happening: Happening) -> Text? {
   match happening {
     :cue(cue) => "script: {cue.text}"
     :arrived(call) => "{setup.routers[call.router]} gets {call_name(setup, call)}"
@@ -21,6 +22,7 @@ fn describe(setup: Setup, happening: Happening) -> Text {
     :missed(envelope) => "{describe_envelope(setup, envelope)} (finds it down)"
     :noted(node, group, event) =>
       "group {group + 1}: {node_name(setup, node)} {describe_event(setup, event)}"
+    :stepped(_, _) => none  // The lines before it have said what the system did.
   }
 }
 

@@ -3,7 +3,7 @@ import ./cluster { Cluster, Input }
 import ./network { Network }
 import ./plan { FunctionId, GroupId }
 import ./protocol { Call, Event, Message, Node, RouterId, Setup, Timer }
-import ./replica { CallId }
+import ./replica { CallId, Side }
 import ./script { Cue, Script, Traffic }
 
 pub data Envelope { from: Node, to: Node, group: GroupId, message: Message }
@@ -18,14 +18,16 @@ pub type Happening =
   | sent(Envelope, arrivals: List<Duration>)
   | missed(Envelope)  // It arrived while its receiver was down.
   | noted(Node, GroupId, Event)
+  | stepped(Side, GroupId)  // A system has dealt with an input, so its disk may have changed.
 
 // Returns the nodes as the run leaves them. The same script and seed always give the same run.
-pub fn play(script: Script, seed: Int, watch: fn(Duration, Happening)) -> Cluster {
+// The watcher also gets the nodes as they are just after each happening's step.
+pub fn play(script: Script, seed: Int, watch: fn(Duration, Happening, Cluster)) -> Cluster {
   var world = World(script, seed)
   while world.agenda.pop(is_sooner) is some(next) {
     world.now = next.at
     world.perform(script.setup, next.task)
-    for happening in world.happenings { watch(world.now, happening) }
+    for happening in world.happenings { watch(world.now, happening, world.cluster) }
     world.happenings.clear()
   }
 
@@ -160,4 +162,6 @@ fn World.give(edit self, setup: Setup, node: Node, group: GroupId, input: Input)
       :note(event) => @happenings.push(:noted(node, group, event))
     }
   }
+
+  if node is :system(side) { @happenings.push(:stepped(side, group)) }
 }

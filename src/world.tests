@@ -8,7 +8,7 @@ fn played(cues: Str) -> Played {
   cluster = play(
     script.parse("function f writes t\n{cues}"),
     1,
-    (at, happening) => history.push((at, happening)),
+    (at, happening, _) => history.push((at, happening)),
   )
   Played { cluster, history }
 }

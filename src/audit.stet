@@ -2,7 +2,8 @@
 // each table should hold, as if there were only one system, and compares the nodes with that.
 //
 // The nodes' notes tell it what to expect, and after each of a system's steps it looks at that
-// system's disk, so a note can't be false or missing.
+// system's disk, so a note can't be false or missing. All that it takes from the plan is the list
+// of functions and each one's group. It finds a table's group by seeing where calls use it.
 import ./cluster { Cluster }
 import ./plan { GroupId, Plan }
 import ./protocol { Call, Event, Reading }
@@ -24,6 +25,7 @@ pub type Audit {
   pub readonly breaches: Map<Rule, Text> = Map(),
   now: Duration = 0s,
   groups: List<Custody>,
+  homes: Map<Text, GroupId> = Map(),  // Where each table was first written or needed current.
   rows: Map<Text, List<CallId>> = Map(),
   rows_held: Map<(Side, Text), Int> = Map(),
   made_by: Map<CallId, Side> = Map(),
@@ -48,6 +50,9 @@ pub fn Audit.new(plan: Plan) -> Audit {
 pub fn Audit.observe(edit self, plan: Plan, now: Duration, happening: Happening, cluster: Cluster) {
   @now = now
   match happening {
+    :cue(cue) => if cue.act is :order(functions, target) {
+      for id in functions { @groups[plan.group_of[id]].target = target }
+    }
     :arrived(call) => @unanswered.add(call)
     :crashed(:router(router)) => @unanswered.retain(call => call.router != router)
     :sent(Envelope { from: :system(side), message: :entries(shipments), .. }, _) => {
@@ -57,7 +62,6 @@ pub fn Audit.observe(edit self, plan: Plan, now: Duration, happening: Happening,
     }
     :noted(:system(side), group, event) => @observe_system(plan, side, group, event)
     :stepped(side, group) => @check_disk(cluster, side, group)
-    :noted(_, group, :ordered(order)) => @groups[group].target = order.target
     :noted(_, _, :answered(call)) => @check_answer(plan, call)
     else => {}
   }
@@ -78,6 +82,7 @@ fn Audit.true_rows(self, name: Text) -> [CallId] {
 fn Audit.observe_system(edit self, plan: Plan, side: Side, group: GroupId, event: Event) {
   match event {
     :ran(call, readings) => {
+      @check_place(plan, side, group, call)
       @check_reads(plan, side, call, readings)
       @check_writes(plan, side, group, call)
     }
@@ -108,12 +113,22 @@ fn Audit.observe_system(edit self, plan: Plan, side: Side, group: GroupId, event
   }
 }
 
-fn Audit.check_reads(edit self, plan: Plan, side: Side, call: Call, readings: [Reading]) {
+fn Audit.check_place(edit self, plan: Plan, side: Side, group: GroupId, call: Call) {
   function = plan.functions[call.function]
-  if @groups[plan.group_of[call.function]].owner != side {
+  if group != plan.group_of[call.function] or @groups[group].owner != side {
     @flag(:together, "{function.name} ran on {side.text}")
   }
 
+  for name in function.writes + function.current {
+    home = @homes.get_or_insert(name, group)
+    if home != group {
+      @flag(:together, "{name} was in both group {home + 1} and group {group + 1}")
+    }
+  }
+}
+
+fn Audit.check_reads(edit self, plan: Plan, side: Side, call: Call, readings: [Reading]) {
+  function = plan.functions[call.function]
   for name in function.writes + function.current {
     if not readings.has(Reading { name, rows: @true_rows(name).size }) {
       @flag(:current, "{function.name} saw a stale copy of {name}")
@@ -133,7 +148,7 @@ fn Audit.check_writes(edit self, plan: Plan, side: Side, group: GroupId, call: C
   @groups[group].log_sizes[Int(side)] += 1
   if @made_by.put(call.id, side) is not none { @flag(:made_once, "call {Int(call.id)} ran twice") }
   for name in writes {
-    if @groups[plan.group_of_table[name]].owner != side {
+    if @groups[@homes[name]].owner != side {
       @flag(:one_writer, "{side.text} wrote {name} without owning it")
     }
 
@@ -186,15 +201,21 @@ pub fn Audit.finish(edit self, plan: Plan, cluster: Cluster) {
   for group, custody in copy @groups {
     if custody.is_paused { @flag(:settles, "group {group + 1} was still paused") }
     for side in Side.all {
-      held = cluster.replica(group, side)
-      if held.is_owner() != (side == custody.target) {
+      if cluster.replica(group, side).is_owner() != (side == custody.target) {
         @flag(:settles, "group {group + 1} wasn't on {custody.target.text} alone")
       }
+    }
+  }
 
-      for name in plan.groups[group].tables {
-        if held.rows(name) != @true_rows(name) {
-          @flag(:made_once, "{name} on {side.text} didn't hold just what was written")
-        }
+  var tables = Set<(GroupId, Text)>()
+  for id, function in plan.functions {
+    for name in function.writes + function.current { tables.add((plan.group_of[id], name)) }
+  }
+
+  for (group, name) in tables {
+    for side in Side.all {
+      if cluster.replica(group, side).rows(name) != @true_rows(name) {
+        @flag(:made_once, "{name} on {side.text} didn't hold just what was written")
       }
     }
   }

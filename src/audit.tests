@@ -3,8 +3,9 @@
 import ./helpers { call, new_system, old_system, shop }
 import ./cluster { Input }
 import ./plan { Function }
-import ./protocol { Node, Order }
+import ./protocol { Node }
 import ./replica { Change, Replica }
+import ./script { Cue }
 
 // The systems' disks are as they started, unless `cluster` is given.
 fn audit_of(history: [Happening], cluster: Cluster = Cluster(shop())) -> Audit {
@@ -62,7 +63,9 @@ test "unfinished work is noticed" {
   expect broken_at_end([:arrived(call(1))]) == [:settles]
   expect broken_at_end([:arrived(call(1)), :crashed(:router(0))]).is_empty()
   expect broken_at_end([:noted(old_system, 0, :draining(0))]) == [:settles]
-  expect broken_at_end([:noted(:console, 0, :ordered(Order { number: 1, target: :modern }))])
+
+  // This counts even if the order never reached the console.
+  expect broken_at_end([:cue(Cue { at: 0s, act: :order([0], :modern), text: "move order" })])
     == [:settles]
 }
 
@@ -111,4 +114,20 @@ test "a change that no note tells of, or the wrong change, is noticed at once" {
     == "at 1s, old's log of group 1 wasn't what it had made and copied"
   expect audit_of([ran(old_system, 2, 0), step], cluster).breaches.get(:made_once)
     == "at 1s, orders on old didn't get the row that was written"
+}
+
+// No real plan could split a table, so the second call is just made to run in another group.
+test "a table that two groups use is noticed" {
+  plan = Plan([Function { name: "order", writes: ["orders"] }, Function { name: "browse" }])
+  var audit = Audit(plan)
+  history: List<Happening> = [
+    :noted(old_system, 1, :handed_over),
+    :noted(new_system, 1, :took_over),
+    :noted(new_system, 1, :ran(call(1), [Reading { name: "orders", rows: 0 }])),
+  ]
+  for happening in history { audit.observe(plan, 1s, happening, Cluster(shop())) }
+  expect audit.breaches.keys() == [:together]
+
+  audit.observe(plan, 2s, ran(old_system, 2, 1), Cluster(shop()))
+  expect audit.breaches.get(:one_writer) == "at 2s, old wrote orders without owning it"
 }

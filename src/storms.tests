@@ -1,6 +1,7 @@
 // Plays whole scripts with many faults, and has the audit check every rule on each.
 import random
 import ./audit { Audit }
+import ./random_scripts
 import ./run_report
 import ./script
 import ./summary { Summary }
@@ -16,13 +17,15 @@ const functions = """
 
   """
 
+fn breaches_in(cues: Str, seed: Int) -> List<Text> { breaches_in_script(functions + cues, seed) }
+
 // It also expects the report to account for every call, change and pause.
-fn breaches_in(cues: Str, seed: Int) -> List<Text> {
-  parsed = script.parse(functions + cues)
+fn breaches_in_script(text: Str, seed: Int) -> List<Text> {
+  parsed = script.parse(text)
   plan = parsed.setup.plan
   var checker = Audit(plan), figures = Summary(parsed.setup), calls = 0
   cluster = world.play(parsed, seed, (now, happening, nodes) => {
-    if now > 10s { panic("the run should have settled by now:\n{cues}") }
+    if now > 10s { panic("the run should have settled by now:\n{text}") }
     if happening is :arrived(_) { calls += 1 }
     checker.observe(plan, now, happening, nodes)
     figures.observe(parsed.setup, now, happening)
@@ -33,7 +36,7 @@ fn breaches_in(cues: Str, seed: Int) -> List<Text> {
   expect figures.groups.all(group => group.copied_to.sum() == group.changes)
   report = run_report.describe_run(parsed, seed, figures, checker)
   expect report.count("paused for") == figures.groups.sum(group => group.pauses.size)
-  checker.breaches.values().map(breach => "{breach}, in:\n{cues}")
+  checker.breaches.values().map(breach => "{breach}, in:\n{text}")
 }
 
 const move_under_load = "at 0ms call a b c every 15ms for 120ms\nat 20ms move a\n"
@@ -89,4 +92,15 @@ test "every rule holds in a random storm of moves, retreats, crashes and faults"
   cues += "at 0ms call a b c d e every {rng.between(15, 200)}ms for {rng.between(1, 1000)}ms\n"
   for _ in 0..rng.between(1, 40) { cues += random_cue(edit rng) }
   expect breaches_in(cues, seed) == []
+}
+
+test "every rule holds in storms with any functions, routers and lengths of call" (seed: Int) {
+  expect breaches_in_script(random_scripts.storm(seed).text(), seed) == []
+}
+
+// Unlike the generated seeds, these are all tried on every run.
+test "every rule holds in the first 1,000 such storms" {
+  for seed in 0..1000 {
+    expect breaches_in_script(random_scripts.storm(seed).text(), seed) == []
+  }
 }

@@ -1,0 +1,107 @@
+// Makes scripts in which everything is drawn: the functions and their tables, the routers, the
+// latency, the calls, the orders and the faults.
+import random
+
+// A script's lines, by kind, so that a test can leave some out.
+pub data Storm {
+  declarations: Text = "",
+  calls: Text = "",
+  orders: Text = "",
+  crashes: Text = "",
+  faults: Text = "",
+}
+
+pub fn Storm.text(self) -> Text { @declarations + @calls + @orders + @crashes + @faults }
+
+type Maker { rng: random.Rng, functions: List<Text>, routers: List<Text>, tick: Int }
+
+// Every cue is over within 2s, and no call takes longer than 1s.
+pub fn storm(seed: Int) -> Storm {
+  var rng = random.new(seed)
+  functions = List.filled_by(rng.between(1, 7), id => "f{id}")
+  routers = List.filled_by(rng.between(1, 4), id => "r{id}")
+
+  // Times that are multiples of 5ms or 10ms make many things happen in the same instant.
+  tick = [1, 5, 10][rng.below(3)]
+  var maker = Maker { rng, functions, routers, tick }
+  maker.storm()
+}
+
+fn Maker.storm(edit self) -> Storm {
+  var made = Storm {
+    declarations: "routers {@routers.join(" ")}\nlatency {@span([10, 20, 100])}\n",
+  }
+
+  tables = @rng.between(1, 8)
+  for name in copy @functions { made.declarations += @declare(name, tables) }
+  for _ in 0..@rng.between(1, 5) { made.calls += @cue(@traffic()) }
+  for _ in 0..@rng.between(1, 12) {
+    made.orders += @cue("{@pick(["move", "retreat"])} {@some_functions()}")
+  }
+
+  nodes = @routers + ["old", "new", "old", "new"]
+  for _ in 0..@rng.below(8) {
+    made.crashes += @cue("crash {@pick(nodes)} for {@span([10, 80, 600])}")
+  }
+
+  for _ in 0..@rng.below(8) {
+    made.faults += @cue("{@harm()} {@links()} for {@span([50, 600])}")
+  }
+
+  made
+}
+
+fn Maker.pick(edit self, choices: [Text]) -> Text { choices[@rng.below(choices.size)] }
+
+// A length of time, up to one of these numbers of milliseconds.
+fn Maker.span(edit self, limits: [Int]) -> Text {
+  limit = limits[@rng.below(limits.size)]
+  "{@rng.between(1, limit / @tick) * @tick}ms"
+}
+
+fn Maker.cue(edit self, act: Str) -> Text { "at {@rng.below(1000 / @tick) * @tick}ms {act}\n" }
+
+fn Maker.declare(edit self, name: Str, tables: Int) -> Text {
+  var line = "function {name} takes {@span([30, 30, 200, 1000])}"
+  for (clause, share) in [("writes", 0.25), ("current", 0.1), ("reads", 0.4)] {
+    used = List.filled_by(tables, id => "t{id}").filter(_ => @rng.chance(share))
+    if not used.is_empty() { line += " {clause} {used.join(" ")}" }
+  }
+
+  "{line}\n"
+}
+
+// A name may come twice.
+fn Maker.some_functions(edit self) -> Text {
+  List.filled_by(@rng.between(1, 3), _ => @pick(@functions)).join(" ")
+}
+
+fn Maker.traffic(edit self) -> Text {
+  var act = "call {@some_functions()}"
+  if @rng.chance(0.4) { act += " via {@pick(@routers)}" }
+  if @rng.chance(0.8) {
+    act += " every {@rng.between(2, 12) * 10}ms for {@span([1000])}"
+  }
+
+  act
+}
+
+fn Maker.harm(edit self) -> Text {
+  percent = if @rng.chance(0.3) { 100 } else { @rng.between(10, 99) }
+  @pick(["lose {percent}%", "duplicate {percent}%", "delay {@span([30, 400])}"])
+}
+
+fn Maker.links(edit self) -> Text {
+  (system, peer) = if @rng.chance(0.5) { ("old", "new") } else { ("new", "old") }
+  node = @pick(@routers + ["console", peer, peer])
+  @pick([
+    "",
+    "from {system}",
+    "to {system}",
+    "from {node}",
+    "to {node}",
+    "from {system} to {node}",
+    "from {node} to {system}",
+    "between {system} {node}",
+  ])
+}

@@ -1,0 +1,228 @@
+// Works out the report's figures a second time, slowly, from a whole run's history. The summary
+// follows the systems' notes as they come, so this goes by the messages, the disks and the script.
+import ./plan { GroupId }
+import ./protocol { Call, Message, Node }
+import ./random_scripts
+import ./replica { Entry, Side, other }
+import ./script { Script }
+import ./summary { Ending, Handover, Lag, Pause, Summary }
+import ./world { Happening }
+
+// A happening, and the length of each system's log of each group after its step.
+data Sight { at: Duration, happening: Happening, log_sizes: List<[Int; 2]> }
+
+// The logs are each group's as the run left them.
+data History { script: Script, sights: List<Sight>, logs: List<List<Entry>>, summary: Summary }
+
+fn history_of(text: Str, seed: Int) -> History {
+  parsed = script.parse(text)
+  groups = parsed.setup.plan.groups.size
+  var sights = List<Sight>(), figures = Summary(parsed.setup)
+  cluster = world.play(parsed, seed, (at, happening, nodes) => {
+    if at > 10s { panic("the run should have settled by now:\n{text}") }
+    log_sizes = List.filled_by(groups, group => [
+      nodes.replica(group, :legacy).log.size,
+      nodes.replica(group, :modern).log.size,
+    ])
+    sights.push(Sight { at, happening, log_sizes })
+    figures.observe(parsed.setup, at, happening)
+  })
+
+  logs = List.filled_by(groups, group => copy cluster.replica(group, :legacy).log)
+  History { script: parsed, sights, logs, summary: figures }
+}
+
+// The system that told the first router this about the group, if that's what happened.
+fn Sight.teller(self, group: GroupId, news: Message) -> Side? {
+  :sent(envelope, _) = @happening else return none
+  :system(side) = envelope.from else return none
+  if (envelope.group, envelope.to) == (group, :router(0)) and envelope.message == news {
+    side
+  } else {
+    none
+  }
+}
+
+fn Sight.ships(self, group: GroupId, position: Int) -> Bool {
+  @happening is :sent(envelope, _)
+    and envelope.group == group
+    and envelope.message is :entries(shipments)
+    and shipments.any(shipment => shipment.position == position)
+}
+
+fn is_change(entry: Entry) -> Bool { entry.action is :change(_) }
+
+// A call that was answered. `index` is its answer's position in the history.
+data Answer { arrived: Duration, index: Int, delay: Duration }
+
+fn History.calls(self, group: GroupId) -> Map<Call, Duration> {
+  var arrivals = Map<Call, Duration>()
+  for sight in @sights {
+    if sight.happening is :arrived(call) and @script.setup.plan.group_of[call.function] == group {
+      arrivals[call] = sight.at
+    }
+  }
+
+  arrivals
+}
+
+fn History.answers(self, group: GroupId) -> List<Answer> {
+  calls = @calls(group)
+  var answers = List<Answer>()
+  for index, sight in @sights {
+    if sight.happening is :noted(_, _, :answered(call)) and calls.get(call) is some(arrived) {
+      latency = @script.setup.latency
+      due = arrived + latency + @script.setup.plan.functions[call.function].takes + latency
+      answers.push(Answer { arrived, index, delay: sight.at - due })
+    }
+  }
+
+  answers
+}
+
+// A pause lasts from when a system tells the routers so, until either says that it's serving.
+fn History.pauses(self, group: GroupId) -> List<Pause> {
+  answers = @answers(group)
+  var pauses = List<Pause>()
+  for start, first in @sights {
+    owner = first.teller(group, :paused) else continue
+    length = @sights[start..].find_where(sight => sight.teller(group, :serving) is not none)
+      else panic("a pause never ended")
+    during = @sights[start..start + length]
+    last = @sights[start + length]
+    ending: Ending = if last.teller(group, :serving) != owner {
+      :moved
+    } else if during.any(sight => sight.happening == :crashed(:system(owner))) {
+      :restarted
+    } else {
+      :called_off
+    }
+
+    late = answers.filter(
+      answer => answer.delay > 0s and answer.arrived <= last.at and answer.index > start
+    )
+    pauses.push(Pause {
+      owner,
+      began: first.at,
+      running_calls: during.count(
+        sight => sight.happening is :noted(_, ran_in, :ran(_, _)) and ran_in == group
+      ),
+      handover: if ending == :moved { @handover(group, owner, during) } else { none },
+      end: (last.at, ending),
+      late_calls: late.size,
+      worst_delay: late.map(answer => answer.delay).max() else 0s,
+    })
+  }
+
+  pauses
+}
+
+// The handover is the last entry in the owner's log once the pause is over.
+fn History.handover(self, group: GroupId, owner: Side, during: [Sight]) -> Handover {
+  size = during[during.size - 1].log_sizes[group][Int(owner)]
+  saved = during.first_where(sight => sight.log_sizes[group][Int(owner)] == size)
+    else panic("the last sight has that size")
+  Handover {
+    at: saved.at,
+    uncopied_changes: @logs[group][saved.log_sizes[group][Int(other(owner))]..size].count(
+      is_change
+    ),
+    times_sent: during.count(sight => sight.ships(group, size - 1)),
+  }
+}
+
+// A plain read misses the changes to its table that are only in the other system's log.
+fn History.lags(self, group: GroupId) -> Map<Text, Lag> {
+  plan = @script.setup.plan
+  var misses = Map<Text, List<Int>>()
+  for sight in @sights {
+    :noted(:system(side), ran_in, :ran(call, _)) = sight.happening else continue
+    if ran_in != group { continue }
+    for name in plan.functions[call.function].reads {
+      home = plan.group_of_table.get(name) else continue
+      sizes = sight.log_sizes[home]
+      missed = @logs[home][sizes[Int(side)]..max(sizes[0], sizes[1])].count(
+        entry => entry.action is :change(change) and change.tables.has(name)
+      )
+      if missed > 0 { misses.get_or_insert(name, []).push(missed) }
+    }
+  }
+
+  Map.of_pairs(
+    misses.map((name, counts) => (name, Lag { reads: counts.size, worst: counts.max() else 0 }))
+  )
+}
+
+fn History.is_down(self, node: Node, at: Duration) -> Bool {
+  @script.cues.any(
+    cue => cue.act is :crash(victim, lasts) and victim == node and cue.at <= at < cue.at + lasts
+  )
+}
+
+fn History.copies_received(self, group: GroupId) -> Int {
+  @sights.sum(sight => {
+    :sent(envelope, arrivals) = sight.happening else return 0
+    :entries(shipments) = envelope.message else return 0
+    if envelope.group != group { return 0 }
+    arrivals.count(at => not @is_down(envelope.to, at))
+      * shipments.count(shipment => is_change(shipment.entry))
+  })
+}
+
+fn History.calls_in_script(self, group: GroupId) -> Int {
+  @script.cues.sum(cue => {
+    :call(traffic) = cue.act else return 0
+    traffic.rounds * traffic.functions.count(id => @script.setup.plan.group_of[id] == group)
+  })
+}
+
+// A drain that's cut short leaves no trace of how many calls it began with.
+fn knowable(pause: Pause) -> Pause {
+  if pause.handover is none { Pause { ..pause, running_calls: 0 } } else { pause }
+}
+
+fn expect_same_figures(history: History) {
+  for group, figures in history.summary.groups {
+    expect figures.pauses.map(knowable) == history.pauses(group).map(knowable)
+    expect figures.lags == history.lags(group)
+
+    calls = history.calls(group).size
+    answered = history.answers(group).size
+    expect (figures.answered, figures.cut_off, figures.turned_away)
+      == (answered, calls - answered, history.calls_in_script(group) - calls)
+
+    log = history.logs[group]
+    for side in Side.all {
+      expect figures.copied_to[Int(side)]
+        == log.count(entry => is_change(entry) and entry.author != side)
+    }
+
+    expect figures.copies_received == history.copies_received(group)
+    expect figures.owner == replica.owner_after(log, log.size)
+  }
+}
+
+test "a storm's figures are the same when they're worked out from its history" (seed: Int) {
+  expect_same_figures(history_of(random_scripts.storm(seed).text(), seed))
+}
+
+test "so are those of the first 300 storms, which have every kind of pause" {
+  var pauses = List<Pause>(), lags = List<Lag>()
+  for seed in 0..300 {
+    history = history_of(random_scripts.storm(seed).text(), seed)
+    expect_same_figures(history)
+    for group in history.summary.groups {
+      pauses += group.pauses
+      lags += group.lags.values()
+    }
+  }
+
+  for ending in Ending.all { expect pauses.count(pause => pause.end?.1 == ending) >= 5 }
+  expect pauses.count(pause => pause.late_calls > 1) >= 5
+  expect pauses.count(
+    pause => pause.handover is some(handover)
+      and handover.times_sent > 1
+      and handover.uncopied_changes > 1
+  ) >= 5
+  expect lags.count(lag => lag.reads > 1 and lag.worst > 1) >= 5
+}

@@ -130,3 +130,12 @@ test "an owner applies no entry, and still acknowledges what it holds" {
     == [:copied(0)]
   expect legacy.is_serving() and legacy.is_running(CallId(1))
 }
+
+test "a handover is sent at once, though an earlier batch hasn't been answered" {
+  var legacy = Backend(:legacy), modern = Backend(:modern)
+  for id in [1, 2] { _ = legacy.hear(router, :call(call(id))) }
+  _ = start_draining(edit legacy, edit modern, 1)
+  _ = legacy.ring(:call_ends(call(1)))
+  _ = modern.hear_peer(legacy.ring(:call_ends(call(2))))
+  expect modern.is_serving() and modern.replica.rows("orders") == [CallId(1), CallId(2)]
+}

@@ -160,3 +160,28 @@ test "--trace prints every step, and then the same report" with scenarios {
       == CommandResult { stdout: "{lost_order_trace.join("\n")}\n\n{report}" }
   })
 }
+
+const every_ending_steps: List<Text> = [
+  "0ms  r1 gets call 1 of pay",
+  "0ms  group 1: r1 -> old: call 1 of pay (due at 5ms)",
+  "40ms  group 1: r1 holds call 2",
+  "40ms  group 1: r1 -> old: who is serving? (due at 45ms)",
+  "100ms  new crashes",
+  "105ms  group 1: old finishes call 1 of pay",
+  "105ms  group 1: old -> r1: call 1 is done (due at 110ms)",
+  "110ms  group 1: r1 answers call 1 of pay",
+  "110ms  group 1: old -> new: 2 entries, from entry 1 (finds it down)",
+  "200ms  new restarts",
+  "210ms  group 1: new applies call 1's change to ledger",
+  "1035ms  a call of pay is turned away",
+  "1055ms  group 1: new calls the move off",
+  "2040ms  group 1: new is serving again",
+]
+
+test "--trace has words for calls, crashes and a move that's called off" with scenarios {
+  with_tool(() => {
+    trace =
+      run_command("run - --trace", input: every_ending).stdout.lines().map(line => "{line.trim()}")
+    for line in every_ending_steps { expect trace.has(line) }
+  })
+}

@@ -31,3 +31,8 @@ test "delays cover their whole range" {
   for _ in 0..100 { times.extend(network.arrivals(0s, old_system, new_system)) }
   expect times.keys().sorted() == [5ms, 6ms, 7ms]
 }
+
+test "a fault of 0% hits nothing" {
+  var network = faulty(each(Harm.lose(0), :duplicate(0)))
+  for _ in 0..1000 { expect network.arrivals(0s, old_system, new_system) == [5ms] }
+}

@@ -1,5 +1,6 @@
 import ./cluster { Cluster }
 import ./helpers { new_system, shop }
+import ./summary { Lag }
 
 test "a broken rule is shown with its first breach" {
   var audit = Audit(shop().plan)
@@ -9,4 +10,39 @@ test "a broken rule is shown with its first breach" {
 
   expect verdicts(audit).lines()[1]
     == "  BROKEN  {Rule.one_writer.text}: at 1s, new took group 1 before it was given up"
+}
+
+// What may have held up a pause from 100ms to 200ms.
+fn is_meanwhile(cue: Str) -> Bool { disturbs_systems(script.parse(cue).cues[0], 100ms, 200ms) }
+
+test is_meanwhile {
+  "at 50ms crash old for 50ms"              => false
+  "at 50ms crash old for 51ms"              => true
+  "at 199ms crash new for 1s"               => true
+  "at 200ms crash new for 1s"               => false
+  "at 150ms crash r1 for 1s"                => false
+  "at 150ms lose 5% from new to old for 1s" => true
+  "at 150ms delay 5ms for 1s"               => true
+  "at 150ms lose 5% to r1 for 1s"           => false
+}
+
+test "the totals leave out what didn't happen, and give each table's lag" {
+  group = GroupSummary {
+    answered: 9,
+    copied_to: [1, 4],
+    copies_received: 5,
+    lags: Map.of_pairs([("prices", Lag { reads: 3, worst: 2 })]),
+  }
+
+  expect totals(group) == [
+    ["runs on", "old"],
+    ["calls", "9 answered"],
+    ["changes", "4 copied to new, 1 to old"],
+    ["lag", "3 reads of prices, by up to 2 changes"],
+  ]
+}
+
+test "a pause that never ended says so" {
+  pause = Pause { owner: :legacy, began: 1s, running_calls: 0 }
+  expect describe_pause([], pause) == Item { at: 1s, title: "paused, and never resumed" }
 }

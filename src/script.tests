@@ -43,23 +43,25 @@ fn complaint(lines: Str) -> Text {
 }
 
 test complaint {
-  "table t"                     => "2: expected function, routers, latency or at, not 'table'"
-  "function f"                  => "2: there's already a function 'f'"
-  "function g write t"          => "2: expected one name, and then writes, current, reads or takes"
-  "function g writes t t"       => "2: 't' is listed twice"
-  "function g writes t reads t" => "none"
-  "routers"                     => "2: 'routers' needs at least one name"
-  "routers old"                 => "2: 'old' is a reserved word"
-  "routers a\nrouters b"        => "3: 'routers' is given twice"
-  "latency 1ms\nlatency 2ms"    => "3: 'latency' is given twice"
-  "at 1s"                       => "2: 'at' needs a time and an action"
-  "at 1s move"                  => "2: name at least one function"
-  "at 1s move g"                => "2: there's no function 'g'"
-  "at 1s call f via old"        => "2: there's no router 'old'"
-  "at 1s call f every 5ms"      => "2: 'every' and 'for' go together"
-  "at 1s crash old"             => "2: say how long it lasts, as in 'for 200ms'"
-  "at 1s crash r3 for 1s"       => "2: 'r3' isn't old, new, console or a router"
-  "at 1s crash console for 1s"  => "2: only a system or a router can crash"
-  "at 1s lose 5% between old"   => "2: 'between' needs two nodes, and no 'from' or 'to'"
-  "at 1s lose 5% from r1 to r2" => "2: those nodes never send each other messages"
+  "table t"                             => "2: expected function, routers, latency or at, not 'table'"
+  "function f"                          => "2: there's already a function 'f'"
+  "function g write t"                  => "2: expected one name, and then writes, current, reads or takes"
+  "function g writes t t"               => "2: 't' is listed twice"
+  "function g writes t reads t"         => "none"
+  "routers"                             => "2: 'routers' needs at least one name"
+  "routers old"                         => "2: 'old' is a reserved word"
+  "routers a\nrouters b"                => "3: 'routers' is given twice"
+  "latency 1ms\nlatency 2ms"            => "3: 'latency' is given twice"
+  "at 1s"                               => "2: 'at' needs a time and an action"
+  "at 1s move"                          => "2: name at least one function"
+  "at 1s move g"                        => "2: there's no function 'g'"
+  "at 1s call f via old"                => "2: there's no router 'old'"
+  "at 1s call f every 5ms"              => "2: 'every' and 'for' go together"
+  "at 1s crash old"                     => "2: say how long it lasts, as in 'for 200ms'"
+  "at 1s crash r3 for 1s"               => "2: 'r3' isn't old, new, console or a router"
+  "at 1s crash console for 1s"          => "2: only a system or a router can crash"
+  "at 1s lose 5% between old"           => "2: 'between' needs two nodes, and no 'from' or 'to'"
+  "at 1s lose 5% between old new to r1" => "2: 'between' needs two nodes, and no 'from' or 'to'"
+  "at 1s stop f"                        => "2: expected call, move, retreat, crash, lose, duplicate or delay, not 'stop'"
+  "at 1s lose 5% from r1 to r2"         => "2: those nodes never send each other messages"
 }

@@ -166,6 +166,13 @@ fn read_tables(system: [Backend], plan: Plan, call: Call) -> List<Reading> {
     }
   }
 
+  // None of those is left out.
+  claim every name: Text {
+    if is_tied(plan.functions[call.function], name) {
+      any reading in result { reading.name == name }
+    }
+  }
+
   function = plan.functions[call.function]
   (function.tied_tables() + function.reads).map(name => match plan.group_of_table.get(name) {
     some(group) => Reading { name, rows: system[group].replica.rows(name).size }

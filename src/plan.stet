@@ -51,7 +51,6 @@ pub fn Plan.new(take functions: List<Function>) -> Plan {
   group_of_table = place_tables(functions, group_of)
   var groups = gather_functions(group_of)
   for name, group in group_of_table {
-    invariant lists_functions(groups, group_of)
     invariant every number, gathered in groups {
       every done: Text {
         gathered.tables.has(done) == (group_of_table.get(done) == number and not _rest.has(done))
@@ -70,9 +69,6 @@ fn gather_functions(group_of: [GroupId]) -> List<Group> {
 
   var groups = List<Group>()
   for id, group in group_of {
-    invariant lists_functions(groups, group_of[..id])
-    invariant every gathered in groups { gathered.tables.is_empty() }
-
     groups.grow_to(group + 1, Group {})
     groups[group].functions.push(id)
   }

@@ -26,10 +26,12 @@
 - Routers that are up take calls in turn. A call is turned away if its `via` router is down, or all are.
 - A router's crash cuts off its unanswered calls. Each of those makes its change once or not at all.
 - A pause's late calls are the answered ones that overlapped it and took longer than usual, for any
-  reason.
+  reason. A call that arrives in the instant that the pause ends has overlapped it.
 - `every A for B` makes its first call at once, and none at the very end of B.
 - A fault hits the messages that are sent while it lasts. Overlapping losses each get their chance,
   the longest of overlapping delays applies, and no message arrives more than twice.
+- All groups' faults draw on the same random numbers, so changing one group's cues can change which
+  of another's messages are hit.
 - Overlapping crashes keep a node down until the last of them ends.
 - Within one instant, restarts come first, then the script's lines in their order, and then the rest.
 - Names are ASCII letters, digits, `_`, `-` and `.`, and case matters. No function or router may be

@@ -70,23 +70,49 @@ rest.
 **Proved,** for any list of functions (src/plan.stet):
 - Functions that write the same table, or need it current, get the same group, and no group could be
   split without breaking that.
+- Such a table is in those functions' group, and in no other. Any other table is in no group.
 
-**Proved,** for the two systems' copies of one group, through any writes and handovers, however
-their messages are lost, repeated or reordered (src/pair.stet and src/replica.stet):
-- The two systems never both own the group.
+**Proved,** for each step of a node, whatever it's sent (src/backend.stet, src/replica.stet and
+src/cluster.stet):
+- A system only has calls running while it owns their group, so it drains before it hands over. A
+  running call stops only by ending or by a crash.
+- A system only writes to a table while it owns that table's group. A call adds one row to each
+  table that its function writes, and to no other.
+- A call reads the tables that it needs current from its own group.
+- A system only sends changes that it made itself, so none echoes.
+- A step for one group changes nothing that any node holds for another.
+
+**Proved,** for the two systems together, through any calls, orders and crashes, however their
+messages are lost, repeated or reordered (src/pair.stet, which runs the systems' real rules):
+- The two systems never both own a group, or a table.
+- A call only ends on the system that owns its group.
 - The owner's tables have every row that the other system's have.
 - No call's change is in a table twice, and none is ever dropped from a system's log.
-- A system only sends changes that it made itself, so none echoes.
 
-These take it that a crash leaves the disk as its last transaction left it.
+**Where the proofs stop.** They say what can't happen, and not that a call is ever answered or a
+move ever made. They take it that a crash leaves the disk as its last transaction left it. Those of
+the two systems also take it that copied entries only arrive as they were sent, for the same group,
+and that a call's timer rings at most once, and not after a crash. That the simulator
+(src/world.stet) keeps to this is only tested.
 
-**Checked at run time:** each write checks that its system owns the group. An audit of each run
-(src/audit.stet) compares the nodes with a record kept as if by one system, and ends the report with
-its verdicts.
+**Checked at run time:**
+- As each call ends, that it was running, and in its function's group. If not, the program stops
+  with exit code 101.
+- An audit of each run (src/audit.stet) compares the nodes with a record kept as if by one system,
+  and ends the report with its verdicts. After each of a system's steps, it looks on that system's
+  disk at who owns the group and at the new rows. Nodes that retried forever would get no verdict,
+  since the run wouldn't end.
 
-**Only tested,** mostly by that audit, with a mishap at each millisecond of a move and with random
-storms of faults:
-- Tables, calls and messages go to the right group, and running calls end before a handover.
+**Only tested,** mostly by that audit, with a mishap at each millisecond of a move, and with random
+storms of functions, routers, calls, orders and faults:
+- Calls, orders and messages go to the right group, and plain reads see what their system holds.
+- A call is answered at most once, and only after its change has been made.
 - Once the faults are over, every pause ends, every change is copied, every call is answered unless
   its router crashed, and each group is where it was last ordered.
-- Reading scripts, the simulated network, and the report's words and figures.
+- Moving a group makes no other group's calls late. This is tried with crashes, but without message
+  faults.
+- The report's figures, which src/recount.tests works out again from each storm's messages and
+  disks. The number of calls in a drain that was cut short is only tested by examples.
+- A broken rule is reported and exits with 1. test/sabotage.sh builds the program with a bug for
+  each.
+- Reading scripts, the simulated network, and the report's words.

@@ -42,3 +42,15 @@ test "calls go round a router that's down, unless they name it" {
   expect run.times(it => it is :arrived(call) and call.router == 1) == [0ms, 0ms]
   expect run.times(it => it is :turned_away(_)) == [5ms]
 }
+
+test "a move waits for a system that was down before the order, though an old answer turns up" {
+  run = played("""
+    at 0s delay 10s from new to old for 100ms
+    at 0s call f
+    at 1s crash new for 1m
+    at 2s move f
+    at 30s call f
+    """)
+  expect run.times(it => it is :noted(_, _, :answered(_))) == [30ms, 30030ms]
+  expect run.times(it => it == :noted(new_system, 0, :took_over)).map(at => at > 61s) == [true]
+}

@@ -17,8 +17,8 @@
 ## Other rules
 - A call reads and writes at the instant that it ends, and adds one row to each table that it writes.
 - A call that writes nothing may run more than once if it's retried.
-- If the receiving system goes down after the drain has begun, the handover goes ahead, and the
-  group stays paused until that system is back.
+- If the receiving system goes down after it has answered that it's level, the drain and the handover
+  go ahead, and the group stays paused until that system is back.
 - An owner that crashes during a drain takes calls again when it restarts, and begins the move anew.
 - A later order replaces an earlier one, which may then never be carried out.
 - A node tries again after a round trip plus 40ms, and for a call, the time that it takes. It never

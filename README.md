@@ -24,11 +24,11 @@ This is part of the example's report:
         customers  read by place_order; moves with group 3, so it may lag
       Orders and pauses
         1s      move restock, which takes 2 other functions along
-        1.005s  paused for 365ms, until new took over and began copying to old
-                - 60ms to drain 6 running calls
-                - 305ms to hand over, in 7 tries, with 4 changes left to copy
+        1.015s  paused for 355ms, until new took over and began copying to old
+                - 50ms to drain 5 running calls
+                - 305ms to hand over, in 7 tries, with 5 changes left to copy
                 - meanwhile: at 1.03s crash new for 300ms
-                - 65 calls were late, by up to 365ms
+                - 64 calls were late, by up to 355ms
 
 ## Scripts
 
@@ -54,7 +54,8 @@ those, or `between NODE NODE`. Without it, a fault hits every link. `#` starts a
 Each group has one log of changes. Its owner appends to it, and the other system copies it in order.
 
 1. **Order.** The console repeats the team's order until both systems have saved it.
-2. **Catch up.** The owner keeps serving until the other system is up and nearly level.
+2. **Catch up.** The owner keeps serving until the other system has answered since the order, and
+   is nearly level.
 3. **Drain.** The pause begins. The owner finishes its running calls, and routers hold new ones.
 4. **Hand over.** The owner's last entry gives the group away. The other system can only reach that
    entry by applying all those before it. It then serves, and the copying runs the other way.
@@ -109,6 +110,7 @@ storms of functions, routers, calls, orders and faults:
 - A call is answered at most once, and only after its change has been made.
 - Once the faults are over, every pause ends, every change is copied, every call is answered unless
   its router crashed, and each group is where it was last ordered.
+- No group pauses for a system that has been down since before the move was ordered.
 - Moving a group makes no other group's calls late. This is tried with crashes, but without message
   faults.
 - The report's figures, which src/recount.tests works out again from each storm's messages and

@@ -55,7 +55,7 @@ pub fn Audit.observe(edit self, plan: Plan, now: Duration, happening: Happening,
     }
     :arrived(call) => @unanswered.add(call)
     :crashed(:router(router)) => @unanswered.retain(call => call.router != router)
-    :sent(Envelope { from: :system(side), message: :entries(shipments), .. }, _) => {
+    :sent(Envelope { from: :system(side), message: :entries(shipments, _), .. }, _) => {
       if shipments.any(shipment => @source_of(shipment.entry) != side) {
         @flag(:copied_once, "{side.text} sent an entry that it didn't make")
       }

@@ -45,7 +45,7 @@ test "a change that's applied twice or echoed is noticed" {
   shipment = source.shipment(0)
   made = ran(old_system, 1, 0)
   applied: Happening = :noted(new_system, 0, :applied(shipment.entry))
-  echo = Envelope { from: new_system, to: old_system, group: 0, message: :entries([shipment]) }
+  echo = Envelope { from: new_system, to: old_system, group: 0, message: :entries([shipment], 0) }
 
   expect broken_by([made, applied]).is_empty()
   expect broken_by([made, applied, applied]) == [:copied_once]
@@ -91,7 +91,7 @@ fn cluster_after(system: Node, inputs: [Input]) -> Cluster {
 test "a second owner is noticed on disk, though no note tells of it" {
   var stranger = Replica(:legacy)
   stranger.hand_over(1)
-  cluster = cluster_after(new_system, [:message(old_system, :entries([stranger.shipment(0)]))])
+  cluster = cluster_after(new_system, [:message(old_system, :entries([stranger.shipment(0)], 0))])
   expect audit_of([:stepped(:modern, 0)], cluster).breaches.get(:one_writer)
     == "at 1s, both systems held group 1"
 }

@@ -29,8 +29,8 @@ data Memory {
   awaited: Batch? = none,  // New changes wait until this is answered.
 }
 
-// How far an owner has got with giving the group away.
-type Phase = steady | catching_up | draining
+// How far an owner has got with giving the group away. Catching up holds the order that began it.
+type Phase = steady | catching_up(since_order: Size) | draining
 
 // A complete batch reached the end of the log when it was sent.
 data Batch { number: Size, end: Size, is_complete: Bool }
@@ -40,7 +40,7 @@ pub fn Backend.new(side: Side) -> Backend { Backend { replica: Replica(side) } }
 pub fn Backend.receive(edit self, setup: Setup, from: Node, message: Message, edit out: Outbox) {
   // A message never makes a change. It can only bring copies, or lead to a handover.
   claim only_handed_over(old @replica, @replica)
-    or (message is :entries(shipments) and only_copied(old @replica, @replica, shipments))
+    or (message is :entries(shipments, _) and only_copied(old @replica, @replica, shipments))
   claim adds_no_echo(old out, out, @replica)
 
   // Each call that starts gets one timer.
@@ -52,8 +52,11 @@ pub fn Backend.receive(edit self, setup: Setup, from: Node, message: Message, ed
   match message {
     :call(call) => @start_call(setup, call, edit out)
     :who_serves => if @is_serving() { out.send(from, :serving) }
-    :entries(shipments) => @apply_entries(setup, shipments, edit out)
-    :copied(log_size) => @confirm(setup, log_size, edit out)
+    :entries(shipments, order) => {
+      @apply_entries(setup, shipments, edit out)
+      out.send(@peer(), :copied(@replica.log.size, order))
+    }
+    :copied(log_size, order) => @confirm(setup, log_size, order, edit out)
     :order(order) => {
       @learn(order)
       out.send(:console, :noted(order.number))
@@ -211,8 +214,8 @@ fn Backend.follow_order(edit self, setup: Setup, edit out: Outbox) {
   }
 
   match @memory.phase {
-    :steady => @memory.phase = :catching_up
-    :catching_up => {}  // This ends in `confirm`.
+    :steady => @memory.phase = :catching_up(@order.number)
+    :catching_up(_) => {}  // This ends in `confirm`.
     :draining => if @memory.running.is_empty() {
       @replica.hand_over(@order.number)
       @memory.phase = :steady
@@ -230,7 +233,7 @@ fn Backend.first_unconfirmed(self) -> Size { max(@memory.confirmed, @replica.own
 
 // While catching up, even an empty batch is worth sending, since its answer is a sign of life.
 fn Backend.has_news(self) -> Bool {
-  @first_unconfirmed() < @replica.log.size or @memory.phase == :catching_up
+  @first_unconfirmed() < @replica.log.size or @memory.phase is :catching_up(_)
 }
 
 fn Backend.ship_news(edit self, setup: Setup, edit out: Outbox) {
@@ -248,7 +251,7 @@ fn Backend.ship(edit self, setup: Setup, end: Size, edit out: Outbox) {
 
   var shipments = List<Shipment>()
   for position in @first_unconfirmed()..end { shipments.push(@replica.shipment(position)) }
-  out.send(@peer(), :entries(shipments))
+  out.send(@peer(), :entries(shipments, @order.number))
 
   @memory.batches_sent += 1
   number = @memory.batches_sent
@@ -274,11 +277,9 @@ fn Backend.apply_entries(edit self, setup: Setup, shipments: [Shipment], edit ou
       tell_routers(setup, :serving, edit out)
     }
   }
-
-  out.send(@peer(), :copied(@replica.log.size))
 }
 
-fn Backend.confirm(edit self, setup: Setup, log_size: Size, edit out: Outbox) {
+fn Backend.confirm(edit self, setup: Setup, log_size: Size, order: Size, edit out: Outbox) {
   claim is_routine(old out, out, @replica)
 
   @memory.confirmed = max(@memory.confirmed, log_size)
@@ -286,8 +287,9 @@ fn Backend.confirm(edit self, setup: Setup, log_size: Size, edit out: Outbox) {
   if log_size < batch.end { return }
   @memory.awaited = none
 
-  // The pause only starts once the other system is up and nearly level, so that it's short.
-  if @memory.phase == :catching_up and batch.is_complete {
+  // The pause only starts once the other system is up and nearly level, so that it's short. An
+  // answer from before the order may have been on its way for any time, so it's no sign of life.
+  if @memory.phase is :catching_up(since_order) and order >= since_order and batch.is_complete {
     @memory.phase = :draining
     out.note(:draining(@memory.running.size))
     tell_routers(setup, :paused, edit out)
@@ -347,7 +349,7 @@ pub spec fn times_no_call(before: Outbox, after: Outbox) -> Bool {
 
 // Each entry that it ships is in this system's log, and is one that the system made itself.
 pub spec fn ships_own_entries(effect: Effect, replica: Replica) -> Bool {
-  if effect is :send(_, :entries(shipments)) {
+  if effect is :send(_, :entries(shipments, _)) {
     every shipment in shipments {
       shipment.entry.author == replica.side and replica.log.get(shipment.position) == shipment.entry
     }

@@ -44,7 +44,7 @@ test "a repeated call is answered by either system, and isn't run again" {
 
 test "a copied change is acknowledged, and isn't sent back" {
   var legacy = Backend(:legacy), modern = Backend(:modern)
-  expect sent_to(modern.peer(), modern.hear_peer(legacy.run_call(1))) == [:copied(1)]
+  expect sent_to(modern.peer(), modern.hear_peer(legacy.run_call(1))) == [:copied(1, 0)]
 }
 
 test "after a timeout or a crash, a short batch goes first, and its answer brings the rest" {
@@ -76,8 +76,19 @@ fn start_draining(edit owner: Backend, edit heir: Backend, order: Size) -> Outbo
 test "the owner goes on serving until the other system answers" {
   var legacy = Backend(:legacy)
   expect sent_to(:console, legacy.hear_order(1, :modern)) == [:noted(1)]
-  expect sent_to(new_system, legacy.ring(:batch_overdue(1))) == [:entries([])]
+  expect sent_to(new_system, legacy.ring(:batch_overdue(1))) == [:entries([], 1)]
   expect legacy.is_serving()
+}
+
+test "an answer from before the order doesn't start the drain, and a second order doesn't delay it" {
+  var legacy = Backend(:legacy), modern = Backend(:modern)
+  early_answer = modern.hear_peer(legacy.run_call(1))
+  _ = legacy.hear_order(1, :modern)
+  question = legacy.hear_peer(early_answer)
+  expect legacy.is_serving()
+
+  _ = legacy.hear_order(2, :modern)
+  expect sent_to(router, legacy.hear_peer(modern.hear_peer(question))) == [:paused]
 }
 
 test "a move refuses new calls, waits for running ones, and reverses the copying" {
@@ -126,8 +137,8 @@ test "an owner applies no entry, and still acknowledges what it holds" {
   var legacy = Backend(:legacy), stranger = Replica(:legacy)
   _ = legacy.hear(router, :call(call(1)))
   stranger.hand_over(1)
-  expect sent_to(new_system, legacy.hear(new_system, :entries([stranger.shipment(0)])))
-    == [:copied(0)]
+  expect sent_to(new_system, legacy.hear(new_system, :entries([stranger.shipment(0)], 0)))
+    == [:copied(0, 0)]
   expect legacy.is_serving() and legacy.is_running(CallId(1))
 }
 

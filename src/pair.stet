@@ -75,7 +75,7 @@ fn Host.act(edit self, setup: Setup, there: Host, step: Step) {
   claim (old @replica().log).is_prefix_of(@replica().log)
 
   match step {
-    :forge(from, message) => if message is not :entries(_) { @hear(setup, from, message) }
+    :forge(from, message) => if message is not :entries(_, _) { @hear(setup, from, message) }
     :deliver(index) => if there.effects.get(index) is some(:send(:system(_), message)) {
       @hear(setup, :system(there.replica().side), message)
     }

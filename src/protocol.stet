@@ -29,9 +29,10 @@ pub type Message =
   | refused(CallId)
   | serving
   | paused
-  // Between the systems.
-  | entries(List<Shipment>)
-  | copied(log_size: Size)
+  // Between the systems. A batch has the number of its sender's latest order. Its answer repeats
+  // that number, which shows that the other system was up after that order was given.
+  | entries(List<Shipment>, order: Size)
+  | copied(log_size: Size, order: Size)
   // From the console to a system, and back.
   | order(Order)
   | noted(order: Size)

@@ -46,7 +46,7 @@ fn Sight.teller(self, group: GroupId, news: Message) -> Side? {
 fn Sight.ships(self, group: GroupId, position: Int) -> Bool {
   @happening is :sent(envelope, _)
     and envelope.group == group
-    and envelope.message is :entries(shipments)
+    and envelope.message is :entries(shipments, _)
     and shipments.any(shipment => shipment.position == position)
 }
 
@@ -162,7 +162,7 @@ fn History.is_down(self, node: Node, at: Duration) -> Bool {
 fn History.copies_received(self, group: GroupId) -> Int {
   @sights.sum(sight => {
     :sent(envelope, arrivals) = sight.happening else return 0
-    :entries(shipments) = envelope.message else return 0
+    :entries(shipments, _) = envelope.message else return 0
     if envelope.group != group { return 0 }
     arrivals.count(at => not @is_down(envelope.to, at))
       * shipments.count(shipment => is_change(shipment.entry))

@@ -87,13 +87,13 @@ fn Summary.count_run(edit self, setup: Setup, group: GroupId, call: Call, readin
 }
 
 fn changes_in(message: Message) -> Size {
-  :entries(shipments) = message else return 0
+  :entries(shipments, _) = message else return 0
   shipments.count(shipment => shipment.entry.action is :change(_))
 }
 
 fn GroupSummary.count_sent(edit self, message: Message, copies: Size) {
   @copies_received += changes_in(message) * copies
-  :entries(shipments) = message else return
+  :entries(shipments, _) = message else return
   last = shipments.last() else return
   edit pause = @pauses.last() else return
   is_its_handover = last.entry.action is :handover(_) and last.entry.author == pause.owner

@@ -51,11 +51,11 @@ fn describe_message(setup: Setup, message: Message) -> Text {
     :refused(id) => "call {Int(id)} is refused"
     :serving => "serving"
     :paused => "paused"
-    :entries(shipments) => {
+    :entries(shipments, _) => {
       first = shipments.first() else return "are you level?"
       "{shipments.size.with_noun("entry", "entries")}, from entry {first.position + 1}"
     }
-    :copied(size) => "has {size.with_noun("entry", "entries")}"
+    :copied(size, _) => "has {size.with_noun("entry", "entries")}"
     :order(order) => "order {order.number}, run on {order.target.text}"
     :noted(number) => "has order {number}"
   }

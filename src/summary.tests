@@ -34,6 +34,14 @@ test "a handover is sent until the new system is back" {
   expect group.copies_received == 1
 }
 
+// The drain ends at 221ms with 27 changes to copy, which is more than a retry carries. Tries follow
+// every 50ms. The one at 1121ms gets through, and its answer brings the rest.
+test "each try at a handover counts, however many changes are waiting in front of it" {
+  cues = "at 0ms call f every 4ms for 200ms\nat 100ms move f\nat 130ms crash new for 970ms"
+  expect groups_after(cues)[0].pauses.map(pause => pause.handover)
+    == [Handover { at: 221ms, uncopied_changes: 27, times_sent: 20 }]
+}
+
 test "a retreat or a restart ends a pause without a move" {
   expect groups_after("{busy_move}at 50ms retreat f")[0].pauses.map(pause => pause.end)
     == [(55ms, :called_off)]

@@ -226,3 +226,39 @@ test "so are those of the first 300 storms, which have every kind of pause" {
   ) >= 5
   expect lags.count(lag => lag.reads > 1 and lag.worst > 1) >= 5
 }
+
+// This goes by the clock, and not by the messages. An owner that stays up never waits longer than
+// its timeout to try again.
+fn expect_tries_to_fill_handovers(history: History) {
+  for pause in history.summary.groups.flat_map(group => group.pauses) {
+    (some(handover), some((ended, _))) = (pause.handover, pause.end) else continue
+    has_crashed = history.sights.any(
+      sight => sight.happening == :crashed(:system(pause.owner))
+        and handover.at <= sight.at <= ended
+    )
+    expect has_crashed
+      or ended - handover.at <= history.script.setup.timeout() * handover.times_sent
+  }
+}
+
+test "a handover's tries account for its length, in storms that leave many changes to copy" {
+  var backlogs = List<Size>()
+  for seed in 0..100 {
+    history = history_of(
+      random_scripts.storm(seed).text() + """
+        function busy writes t0 takes 200ms
+        at 0s call busy every 8ms for 600ms
+        at 300ms move busy
+        at {300 + seed * 2}ms lose 100% between old new for 500ms
+        """,
+      seed,
+    )
+    expect_tries_to_fill_handovers(history)
+    expect_same_figures(history)
+    for group in history.summary.groups {
+      backlogs += group.pauses.filter_map(pause => pause.handover?.uncopied_changes)
+    }
+  }
+
+  expect backlogs.count(changes => changes > 20) >= 5
+}

@@ -25,6 +25,7 @@
   backs off or gives up.
 - Routers that are up take calls in turn. A call is turned away if its `via` router is down, or all are.
 - A router's crash cuts off its unanswered calls. Each of those makes its change once or not at all.
+- A handover's tries are the batches that the owner sends until the other system takes over.
 - A pause's late calls are the answered ones that overlapped it and took longer than usual, for any
   reason. A call that arrives in the instant that the pause ends has overlapped it.
 - `every A for B` makes its first call at once, and none at the very end of B.

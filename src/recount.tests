@@ -43,11 +43,12 @@ fn Sight.teller(self, group: GroupId, news: Message) -> Side? {
   }
 }
 
-fn Sight.ships(self, group: GroupId, position: Int) -> Bool {
+// Whether this is a batch from the system, sent while its log had this many entries.
+fn Sight.ships(self, group: GroupId, side: Side, log_size: Int) -> Bool {
   @happening is :sent(envelope, _)
-    and envelope.group == group
-    and envelope.message is :entries(shipments, _)
-    and shipments.any(shipment => shipment.position == position)
+    and (envelope.group, envelope.from) == (group, :system(side))
+    and envelope.message is :entries(_, _)
+    and @log_sizes[group][Int(side)] == log_size
 }
 
 fn is_change(entry: Entry) -> Bool { entry.action is :change(_) }
@@ -127,7 +128,7 @@ fn History.handover(self, group: GroupId, owner: Side, during: [Sight]) -> Hando
     uncopied_changes: @logs[group][saved.log_sizes[group][Int(other(owner))]..size].count(
       is_change
     ),
-    times_sent: during.count(sight => sight.ships(group, size - 1)),
+    tries: during.count(sight => sight.ships(group, owner, size)),
   }
 }
 
@@ -221,7 +222,7 @@ test "so are those of the first 300 storms, which have every kind of pause" {
   expect pauses.count(pause => pause.late_calls > 1) >= 5
   expect pauses.count(
     pause => pause.handover is some(handover)
-      and handover.times_sent > 1
+      and handover.tries > 1
       and handover.uncopied_changes > 1
   ) >= 5
   expect lags.count(lag => lag.reads > 1 and lag.worst > 1) >= 5
@@ -236,8 +237,7 @@ fn expect_tries_to_fill_handovers(history: History) {
       sight => sight.happening == :crashed(:system(pause.owner))
         and handover.at <= sight.at <= ended
     )
-    expect has_crashed
-      or ended - handover.at <= history.script.setup.timeout() * handover.times_sent
+    expect has_crashed or ended - handover.at <= history.script.setup.timeout() * handover.tries
   }
 }
 

@@ -110,7 +110,7 @@ fn describe_stages(pause: Pause, ended: Duration) -> List<Text> {
   }
 
   changes = handover.uncopied_changes.with_noun("change", "changes")
-  tries = handover.times_sent.with_noun("try", "tries")
+  tries = handover.tries.with_noun("try", "tries")
   [drain, "{ended - handover.at} to hand over, in {tries}, with {changes} left to copy"]
 }
 

@@ -3,7 +3,7 @@ import ./plan { GroupId }
 import ./protocol { Call, Event, Message, Reading, Setup }
 import ./replica { Side }
 import ./script { Cue }
-import ./world { Happening }
+import ./world { Envelope, Happening }
 
 pub type Ending = moved | called_off | restarted
 
@@ -19,7 +19,9 @@ pub data Pause {
   worst_delay: Duration = 0s,
 }
 
-pub data Handover { at: Duration, uncopied_changes: Size, times_sent: Size = 0 }
+// Each batch that the owner sends until the other system takes over is a try, even one that only
+// has room for the changes in front of the handover's own entry.
+pub data Handover { at: Duration, uncopied_changes: Size, tries: Size = 0 }
 
 // The reads of one table that missed a change, and the most changes that one missed.
 pub data Lag { reads: Size = 0, worst: Size = 0 }
@@ -60,7 +62,7 @@ pub fn Summary.observe(edit self, setup: Setup, now: Duration, happening: Happen
       @arrival_times.swap_remove(call)
       @groups[group_of[call.function]].cut_off += 1
     }
-    :sent(envelope, arrivals) => @groups[envelope.group].count_sent(envelope.message, arrivals.size)
+    :sent(envelope, arrivals) => @groups[envelope.group].count_sent(envelope, arrivals.size)
     :missed(envelope) => @groups[envelope.group].copies_received -= changes_in(envelope.message)
     :noted(_, group, :ran(call, readings)) => @count_run(setup, group, call, readings)
     :noted(_, group, :answered(call)) => if @arrival_times.swap_remove(call) is some(arrived) {
@@ -91,14 +93,12 @@ fn changes_in(message: Message) -> Size {
   shipments.count(shipment => shipment.entry.action is :change(_))
 }
 
-fn GroupSummary.count_sent(edit self, message: Message, copies: Size) {
-  @copies_received += changes_in(message) * copies
-  :entries(shipments, _) = message else return
-  last = shipments.last() else return
+fn GroupSummary.count_sent(edit self, envelope: Envelope, copies: Size) {
+  if envelope.message is not :entries(_, _) { return }
+  @copies_received += changes_in(envelope.message) * copies
   edit pause = @pauses.last() else return
-  is_its_handover = last.entry.action is :handover(_) and last.entry.author == pause.owner
-  if is_its_handover and pause.end is none {
-    if edit pause.handover is some(handover) { handover.times_sent += 1 }
+  if envelope.from == :system(pause.owner) and pause.end is none {
+    if edit pause.handover is some(handover) { handover.tries += 1 }
   }
 }
 

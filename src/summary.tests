@@ -17,7 +17,7 @@ test "a pause lasts through the drain and the handover, and delays the calls tha
       owner: :legacy,
       began: 25ms,
       running_calls: 1,
-      handover: Handover { at: 105ms, uncopied_changes: 1, times_sent: 1 },
+      handover: Handover { at: 105ms, uncopied_changes: 1, tries: 1 },
       end: (110ms, :moved),
       late_calls: 1,
       worst_delay: 75ms,
@@ -30,7 +30,7 @@ test "a pause lasts through the drain and the handover, and delays the calls tha
 
 test "a handover is sent until the new system is back" {
   group = groups_after("{busy_move}at 100ms crash new for 100ms")[0]
-  expect group.pauses[0].handover?.times_sent == 3 and group.pauses[0].end == (210ms, :moved)
+  expect group.pauses[0].handover?.tries == 3 and group.pauses[0].end == (210ms, :moved)
   expect group.copies_received == 1
 }
 
@@ -39,7 +39,7 @@ test "a handover is sent until the new system is back" {
 test "each try at a handover counts, however many changes are waiting in front of it" {
   cues = "at 0ms call f every 4ms for 200ms\nat 100ms move f\nat 130ms crash new for 970ms"
   expect groups_after(cues)[0].pauses.map(pause => pause.handover)
-    == [Handover { at: 221ms, uncopied_changes: 27, times_sent: 20 }]
+    == [Handover { at: 221ms, uncopied_changes: 27, tries: 20 }]
 }
 
 test "a retreat or a restart ends a pause without a move" {

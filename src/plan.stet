@@ -34,12 +34,13 @@ pub type Plan {
   pub readonly groups: List<Group>,
   // A table that no function is tied to never changes, and isn't in any group.
   pub readonly group_of_table: Map<Text, GroupId>,
+  pub readonly written_tables: Set<Text>,
 }
   // Functions that write the same table, or need it current, are in the same group.
   claim keeps_ties(@functions, @group_of)
   // No group could be split without breaking that rule.
   claim is_forced(@functions, @group_of)
-  // The other two fields say the same as `group_of`.
+  // `groups` and `group_of_table` say the same as `group_of`.
   claim lists_functions(@groups, @group_of)
   claim places_tables(@group_of_table, @functions, @group_of)
   claim lists_tables(@groups, @group_of_table)
@@ -60,7 +61,8 @@ pub fn Plan.new(take functions: List<Function>) -> Plan {
     groups[group].tables.add(name)
   }
 
-  Plan { functions, group_of, groups, group_of_table }
+  written_tables = Set.of(functions.flat_map(function => function.writes))
+  Plan { functions, group_of, groups, group_of_table, written_tables }
 }
 
 fn gather_functions(group_of: [GroupId]) -> List<Group> {

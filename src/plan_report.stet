@@ -61,8 +61,8 @@ fn describe_ties(users: Users) -> Text {
 }
 
 fn describe_source(plan: Plan, name: Text) -> Text {
-  group = plan.group_of_table.get(name) else return "never written"
-  "moves with group {group + 1}, so it may lag"
+  if not plan.written_tables.has(name) { return "never written" }
+  "moves with group {plan.group_of_table[name] + 1}, so it may lag"
 }
 
 // A title and a table under it, or nothing if there are no rows.

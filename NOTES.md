@@ -23,6 +23,8 @@
 - A later order replaces an earlier one, which may then never be carried out.
 - A node tries again after a round trip plus 40ms, and for a call, the time that it takes. It never
   backs off or gives up.
+- A run is stopped as broken if it outlasts its script's calls, faults and delays by 100 times the
+  longest wait for a call's answer.
 - Routers that are up take calls in turn. A call is turned away if its `via` router is down, or all are.
 - A router's crash cuts off its unanswered calls. Each of those makes its change once or not at all.
 - A handover's tries are the batches that the owner sends until the other system takes over.

@@ -101,8 +101,8 @@ and that a call's timer rings at most once, and not after a crash. That the simu
   with exit code 101.
 - An audit of each run (src/audit.stet) compares the nodes with a record kept as if by one system,
   and ends the report with its verdicts. After each of a system's steps, it looks on that system's
-  disk at who owns the group and at the new rows. Nodes that retried forever would get no verdict,
-  since the run wouldn't end.
+  disk at who owns the group and at the new rows. If the nodes are still retrying long after the last
+  fault, the run is stopped, and reported as broken.
 
 **Only tested,** mostly by that audit, with a mishap at each millisecond of a move, and with random
 storms of functions, routers, calls, orders and faults:

@@ -63,6 +63,7 @@ pub fn Audit.observe(edit self, plan: Plan, now: Duration, happening: Happening,
     :noted(:system(side), group, event) => @observe_system(plan, side, group, event)
     :stepped(side, group) => @check_disk(cluster, side, group)
     :noted(_, _, :answered(call)) => @check_answer(plan, call)
+    :overdue => @flag(:settles, "the nodes were still retrying, so the run was stopped")
     else => {}
   }
 }

@@ -9,7 +9,7 @@ import ./world
 fn waits(parsed: Script, group: GroupId) -> Map<Call, Duration> {
   var arrived = Map<Call, Duration>(), waited = Map<Call, Duration>()
   _ = world.play(parsed, 1, (now, happening, _) => {
-    if now > 10s { panic("the run should have settled by now") }
+    if now > 10s or happening is :overdue { panic("the run should have settled by now") }
     if happening is :arrived(call) { arrived[call] = now }
     if happening is :noted(_, answered_in, :answered(call)) and answered_in == group {
       waited[call] = now - arrived[call]

@@ -54,7 +54,7 @@ fn storm_with_outage(seed: Int) -> Text {
 fn needless_pauses(seed: Int) -> List<Duration> {
   var watcher = Watcher {}
   _ = world.play(script.parse(storm_with_outage(seed)), seed, (now, happening, _) => {
-    if now > 20s { panic("the run should have settled by now") }
+    if now > 20s or happening is :overdue { panic("the run should have settled by now") }
     watcher.observe(now, happening)
   })
 

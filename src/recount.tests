@@ -19,7 +19,7 @@ fn history_of(text: Str, seed: Int) -> History {
   groups = parsed.setup.plan.groups.size
   var sights = List<Sight>(), figures = Summary(parsed.setup)
   cluster = world.play(parsed, seed, (at, happening, nodes) => {
-    if at > 10s { panic("the run should have settled by now:\n{text}") }
+    if at > 10s or happening is :overdue { panic("the run should have settled by now:\n{text}") }
     log_sizes = List.filled_by(groups, group => [
       nodes.replica(group, :legacy).log.size,
       nodes.replica(group, :modern).log.size,

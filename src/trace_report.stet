@@ -23,6 +23,7 @@ fn describe(setup: Setup, happening: Happening) -> Text? {
     :noted(node, group, event) =>
       "group {group + 1}: {node_name(setup, node)} {describe_event(setup, event)}"
     :stepped(_, _) => none  // The lines before it have said what the system did.
+    :overdue => "the run is stopped"
   }
 }
 

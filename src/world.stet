@@ -1,10 +1,10 @@
-// Plays a script on a simulated clock, until no message or timer is left.
+// Plays a script on a simulated clock, until no message or timer is left, or the run is overdue.
 import ./cluster { Cluster, Input }
 import ./network { Network }
 import ./plan { FunctionId, GroupId }
 import ./protocol { Call, Event, Message, Node, RouterId, Setup, Timer }
 import ./replica { CallId, Side }
-import ./script { Cue, Script, Traffic }
+import ./script { Act, Cue, Script, Traffic }
 
 pub data Envelope { from: Node, to: Node, group: GroupId, message: Message }
 
@@ -19,12 +19,19 @@ pub type Happening =
   | missed(Envelope)  // It arrived while its receiver was down.
   | noted(Node, GroupId, Event)
   | stepped(Side, GroupId)  // A system has dealt with an input, so its disk may have changed.
+  | overdue  // The run is being stopped, since the nodes should have settled long ago.
 
 // Returns the nodes as the run leaves them. The same script and seed always give the same run.
 // The watcher also gets the nodes as they are just after each happening's step.
 pub fn play(script: Script, seed: Int, watch: fn(Duration, Happening, Cluster)) -> Cluster {
   var world = World(script, seed)
+  deadline = deadline_of(script)
   while world.agenda.pop(is_sooner) is some(next) {
+    if next.at > deadline {
+      watch(deadline, :overdue, world.cluster)
+      break
+    }
+
     world.now = next.at
     world.perform(script.setup, next.task)
     for happening in world.happenings { watch(world.now, happening, world.cluster) }
@@ -32,6 +39,28 @@ pub fn play(script: Script, seed: Int, watch: fn(Duration, Happening, Cluster)) 
   }
 
   world.cluster
+}
+
+// Once the cues are over, the nodes only have to finish a move, make one more, and answer the calls
+// that are left. That takes a few calls' time and a few timeouts, however much there is to copy.
+const rounds_to_settle = 100
+
+// Only nodes that would retry forever are still busy after this.
+fn deadline_of(script: Script) -> Duration {
+  setup = script.setup
+  longest_call = setup.plan.functions.map(function => function.takes).max() else 0s
+  last_effect = script.cues.map(cue => cue.at + reach_of(cue.act)).max() else 0s
+  last_effect + (longest_call + setup.timeout()) * rounds_to_settle
+}
+
+// How long it goes on making calls, keeping a node down or holding messages up.
+fn reach_of(act: Act) -> Duration {
+  match act {
+    :call(traffic) => traffic.gap * traffic.rounds
+    :order(_, _) => 0s
+    :crash(_, lasts) => lasts
+    :fault(fault, lasts) => if fault.harm is :delay(up_to) { lasts + up_to } else { lasts }
+  }
 }
 
 type World {

@@ -54,3 +54,17 @@ test "a move waits for a system that was down before the order, though an old an
   expect run.times(it => it is :noted(_, _, :answered(_))) == [30ms, 30030ms]
   expect run.times(it => it == :noted(new_system, 0, :took_over)).map(at => at > 61s) == [true]
 }
+
+test "a run isn't stopped as overdue, however long one of its parts takes" {
+  slow = each(
+    "latency 1h",
+    "function g writes t takes 1h\nat 0s call g",
+    "at 0s call f every 10m for 1h",
+    "at 0s crash old for 1m",
+    "at 0s lose 100% for 1m",
+    "at 0s delay 1h for 10ms",
+  )
+  run = played("{slow}\nat 0s call f\nat 0s move f")
+  expect run.times(it => it is :overdue) == []
+  expect run.cluster.replica(0, :modern).is_owner()
+}

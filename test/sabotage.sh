@@ -63,3 +63,8 @@ sabotage backend.stet 's/if not function.writes.is_empty()/if function.writes.si
 sabotage orders.stet 's/number + 1, target }/number + 1, target: if target == :modern { :legacy } else { target } }/' \
   'at 0s move pay' \
   "Every pause ended, and every group is where it was last ordered: at 5ms, group 1 wasn't on new alone"
+
+# The console never hears that its order was saved, so it would repeat it forever.
+sabotage orders.stet 's/side => side != from/side => side != from or side == :modern/' \
+  'at 0s move pay' \
+  'Every pause ended, and every group is where it was last ordered: at 7s, the nodes were still retrying, so the run was stopped'

@@ -111,8 +111,8 @@ storms of functions, routers, calls, orders and faults:
 - Once the faults are over, every pause ends, every change is copied, every call is answered unless
   its router crashed, and each group is where it was last ordered.
 - No group pauses for a system that has been down since before the move was ordered.
-- Moving a group makes no other group's calls late. This is tried with crashes, but without message
-  faults.
+- Moving a group makes no other group's calls late. This is tried with crashes and cut links, but
+  not with delays, or faults that hit only some messages.
 - The report's figures, which src/recount.tests works out again from each storm's messages and
   disks. The number of calls in a drain that was cut short is only tested by examples.
 - A broken rule is reported and exits with 1. test/sabotage.sh builds the program with a bug for

@@ -1,7 +1,7 @@
 // Moving one group doesn't hold up the calls of any other.
 import ./plan { GroupId }
 import ./protocol { Call }
-import ./random_scripts
+import ./random_scripts { Storm }
 import ./script { Script }
 import ./world
 
@@ -58,12 +58,13 @@ test "with no faults, each call of a group that stays is on time, however the ot
   }
 }
 
-// Message faults are left out, since all groups draw from the same random numbers, so one group's
-// messages change which of another's are hit.
-test "through its own moves and any crashes, a group's calls take as long as if no other moved" {
+// Only the faults that hit every message are kept. For the others, all groups draw from the same
+// random numbers, so one group's messages change which of another's are hit.
+test "through its own moves, crashes and cut links, a group's calls take as long as if no other moved" {
   for seed in 0..200 {
     storm = random_scripts.storm(seed)
-    parsed = script.parse(storm.declarations + storm.calls + storm.orders + storm.crashes)
+    sure_faults = storm.faults.lines().filter(line => line.contains(" 100% ")).join("\n")
+    parsed = script.parse(Storm { ..storm, faults: sure_faults }.text())
     for group in 0..parsed.setup.plan.groups.size {
       expect waits(parsed, group) == waits(with_orders_for(parsed, moved => moved == group), group)
     }

@@ -5,6 +5,16 @@
   here, as the spec's words say, although such a table could never be stale.
 - May the team force a retreat while the system that owns the group is down? Not here, since that
   system may hold changes that were never copied. The retreat waits until it's back.
+- Should an owner give a group away without hearing from the other system again after the drain? It
+  does here, so a crash during the drain pauses the group for the whole outage, and no retreat helps.
+  Asking again would narrow that window, but add a round trip to every pause.
+- Should a pause's late calls be those that it made late? Here they're those that overlapped it. So a
+  call that a router holds just after the pause ends isn't counted, and the report may say "no call
+  was late". And a call that an earlier outage held up is counted, with all of its delay.
+- Should retries back off? They don't here, so a day's outage takes about 4s to play for each group
+  that's waiting. Backing off would make that quick, but a pause would outlast its outage by more.
+- Should a table's name be refused if it looks like a mistyped keyword? It isn't here, so
+  `function f reads a write b` reads three tables and writes none. Only the plan's list shows it.
 
 ## Rules that always hold
 1. No table can be written by both systems at once.

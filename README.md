@@ -10,7 +10,8 @@ moves, retreats, crashes and message faults, and explains each group and each pa
     tmp/main run examples/shop.cutover --seed 7 --trace
 
 The seed decides which messages the faults hit, `--trace` prints every step, and `-` reads the
-script from standard input. It exits with 1 if a run broke a rule, and 2 for a bad script or command.
+script from standard input. It exits with 1 if a run broke a rule, 2 for a bad script or command,
+and 101 if its output couldn't be written.
 
 This is part of the example's report:
 
@@ -77,8 +78,8 @@ rest.
 src/cluster.stet):
 - A system only has calls running while it owns their group, so it drains before it hands over. A
   running call stops only by ending or by a crash.
-- A system only writes to a table while it owns that table's group. A call adds one row to each
-  table that its function writes, and to no other.
+- A system only changes a table by copying, or by a call while it owns that table's group. A call
+  adds one row to each table that its function writes, and to no other.
 - A call reads the tables that it needs current from its own group.
 - A system only sends changes that it made itself, so none echoes.
 - A step for one group changes nothing that any node holds for another.
@@ -94,7 +95,7 @@ messages are lost, repeated or reordered (src/pair.stet, which runs the systems'
 move ever made. They take it that a crash leaves the disk as its last transaction left it. Those of
 the two systems also take it that copied entries only arrive as they were sent, for the same group,
 and that a call's timer rings at most once, and not after a crash. That the simulator
-(src/world.stet) keeps to this is only tested.
+(src/world.stet and src/cluster.stet) keeps to this is only tested.
 
 **Checked at run time:**
 - As each call ends, that it was running, and in its function's group. If not, the program stops

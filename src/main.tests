@@ -47,6 +47,25 @@ test "a bad command line, file or script exits with 2" with scenarios {
   })
 }
 
+const all_ok = """
+  Checks
+    ok  No table had two writing systems at once
+    ok  Functions only ran where their group was
+    ok  Reads that had to be current saw every change
+    ok  Other reads saw every change that had reached their system
+    ok  Each copied change was applied once, and none echoed
+    ok  No call's change was lost or made twice
+    ok  Every pause ended, and every group is where it was last ordered
+
+  """
+
+// Expects the script to give this report, and to break no rule.
+fn expect_report(input: Str, report: Str) {
+  with_tool(() => {
+    expect run_command("run -", input: input) == CommandResult { stdout: "{report}\n\n{all_ok}" }
+  })
+}
+
 const every_ending = """
   function pay writes ledger takes 100ms
   function audit current ledger
@@ -98,23 +117,74 @@ const every_ending_report = """
       runs on  old
       calls    4 answered, 1 cut off by a router's crash, 1 turned away
       changes  2 copied to new, 2 to old, 2 repeats ignored
-
-  Checks
-    ok  No table had two writing systems at once
-    ok  Functions only ran where their group was
-    ok  Reads that had to be current saw every change
-    ok  Other reads saw every change that had reached their system
-    ok  Each copied change was applied once, and none echoed
-    ok  No call's change was lost or made twice
-    ok  Every pause ended, and every group is where it was last ordered
-
   """
 
 test "run explains each way that a pause can end" with scenarios {
-  with_tool(() => {
-    expect run_command("run -", input: every_ending)
-      == CommandResult { stdout: every_ending_report }
-  })
+  expect_report(every_ending, every_ending_report)
+}
+
+test "a retreat ends the pause if the other system went down during the drain" with scenarios {
+  expect_report(
+    """
+      function report writes x takes 30s
+      function pay writes x
+      at 0s call report
+      at 1s move pay
+      at 2s crash new for 10m
+      at 35s call pay
+      at 40s retreat pay
+      """,
+    """
+      2 functions in 1 group, played with seed 1
+
+      Group 1: report, pay
+        Tables that move with it
+          x  written by report, pay
+        Orders and pauses
+          1s      move pay, which takes 1 other function along
+          1.015s  paused for 38.99s, until a later order kept it on old
+                  - 28.99s to drain 1 running call
+                  - 10s waiting to hear from new
+                  - meanwhile: at 2s crash new for 10m
+                  - 1 call was late, by up to 5.01s
+          40s     retreat pay, which takes 1 other function along
+        In the end
+          runs on  old
+          calls    2 answered
+          changes  2 copied to new, 0 to old
+      """,
+  )
+}
+
+test "the owner waits for a system that went down during the drain, and then hands over"
+    with scenarios {
+  expect_report(
+    """
+      function report writes x takes 1s
+      at 0s call report
+      at 100ms move report
+      at 200ms crash new for 2s
+      """,
+    """
+      1 function in 1 group, played with seed 1
+
+      Group 1: report
+        Tables that move with it
+          x  written by report
+        Orders and pauses
+          100ms  move report
+          115ms  paused for 2.105s, until new took over and began copying to old
+                 - 890ms to drain 1 running call
+                 - 1.21s waiting to hear from new
+                 - 5ms to hand over, in 1 try, with 0 changes left to copy
+                 - meanwhile: at 200ms crash new for 2s
+                 - no call was late
+        In the end
+          runs on  new
+          calls    1 answered
+          changes  1 copied to new, 0 to old
+      """,
+  )
 }
 
 test "a seed repeats its run, and another seed gives another" with scenarios {

@@ -1,4 +1,5 @@
-// A system that's down can't be given a group, unless it was still up when the move was ordered.
+// No group pauses for a system that has been down since before the move was ordered, and none is
+// given to a system that has been down since before the drain's last call.
 import random
 import ./plan { GroupId }
 import ./protocol { Order }
@@ -17,13 +18,25 @@ data Watcher {
   orders: Map<(GroupId, Size), (Duration, Order)> = Map(),
   wishes: Map<(GroupId, Side), Wish> = Map(),
   down_since: Map<Side, Duration> = Map(),
+  draining: Map<(GroupId, Side), Int> = Map(),  // How many calls each drain has left.
+  // The systems that were down when a drain of the group lost its last call, and still are.
+  absent: Set<(GroupId, Side)> = Set(),
   needless_pauses: List<Duration> = [],
+  blind_handovers: List<Duration> = [],
 }
 
 fn Watcher.observe(edit self, now: Duration, happening: Happening) {
   match happening {
-    :crashed(:system(side)) => @down_since[side] = now
-    :restarted(:system(side)) => _ = @down_since.swap_remove(side)
+    :crashed(:system(side)) => {
+      @down_since[side] = now
+      for (group, owner) in @draining.keys() {
+        if owner == side { @end_drain(group, owner) }
+      }
+    }
+    :restarted(:system(side)) => {
+      @down_since.swap_remove(side)
+      @absent.retain(((_, system)) => system != side)
+    }
     :noted(_, group, :ordered(order)) => @orders[(group, order.number)] = (now, order)
     :sent(Envelope { from: :system(side), group, message: :noted(number), .. }, _) => {
       (given, order) = @orders[(group, number)]
@@ -32,14 +45,27 @@ fn Watcher.observe(edit self, now: Duration, happening: Happening) {
       wish.order = number
       wish.since = if order.target == side { none } else { wish.since else given }
     }
-    :noted(:system(side), group, :draining(_)) => {
+    :noted(:system(side), group, :draining(calls)) => {
+      if calls > 0 { @draining[(group, side)] = calls }
       wanted = @wishes[(group, side)].since else panic("only an order starts a drain")
       if @down_since.get(other(side)) is some(crashed) and crashed <= wanted {
         @needless_pauses.push(now)
       }
     }
+    :noted(:system(side), group, :ran(_, _)) => if @draining.get((group, side)) is some(calls) {
+      if calls == 1 { @end_drain(group, side) } else { @draining[(group, side)] = calls - 1 }
+    }
+    :noted(:system(side), group, :called_off) => _ = @draining.swap_remove((group, side))
+    :noted(:system(side), group, :handed_over) => if @absent.has((group, other(side))) {
+      @blind_handovers.push(now)
+    }
     else => {}
   }
+}
+
+fn Watcher.end_drain(edit self, group: GroupId, owner: Side) {
+  @draining.swap_remove((group, owner))
+  if @down_since.has(other(owner)) { @absent.add((group, other(owner))) }
 }
 
 // A storm in which one system goes down for long, with some of what it has said still on its way.
@@ -51,14 +77,53 @@ fn storm_with_outage(seed: Int) -> Text {
     + "at {rng.below(1000)}ms crash {victim} for 2s\n"
 }
 
-fn needless_pauses(seed: Int) -> List<Duration> {
+// The heir goes down during a long drain, and its earlier answers turn up late and twice. Meanwhile
+// the owner restarts, or is told to keep the group and then to move it after all.
+fn drain_with_outage(seed: Int) -> Text {
+  var rng = random.new(seed)
+  heir = Side.all[rng.below(2)]
+  (go, stay) = if heir == :modern { ("move", "retreat") } else { ("retreat", "move") }
+  var text = """
+    function slow {["writes", "current"][rng.below(2)]} t takes {rng.between(50, 600)}ms
+    function quick {["writes", "current"][rng.below(2)]} t
+    at 0s {stay} slow
+    at 100ms call quick every {rng.between(10, 200)}ms for {rng.between(1, 600)}ms
+    at {rng.between(100, 300)}ms call slow
+    at 300ms {go} slow
+    at {rng.between(100, 500)}ms delay {rng.between(1, 1500)}ms from {heir.text} for 1s
+    at 100ms duplicate {rng.between(0, 100)}% for 1s
+    at {rng.between(300, 900)}ms crash {heir.text} for 3s
+
+    """
+  for _ in 0..rng.below(4) {
+    at = rng.between(300, 1500)
+    text += if rng.chance(0.7) {
+      "at {at}ms crash {other(heir).text} for {rng.between(1, 50)}ms\n"
+    } else {
+      "at {at}ms {stay} slow\nat {at + rng.below(50)}ms {go} slow\n"
+    }
+  }
+
+  text
+}
+
+fn watch(text: Str, seed: Int) -> Watcher {
   var watcher = Watcher {}
-  _ = world.play(script.parse(storm_with_outage(seed)), seed, (now, happening, _) => {
+  _ = world.play(script.parse(text), seed, (now, happening, _) => {
     if now > 20s or happening is :overdue { panic("the run should have settled by now") }
     watcher.observe(now, happening)
   })
 
-  watcher.needless_pauses
+  watcher
+}
+
+fn needless_pauses(seed: Int) -> List<Duration> {
+  watch(storm_with_outage(seed), seed).needless_pauses
+}
+
+fn blind_handovers(seed: Int) -> List<Duration> {
+  watch(storm_with_outage(seed), seed).blind_handovers
+    + watch(drain_with_outage(seed), seed).blind_handovers
 }
 
 test "no group pauses for a system that has been down since before its order" (seed: Int) {
@@ -67,4 +132,12 @@ test "no group pauses for a system that has been down since before its order" (s
 
 test "nor does any in the first 500 storms with an outage" {
   expect List.filled_by(500, seed => seed).filter(seed => needless_pauses(seed) != []) == []
+}
+
+test "no group is given to a system that has been down since before its drain ended" (seed: Int) {
+  expect blind_handovers(seed) == []
+}
+
+test "nor is any with the first 500 seeds" {
+  expect List.filled_by(500, seed => seed).filter(seed => blind_handovers(seed) != []) == []
 }

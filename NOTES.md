@@ -5,9 +5,6 @@
   here, as the spec's words say, although such a table could never be stale.
 - May the team force a retreat while the system that owns the group is down? Not here, since that
   system may hold changes that were never copied. The retreat waits until it's back.
-- Should an owner give a group away without hearing from the other system again after the drain? It
-  does here, so a crash during the drain pauses the group for the whole outage, and no retreat helps.
-  Asking again would narrow that window, but add a round trip to every pause.
 - Should a pause's late calls be those that it made late? Here they're those that overlapped it. So a
   call that a router holds just after the pause ends isn't counted, and the report may say "no call
   was late". And a call that an earlier outage held up is counted, with all of its delay.
@@ -23,13 +20,17 @@
 4. A copied change is applied once, and is never sent back to the system that made it.
 5. No call's change is lost or made twice, whatever is retried, moved or moved back.
 6. Once the faults are over, every pause ends, and each group is where the team last ordered it.
+7. A group is never given to a system that has been down since before the last call of its drain
+   ended, however messages are delayed or repeated, and whatever restarts.
 
 ## Other rules
 - A call reads and writes at the instant that it ends, and adds one row to each table that it writes.
 - A call that writes nothing may run more than once if it's retried.
-- If the receiving system goes down after it has answered that it's level, the drain and the handover
-  go ahead, and the group stays paused until that system is back.
-- An owner that crashes during a drain takes calls again when it restarts, and begins the move anew.
+- If the receiving system goes down after the answer that the owner was waiting for, the handover
+  goes ahead, and the group stays paused until that system is back. A retreat can't end that pause.
+- After a drain, any answer to a batch sent since then is enough, even if changes are left to copy.
+- An owner that crashes during a drain, or the wait after it, takes calls again when it restarts, and
+  begins the move anew. No answer to a batch from before that drain was over counts for it.
 - A later order replaces an earlier one, which may then never be carried out.
 - A node tries again after a round trip plus 40ms, and for a call, the time that it takes. It never
   backs off or gives up.
@@ -37,7 +38,10 @@
   longest wait for a call's answer.
 - Routers that are up take calls in turn. A call is turned away if its `via` router is down, or all are.
 - A router's crash cuts off its unanswered calls. Each of those makes its change once or not at all.
-- A handover's tries are the batches that the owner sends until the other system takes over.
+- The report's "waiting to hear" lasts from a drain's last call until the handover, or else until the
+  pause ends. A drain is only "cut short" if its calls hadn't all ended.
+- A handover's tries are the batches that the owner sends from when it gives the group away until
+  the other system takes over.
 - A pause's late calls are the answered ones that overlapped it and took longer than usual, for any
   reason. A call that arrives in the instant that the pause ends has overlapped it.
 - `every A for B` makes its first call at once, and none at the very end of B.

@@ -25,11 +25,12 @@ This is part of the example's report:
         customers  read by place_order; moves with group 3, so it may lag
       Orders and pauses
         1s      move restock, which takes 2 other functions along
-        1.015s  paused for 355ms, until new took over and began copying to old
+        1.015s  paused for 365ms, until new took over and began copying to old
                 - 50ms to drain 5 running calls
-                - 305ms to hand over, in 7 tries, with 5 changes left to copy
+                - 310ms waiting to hear from new
+                - 5ms to hand over, in 1 try, with 0 changes left to copy
                 - meanwhile: at 1.03s crash new for 300ms
-                - 64 calls were late, by up to 355ms
+                - 67 calls were late, by up to 365ms
 
 ## Scripts
 
@@ -58,7 +59,10 @@ Each group has one log of changes. Its owner appends to it, and the other system
 2. **Catch up.** The owner keeps serving until the other system has answered since the order, and
    is nearly level.
 3. **Drain.** The pause begins. The owner finishes its running calls, and routers hold new ones.
-4. **Hand over.** The owner's last entry gives the group away. The other system can only reach that
+4. **Wait to hear.** When the last call ends, the owner sends what the other system hasn't confirmed,
+   even if that's nothing, and waits for an answer to something that it has sent since. It's still
+   the owner, and the group is still paused. With no calls to drain, it skips this step.
+5. **Hand over.** The owner's last entry gives the group away. The other system can only reach that
    entry by applying all those before it. It then serves, and the copying runs the other way.
 
 A retreat calls off a move that hasn't been handed over, and otherwise is the same move in reverse.
@@ -111,11 +115,12 @@ storms of functions, routers, calls, orders and faults:
 - A call is answered at most once, and only after its change has been made.
 - Once the faults are over, every pause ends, every change is copied, every call is answered unless
   its router crashed, and each group is where it was last ordered.
-- No group pauses for a system that has been down since before the move was ordered.
+- No group pauses for a system that has been down since before the move was ordered, and none is
+  given to a system that has been down since before the last call of its drain ended.
 - Moving a group makes no other group's calls late. This is tried with crashes and cut links, but
   not with delays, or faults that hit only some messages.
 - The report's figures, which src/recount.tests works out again from each storm's messages and
-  disks. The number of calls in a drain that was cut short is only tested by examples.
+  disks. The number of calls in a drain that led to no handover is only tested by examples.
 - A broken rule is reported and exits with 1. test/sabotage.sh builds the program with a bug for
   each.
 - Reading scripts, the simulated network, and the report's words.

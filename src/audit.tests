@@ -3,7 +3,7 @@
 import ./helpers { call, new_system, old_system, shop }
 import ./cluster { Input }
 import ./plan { Function }
-import ./protocol { Node }
+import ./protocol { Node, Stamp }
 import ./replica { Change, Replica }
 import ./script { Cue }
 
@@ -45,7 +45,12 @@ test "a change that's applied twice or echoed is noticed" {
   shipment = source.shipment(0)
   made = ran(old_system, 1, 0)
   applied: Happening = :noted(new_system, 0, :applied(shipment.entry))
-  echo = Envelope { from: new_system, to: old_system, group: 0, message: :entries([shipment], 0) }
+  echo = Envelope {
+    from: new_system,
+    to: old_system,
+    group: 0,
+    message: :entries([shipment], Stamp {}),
+  }
 
   expect broken_by([made, applied]).is_empty()
   expect broken_by([made, applied, applied]) == [:copied_once]
@@ -91,7 +96,8 @@ fn cluster_after(system: Node, inputs: [Input]) -> Cluster {
 test "a second owner is noticed on disk, though no note tells of it" {
   var stranger = Replica(:legacy)
   stranger.hand_over(1)
-  cluster = cluster_after(new_system, [:message(old_system, :entries([stranger.shipment(0)], 0))])
+  cluster =
+    cluster_after(new_system, [:message(old_system, :entries([stranger.shipment(0)], Stamp {}))])
   expect audit_of([:stepped(:modern, 0)], cluster).breaches.get(:one_writer)
     == "at 1s, both systems held group 1"
 }

@@ -1,10 +1,12 @@
 // The rules that a system follows for one group. The old and the new system follow the same ones.
 //
 // When the team wants a group elsewhere, its owner lets the other system catch up, stops taking
-// calls, waits for those that are running, and hands over. A retreat is the same move the other
-// way.
+// calls, waits for those that are running, hears that the other system is still up, and hands over.
+// A retreat is the same move the other way.
 import ./plan { GroupId, Plan, is_tied }
-import ./protocol { BackendTimer, Call, Effect, Message, Node, Order, Outbox, Reading, Setup }
+import ./protocol {
+  BackendTimer, Call, Effect, Message, Node, Order, Outbox, Reading, Setup, Stamp,
+}
 import ./replica { CallId, Change, Replica, Shipment, Side, is_by, other, owner_after }
 
 // A system that may be down is only sent this many entries, until it answers.
@@ -13,10 +15,12 @@ const probe_size = 16
 pub type Backend {
   pub readonly replica: Replica,
   order: Order = Order {},  // The latest that it has heard. This is on disk too.
+  drains_begun: Size = 0,   // So is this, since an answer can outlive a crash.
   memory: Memory = Memory {},
 }
   // Only the owner has calls running, so a group is never given away before it has drained.
   claim @replica.is_owner() or (@memory.running.is_empty() and @memory.phase == :steady)
+  claim if @memory.phase == :drained { @memory.running.is_empty() }
   // A call whose change has been made isn't running again.
   claim every id in @memory.running { not @replica.has_run(id) }
 
@@ -30,7 +34,8 @@ data Memory {
 }
 
 // How far an owner has got with giving the group away. Catching up holds the order that began it.
-type Phase = steady | catching_up(since_order: Size) | draining
+// Once it has drained, the group stays paused while it waits to hear from the other system.
+type Phase = steady | catching_up(since_order: Size) | draining | drained
 
 // A complete batch reached the end of the log when it was sent.
 data Batch { number: Size, end: Size, is_complete: Bool }
@@ -52,11 +57,11 @@ pub fn Backend.receive(edit self, setup: Setup, from: Node, message: Message, ed
   match message {
     :call(call) => @start_call(setup, call, edit out)
     :who_serves => if @is_serving() { out.send(from, :serving) }
-    :entries(shipments, order) => {
+    :entries(shipments, stamp) => {
       @apply_entries(setup, shipments, edit out)
-      out.send(@peer(), :copied(@replica.log.size, order))
+      out.send(@peer(), :copied(@replica.log.size, stamp))
     }
-    :copied(log_size, order) => @confirm(setup, log_size, order, edit out)
+    :copied(log_size, stamp) => @confirm(setup, log_size, stamp, edit out)
     :order(order) => {
       @learn(order)
       out.send(:console, :noted(order.number))
@@ -133,7 +138,8 @@ pub fn Backend.restart(edit self, setup: Setup, edit out: Outbox) {
 }
 
 pub fn Backend.is_running(self, id: CallId) -> Bool { @memory.running.has(id) }
-fn Backend.is_serving(self) -> Bool { @replica.is_owner() and @memory.phase != :draining }
+fn Backend.is_paused(self) -> Bool { @memory.phase is :draining | :drained }
+fn Backend.is_serving(self) -> Bool { @replica.is_owner() and not @is_paused() }
 fn Backend.peer(self) -> Node { :system(other(@replica.side)) }
 
 fn tell_routers(setup: Setup, message: Message, edit out: Outbox) {
@@ -208,32 +214,54 @@ fn Backend.follow_order(edit self, setup: Setup, edit out: Outbox) {
   if not @replica.is_owner() { return }
   if @order.target == @replica.side {
     if @memory.phase != :steady { out.note(:called_off) }
-    if @memory.phase == :draining { tell_routers(setup, :serving, edit out) }
+    if @is_paused() { tell_routers(setup, :serving, edit out) }
     @memory.phase = :steady
     return
   }
 
   match @memory.phase {
     :steady => @memory.phase = :catching_up(@order.number)
-    :catching_up(_) => {}  // This ends in `confirm`.
+    :catching_up(_) | :drained => {}  // These end in `confirm`.
     :draining => if @memory.running.is_empty() {
-      @replica.hand_over(@order.number)
-      @memory.phase = :steady
-      out.note(:handed_over)
-
-      // Callers are waiting, so don't wait for an earlier batch to be answered.
-      @ship(setup, @replica.log.size, edit out)
+      @memory.phase = :drained
+      out.note(:drained)
+      @ship_at_once(setup, edit out)
     }
   }
+}
+
+fn Backend.start_drain(edit self, setup: Setup, edit out: Outbox) {
+  @drains_begun += 1
+  @memory.phase = :draining
+  out.note(:draining(@memory.running.size))
+  tell_routers(setup, :paused, edit out)
+  if @memory.running.is_empty() { @hand_over(setup, edit out) }
+}
+
+// A drain is over once its last call has ended, or a retreat or a crash has cut it short.
+fn Backend.drains_over(self) -> Size {
+  if @memory.phase == :draining { @drains_begun - 1 } else { @drains_begun }
+}
+
+fn Backend.hand_over(edit self, setup: Setup, edit out: Outbox) {
+  @memory.phase = :steady
+  @replica.hand_over(@order.number)
+  out.note(:handed_over)
+  @ship_at_once(setup, edit out)
 }
 
 // Copying the log
 
 fn Backend.first_unconfirmed(self) -> Size { max(@memory.confirmed, @replica.own_from) }
 
-// While catching up, even an empty batch is worth sending, since its answer is a sign of life.
+// While a move waits for a sign of life, even an empty batch is worth sending, to get an answer.
 fn Backend.has_news(self) -> Bool {
-  @first_unconfirmed() < @replica.log.size or @memory.phase is :catching_up(_)
+  @first_unconfirmed() < @replica.log.size or @memory.phase is :catching_up(_) | :drained
+}
+
+// Callers are waiting, so this doesn't wait for an earlier batch to be answered.
+fn Backend.ship_at_once(edit self, setup: Setup, edit out: Outbox) {
+  @ship(setup, @replica.log.size, edit out)
 }
 
 fn Backend.ship_news(edit self, setup: Setup, edit out: Outbox) {
@@ -251,7 +279,8 @@ fn Backend.ship(edit self, setup: Setup, end: Size, edit out: Outbox) {
 
   var shipments = List<Shipment>()
   for position in @first_unconfirmed()..end { shipments.push(@replica.shipment(position)) }
-  out.send(@peer(), :entries(shipments, @order.number))
+  stamp = Stamp { order: @order.number, drains_over: @drains_over() }
+  out.send(@peer(), :entries(shipments, stamp))
 
   @memory.batches_sent += 1
   number = @memory.batches_sent
@@ -279,20 +308,28 @@ fn Backend.apply_entries(edit self, setup: Setup, shipments: [Shipment], edit ou
   }
 }
 
-fn Backend.confirm(edit self, setup: Setup, log_size: Size, order: Size, edit out: Outbox) {
-  claim is_routine(old out, out, @replica)
+fn Backend.confirm(edit self, setup: Setup, log_size: Size, stamp: Stamp, edit out: Outbox) {
+  claim only_handed_over(old @replica, @replica) and is_routine(old out, out, @replica)
 
   @memory.confirmed = max(@memory.confirmed, log_size)
+
+  // An answer may have been on its way for any time, so it's only a sign of life if its batch was
+  // sent since the latest drain. That goes for a move that begins anew after a crash, too.
+  is_since_drain = stamp.drains_over == @drains_begun
+  if @memory.phase == :drained and is_since_drain {
+    @hand_over(setup, edit out)
+    return
+  }
+
   batch = @memory.awaited else return
   if log_size < batch.end { return }
   @memory.awaited = none
 
-  // The pause only starts once the other system is up and nearly level, so that it's short. An
-  // answer from before the order may have been on its way for any time, so it's no sign of life.
-  if @memory.phase is :catching_up(since_order) and order >= since_order and batch.is_complete {
-    @memory.phase = :draining
-    out.note(:draining(@memory.running.size))
-    tell_routers(setup, :paused, edit out)
+  // So that the pause is short, it only starts once the other system is nearly level, and has been
+  // up since the order.
+  :catching_up(since_order) = @memory.phase else return
+  if stamp.order >= since_order and is_since_drain and batch.is_complete {
+    @start_drain(setup, edit out)
   }
 }
 

@@ -44,7 +44,7 @@ test "a repeated call is answered by either system, and isn't run again" {
 
 test "a copied change is acknowledged, and isn't sent back" {
   var legacy = Backend(:legacy), modern = Backend(:modern)
-  expect sent_to(modern.peer(), modern.hear_peer(legacy.run_call(1))) == [:copied(1, 0)]
+  expect sent_to(modern.peer(), modern.hear_peer(legacy.run_call(1))) == [:copied(1, Stamp {})]
 }
 
 test "after a timeout or a crash, a short batch goes first, and its answer brings the rest" {
@@ -76,7 +76,7 @@ fn start_draining(edit owner: Backend, edit heir: Backend, order: Size) -> Outbo
 test "the owner goes on serving until the other system answers" {
   var legacy = Backend(:legacy)
   expect sent_to(:console, legacy.hear_order(1, :modern)) == [:noted(1)]
-  expect sent_to(new_system, legacy.ring(:batch_overdue(1))) == [:entries([], 1)]
+  expect sent_to(new_system, legacy.ring(:batch_overdue(1))) == [:entries([], Stamp { order: 1 })]
   expect legacy.is_serving()
 }
 
@@ -98,7 +98,11 @@ test "a move refuses new calls, waits for running ones, and reverses the copying
   expect sent_to(router, legacy.hear(router, :call(call(2)))) == [:refused(CallId(2))]
   expect legacy.replica.is_owner()
 
-  expect sent_to(router, modern.hear_peer(legacy.ring(:call_ends(call(1))))) == [:serving]
+  answer = modern.hear_peer(legacy.ring(:call_ends(call(1))))
+  expect legacy.replica.is_owner()
+  expect sent_to(router, legacy.hear(router, :call(call(2)))) == [:refused(CallId(2))]
+
+  expect sent_to(router, modern.hear_peer(legacy.hear_peer(answer))) == [:serving]
   expect modern.is_serving() and not legacy.replica.is_owner()
   _ = legacy.hear_peer(modern.run_call(2))
   expect legacy.replica.rows("orders") == [CallId(1), CallId(2)]
@@ -137,16 +141,29 @@ test "an owner applies no entry, and still acknowledges what it holds" {
   var legacy = Backend(:legacy), stranger = Replica(:legacy)
   _ = legacy.hear(router, :call(call(1)))
   stranger.hand_over(1)
-  expect sent_to(new_system, legacy.hear(new_system, :entries([stranger.shipment(0)], 0)))
-    == [:copied(0, 0)]
+  expect sent_to(new_system, legacy.hear(new_system, :entries([stranger.shipment(0)], Stamp {})))
+    == [:copied(0, Stamp {})]
   expect legacy.is_serving() and legacy.is_running(CallId(1))
 }
 
-test "a handover is sent at once, though an earlier batch hasn't been answered" {
+test "the batch that ends a drain is sent at once, though an earlier batch hasn't been answered" {
   var legacy = Backend(:legacy), modern = Backend(:modern)
   for id in [1, 2] { _ = legacy.hear(router, :call(call(id))) }
   _ = start_draining(edit legacy, edit modern, 1)
   _ = legacy.ring(:call_ends(call(1)))
-  _ = modern.hear_peer(legacy.ring(:call_ends(call(2))))
+  answer = modern.hear_peer(legacy.ring(:call_ends(call(2))))
+  _ = modern.hear_peer(legacy.hear_peer(answer))
   expect modern.is_serving() and modern.replica.rows("orders") == [CallId(1), CallId(2)]
+}
+
+test "an answer from before the drain's last call doesn't give the group away, even after a crash" {
+  var legacy = Backend(:legacy), modern = Backend(:modern), ignored = Outbox {}
+  for id in [1, 2] { _ = legacy.hear(router, :call(call(id))) }
+  _ = start_draining(edit legacy, edit modern, 1)
+  early_answer = modern.hear_peer(legacy.ring(:call_ends(call(1))))
+  (ends, crashes) = each((true, false), (true, true), (false, true))
+  if ends { _ = legacy.ring(:call_ends(call(2))) }
+  if crashes { legacy.restart(shop(), edit ignored) }
+  _ = legacy.hear_peer(early_answer)
+  expect legacy.replica.is_owner() and legacy.is_serving() == crashes
 }

@@ -93,11 +93,12 @@ const every_ending_report = """
       ledger  written by pay; needed current by audit
     Orders and pauses
       10ms    move pay, which takes 1 other function along
-      25ms    paused for 185ms, until new took over and began copying to old
+      25ms    paused for 195ms, until new took over and began copying to old
               - 80ms to drain 1 running call
-              - 105ms to hand over, in 3 tries, with 1 change left to copy
+              - 110ms waiting to hear from new
+              - 5ms to hand over, in 1 try, with 0 changes left to copy
               - meanwhile: at 100ms crash new for 100ms
-              - 1 call was late, by up to 175ms
+              - 1 call was late, by up to 185ms
       500ms   move pay audit, which changes nothing for this group
       1.01s   retreat pay audit
       1.025s  paused for 30ms, until a later order kept it on new
@@ -239,8 +240,9 @@ const every_ending_steps: List<Text> = [
   "100ms  new crashes",
   "105ms  group 1: old finishes call 1 of pay",
   "105ms  group 1: old -> r1: call 1 is done (due at 110ms)",
+  "105ms  group 1: old has drained, and waits to hear from the other system",
   "110ms  group 1: r1 answers call 1 of pay",
-  "110ms  group 1: old -> new: 2 entries, from entry 1 (finds it down)",
+  "110ms  group 1: old -> new: 1 entry, from entry 1 (finds it down)",
   "200ms  new restarts",
   "210ms  group 1: new applies call 1's change to ledger",
   "1035ms  a call of pay is turned away",

@@ -20,6 +20,11 @@ pub data Call { id: CallId, function: FunctionId, router: RouterId }
 // The team's wish for where a group should run. It replaces any order with a lower number.
 pub data Order { number: Size = 0, target: Side = :legacy }
 
+// When a batch was sent: after this order, and once this many of its sender's drains were over.
+// Both numbers survive a crash. The answer repeats them, which shows that the other system was up
+// after that, however long the answer took.
+pub data Stamp { order: Size = 0, drains_over: Size = 0 }
+
 pub type Message =
   // From a router to a system.
   | call(Call)
@@ -29,10 +34,9 @@ pub type Message =
   | refused(CallId)
   | serving
   | paused
-  // Between the systems. A batch has the number of its sender's latest order. Its answer repeats
-  // that number, which shows that the other system was up after that order was given.
-  | entries(List<Shipment>, order: Size)
-  | copied(log_size: Size, order: Size)
+  // Between the systems.
+  | entries(List<Shipment>, Stamp)
+  | copied(log_size: Size, Stamp)
   // From the console to a system, and back.
   | order(Order)
   | noted(order: Size)
@@ -52,6 +56,7 @@ pub type Event =
   | ran(Call, List<Reading>)
   | applied(Entry)
   | draining(running_calls: Size)
+  | drained     // The drain's last call has ended. A drain with no calls has no such event.
   | called_off  // The owner is keeping the group after all.
   | handed_over
   | took_over

@@ -102,12 +102,19 @@ fn History.pauses(self, group: GroupId) -> List<Pause> {
     late = answers.filter(
       answer => answer.delay > 0s and answer.arrived <= last.at and answer.index > start
     )
+
+    // A drain that's cut short leaves no trace of how many calls it began with, but for its note.
+    :noted(_, _, :draining(noted_calls)) =
+      @sights[start - 1].happening else panic("a drain is noted just before the routers are told")
+    ran = during.filter(
+      sight => sight.happening is :noted(_, ran_in, :ran(_, _)) and ran_in == group
+    )
+    running_calls = if ending == :moved { ran.size } else { noted_calls }
     pauses.push(Pause {
       owner,
       began: first.at,
-      running_calls: during.count(
-        sight => sight.happening is :noted(_, ran_in, :ran(_, _)) and ran_in == group
-      ),
+      running_calls,
+      drained: if ran.size == running_calls { ran.last()?.at } else { none },
       handover: if ending == :moved { @handover(group, owner, during) } else { none },
       end: (last.at, ending),
       late_calls: late.size,
@@ -177,14 +184,9 @@ fn History.calls_in_script(self, group: GroupId) -> Int {
   })
 }
 
-// A drain that's cut short leaves no trace of how many calls it began with.
-fn knowable(pause: Pause) -> Pause {
-  if pause.handover is none { Pause { ..pause, running_calls: 0 } } else { pause }
-}
-
 fn expect_same_figures(history: History) {
   for group, figures in history.summary.groups {
-    expect figures.pauses.map(knowable) == history.pauses(group).map(knowable)
+    expect figures.pauses == history.pauses(group)
     expect figures.lags == history.lags(group)
 
     calls = history.calls(group).size
@@ -219,12 +221,11 @@ test "so are those of the first 300 storms, which have every kind of pause" {
   }
 
   for ending in Ending.all { expect pauses.count(pause => pause.end?.1 == ending) >= 5 }
+  expect pauses.count(pause => pause.drained is not none and pause.handover is none) >= 5
   expect pauses.count(pause => pause.late_calls > 1) >= 5
-  expect pauses.count(
-    pause => pause.handover is some(handover)
-      and handover.tries > 1
-      and handover.uncopied_changes > 1
-  ) >= 5
+  handovers = pauses.filter_map(pause => pause.handover)
+  expect handovers.count(handover => handover.tries > 1) >= 5
+  expect handovers.count(handover => handover.uncopied_changes > 1) >= 5
   expect lags.count(lag => lag.reads > 1 and lag.worst > 1) >= 5
 }
 
@@ -242,23 +243,24 @@ fn expect_tries_to_fill_handovers(history: History) {
 }
 
 test "a handover's tries account for its length, in storms that leave many changes to copy" {
-  var backlogs = List<Size>()
+  var handovers = List<Handover>()
   for seed in 0..100 {
     history = history_of(
       random_scripts.storm(seed).text() + """
-        function busy writes t0 takes 200ms
-        at 0s call busy every 8ms for 600ms
+        function busy writes t0 takes 300ms
+        at 0s call busy every 4ms for 600ms
         at 300ms move busy
         at {300 + seed * 2}ms lose 100% between old new for 500ms
+        at 800ms lose 50% between old new for 1s
         """,
       seed,
     )
     expect_tries_to_fill_handovers(history)
     expect_same_figures(history)
     for group in history.summary.groups {
-      backlogs += group.pauses.filter_map(pause => pause.handover?.uncopied_changes)
+      handovers += group.pauses.filter_map(pause => pause.handover)
     }
   }
 
-  expect backlogs.count(changes => changes > 20) >= 5
+  expect handovers.count(handover => handover.tries > 1 and handover.uncopied_changes > 20) >= 5
 }

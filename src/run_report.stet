@@ -102,16 +102,19 @@ fn describe_ending(ending: Ending, owner: Side) -> Text {
 
 fn describe_stages(pause: Pause, ended: Duration) -> List<Text> {
   running = pause.running_calls.with_noun("running call", "running calls")
-  handover = pause.handover else return ["the drain of {running} was cut short"]
-  drain = if pause.running_calls == 0 {
-    "there were no calls to drain"
-  } else {
-    "{handover.at - pause.began} to drain {running}"
+  drain: List<Text> = match pause.drained {
+    some(drained) => [
+      "{drained - pause.began} to drain {running}",
+      "{(pause.handover?.at else ended) - drained} waiting to hear from {other(pause.owner).text}",
+    ]
+    none if pause.running_calls == 0 => ["there were no calls to drain"]
+    none => ["the drain of {running} was cut short"]
   }
 
+  handover = pause.handover else return drain
   changes = handover.uncopied_changes.with_noun("change", "changes")
   tries = handover.tries.with_noun("try", "tries")
-  [drain, "{ended - handover.at} to hand over, in {tries}, with {changes} left to copy"]
+  drain + ["{ended - handover.at} to hand over, in {tries}, with {changes} left to copy"]
 }
 
 // Whether a system was down, or the link between the two was faulty, at some time in this span.

@@ -12,6 +12,7 @@ pub data Pause {
   owner: Side,
   began: Duration,
   running_calls: Size,
+  drained: Duration? = none,  // When the last of those calls ended.
   handover: Handover? = none,
   end: (Duration, Ending)? = none,
   // The calls that overlapped the pause and took longer than usual, and the most that one lost.
@@ -117,6 +118,10 @@ fn GroupSummary.follow_system(edit self, now: Duration, side: Side, event: Event
   match event {
     :applied(entry) => if entry.action is :change(_) { @copied_to[Int(side)] += 1 }
     :draining(running_calls) => @pauses.push(Pause { owner: side, began: now, running_calls })
+    :drained => {
+      edit pause = @pauses.last() else panic("a drain ends after it begins")
+      pause.drained = now
+    }
     :handed_over => {
       uncopied_changes = @changes - @copied_to.sum()
       edit pause = @pauses.last() else panic("a handover follows a drain")

@@ -10,17 +10,18 @@ fn groups_after(cues: Str) -> List<GroupSummary> {
 // The call runs from 5ms to 105ms, and the drain starts at 25ms.
 const busy_move = "at 0ms call f via r1\nat 10ms move f\n"
 
-test "a pause lasts through the drain and the handover, and delays the calls that it holds" {
+test "a pause lasts through the drain, the wait and the handover, and delays the calls it holds" {
   group = groups_after("{busy_move}at 40ms call f")[0]
   expect group.pauses == [
     Pause {
       owner: :legacy,
       began: 25ms,
       running_calls: 1,
-      handover: Handover { at: 105ms, uncopied_changes: 1, tries: 1 },
-      end: (110ms, :moved),
+      drained: 105ms,
+      handover: Handover { at: 115ms, uncopied_changes: 0, tries: 1 },
+      end: (120ms, :moved),
       late_calls: 1,
-      worst_delay: 75ms,
+      worst_delay: 85ms,
     },
   ]
 
@@ -29,17 +30,29 @@ test "a pause lasts through the drain and the handover, and delays the calls tha
 }
 
 test "a handover is sent until the new system is back" {
-  group = groups_after("{busy_move}at 100ms crash new for 100ms")[0]
-  expect group.pauses[0].handover?.tries == 3 and group.pauses[0].end == (210ms, :moved)
+  group = groups_after("{busy_move}at 112ms crash new for 100ms")[0]
+  expect group.pauses[0].handover?.tries == 3 and group.pauses[0].end == (220ms, :moved)
   expect group.copies_received == 1
 }
 
-// The drain ends at 221ms with 27 changes to copy, which is more than a retry carries. Tries follow
-// every 50ms. The one at 1121ms gets through, and its answer brings the rest.
+test "the batches that are sent while waiting to hear aren't tries at the handover" {
+  pause = groups_after("{busy_move}at 100ms crash new for 100ms")[0].pauses[0]
+  expect pause.drained == 105ms and pause.end == (220ms, :moved)
+  expect pause.handover == Handover { at: 215ms, uncopied_changes: 0, tries: 1 }
+}
+
+// The drain ends at 223ms with 54 changes to copy. A retry carries 16 of them at 1123ms, and its
+// answer starts the handover, with more left than a retry carries. Tries follow every 50ms. The one
+// at 2133ms gets through, and its answer brings the rest.
 test "each try at a handover counts, however many changes are waiting in front of it" {
-  cues = "at 0ms call f every 4ms for 200ms\nat 100ms move f\nat 130ms crash new for 970ms"
+  cues = """
+    at 0ms call f every 2ms for 200ms
+    at 100ms move f
+    at 130ms crash new for 970ms
+    at 1130ms crash new for 1s
+    """
   expect groups_after(cues)[0].pauses.map(pause => pause.handover)
-    == [Handover { at: 221ms, uncopied_changes: 27, tries: 20 }]
+    == [Handover { at: 1133ms, uncopied_changes: 38, tries: 22 }]
 }
 
 test "a retreat or a restart ends a pause without a move" {
@@ -47,6 +60,15 @@ test "a retreat or a restart ends a pause without a move" {
     == [(55ms, :called_off)]
   expect groups_after("{busy_move}at 50ms crash old for 10ms")[0].pauses.map(pause => pause.end)
     == [(60ms, :restarted), (75ms, :moved)]
+}
+
+test "so does either of them while the owner waits to hear" {
+  (cue, ending) = each(
+    ("at 145ms retreat f", Ending.called_off),
+    ("at 140ms crash old for 10ms", Ending.restarted),
+  )
+  pause = groups_after("{busy_move}at 50ms crash new for 1s\n{cue}")[0].pauses[0]
+  expect pause.drained == 105ms and pause.handover is none and pause.end == (150ms, ending)
 }
 
 test "a call that a router's crash cuts off may still make its change" {

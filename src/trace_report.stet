@@ -73,6 +73,7 @@ fn describe_event(setup: Setup, event: Event) -> Text {
       :handover(order) => "applies the handover for order {order}"
     }
     :draining(running) => "stops taking calls, with {running} running"
+    :drained => "has drained, and waits to hear from the other system"
     :called_off => "calls the move off"
     :handed_over => "gives up the group"
     :took_over => "takes over"

@@ -188,6 +188,98 @@ test "the owner waits for a system that went down during the drain, and then han
   )
 }
 
+test "a pause isn't blamed for an earlier outage" with scenarios {
+  expect_report(
+    """
+      function pay writes x
+      at 0s crash old for 1h
+      at 1s call pay
+      at 2s move pay
+      """,
+    """
+      1 function in 1 group, played with seed 1
+
+      Group 1: pay
+        Tables that move with it
+          x  written by pay
+        Orders and pauses
+          2s         move pay
+          3600.015s  paused for 30ms, until new took over and began copying to old
+                     - 15ms to drain 1 running call
+                     - 10ms waiting to hear from new
+                     - 5ms to hand over, in 1 try, with 0 changes left to copy
+                     - no call was late
+        In the end
+          runs on  new
+          calls    1 answered
+          changes  1 copied to new, 0 to old
+      """,
+  )
+}
+
+test "a call is late if a router held it until it heard that the pause was over" with scenarios {
+  expect_report(
+    """
+      function pay writes x
+      at 1s move pay
+      at 1022ms call pay
+      """,
+    """
+      1 function in 1 group, played with seed 1
+
+      Group 1: pay
+        Tables that move with it
+          x  written by pay
+        Orders and pauses
+          1s      move pay
+          1.015s  paused for 5ms, until new took over and began copying to old
+                  - there were no calls to drain
+                  - 5ms to hand over, in 1 try, with 0 changes left to copy
+                  - 1 call was late, by up to 3ms
+        In the end
+          runs on  new
+          calls    1 answered
+          changes  0 copied to new, 1 to old
+      """,
+  )
+}
+
+test "a call is late if it was on its way when the pause began" with scenarios {
+  expect_report(
+    """
+      function look current x takes 100ms
+      function pay writes x
+      at 0s move pay
+      at 1s call look
+      at 1010ms retreat pay
+      at 1021ms call pay
+      """,
+    """
+      2 functions in 1 group, played with seed 1
+
+      Group 1: look, pay
+        Tables that move with it
+          x  written by pay; needed current by look
+        Orders and pauses
+          0s      move pay, which takes 1 other function along
+          15ms    paused for 5ms, until new took over and began copying to old
+                  - there were no calls to drain
+                  - 5ms to hand over, in 1 try, with 0 changes left to copy
+                  - no call was late
+          1.01s   retreat pay, which takes 1 other function along
+          1.025s  paused for 95ms, until old took over and began copying to new
+                  - 80ms to drain 1 running call
+                  - 10ms waiting to hear from old
+                  - 5ms to hand over, in 1 try, with 0 changes left to copy
+                  - 1 call was late, by up to 104ms
+        In the end
+          runs on  old
+          calls    2 answered
+          changes  1 copied to new, 0 to old
+      """,
+  )
+}
+
 test "a seed repeats its run, and another seed gives another" with scenarios {
   with_tool(() => {
     first = run_command("run shop --seed 7")

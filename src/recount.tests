@@ -264,3 +264,38 @@ test "a handover's tries account for its length, in storms that leave many chang
 
   expect handovers.count(handover => handover.tries > 1 and handover.uncopied_changes > 20) >= 5
 }
+
+// The last two don't use the rule for which calls a pause counts, so they can't share its mistakes.
+test "no pause is blamed for time that a call lost more than a latency before it began" {
+  for seed in 0..300 {
+    history = history_of(random_scripts.storm(seed).text(), seed)
+    for group, figures in history.summary.groups {
+      answers = history.answers(group)
+      for pause in figures.pauses {
+        earliest = pause.began - history.script.setup.latency
+
+        // The most that each late call can have lost since then.
+        losses = answers
+          .map(answer => min(answer.delay, history.sights[answer.index].at - earliest))
+          .filter(loss => loss > 0s)
+        expect pause.late_calls <= losses.size and pause.worst_delay <= (losses.max() else 0s)
+      }
+    }
+  }
+}
+
+test "with no faults, a group's only pause is blamed for all that its calls lost" {
+  var late_calls = 0
+  for seed in 0..300 {
+    storm = random_scripts.storm(seed)
+    history = history_of(storm.declarations + storm.calls + storm.orders, seed)
+    for group, figures in history.summary.groups {
+      [pause] = figures.pauses else continue
+      delays = history.answers(group).map(answer => answer.delay).filter(delay => delay > 0s)
+      expect (pause.late_calls, pause.worst_delay) == (delays.size, delays.max() else 0s)
+      late_calls += delays.size
+    }
+  }
+
+  expect late_calls >= 100
+}

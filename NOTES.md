@@ -5,9 +5,6 @@
   here, as the spec's words say, although such a table could never be stale.
 - May the team force a retreat while the system that owns the group is down? Not here, since that
   system may hold changes that were never copied. The retreat waits until it's back.
-- Should a pause's late calls be those that it made late? Here they're those that overlapped it. So a
-  call that a router holds just after the pause ends isn't counted, and the report may say "no call
-  was late". And a call that an earlier outage held up is counted, with all of its delay.
 - Should retries back off? They don't here, so a day's outage takes about 4s to play for each group
   that's waiting. Backing off would make that quick, but a pause would outlast its outage by more.
 - Should a table's name be refused if it looks like a mistyped keyword? It isn't here, so
@@ -22,6 +19,7 @@
 6. Once the faults are over, every pause ends, and each group is where the team last ordered it.
 7. A group is never given to a system that has been down since before the last call of its drain
    ended, however messages are delayed or repeated, and whatever restarts.
+8. No pause is blamed for time that a call lost more than one latency before it began.
 
 ## Other rules
 - A call reads and writes at the instant that it ends, and adds one row to each table that it writes.
@@ -42,8 +40,6 @@
   pause ends. A drain is only "cut short" if its calls hadn't all ended.
 - A handover's tries are the batches that the owner sends from when it gives the group away until
   the other system takes over.
-- A pause's late calls are the answered ones that overlapped it and took longer than usual, for any
-  reason. A call that arrives in the instant that the pause ends has overlapped it.
 - `every A for B` makes its first call at once, and none at the very end of B.
 - A fault hits the messages that are sent while it lasts. Overlapping losses each get their chance,
   the longest of overlapping delays applies, and no message arrives more than twice.

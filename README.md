@@ -32,6 +32,12 @@ This is part of the example's report:
                 - meanwhile: at 1.03s crash new for 300ms
                 - 67 calls were late, by up to 365ms
 
+A pause counts each answered call of its group that arrived no later than one latency after the pause
+ended. A call's delay is how much longer it took than its function's time and a round trip, measured
+as if it had arrived no earlier than one latency before the pause began. It's late if that's above
+zero, and "by up to" is the longest such delay. **Faults during or after the pause can still add to
+that delay,** so the pause may not have caused all of it. A call can be late in more than one pause.
+
 ## Scripts
 
 | Line | Meaning |
@@ -117,6 +123,7 @@ storms of functions, routers, calls, orders and faults:
   its router crashed, and each group is where it was last ordered.
 - No group pauses for a system that has been down since before the move was ordered, and none is
   given to a system that has been down since before the last call of its drain ended.
+- No pause is blamed for time that a call lost more than one latency before it began.
 - Moving a group makes no other group's calls late. This is tried with crashes and cut links, but
   not with delays, or faults that hit only some messages.
 - The report's figures, which src/recount.tests works out again from each storm's messages and

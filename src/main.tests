@@ -109,11 +109,11 @@ const every_ending_report = """
       2.025s  paused for 15ms, until new restarted and took calls again
               - the drain of 1 running call was cut short
               - meanwhile: at 2.03s crash new for 10ms
-              - 1 call was late, by up to 150ms
+              - 1 call was late, by up to 145ms
       2.05s   paused for 5ms, until old took over and began copying to new
               - there were no calls to drain
               - 5ms to hand over, in 1 try, with 0 changes left to copy
-              - 1 call was late, by up to 150ms
+              - 1 call was late, by up to 120ms
     In the end
       runs on  old
       calls    4 answered, 1 cut off by a router's crash, 1 turned away

@@ -53,8 +53,10 @@ fn Sight.ships(self, group: GroupId, side: Side, log_size: Int) -> Bool {
 
 fn is_change(entry: Entry) -> Bool { entry.action is :change(_) }
 
-// A call that was answered. `index` is its answer's position in the history.
-data Answer { arrived: Duration, index: Int, delay: Duration }
+// A call that was answered, and how long it takes when nothing holds it up.
+data Answer { arrived: Duration, at: Duration, usual: Duration }
+
+fn Answer.delay(self) -> Duration { @at - @arrived - @usual }
 
 fn History.calls(self, group: GroupId) -> Map<Call, Duration> {
   var arrivals = Map<Call, Duration>()
@@ -70,11 +72,11 @@ fn History.calls(self, group: GroupId) -> Map<Call, Duration> {
 fn History.answers(self, group: GroupId) -> List<Answer> {
   calls = @calls(group)
   var answers = List<Answer>()
-  for index, sight in @sights {
+  for sight in @sights {
     if sight.happening is :noted(_, _, :answered(call)) and calls.get(call) is some(arrived) {
       latency = @script.setup.latency
-      due = arrived + latency + @script.setup.plan.functions[call.function].takes + latency
-      answers.push(Answer { arrived, index, delay: sight.at - due })
+      usual = latency + @script.setup.plan.functions[call.function].takes + latency
+      answers.push(Answer { arrived, at: sight.at, usual })
     }
   }
 
@@ -99,9 +101,11 @@ fn History.pauses(self, group: GroupId) -> List<Pause> {
       :called_off
     }
 
-    late = answers.filter(
-      answer => answer.delay > 0s and answer.arrived <= last.at and answer.index > start
-    )
+    latency = @script.setup.latency
+    delays = answers
+      .filter(answer => answer.arrived <= last.at + latency)
+      .map(answer => Answer { ..answer, arrived: max(answer.arrived, first.at - latency) }.delay())
+      .filter(delay => delay > 0s)
 
     // A drain that's cut short leaves no trace of how many calls it began with, but for its note.
     :noted(_, _, :draining(noted_calls)) =
@@ -117,8 +121,8 @@ fn History.pauses(self, group: GroupId) -> List<Pause> {
       drained: if ran.size == running_calls { ran.last()?.at } else { none },
       handover: if ending == :moved { @handover(group, owner, during) } else { none },
       end: (last.at, ending),
-      late_calls: late.size,
-      worst_delay: late.map(answer => answer.delay).max() else 0s,
+      late_calls: delays.size,
+      worst_delay: delays.max() else 0s,
     })
   }
 
@@ -275,9 +279,8 @@ test "no pause is blamed for time that a call lost more than a latency before it
         earliest = pause.began - history.script.setup.latency
 
         // The most that each late call can have lost since then.
-        losses = answers
-          .map(answer => min(answer.delay, history.sights[answer.index].at - earliest))
-          .filter(loss => loss > 0s)
+        losses =
+          answers.map(answer => min(answer.delay(), answer.at - earliest)).filter(loss => loss > 0s)
         expect pause.late_calls <= losses.size and pause.worst_delay <= (losses.max() else 0s)
       }
     }
@@ -291,7 +294,7 @@ test "with no faults, a group's only pause is blamed for all that its calls lost
     history = history_of(storm.declarations + storm.calls + storm.orders, seed)
     for group, figures in history.summary.groups {
       [pause] = figures.pauses else continue
-      delays = history.answers(group).map(answer => answer.delay).filter(delay => delay > 0s)
+      delays = history.answers(group).map(answer => answer.delay()).filter(delay => delay > 0s)
       expect (pause.late_calls, pause.worst_delay) == (delays.size, delays.max() else 0s)
       late_calls += delays.size
     }

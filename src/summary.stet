@@ -15,7 +15,7 @@ pub data Pause {
   drained: Duration? = none,  // When the last of those calls ended.
   handover: Handover? = none,
   end: (Duration, Ending)? = none,
-  // The calls that overlapped the pause and took longer than usual, and the most that one lost.
+  // The calls that the pause is blamed for, and the most that one of them lost.
   late_calls: Size = 0,
   worst_delay: Duration = 0s,
 }
@@ -68,7 +68,7 @@ pub fn Summary.observe(edit self, setup: Setup, now: Duration, happening: Happen
     :noted(_, group, :ran(call, readings)) => @count_run(setup, group, call, readings)
     :noted(_, group, :answered(call)) => if @arrival_times.swap_remove(call) is some(arrived) {
       usual = setup.plan.functions[call.function].takes + setup.latency * 2
-      @groups[group].count_answer(arrived, now - arrived - usual)
+      @groups[group].count_answer(setup.latency, arrived, now - arrived - usual)
     }
     :noted(:system(side), group, event) => @groups[group].follow_system(now, side, event)
     else => {}
@@ -103,14 +103,19 @@ fn GroupSummary.count_sent(edit self, envelope: Envelope, copies: Size) {
   }
 }
 
-fn GroupSummary.count_answer(edit self, arrived: Duration, delay: Duration) {
+// A pause reaches one latency further each way. A call that's on its way as it begins is refused,
+// and a router holds calls until it hears that it's over.
+fn GroupSummary.count_answer(edit self, latency: Duration, arrived: Duration, delay: Duration) {
   @answered += 1
   if delay == 0s { return }
   for at in reverse 0..@pauses.size {
     edit pause = @pauses[at]
-    if pause.end is some((ended, _)) and ended < arrived { break }
+    if pause.end is some((ended, _)) and ended + latency < arrived { break }
+    counted_from = max(arrived, pause.began - latency)
+    blamed = delay - (counted_from - arrived)
+    if blamed <= 0s { continue }
     pause.late_calls += 1
-    pause.worst_delay = max(pause.worst_delay, delay)
+    pause.worst_delay = max(pause.worst_delay, blamed)
   }
 }
 

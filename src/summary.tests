@@ -71,6 +71,14 @@ test "so does either of them while the owner waits to hear" {
   expect pause.drained == 105ms and pause.handover is none and pause.end == (150ms, ending)
 }
 
+// The pause lasts from 15ms to 20ms. The router asks every 50ms, and hears that it's over at 135ms.
+test "a pause counts the calls that arrive up to a latency after it, with what later faults add" {
+  (at, late) = each((25ms, (1, 110ms)), (26ms, (0, 0s)))
+  cues = "at 0ms move f\nat 20ms lose 100% from new to r1 for 100ms\nat {at} call f via r1"
+  pause = groups_after(cues)[0].pauses[0]
+  expect (pause.late_calls, pause.worst_delay) == late
+}
+
 test "a call that a router's crash cuts off may still make its change" {
   group = groups_after("{busy_move}at 50ms crash r1 for 10ms\nat 55ms call f via r1")[0]
   expect (group.answered, group.cut_off, group.turned_away, group.changes) == (0, 1, 1, 1)

@@ -47,6 +47,14 @@ test "a bad command line, file or script exits with 2" with scenarios {
   })
 }
 
+test "a mistyped keyword isn't taken for a table" with scenarios {
+  input = "function refund writes ledger\nfunction bill reads rates write ledger\n"
+  stderr = "cutover: line 2: 'write' looks like a keyword, so it can't be a table's name\n"
+  with_tool(() => {
+    expect run_command("plan -", input: input) == CommandResult { exit_code: 2, stderr }
+  })
+}
+
 const all_ok = """
   Checks
     ok  No table had two writing systems at once

@@ -65,3 +65,37 @@ test complaint {
   "at 1s stop f"                        => "2: expected call, move, retreat, crash, lose, duplicate or delay, not 'stop'"
   "at 1s lose 5% from r1 to r2"         => "2: those nodes never send each other messages"
 }
+
+// The word with a capital at each position whose bit is set.
+fn with_capitals(word: Str, bits: Int) -> Text {
+  List
+    .filled_by(word.size, at => {
+      letter = word[at..at + 1]
+      if ((bits >> at) & 1) == 1 { letter.upper_ascii() } else { "{letter}" }
+    })
+    .join("")
+}
+
+test "no table is named like a keyword, in any clause, position or mix of capitals" {
+  for word in ["write", "writes", "read", "reads", "take", "takes", "current"] {
+    for bits in 0..1 << word.size {
+      name = with_capitals(word, bits)
+      for clause in ["writes", "current", "reads"] {
+        for tables in [name, "t {name}", "{name} t", "t {name} t"] {
+          // A real keyword between two tables starts a clause.
+          if tables == "t {name} t" and name is "writes" | "current" | "reads" | "takes" {
+            continue
+          }
+
+          said = complaint("function g {clause} {tables}")
+          expect said.starts_with("2: ") and said.contains("'{name}'")
+        }
+      }
+    }
+  }
+}
+
+test complaint {
+  "function g writes writer rewrite reads.old currents" => "none"
+  "function read writes t\nrouters Take"                => "none"
+}

@@ -7,8 +7,6 @@
   system may hold changes that were never copied. The retreat waits until it's back.
 - Should retries back off? They don't here, so a day's outage takes about 4s to play for each group
   that's waiting. Backing off would make that quick, but a pause would outlast its outage by more.
-- Should a table's name be refused if it looks like a mistyped keyword? It isn't here, so
-  `function f reads a write b` reads three tables and writes none. Only the plan's list shows it.
 
 ## Rules that always hold
 1. No table can be written by both systems at once.
@@ -48,5 +46,5 @@
 - Overlapping crashes keep a node down until the last of them ends.
 - Within one instant, restarts come first, then the script's lines in their order, and then the rest.
 - Names are ASCII letters, digits, `_`, `-` and `.`, and case matters. No function or router may be
-  called old, new, console, via, every, for, from, to or between, and no function or table may be
+  called old, new, console, via, every, for, from, to or between, and no function may be
   called writes, current, reads or takes.

@@ -57,6 +57,11 @@ A TIME is whole milliseconds, up to a year, such as `250ms`, `1.5s` or `2m`. A N
 a router, or the `console` that sends the team's orders. LINKS is `from NODE`, `to NODE`, both of
 those, or `between NODE NODE`. Without it, a fault hits every link. `#` starts a comment.
 
+A table can't be called write, writes, read, reads, take, takes or current, in any mix of capitals,
+since that's likely to be a mistyped keyword. **Other slips can't be told from names:**
+`function bill reads rates wirtes ledger` reads three tables and writes none. So look over the tables
+that `plan` lists.
+
 ## How a group moves
 
 Each group has one log of changes. Its owner appends to it, and the other system copies it in order.

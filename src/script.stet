@@ -31,6 +31,9 @@ const reserved: List<Text> = [
   "old", "new", "console", "via", "every", "for", "from", "to", "between",
 ]
 
+// A table with one of these names, in any capitals, is a keyword that was mistyped.
+const like_keywords: List<Text> = ["write", "writes", "read", "reads", "take", "takes", "current"]
+
 // The declarations, which may come anywhere in the script.
 data Declarations {
   functions: List<Function> = [],
@@ -99,12 +102,22 @@ fn check_new_names(names: [Text]) {
   }
 }
 
+fn check_table_names(names: [Text]) {
+  for name in names {
+    if like_keywords.has(name.lower_ascii()) {
+      fail Mistake { message: "'{name}' looks like a keyword, so it can't be a table's name" }
+    }
+  }
+
+  check_names(names)
+}
+
 fn parse_function(rest: [Text]) -> Function {
   clauses = Clauses(rest, ["writes", "current", "reads", "takes"])
   [name] = clauses.subjects
     else fail Mistake { message: "expected one name, and then writes, current, reads or takes" }
   check_new_names(clauses.subjects)
-  for keyword in ["writes", "current", "reads"] { check_names(clauses.words(keyword)) }
+  for keyword in ["writes", "current", "reads"] { check_table_names(clauses.words(keyword)) }
   var function = Function {
     name,
     writes: clauses.words("writes"),

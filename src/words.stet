@@ -16,6 +16,10 @@ pub fn Clauses.new(words: [Text], keywords: [Str]) -> Clauses {
   for word in words {
     if keywords.has(word) {
       if by_keyword.has(word) { fail Mistake { message: "'{word}' is given twice" } }
+      if open is some(keyword) and by_keyword[keyword].is_empty() {
+        fail Mistake { message: "'{keyword}' needs something after it, and '{word}' is a keyword" }
+      }
+
       by_keyword[word] = []
       open = word
     } else if open is some(keyword) {
@@ -25,10 +29,8 @@ pub fn Clauses.new(words: [Text], keywords: [Str]) -> Clauses {
     }
   }
 
-  for keyword, values in by_keyword {
-    if values.is_empty() {
-      fail Mistake { message: "'{keyword}' needs something after it" }
-    }
+  if open is some(keyword) and by_keyword[keyword].is_empty() {
+    fail Mistake { message: "'{keyword}' needs something after it" }
   }
 
   Clauses { subjects, by_keyword }

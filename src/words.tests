@@ -9,7 +9,11 @@ test "a line is divided at its keywords, in any order" {
 }
 
 expect clauses_of("via a via b") fails Mistake { message: "'via' is given twice" }
-expect clauses_of("via for 1s") fails Mistake { message: "'via' needs something after it" }
+expect clauses_of("for 1s via") fails Mistake { message: "'via' needs something after it" }
+
+expect clauses_of("via for 1s") fails Mistake {
+  message: "'via' needs something after it, and 'for' is a keyword",
+}
 
 test parse_time {
   "0ms"  => 0s

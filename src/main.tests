@@ -55,6 +55,14 @@ test "a mistyped keyword isn't taken for a table" with scenarios {
   })
 }
 
+test "a time isn't rounded to whole milliseconds" with scenarios {
+  stderr = "cutover: line 1: '1.0001ms' has to be whole milliseconds, from 0 to a year\n"
+  with_tool(() => {
+    expect run_command("plan -", input: "function pay writes x takes 1.0001ms\n")
+      == CommandResult { exit_code: 2, stderr }
+  })
+}
+
 const all_ok = """
   Checks
     ok  No table had two writing systems at once

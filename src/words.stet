@@ -56,11 +56,44 @@ pub fn only_word(keyword: Str, words: [Text]) -> Text {
 pub fn parse_time(word: Str) -> Duration {
   parsed = time.parse_duration(word)
     else fail Mistake { message: "'{word}' isn't a time, such as 250ms or 2s" }
-  if not 0s <= parsed <= longest_time or parsed.round_down(1ms) != parsed {
+  if not 0s <= parsed <= longest_time or exact_nanos(word) != parsed.ms() * 1_000_000 {
     fail Mistake { message: "'{word}' has to be whole milliseconds, from 0 to a year" }
   }
 
   parsed
+}
+
+// The library drops what's finer than a microsecond, so this adds up a valid time's numbers again.
+// It's none if any of them isn't whole nanoseconds.
+fn exact_nanos(word: Str) -> Int? {
+  runs = word.bytes.chunks_by(is_in_number)
+  var total = 0
+  for at in 1..runs.size {
+    if not is_in_number(runs[at - 1][0]) { continue }
+
+    // ISO 8601 has capitals, and a T between the days and the hours.
+    unit = runs[at].utf8_lossy().lower_ascii()
+    thousand = time.parse_duration("1000{unit.trim_suffix("t")}")
+      else panic("a valid time only has valid units")
+    total += try exact_product(runs[at - 1], thousand.micros())
+  }
+
+  total
+}
+
+fn is_in_number(byte: u8) -> Bool { byte.is_digit() or byte == '.' }
+
+// Multiplies a decimal with any number of places, or returns none if that leaves a fraction.
+fn exact_product(decimal: [u8], factor: Int) -> Int? {
+  (whole, fraction) = decimal.cut('.')
+  var carry = 0
+  for digit in reverse (fraction else []) {
+    carry += Int(digit - '0') * factor
+    if carry % 10 != 0 { return none }
+    carry /= 10
+  }
+
+  if whole.is_empty() { carry } else { carry + (try whole.to_int()) * factor }
 }
 
 pub fn parse_span(word: Str) -> Duration {

@@ -63,6 +63,21 @@ test "a time isn't rounded to whole milliseconds" with scenarios {
   })
 }
 
+test "a lone carriage return ends a line, and its comment" with scenarios {
+  input = "function a writes x # first\rfunction b writes x takes 1.5000s\r"
+  stdout = """
+    2 functions in 1 group
+
+    Group 1: a, b
+      Tables that move with it
+        x  written by a, b
+
+    """
+  with_tool(() => {
+    expect run_command("plan -", input: input) == CommandResult { stdout }
+  })
+}
+
 const all_ok = """
   Checks
     ok  No table had two writing systems at once

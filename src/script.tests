@@ -1,3 +1,5 @@
+import random
+
 const sample = """
   # Cues may come before the declarations that they use.
   at 0ms call order browse every 30ms for 100ms
@@ -98,4 +100,24 @@ test "no table is named like a keyword, in any clause, position or mix of capita
 test complaint {
   "function g writes writer rewrite reads.old currents" => "none"
   "function read writes t\nrouters Take"                => "none"
+}
+
+test "a script means the same, and has the same line numbers, with any mix of line ends" (
+  seed: Int,
+) {
+  var rng = random.new(seed), text = ""
+  for line in sample.lines() {
+    // A line feed straight after a lone carriage return would make one line's end of the two.
+    ends: List<Text> = if line.is_empty() and text.ends_with("\r") {
+      ["\r", "\r\n"]
+    } else {
+      ["\r", "\r\n", "\n"]
+    }
+
+    text += "{line}{ends[rng.below(ends.size)]}"
+  }
+
+  expect parse(text).cues == parse(sample).cues
+  expect parse(text).setup.plan.functions == parse(sample).setup.plan.functions
+  expect parse("{text}oops") fails ScriptError { line: 15, .. }
 }

@@ -56,6 +56,7 @@ that delay,** so the pause may not have caused all of it. A call can be late in 
 A TIME is whole milliseconds, up to a year, such as `250ms`, `1.5s` or `2m`. A NODE is `old`, `new`,
 a router, or the `console` that sends the team's orders. LINKS is `from NODE`, `to NODE`, both of
 those, or `between NODE NODE`. Without it, a fault hits every link. `#` starts a comment.
+A line ends with a line feed, a carriage return, or the two together.
 
 A table can't be called write, writes, read, reads, take, takes or current, in any mix of capitals,
 since that's likely to be a mistyped keyword. **Other slips can't be told from names:**

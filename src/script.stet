@@ -58,7 +58,9 @@ pub fn parse(text: Str) -> Script {
 
 // Passes on the first word and the other words of each line that has any.
 fn each_line(text: Str, handle: fn(Str, [Text]) fails Mistake) {
-  for index, line in text.trim_prefix("\u{feff}").lines() {
+  // `lines` doesn't know that a lone carriage return ends one.
+  with_line_feeds = text.replace("\r\n", "\n").replace("\r", "\n")
+  for index, line in with_line_feeds.trim_prefix("\u{feff}").lines() {
     parts = line.cut('#').0.words().map(word => "{word}")
     if parts.is_empty() { continue }
     handle(parts[0], parts[1..]) catch mistake {

@@ -1,12 +1,7 @@
 # Notes
 
 ## Open questions
-- Do two functions move together if both need a table current that no function writes? They do
-  here, as the spec's words say, although such a table could never be stale.
-- May the team force a retreat while the system that owns the group is down? Not here, since that
-  system may hold changes that were never copied. The retreat waits until it's back.
-- Should retries back off? They don't here, so a day's outage takes about 4s to play for each group
-  that's waiting. Backing off would make that quick, but a pause would outlast its outage by more.
+None.
 
 ## Rules that always hold
 1. No table can be written by both systems at once.
@@ -20,6 +15,8 @@
 8. No pause is blamed for time that a call lost more than one latency before it began.
 
 ## Other rules
+- Functions that need the same table current move together, even if no function writes it.
+- A retreat can't be forced while the group's owner is down. It waits until that system is back.
 - A call reads and writes at the instant that it ends, and adds one row to each table that it writes.
 - A call that writes nothing may run more than once if it's retried.
 - If the receiving system goes down after the answer that the owner was waiting for, the handover
@@ -29,7 +26,7 @@
   begins the move anew. No answer to a batch from before that drain was over counts for it.
 - A later order replaces an earlier one, which may then never be carried out.
 - A node tries again after a round trip plus 40ms, and for a call, the time that it takes. It never
-  backs off or gives up.
+  gives up.
 - A run is stopped as broken if it outlasts its script's calls, faults and delays by 100 times the
   longest wait for a call's answer.
 - Routers that are up take calls in turn. A call is turned away if its `via` router is down, or all are.

@@ -209,7 +209,7 @@ fn Backend.learn(edit self, order: Order) {
 }
 
 fn Backend.follow_order(edit self, setup: Setup, edit out: Outbox) {
-  claim only_handed_over(old @replica, @replica) and is_routine(old out, out, @replica)
+  claim identical(@replica, old @replica) and is_routine(old out, out, @replica)
 
   if not @replica.is_owner() { return }
   if @order.target == @replica.side {
@@ -231,6 +231,9 @@ fn Backend.follow_order(edit self, setup: Setup, edit out: Outbox) {
 }
 
 fn Backend.start_drain(edit self, setup: Setup, edit out: Outbox) {
+  proved require @replica.is_owner()
+  claim only_handed_over(old @replica, @replica) and is_routine(old out, out, @replica)
+
   @drains_begun += 1
   @memory.phase = :draining
   out.note(:draining(@memory.running.size))
@@ -244,6 +247,9 @@ fn Backend.drains_over(self) -> Size {
 }
 
 fn Backend.hand_over(edit self, setup: Setup, edit out: Outbox) {
+  proved require @replica.is_owner() and @memory.running.is_empty()
+  claim only_handed_over(old @replica, @replica) and is_routine(old out, out, @replica)
+
   @memory.phase = :steady
   @replica.hand_over(@order.number)
   out.note(:handed_over)

@@ -109,6 +109,9 @@ messages are lost, repeated or reordered (src/pair.stet, which runs the systems'
 - A call only ends on the system that owns its group.
 - The owner's tables have every row that the other system's have.
 - No call's change is in a table twice, and none is ever dropped from a system's log.
+- An owner never gives a group away on an answer to something that it sent before a drain's last call
+  ended, even if it has restarted since. It goes by a stamp on each batch, and that the answer repeats
+  that stamp is only tested.
 
 **Where the proofs stop.** They say what can't happen, and not that a call is ever answered or a
 move ever made. They take it that a crash leaves the disk as its last transaction left it. Those of

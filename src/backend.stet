@@ -14,8 +14,8 @@ const probe_size = 16
 
 pub type Backend {
   pub readonly replica: Replica,
-  order: Order = Order {},  // The latest that it has heard. This is on disk too.
-  drains_begun: Size = 0,   // So is this, since an answer can outlive a crash.
+  order: Order = Order {},              // The latest that it has heard. This is on disk too.
+  pub readonly drains_begun: Size = 0,  // So is this, since an answer can outlive a crash.
   memory: Memory = Memory {},
 }
   // Only the owner has calls running, so a group is never given away before it has drained.
@@ -47,6 +47,12 @@ pub fn Backend.receive(edit self, setup: Setup, from: Node, message: Message, ed
   claim only_handed_over(old @replica, @replica)
     or (message is :entries(shipments, _) and only_copied(old @replica, @replica, shipments))
   claim adds_no_echo(old out, out, @replica)
+  claim stamps_truly(old self, self, old out, out)
+
+  // The group is only given away on an answer to a batch that's stamped as after the latest drain.
+  claim if (old @replica).is_owner() and not @replica.is_owner() {
+    message is :copied(_, stamp) and stamp.drains_over == old @drains_begun
+  }
 
   // Each call that starts gets one timer.
   claim every id: CallId {
@@ -96,6 +102,8 @@ pub fn wake(
 
 pub fn Backend.wake(edit self, setup: Setup, timer: BackendTimer, edit out: Outbox) {
   claim only_made(old @replica, @replica) and is_routine(old out, out, @replica)
+  claim stamps_truly(old self, self, old out, out)
+  claim @replica.is_owner() == (old @replica).is_owner()
 
   // A call that ends adds one row to each table that its function writes, and nothing else changes.
   claim every name: Text {
@@ -125,6 +133,7 @@ pub fn Backend.wake(edit self, setup: Setup, timer: BackendTimer, edit out: Outb
 pub fn Backend.restart(edit self, setup: Setup, edit out: Outbox) {
   claim identical(@replica, old @replica)
   claim is_routine(old out, out, @replica)
+  claim stamps_truly(old self, self, old out, out)
   claim every id: CallId { not @is_running(id) }
 
   @memory = Memory {}
@@ -210,6 +219,7 @@ fn Backend.learn(edit self, order: Order) {
 
 fn Backend.follow_order(edit self, setup: Setup, edit out: Outbox) {
   claim identical(@replica, old @replica) and is_routine(old out, out, @replica)
+  claim stamps_truly(old self, self, old out, out)
 
   if not @replica.is_owner() { return }
   if @order.target == @replica.side {
@@ -282,6 +292,7 @@ fn Backend.probe(edit self, setup: Setup, edit out: Outbox) {
 
 fn Backend.ship(edit self, setup: Setup, end: Size, edit out: Outbox) {
   claim is_routine(old out, out, @replica)
+  claim stamps_truly(old self, self, old out, out)
 
   var shipments = List<Shipment>()
   for position in @first_unconfirmed()..end { shipments.push(@replica.shipment(position)) }
@@ -316,6 +327,7 @@ fn Backend.apply_entries(edit self, setup: Setup, shipments: [Shipment], edit ou
 
 fn Backend.confirm(edit self, setup: Setup, log_size: Size, stamp: Stamp, edit out: Outbox) {
   claim only_handed_over(old @replica, @replica) and is_routine(old out, out, @replica)
+  claim stamps_truly(old self, self, old out, out)
 
   @memory.confirmed = max(@memory.confirmed, log_size)
 
@@ -397,6 +409,33 @@ pub spec fn ships_own_entries(effect: Effect, replica: Replica) -> Bool {
       shipment.entry.author == replica.side and replica.log.get(shipment.position) == shipment.entry
     }
   }
+}
+
+// No drain is forgotten, and no new batch is stamped as after a drain that's still under way.
+pub spec fn stamps_truly(
+  before: Backend,
+  after: Backend,
+  sent_before: Outbox,
+  sent: Outbox,
+) -> Bool {
+  before.drains_begun <= after.drains_begun
+    and drains_past(before) <= drains_past(after)
+    and every at in sent_before.effects.size..sent.effects.size {
+      is_stamped_truly(sent.effects[at], after)
+    }
+}
+
+pub spec fn is_stamped_truly(effect: Effect, backend: Backend) -> Bool {
+  if effect is :send(_, :entries(_, stamp)) { stamp.drains_over <= drains_past(backend) }
+}
+
+// Whether it's paused, and still has a call running.
+pub spec fn is_draining(backend: Backend) -> Bool {
+  backend.is_paused() and not backend.memory.running.is_empty()
+}
+
+spec fn drains_past(backend: Backend) -> Int {
+  backend.drains_begun - if backend.memory.phase == :draining { 1 } else { 0 }
 }
 
 // How many timers are set to end this call.

@@ -4,7 +4,9 @@
 // The adversary can make up any message except a batch of entries. A batch that has been sent can
 // be delivered at any time, any number of times or never, which covers each message fault. A call's
 // timer rings at most once, and not after a crash.
-import ./backend { Backend, count_timers, ships_own_entries, timers_due }
+import ./backend {
+  Backend, count_timers, is_draining, is_stamped_truly, ships_own_entries, timers_due,
+}
 import ./plan { Plan }
 import ./protocol { Effect, Message, Node, Outbox, Setup }
 import ./replica { CallId, Entry, Replica, Side, is_by, owner_after, rows_after }
@@ -18,6 +20,7 @@ pub type Step =
 // A system, with every message that it has sent and each timer that has yet to ring.
 pub type Host { pub readonly backend: Backend, pub readonly effects: List<Effect> = [] }
   claim every effect in @effects { ships_own_entries(effect, @backend.replica) }
+  claim every effect in @effects { is_stamped_truly(effect, @backend) }
   // Each running call has one timer to end it, and no other call has any. So a call never ends
   // after its system has given the group away.
   claim every id: CallId { count_timers(@effects, id) == timers_due(@backend, id) }
@@ -58,6 +61,10 @@ pub fn Pair.step(edit self, setup: Setup, side: Side, step: Step) {
   // Nothing that's in a log is ever changed or lost.
   claim (old @legacy.replica().log).is_prefix_of(@legacy.replica().log)
   claim (old @modern.replica().log).is_prefix_of(@modern.replica().log)
+
+  // No drain is forgotten, so a batch that's stamped as before one stays so.
+  claim old @legacy.backend.drains_begun <= @legacy.backend.drains_begun
+  claim old @modern.backend.drains_begun <= @modern.backend.drains_begun
 
   match side {
     :legacy => @legacy.act(setup, @modern, step)
@@ -130,6 +137,16 @@ pub proof fn calls_end_on_the_owner(pair: Pair, id: CallId, another: CallId) {
 
   claim if count_timers(pair.modern.effects, id) > 0 {
     pair.modern.replica().is_owner() and not pair.legacy.backend.is_running(another)
+  }
+}
+
+// Until a drain's last call has stopped, each batch that the owner has ever sent is stamped as
+// before that drain. So `Backend.receive` won't give the group away on its answer, then or later.
+pub proof fn batches_predate_the_drain(host: Host) {
+  claim every effect in host.effects {
+    if is_draining(host.backend) and effect is :send(_, :entries(_, stamp)) {
+      stamp.drains_over < host.backend.drains_begun
+    }
   }
 }
 

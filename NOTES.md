@@ -26,7 +26,7 @@ None.
   begins the move anew. No answer to a batch from before that drain was over counts for it.
 - A later order replaces an earlier one, which may then never be carried out.
 - A node tries again after a round trip plus 40ms, and for a call, the time that it takes. It never
-  gives up.
+  backs off or gives up.
 - A run is stopped as broken if it outlasts its script's calls, faults and delays by 100 times the
   longest wait for a call's answer.
 - Routers that are up take calls in turn. A call is turned away if its `via` router is down, or all are.
@@ -43,5 +43,5 @@ None.
 - Overlapping crashes keep a node down until the last of them ends.
 - Within one instant, restarts come first, then the script's lines in their order, and then the rest.
 - Names are ASCII letters, digits, `_`, `-` and `.`, and case matters. No function or router may be
-  called old, new, console, via, every, for, from, to or between, and no function may be
-  called writes, current, reads or takes.
+  called old, new, console, via, every, for, from, to or between, and no function may be called
+  writes, current, reads or takes.

@@ -13,7 +13,7 @@ The seed decides which messages the faults hit, `--trace` prints every step, and
 script from standard input. It exits with 1 if a run broke a rule, 2 for a bad script or command,
 and 101 if its output couldn't be written.
 
-Retries don't back off, so long outages are slow to play. A day's outage takes a few seconds for each
+Retries don't back off, so long outages are slow to play. A day's outage can take seconds for each
 group that's waiting.
 
 This is part of the example's report:

@@ -1,7 +1,9 @@
 # Notes
 
 ## Open questions
-None.
+- After a limit ends a pause, the owner serves for that long unless it "hears a later order". Should
+  an order that it heard during that pause count? For now it doesn't, so callers get their respite,
+  and the team can end it by giving the order again.
 
 ## Rules that always hold
 1. No table can be written by both systems at once.
@@ -9,10 +11,14 @@ None.
 3. A read that must be current sees every change that has been made to its table.
 4. A copied change is applied once, and is never sent back to the system that made it.
 5. No call's change is lost or made twice, whatever is retried, moved or moved back.
-6. Once the faults are over, every pause ends, and each group is where the team last ordered it.
+6. Once the faults are over, every pause ends. Whatever the limits, once the calls are over too, each
+   group is where the team last ordered it.
 7. A group is never given to a system that has been down since before the last call of its drain
    ended, however messages are delayed or repeated, and whatever restarts.
 8. No pause is blamed for time that a call lost more than one latency before it began.
+9. By the time a pause's limit runs out, an owner that has stayed up has given the group away or is
+   serving it again.
+10. Without crashes or message faults, no pause outlasts its limit or is ended by it.
 
 ## Other rules
 - Functions that need the same table current move together, even if no function writes it.
@@ -25,10 +31,18 @@ None.
 - An owner that crashes during a drain, or the wait after it, takes calls again when it restarts, and
   begins the move anew. No answer to a batch from before that drain was over counts for it.
 - A later order replaces an earlier one, which may then never be carried out.
+- An answer that comes with less than one latency of the limit left doesn't end the pause early. The
+  group stays paused until the limit runs out.
+- An owner that crashes in the very instant that a limit runs out hasn't stayed up.
+- While a limit holds a pause back, the owner looks at late and repeated answers too, but only the
+  answer to its latest batch brings another batch. So repeats can't multiply.
+- The time that an owner has to serve after reaching a limit isn't reported as "put off".
+- A group's first order has no previous one, so a first `retreat` "changes nothing for this group",
+  even with a limit. Limits are compared by length, so `1s` is the same as `1000ms`.
 - A node tries again after a round trip plus 40ms, and for a call, the time that it takes. It never
   backs off or gives up.
 - A run is stopped as broken if it outlasts its script's calls, faults and delays by 100 times the
-  longest wait for a call's answer.
+  longest wait for a call's answer, plus twice its longest limit.
 - Routers that are up take calls in turn. A call is turned away if its `via` router is down, or all are.
 - A router's crash cuts off its unanswered calls. Each of those makes its change once or not at all.
 - The report's "waiting to hear" lasts from a drain's last call until the handover, or else until the
@@ -43,5 +57,5 @@ None.
 - Overlapping crashes keep a node down until the last of them ends.
 - Within one instant, restarts come first, then the script's lines in their order, and then the rest.
 - Names are ASCII letters, digits, `_`, `-` and `.`, and case matters. No function or router may be
-  called old, new, console, via, every, for, from, to or between, and no function may be called
-  writes, current, reads or takes.
+  called old, new, console, via, every, for, from, to, between or limit, and no function may be
+  called writes, current, reads or takes.

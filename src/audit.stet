@@ -50,7 +50,7 @@ pub fn Audit.new(plan: Plan) -> Audit {
 pub fn Audit.observe(edit self, plan: Plan, now: Duration, happening: Happening, cluster: Cluster) {
   @now = now
   match happening {
-    :cue(cue) => if cue.act is :order(functions, target) {
+    :cue(cue) => if cue.act is :order(functions, target, _) {
       for id in functions { @groups[plan.group_of[id]].target = target }
     }
     :arrived(call) => @unanswered.add(call)

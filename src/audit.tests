@@ -70,7 +70,7 @@ test "unfinished work is noticed" {
   expect broken_at_end([:noted(old_system, 0, :draining(0))]) == [:settles]
 
   // This counts even if the order never reached the console.
-  expect broken_at_end([:cue(Cue { at: 0s, act: :order([0], :modern), text: "move order" })])
+  expect broken_at_end([:cue(Cue { at: 0s, act: :order([0], :modern, none), text: "move order" })])
     == [:settles]
 }
 

@@ -23,8 +23,9 @@ fn waits(parsed: Script, group: GroupId) -> Map<Call, Duration> {
 fn with_orders_for(parsed: Script, is_kept: fn(GroupId) -> Bool) -> Script {
   var cues = parsed.cues
   for edit cue in cues {
-    if cue.act is :order(functions, target) {
-      cue.act = :order(functions.filter(id => is_kept(parsed.setup.plan.group_of[id])), target)
+    if cue.act is :order(functions, target, limit) {
+      cue.act =
+        :order(functions.filter(id => is_kept(parsed.setup.plan.group_of[id])), target, limit)
     }
   }
 

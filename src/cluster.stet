@@ -10,7 +10,7 @@ pub type Input =
   | message(from: Node, Message)
   | timer(Timer)
   | call(Call)
-  | order(target: Side)
+  | order(target: Side, limit: Duration?)
   | restart
 
 // Each node has a list with its state for each group.
@@ -58,7 +58,7 @@ spec fn is_left_alone(before: Cluster, after: Cluster, group: GroupId) -> Bool {
 
 fn give_console(edit orders: Orders, setup: Setup, input: Input, edit out: Outbox) {
   match input {
-    :order(target) => orders.issue(setup, target, edit out)
+    :order(target, limit) => orders.issue(setup, target, limit, edit out)
     :message(:system(from), :noted(number)) => orders.confirm(from, number)
     :timer(:order_overdue(number)) => orders.repeat(setup, number, edit out)
     else => panic("the console was given another node's input")

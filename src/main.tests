@@ -63,6 +63,20 @@ test "a time isn't rounded to whole milliseconds" with scenarios {
   })
 }
 
+test "a limit is refused if it's shorter than the latency, wherever that's declared"
+    with scenarios {
+  input = """
+    function pay writes x
+    at 1s move pay limit 20ms
+    at 2s retreat pay limit 19ms
+    latency 20ms
+    """
+  stderr = "cutover: line 3: a limit has to be at least one latency, which is 20ms\n"
+  with_tool(() => {
+    expect run_command("run -", input: input) == CommandResult { exit_code: 2, stderr }
+  })
+}
+
 test "a lone carriage return ends a line, and its comment" with scenarios {
   input = "function a writes x # first\rfunction b writes x takes 1.5000s\r"
   stdout = """

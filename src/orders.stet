@@ -7,8 +7,8 @@ pub type Orders { latest: Order = Order {}, unaware: List<Side> = [] }
 
 pub fn Orders.new() -> Orders { Orders {} }
 
-pub fn Orders.issue(edit self, setup: Setup, target: Side, edit out: Outbox) {
-  @latest = Order { number: @latest.number + 1, target }
+pub fn Orders.issue(edit self, setup: Setup, target: Side, limit: Duration?, edit out: Outbox) {
+  @latest = Order { number: @latest.number + 1, target, limit }
   @unaware = [:legacy, :modern]
   out.note(:ordered(@latest))
   @announce(setup, edit out)

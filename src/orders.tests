@@ -8,8 +8,8 @@ fn Orders.repeated(self, number: Size) -> Outbox {
 
 test "only the latest order is repeated, and only to a system that hasn't saved it" {
   var orders = Orders(), out = Outbox {}
-  orders.issue(shop(), :modern, edit out)
-  orders.issue(shop(), :legacy, edit out)
+  orders.issue(shop(), :modern, 1s, edit out)
+  orders.issue(shop(), :legacy, none, edit out)
   orders.confirm(:legacy, 1)
   orders.confirm(:modern, 2)
   expect orders.repeated(1).effects.is_empty()

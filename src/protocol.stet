@@ -17,8 +17,9 @@ pub fn Setup.timeout(self) -> Duration { @latency * 2 + 40ms }
 
 pub data Call { id: CallId, function: FunctionId, router: RouterId }
 
-// The team's wish for where a group should run. It replaces any order with a lower number.
-pub data Order { number: Size = 0, target: Side = :legacy }
+// The team's wish for where a group should run, and for how long it may pause on the way. It
+// replaces any order with a lower number.
+pub data Order { number: Size = 0, target: Side = :legacy, limit: Duration? = none }
 
 // When a batch was sent: after this order, and once this many of its sender's drains were over.
 // Both numbers survive a crash. The answer repeats them, which shows that the other system was up

@@ -48,12 +48,15 @@ fn timeline(script: Script, id: GroupId, group: GroupSummary) -> List<List<Text>
 }
 
 fn describe_orders(members: [FunctionId], orders: [Cue]) -> List<Item> {
-  var items = List<Item>(), last_target = Side.legacy
+  var items = List<Item>(), last_target = Side.legacy, last_limit: Duration? = none
   for cue in orders {
-    :order(named, target) = cue.act else panic("a summary only lists the cues that are orders")
+    :order(named, target, limit) =
+      cue.act else panic("a summary only lists the cues that are orders")
     unnamed = members.count(id => not named.has(id))
     var title = cue.text
-    if target == last_target {
+    if target == last_target and limit != last_limit and not items.is_empty() {
+      title += ", which only changes the limit"
+    } else if target == last_target {
       title += ", which changes nothing for this group"
     } else if unnamed > 0 {
       title += ", which takes {unnamed.with_noun("other function", "other functions")} along"
@@ -61,6 +64,7 @@ fn describe_orders(members: [FunctionId], orders: [Cue]) -> List<Item> {
 
     items.push(Item { at: cue.at, title })
     last_target = target
+    last_limit = limit
   }
 
   items

@@ -46,3 +46,21 @@ test "a pause that never ended says so" {
   pause = Pause { owner: :legacy, began: 1s, running_calls: 0 }
   expect describe_pause([], pause) == Item { at: 1s, title: "paused, and never resumed" }
 }
+
+// The title of the last of these orders, for a group of f and g.
+fn last_title(orders: Str) -> Text {
+  cues = orders.split(',').map(order => "at 1s {order}\n").join("")
+  items = describe_orders([0, 1], script.parse("function f\nfunction g\n{cues}").cues)
+  items[items.size - 1].title
+}
+
+test last_title {
+  "move f limit 1s"                      => "move f limit 1s, which takes 1 other function along"
+  "move f, move f limit 1s"              => "move f limit 1s, which only changes the limit"
+  "move f limit 1s, move g limit 2s"     => "move g limit 2s, which only changes the limit"
+  "retreat f limit 1s, retreat f"        => "retreat f, which only changes the limit"
+  "move f limit 1s, move f limit 1000ms" => "move f limit 1000ms, which changes nothing for this group"
+  "move f limit 1s, move f, move f"      => "move f, which changes nothing for this group"
+  "retreat f limit 1s"                   => "retreat f limit 1s, which changes nothing for this group"
+  "move f limit 1s, retreat f g"         => "retreat f g"
+}

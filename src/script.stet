@@ -12,7 +12,7 @@ pub data Cue { at: Duration, act: Act, text: Text }
 
 pub type Act =
   | call(Traffic)
-  | order(List<FunctionId>, target: Side)
+  | order(List<FunctionId>, target: Side, limit: Duration?)
   | crash(Node, lasts: Duration)
   | fault(Fault, lasts: Duration)
 
@@ -28,7 +28,7 @@ pub data ScriptError { line: Size, message: Text }
 
 // A function or a router with one of these names couldn't be told from a keyword or another node.
 const reserved: List<Text> = [
-  "old", "new", "console", "via", "every", "for", "from", "to", "between",
+  "old", "new", "console", "via", "every", "for", "from", "to", "between", "limit",
 ]
 
 // A table with one of these names, in any capitals, is a keyword that was mistyped.
@@ -50,7 +50,7 @@ pub fn parse(text: Str) -> Script {
   if declared.routers is some(routers) { setup.routers = routers }
   if declared.latency is some(latency) { setup.latency = latency }
 
-  names = Names { functions: declared.function_ids, routers: setup.routers }
+  names = Names { functions: declared.function_ids, routers: setup.routers, latency: setup.latency }
   var cues = List<Cue>()
   each_line(text, (keyword, rest) => if keyword == "at" { cues.push(names.parse_cue(rest)) })
   Script { setup, cues }
@@ -131,8 +131,8 @@ fn parse_function(rest: [Text]) -> Function {
   function
 }
 
-// What a cue can refer to.
-data Names { functions: Map<Text, FunctionId>, routers: List<Text> }
+// What a cue can refer to, or has to fit.
+data Names { functions: Map<Text, FunctionId>, routers: List<Text>, latency: Duration }
 
 fn Names.parse_cue(self, parts: [Text]) -> Cue {
   [when, verb, ..] = parts else fail Mistake { message: "'at' needs a time and an action" }
@@ -142,8 +142,8 @@ fn Names.parse_cue(self, parts: [Text]) -> Cue {
 fn Names.parse_act(self, verb: Str, rest: [Text]) -> Act {
   match verb {
     "call" => :call(@parse_traffic(rest))
-    "move" => :order(@find_functions(rest), :modern)
-    "retreat" => :order(@find_functions(rest), :legacy)
+    "move" => @parse_order(rest, :modern)
+    "retreat" => @parse_order(rest, :legacy)
     "crash" => {
       clauses = Clauses(rest, ["for"])
       node = @find_node(only_word(verb, clauses.subjects))
@@ -160,6 +160,19 @@ fn Names.parse_act(self, verb: Str, rest: [Text]) -> Act {
       message: "expected call, move, retreat, crash, lose, duplicate or delay, not '{verb}'",
     }
   }
+}
+
+fn Names.parse_order(self, rest: [Text], target: Side) -> Act {
+  clauses = Clauses(rest, ["limit"])
+  functions = @find_functions(clauses.subjects)
+  limit = clauses.span("limit")
+
+  // Even with no calls to drain, a handover takes that long.
+  if limit is some(length) and length < @latency {
+    fail Mistake { message: "a limit has to be at least one latency, which is {@latency}" }
+  }
+
+  :order(functions, target, limit)
 }
 
 fn Names.parse_traffic(self, rest: [Text]) -> Traffic {

@@ -10,7 +10,7 @@ const sample = """
 
   at 5ms call browse via west
   at 1s move order
-  at 2s retreat order browse
+  at 2s retreat order browse limit 0.2s
   at 3s crash   east for 1m
   at 4s lose 30% between old new for 1s
   at 5s duplicate 5% from console for 2s
@@ -28,8 +28,8 @@ test "a script with every kind of line" {
   expect script.cues.map(cue => cue.act) == [
     :call(Traffic { functions: [0, 1], via: none, rounds: 4, gap: 30ms }),
     :call(Traffic { functions: [1], via: 1 }),
-    :order([0], :modern),
-    :order([0, 1], :legacy),
+    :order([0], :modern, none),
+    :order([0, 1], :legacy, 200ms),
     :crash(:router(0), 1m),
     :fault(Fault { harm: :lose(30), links: :between(:system(:legacy), :system(:modern)) }, 1s),
     :fault(Fault { harm: :duplicate(5), links: :one_way(:console, none) }, 2s),
@@ -66,6 +66,21 @@ test complaint {
   "at 1s lose 5% between old new to r1" => "2: 'between' needs two nodes, and no 'from' or 'to'"
   "at 1s stop f"                        => "2: expected call, move, retreat, crash, lose, duplicate or delay, not 'stop'"
   "at 1s lose 5% from r1 to r2"         => "2: those nodes never send each other messages"
+}
+
+test complaint {
+  "at 1s move f limit 5ms"              => "none"
+  "at 1s move f limit 4ms"              => "2: a limit has to be at least one latency, which is 5ms"
+  "latency 1ms\nat 1s move f limit 1ms" => "none"
+  "at 1s move f limit 0s"               => "2: '0s' has to be at least 1ms"
+  "at 1s move f limit"                  => "2: 'limit' needs something after it"
+  "at 1s move f limit 1s f"             => "2: 'limit' needs exactly one word after it"
+  "at 1s move f limit 1s limit 2s"      => "2: 'limit' is given twice"
+  "at 1s retreat limit 1s"              => "2: name at least one function"
+  "at 1s call f limit 1s"               => "2: there's no function 'limit'"
+  "function limit"                      => "2: 'limit' is a reserved word"
+  "routers limit"                       => "2: 'limit' is a reserved word"
+  "function g writes limit"             => "none"
 }
 
 // The word with a capital at each position whose bit is set.

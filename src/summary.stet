@@ -53,7 +53,7 @@ pub fn Summary.new(setup: Setup) -> Summary {
 pub fn Summary.observe(edit self, setup: Setup, now: Duration, happening: Happening) {
   group_of = setup.plan.group_of
   match happening {
-    :cue(cue) => if cue.act is :order(functions, _) {
+    :cue(cue) => if cue.act is :order(functions, _, _) {
       for group in setup.plan.groups_with(functions) { @groups[group].orders.push(cue) }
     }
     :arrived(call) => @arrival_times[call] = now

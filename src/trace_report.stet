@@ -57,7 +57,10 @@ fn describe_message(setup: Setup, message: Message) -> Text {
       "{shipments.size.with_noun("entry", "entries")}, from entry {first.position + 1}"
     }
     :copied(size, _) => "has {size.with_noun("entry", "entries")}"
-    :order(order) => "order {order.number}, run on {order.target.text}"
+    :order(order) => {
+      limit = order.limit.map(length => ", limit {length}") else ""
+      "order {order.number}, run on {order.target.text}{limit}"
+    }
     :noted(number) => "has order {number}"
   }
 }

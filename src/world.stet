@@ -57,7 +57,7 @@ fn deadline_of(script: Script) -> Duration {
 fn reach_of(act: Act) -> Duration {
   match act {
     :call(traffic) => traffic.gap * traffic.rounds
-    :order(_, _) => 0s
+    :order(_, _, _) => 0s
     :crash(_, lasts) => lasts
     :fault(fault, lasts) => if fault.harm is :delay(up_to) { lasts + up_to } else { lasts }
   }
@@ -120,8 +120,8 @@ fn World.follow_cue(edit self, setup: Setup, cue: Cue) {
   @happenings.push(:cue(cue))
   match cue.act {
     :call(traffic) => @make_calls(setup, traffic, 1)
-    :order(functions, target) => for group in setup.plan.groups_with(functions) {
-      @give(setup, :console, group, :order(target))
+    :order(functions, target, limit) => for group in setup.plan.groups_with(functions) {
+      @give(setup, :console, group, :order(target, limit))
     }
     :crash(node, lasts) => @crash(node, @now + lasts)
     :fault(fault, lasts) => @network.start_fault(fault, @now + lasts)

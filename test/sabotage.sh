@@ -60,7 +60,7 @@ sabotage backend.stet 's/if not function.writes.is_empty()/if function.writes.si
   "No call's change was lost or made twice: at 25ms, old's log of group 1 wasn't what it had made and copied"
 
 # The console orders every group to stay, which only shows once the run is over.
-sabotage orders.stet 's/number + 1, target }/number + 1, target: if target == :modern { :legacy } else { target } }/' \
+sabotage orders.stet 's/number + 1, target,/number + 1, target: if target == :modern { :legacy } else { target },/' \
   'at 0s move pay' \
   "Every pause ended, and every group is where it was last ordered: at 5ms, group 1 wasn't on new alone"
 

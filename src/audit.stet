@@ -97,7 +97,7 @@ fn Audit.observe_system(edit self, plan: Plan, side: Side, group: GroupId, event
       for name in change.tables { @expect_row(side, name) }
     }
     :draining(_) => @groups[group].is_paused = true
-    :called_off | :reopened => @groups[group].is_paused = false
+    :called_off | :reached_limit | :reopened => @groups[group].is_paused = false
     :handed_over => {
       @groups[group].log_sizes[Int(side)] += 1
       if @groups[group].owner == side { @groups[group].owner = none }

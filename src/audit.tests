@@ -89,7 +89,7 @@ test "a second answer is noticed" {
 // The nodes after one system has had these inputs, with nobody watching.
 fn cluster_after(system: Node, inputs: [Input]) -> Cluster {
   var cluster = Cluster(shop())
-  for input in inputs { _ = cluster.handle(shop(), system, 0, input) }
+  for input in inputs { _ = cluster.handle(shop(), 0s, system, 0, input) }
   cluster
 }
 

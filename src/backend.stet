@@ -30,19 +30,30 @@ data Memory {
   running: Set<CallId> = Set(),
   confirmed: Size = 0,  // The other system's log is at least this long.
   batches_sent: Size = 0,
-  awaited: Batch? = none,  // New changes wait until this is answered.
+  awaited: Batch? = none,         // New changes wait until this is answered.
+  limit: Limit? = none,           // The latest pause's, which no later order changes.
+  rests_until: Duration? = none,  // A limit ended that pause, and the next can't begin before this.
 }
 
 // How far an owner has got with giving the group away. Catching up holds the order that began it.
 // Once it has drained, the group stays paused while it waits to hear from the other system.
 type Phase = steady | catching_up(since_order: Size) | draining | drained
 
+data Limit { length: Duration, runs_out: Duration }
+
 // A complete batch reached the end of the log when it was sent.
 data Batch { number: Size, end: Size, is_complete: Bool }
 
 pub fn Backend.new(side: Side) -> Backend { Backend { replica: Replica(side) } }
 
-pub fn Backend.receive(edit self, setup: Setup, from: Node, message: Message, edit out: Outbox) {
+pub fn Backend.receive(
+  edit self,
+  setup: Setup,
+  now: Duration,
+  from: Node,
+  message: Message,
+  edit out: Outbox,
+) {
   // A message never makes a change. It can only bring copies, or lead to a handover.
   claim only_handed_over(old @replica, @replica)
     or (message is :entries(shipments, _) and only_copied(old @replica, @replica, shipments))
@@ -67,7 +78,7 @@ pub fn Backend.receive(edit self, setup: Setup, from: Node, message: Message, ed
       @apply_entries(setup, shipments, edit out)
       out.send(@peer(), :copied(@replica.log.size, stamp))
     }
-    :copied(log_size, stamp) => @confirm(setup, log_size, stamp, edit out)
+    :copied(log_size, stamp) => @confirm(setup, now, log_size, stamp, edit out)
     :order(order) => {
       @learn(order)
       out.send(:console, :noted(order.number))
@@ -84,6 +95,7 @@ pub fn wake(
   edit system: [Backend],
   group: GroupId,
   setup: Setup,
+  now: Duration,
   timer: BackendTimer,
   edit out: Outbox,
 ) {
@@ -97,10 +109,10 @@ pub fn wake(
   }
 
   if timer is :call_ends(call) { out.note(:ran(call, read_tables(system, setup.plan, call))) }
-  system[group].wake(setup, timer, edit out)
+  system[group].wake(setup, now, timer, edit out)
 }
 
-pub fn Backend.wake(edit self, setup: Setup, timer: BackendTimer, edit out: Outbox) {
+pub fn Backend.wake(edit self, setup: Setup, now: Duration, timer: BackendTimer, edit out: Outbox) {
   claim only_made(old @replica, @replica) and is_routine(old out, out, @replica)
   claim stamps_truly(old self, self, old out, out)
   claim @replica.is_owner() == (old @replica).is_owner()
@@ -123,6 +135,9 @@ pub fn Backend.wake(edit self, setup: Setup, timer: BackendTimer, edit out: Outb
   match timer {
     :call_ends(call) => @finish_call(setup, call, edit out)
     :batch_overdue(number) => if @memory.awaited?.number == number { @probe(setup, edit out) }
+    :limit_runs_out(drain) => if @is_paused() and drain == @drains_begun {
+      @reach_limit(setup, now, edit out)
+    }
   }
 
   @follow_order(setup, edit out)
@@ -214,7 +229,9 @@ fn Backend.finish_call(edit self, setup: Setup, call: Call, edit out: Outbox) {
 // Moving the group
 
 fn Backend.learn(edit self, order: Order) {
-  if order.number > @order.number { @order = order }
+  if order.number <= @order.number { return }
+  @order = order
+  @memory.rests_until = none
 }
 
 fn Backend.follow_order(edit self, setup: Setup, edit out: Outbox) {
@@ -240,18 +257,42 @@ fn Backend.follow_order(edit self, setup: Setup, edit out: Outbox) {
   }
 }
 
-fn Backend.start_drain(edit self, setup: Setup, edit out: Outbox) {
+fn Backend.start_drain(edit self, setup: Setup, now: Duration, edit out: Outbox) {
   proved require @replica.is_owner()
   claim only_handed_over(old @replica, @replica) and is_routine(old out, out, @replica)
 
   @drains_begun += 1
   @memory.phase = :draining
+  @memory.limit = @order.limit.map(length => Limit { length, runs_out: now + length })
   out.note(:draining(@memory.running.size))
   tell_routers(setup, :paused, edit out)
-  if @memory.running.is_empty() { @hand_over(setup, edit out) }
+  if @memory.running.is_empty() {
+    @hand_over(setup, edit out)
+  } else if @order.limit is some(length) {
+    out.wake(length, :backend(:limit_runs_out(@drains_begun)))
+  }
 }
 
-// A drain is over once its last call has ended, or a retreat or a crash has cut it short.
+// The order stands, so `follow_order` then goes back to catching up.
+fn Backend.reach_limit(edit self, setup: Setup, now: Duration, edit out: Outbox) {
+  limit = @memory.limit else panic("only a pause with a limit sets a timer for it")
+  @memory.phase = :steady
+  @memory.rests_until = now + limit.length
+  out.note(:reached_limit)
+  tell_routers(setup, :serving, edit out)
+}
+
+fn Backend.is_resting(self, now: Duration) -> Bool {
+  @memory.rests_until is some(until) and now < until
+}
+
+// A handover can't be taken back, and takes a latency to arrive.
+fn Backend.has_time_to_hand_over(self, setup: Setup, now: Duration) -> Bool {
+  limit = @memory.limit else return true
+  now + setup.latency <= limit.runs_out
+}
+
+// A drain is over once its last call has ended, or a retreat, a crash or a limit has cut it short.
 fn Backend.drains_over(self) -> Size {
   if @memory.phase == :draining { @drains_begun - 1 } else { @drains_begun }
 }
@@ -296,11 +337,11 @@ fn Backend.ship(edit self, setup: Setup, end: Size, edit out: Outbox) {
 
   var shipments = List<Shipment>()
   for position in @first_unconfirmed()..end { shipments.push(@replica.shipment(position)) }
-  stamp = Stamp { order: @order.number, drains_over: @drains_over() }
-  out.send(@peer(), :entries(shipments, stamp))
-
   @memory.batches_sent += 1
   number = @memory.batches_sent
+  stamp = Stamp { order: @order.number, drains_over: @drains_over(), batch: number }
+  out.send(@peer(), :entries(shipments, stamp))
+
   @memory.awaited = Batch { number, end, is_complete: end == @replica.log.size }
   out.wake(setup.timeout(), :backend(:batch_overdue(number)))
 }
@@ -325,7 +366,14 @@ fn Backend.apply_entries(edit self, setup: Setup, shipments: [Shipment], edit ou
   }
 }
 
-fn Backend.confirm(edit self, setup: Setup, log_size: Size, stamp: Stamp, edit out: Outbox) {
+fn Backend.confirm(
+  edit self,
+  setup: Setup,
+  now: Duration,
+  log_size: Size,
+  stamp: Stamp,
+  edit out: Outbox,
+) {
   claim only_handed_over(old @replica, @replica) and is_routine(old out, out, @replica)
   claim stamps_truly(old self, self, old out, out)
 
@@ -334,21 +382,28 @@ fn Backend.confirm(edit self, setup: Setup, log_size: Size, stamp: Stamp, edit o
   // An answer may have been on its way for any time, so it's only a sign of life if its batch was
   // sent since the latest drain. That goes for a move that begins anew after a crash, too.
   is_since_drain = stamp.drains_over == @drains_begun
-  if @memory.phase == :drained and is_since_drain {
+  if @memory.phase == :drained and is_since_drain and @has_time_to_hand_over(setup, now) {
     @hand_over(setup, edit out)
     return
   }
 
   batch = @memory.awaited else return
   if log_size < batch.end { return }
-  @memory.awaited = none
 
   // So that the pause is short, it only starts once the other system is nearly level, and has been
   // up since the order.
-  :catching_up(since_order) = @memory.phase else return
-  if stamp.order >= since_order and is_since_drain and batch.is_complete {
-    @start_drain(setup, edit out)
+  is_ready = @memory.phase is :catching_up(since_order)
+    and stamp.order >= since_order
+    and is_since_drain
+    and batch.is_complete
+  if is_ready and @is_resting(now) {
+    // Any answer would do for an empty batch. If each brought another, repeats would multiply.
+    if stamp.batch == batch.number { @memory.awaited = none }
+    return
   }
+
+  @memory.awaited = none
+  if is_ready { @start_drain(setup, now, edit out) }
 }
 
 // Terms for the claims

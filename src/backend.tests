@@ -2,23 +2,23 @@ import ./helpers { call, new_system, sent_to, shop }
 
 const router: Node = :router(0)
 
-fn Backend.hear(edit self, from: Node, message: Message) -> Outbox {
+fn Backend.hear(edit self, from: Node, message: Message, now: Duration = 0s) -> Outbox {
   var out = Outbox {}
-  @receive(shop(), from, message, edit out)
+  @receive(shop(), now, from, message, edit out)
   out
 }
 
-fn Backend.ring(edit self, timer: BackendTimer) -> Outbox {
+fn Backend.ring(edit self, timer: BackendTimer, now: Duration = 0s) -> Outbox {
   var out = Outbox {}
-  @wake(shop(), timer, edit out)
+  @wake(shop(), now, timer, edit out)
   out
 }
 
 // Delivers the one message that the other system has just sent to this one.
-fn Backend.hear_peer(edit self, sent: Outbox) -> Outbox {
+fn Backend.hear_peer(edit self, sent: Outbox, now: Duration = 0s) -> Outbox {
   messages = sent_to(:system(@replica.side), sent)
   expect messages.size == 1
-  @hear(@peer(), messages[0])
+  @hear(@peer(), messages[0], now)
 }
 
 fn Backend.run_call(edit self, id: Int) -> Outbox {
@@ -44,7 +44,8 @@ test "a repeated call is answered by either system, and isn't run again" {
 
 test "a copied change is acknowledged, and isn't sent back" {
   var legacy = Backend(:legacy), modern = Backend(:modern)
-  expect sent_to(modern.peer(), modern.hear_peer(legacy.run_call(1))) == [:copied(1, Stamp {})]
+  expect sent_to(modern.peer(), modern.hear_peer(legacy.run_call(1)))
+    == [:copied(1, Stamp { batch: 1 })]
 }
 
 test "after a timeout or a crash, a short batch goes first, and its answer brings the rest" {
@@ -63,8 +64,8 @@ test "after a timeout or a crash, a short batch goes first, and its answer bring
   expect sent_to(new_system, legacy.hear_peer(last_answer)).is_empty()
 }
 
-fn Backend.hear_order(edit self, number: Size, target: Side) -> Outbox {
-  @hear(:console, :order(Order { number, target }))
+fn Backend.hear_order(edit self, number: Size, target: Side, limit: Duration? = none) -> Outbox {
+  @hear(:console, :order(Order { number, target, limit }))
 }
 
 // Orders a move, and lets the owner hear that the other system is level.
@@ -76,7 +77,8 @@ fn start_draining(edit owner: Backend, edit heir: Backend, order: Size) -> Outbo
 test "the owner goes on serving until the other system answers" {
   var legacy = Backend(:legacy)
   expect sent_to(:console, legacy.hear_order(1, :modern)) == [:noted(1)]
-  expect sent_to(new_system, legacy.ring(:batch_overdue(1))) == [:entries([], Stamp { order: 1 })]
+  expect sent_to(new_system, legacy.ring(:batch_overdue(1)))
+    == [:entries([], Stamp { order: 1, batch: 2 })]
   expect legacy.is_serving()
 }
 
@@ -166,4 +168,64 @@ test "an answer from before the drain's last call doesn't give the group away, e
   if crashes { legacy.restart(shop(), edit ignored) }
   _ = legacy.hear_peer(early_answer)
   expect legacy.replica.is_owner() and legacy.is_serving() == crashes
+}
+
+// Pauses at 0ms with a limit of 100ms, and drains one call. Returns the answer that it waits for.
+fn drain_with_limit(edit legacy: Backend, edit modern: Backend) -> Outbox {
+  _ = legacy.hear(router, :call(call(1)))
+  paused = legacy.hear_peer(modern.hear_peer(legacy.hear_order(1, :modern, 100ms)))
+  expect paused.effects.has(:wake(100ms, :backend(:limit_runs_out(1))))
+  modern.hear_peer(legacy.ring(:call_ends(call(1)), 20ms))
+}
+
+test "the group is only given away with a latency of the pause's own limit left" {
+  var legacy = Backend(:legacy), modern = Backend(:modern)
+  answer = drain_with_limit(edit legacy, edit modern)
+  if each(true, false) { _ = legacy.hear_order(2, :modern, each(none, 5ms, 1s)) }
+  (now, is_kept) = each((95ms, false), (96ms, true))
+  _ = legacy.hear_peer(answer, now)
+  expect legacy.replica.is_owner() == is_kept and not legacy.is_serving()
+
+  expect sent_to(router, legacy.ring(:limit_runs_out(1), 100ms)).has(:serving) == is_kept
+  expect legacy.is_serving() == is_kept
+}
+
+test "after reaching a limit, the owner serves for as long, unless it's ordered anew or restarts" {
+  var legacy = Backend(:legacy), modern = Backend(:modern), ignored = Outbox {}
+  answer = drain_with_limit(edit legacy, edit modern)
+  _ = legacy.hear_order(2, :modern, 10ms)
+  _ = legacy.ring(:limit_runs_out(1), 100ms)
+  (now, order, restarts, moves) = each(
+    (199ms, 2, false, false),
+    (200ms, 2, false, true),
+    (110ms, 3, false, true),
+    (110ms, 2, true, true),
+  )
+  _ = legacy.hear_order(order, :modern, 10ms)
+  if restarts { legacy.restart(shop(), edit ignored) }
+
+  // The answer is from before the second order, so it only brings another batch.
+  _ = legacy.hear_peer(modern.hear_peer(legacy.hear_peer(answer, 105ms)), now)
+  expect legacy.is_serving() != moves
+}
+
+test "while the owner has to serve, each batch's answer brings one more batch, however often it comes" {
+  var legacy = Backend(:legacy), modern = Backend(:modern)
+  answer = drain_with_limit(edit legacy, edit modern)
+  _ = legacy.ring(:limit_runs_out(1), 100ms)
+  expect sent_to(new_system, legacy.hear_peer(answer, 110ms)).size == 1
+  expect sent_to(new_system, legacy.hear_peer(answer, 110ms)).is_empty()
+
+  _ = legacy.hear_peer(answer, 200ms)
+  expect not legacy.replica.is_owner()
+}
+
+test "the timer of a pause that's over doesn't end the next one" {
+  var legacy = Backend(:legacy), modern = Backend(:modern)
+  answer = drain_with_limit(edit legacy, edit modern)
+  _ = legacy.hear_order(2, :legacy)
+  _ = legacy.hear_peer(answer)
+  _ = legacy.hear(router, :call(call(2)))
+  _ = start_draining(edit legacy, edit modern, 3)
+  expect legacy.ring(:limit_runs_out(1), 100ms).effects.is_empty() and legacy.is_paused()
 }

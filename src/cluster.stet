@@ -29,7 +29,14 @@ pub fn Cluster.replica(self, group: GroupId, side: Side) -> read Replica {
   @systems[Int(side)][group].replica
 }
 
-pub fn Cluster.handle(edit self, setup: Setup, node: Node, group: GroupId, input: Input) -> Outbox {
+pub fn Cluster.handle(
+  edit self,
+  setup: Setup,
+  now: Duration,
+  node: Node,
+  group: GroupId,
+  input: Input,
+) -> Outbox {
   // No node's state for any other group changes.
   claim every bystander: GroupId {
     if bystander != group { is_left_alone(old self, self, bystander) }
@@ -39,7 +46,7 @@ pub fn Cluster.handle(edit self, setup: Setup, node: Node, group: GroupId, input
   match node {
     :console => give_console(edit @console[group], setup, input, edit out)
     :router(id) => give_router(edit @routers[id][group], setup, input, edit out)
-    :system(side) => give_system(edit @systems[Int(side)], group, setup, input, edit out)
+    :system(side) => give_system(edit @systems[Int(side)], group, setup, now, input, edit out)
   }
 
   out
@@ -79,12 +86,13 @@ fn give_system(
   edit system: [Backend],
   group: GroupId,
   setup: Setup,
+  now: Duration,
   input: Input,
   edit out: Outbox,
 ) {
   match input {
-    :message(from, message) => system[group].receive(setup, from, message, edit out)
-    :timer(:backend(timer)) => backend.wake(edit system, group, setup, timer, edit out)
+    :message(from, message) => system[group].receive(setup, now, from, message, edit out)
+    :timer(:backend(timer)) => backend.wake(edit system, group, setup, now, timer, edit out)
     :restart => system[group].restart(setup, edit out)
     else => panic("a system was given another node's input")
   }

@@ -1,5 +1,6 @@
 // Proves the rules that span both systems, for one group. It runs the real Backends, and lets an
-// adversary choose every step, so nothing here depends on routers, the console or the clock.
+// adversary choose every step and its time, so nothing here depends on routers, the console or the
+// clock.
 //
 // The adversary can make up any message except a batch of entries. A batch that has been sent can
 // be delivered at any time, any number of times or never, which covers each message fault. A call's
@@ -57,7 +58,7 @@ pub fn Pair.new() -> Pair {
   Pair { legacy: Host { backend: Backend(:legacy) }, modern: Host { backend: Backend(:modern) } }
 }
 
-pub fn Pair.step(edit self, setup: Setup, side: Side, step: Step) {
+pub fn Pair.step(edit self, setup: Setup, now: Duration, side: Side, step: Step) {
   // Nothing that's in a log is ever changed or lost.
   claim (old @legacy.replica().log).is_prefix_of(@legacy.replica().log)
   claim (old @modern.replica().log).is_prefix_of(@modern.replica().log)
@@ -67,12 +68,12 @@ pub fn Pair.step(edit self, setup: Setup, side: Side, step: Step) {
   claim old @modern.backend.drains_begun <= @modern.backend.drains_begun
 
   match side {
-    :legacy => @legacy.act(setup, @modern, step)
-    :modern => @modern.act(setup, @legacy, step)
+    :legacy => @legacy.act(setup, now, @modern, step)
+    :modern => @modern.act(setup, now, @legacy, step)
   }
 }
 
-fn Host.act(edit self, setup: Setup, there: Host, step: Step) {
+fn Host.act(edit self, setup: Setup, now: Duration, there: Host, step: Step) {
   proved require @replica().side != there.replica().side
   proved require is_in_step(@replica(), there.replica())
   proved require is_in_step(there.replica(), @replica())
@@ -82,25 +83,25 @@ fn Host.act(edit self, setup: Setup, there: Host, step: Step) {
   claim (old @replica().log).is_prefix_of(@replica().log)
 
   match step {
-    :forge(from, message) => if message is not :entries(_, _) { @hear(setup, from, message) }
+    :forge(from, message) => if message is not :entries(_, _) { @hear(setup, now, from, message) }
     :deliver(index) => if there.effects.get(index) is some(:send(:system(_), message)) {
-      @hear(setup, :system(there.replica().side), message)
+      @hear(setup, now, :system(there.replica().side), message)
     }
-    :ring(index) => @ring(setup, index)
+    :ring(index) => @ring(setup, now, index)
     :crash => @crash(setup)
   }
 }
 
-fn Host.hear(edit self, setup: Setup, from: Node, message: Message) {
+fn Host.hear(edit self, setup: Setup, now: Duration, from: Node, message: Message) {
   var out = Outbox {}
-  @backend.receive(setup, from, message, edit out)
+  @backend.receive(setup, now, from, message, edit out)
   @effects += out.effects
 }
 
-fn Host.ring(edit self, setup: Setup, index: Size) {
+fn Host.ring(edit self, setup: Setup, now: Duration, index: Size) {
   some(:wake(_, :backend(timer))) = @effects.get(index) else return
   var out = Outbox {}
-  @backend.wake(setup, timer, edit out)
+  @backend.wake(setup, now, timer, edit out)
   @effects.remove(index)
   @effects += out.effects
 }

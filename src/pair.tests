@@ -8,21 +8,23 @@ fn Pair.host(self, side: Side) -> read Host {
 }
 
 fn Pair.order(edit self, side: Side, number: Size) {
-  @step(shop(), side, :forge(:console, :order(Order { number, target: other(side) })))
+  @step(shop(), 0s, side, :forge(:console, :order(Order { number, target: other(side) })))
 }
 
 fn Pair.start_call(edit self, side: Side, id: Int) {
-  @step(shop(), side, :forge(:router(0), :call(call(id))))
+  @step(shop(), 0s, side, :forge(:router(0), :call(call(id))))
 }
 
 fn Pair.ring_all(edit self, side: Side) {
-  for index in reverse 0..@host(side).effects.size { @step(shop(), side, :ring(index)) }
+  for index in reverse 0..@host(side).effects.size { @step(shop(), 0s, side, :ring(index)) }
 }
 
 // Delivers every message that either system has ever sent, again, and the latest first.
 fn Pair.deliver_all(edit self) {
   for side in Side.all {
-    for index in reverse 0..@host(other(side)).effects.size { @step(shop(), side, :deliver(index)) }
+    for index in reverse 0..@host(other(side)).effects.size {
+      @step(shop(), 0s, side, :deliver(index))
+    }
   }
 }
 
@@ -38,7 +40,7 @@ test "the steps can move a group over and back" {
 
   // The first call is a repeat, and a crash ends the second.
   for id in [1, 2] { pair.start_call(:modern, id) }
-  pair.step(shop(), :modern, :crash)
+  pair.step(shop(), 0s, :modern, :crash)
   pair.start_call(:modern, 3)
   pair.ring_all(:modern)
   pair.order(:modern, 2)

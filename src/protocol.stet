@@ -23,8 +23,8 @@ pub data Order { number: Size = 0, target: Side = :legacy, limit: Duration? = no
 
 // When a batch was sent: after this order, and once this many of its sender's drains were over.
 // Both numbers survive a crash. The answer repeats them, which shows that the other system was up
-// after that, however long the answer took.
-pub data Stamp { order: Size = 0, drains_over: Size = 0 }
+// after that, however long the answer took. The batch's own number starts again after a crash.
+pub data Stamp { order: Size = 0, drains_over: Size = 0, batch: Size = 0 }
 
 pub type Message =
   // From a router to a system.
@@ -42,7 +42,7 @@ pub type Message =
   | order(Order)
   | noted(order: Size)
 
-pub type BackendTimer = call_ends(Call) | batch_overdue(number: Size)
+pub type BackendTimer = call_ends(Call) | batch_overdue(number: Size) | limit_runs_out(drain: Size)
 pub type RouterTimer = call_overdue(CallId, attempt: Size) | ask_again
 pub type Timer = backend(BackendTimer) | router(RouterTimer) | order_overdue(number: Size)
 
@@ -57,8 +57,9 @@ pub type Event =
   | ran(Call, List<Reading>)
   | applied(Entry)
   | draining(running_calls: Size)
-  | drained     // The drain's last call has ended. A drain with no calls has no such event.
-  | called_off  // The owner is keeping the group after all.
+  | drained        // The drain's last call has ended. A drain with no calls has no such event.
+  | called_off     // The owner is keeping the group after all.
+  | reached_limit  // It's serving again for now, though the order stands.
   | handed_over
   | took_over
   | reopened  // The owner is serving again after a crash.

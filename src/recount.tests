@@ -213,7 +213,7 @@ test "a storm's figures are the same when they're worked out from its history" (
   expect_same_figures(history_of(random_scripts.storm(seed).text(), seed))
 }
 
-test "so are those of the first 300 storms, which have every kind of pause" {
+test "so are those of the first 300 storms, which have every kind of pause without a limit" {
   var pauses = List<Pause>(), lags = List<Lag>()
   for seed in 0..300 {
     history = history_of(random_scripts.storm(seed).text(), seed)
@@ -224,7 +224,10 @@ test "so are those of the first 300 storms, which have every kind of pause" {
     }
   }
 
-  for ending in Ending.all { expect pauses.count(pause => pause.end?.1 == ending) >= 5 }
+  for ending in [Ending.moved, :called_off, :restarted] {
+    expect pauses.count(pause => pause.end?.1 == ending) >= 5
+  }
+
   expect pauses.count(pause => pause.drained is not none and pause.handover is none) >= 5
   expect pauses.count(pause => pause.late_calls > 1) >= 5
   handovers = pauses.filter_map(pause => pause.handover)

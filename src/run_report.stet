@@ -100,6 +100,7 @@ fn describe_ending(ending: Ending, owner: Side) -> Text {
   match ending {
     :moved => "until {heir.text} took over and began copying to {owner.text}"
     :called_off => "until a later order kept it on {owner.text}"
+    :reached_limit => "until it reached its limit and {owner.text} took calls again"
     :restarted => "until {owner.text} restarted and took calls again"
   }
 }

@@ -16,6 +16,10 @@ pub type Act =
   | crash(Node, lasts: Duration)
   | fault(Fault, lasts: Duration)
 
+pub fn Act.limit(self) -> Duration? {
+  if self is :order(_, _, limit) { limit } else { none }
+}
+
 // Each function is called once in each round.
 pub data Traffic {
   functions: List<FunctionId>,

@@ -5,7 +5,7 @@ import ./replica { Side }
 import ./script { Cue }
 import ./world { Envelope, Happening }
 
-pub type Ending = moved | called_off | restarted
+pub type Ending = moved | called_off | reached_limit | restarted
 
 // The time from when an owner stopped taking calls until either system took them again.
 pub data Pause {
@@ -137,6 +137,7 @@ fn GroupSummary.follow_system(edit self, now: Duration, side: Side, event: Event
       @end_pause(now, :moved)
     }
     :called_off => @end_pause(now, :called_off)
+    :reached_limit => @end_pause(now, :reached_limit)
     :reopened => @end_pause(now, :restarted)
     else => {}
   }

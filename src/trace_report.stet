@@ -78,6 +78,7 @@ fn describe_event(setup: Setup, event: Event) -> Text {
     :draining(running) => "stops taking calls, with {running} running"
     :drained => "has drained, and waits to hear from the other system"
     :called_off => "calls the move off"
+    :reached_limit => "reaches the pause's limit, and is serving again"
     :handed_over => "gives up the group"
     :took_over => "takes over"
     :reopened => "is serving again"

@@ -50,7 +50,11 @@ fn deadline_of(script: Script) -> Duration {
   setup = script.setup
   longest_call = setup.plan.functions.map(function => function.takes).max() else 0s
   last_effect = script.cues.map(cue => cue.at + reach_of(cue.act)).max() else 0s
-  last_effect + (longest_call + setup.timeout()) * rounds_to_settle
+
+  // An owner that has just reached a limit serves for that long. Its next pause then sets a timer
+  // for as long again, which rings even if the group has gone.
+  longest_limit = script.cues.filter_map(cue => cue.act.limit()).max() else 0s
+  last_effect + longest_limit * 2 + (longest_call + setup.timeout()) * rounds_to_settle
 }
 
 // How long it goes on making calls, keeping a node down or holding messages up.
@@ -178,7 +182,7 @@ fn World.restart(edit self, setup: Setup, node: Node) {
 
 // Gives a node an input, and carries out what its rules ask for.
 fn World.give(edit self, setup: Setup, node: Node, group: GroupId, input: Input) {
-  out = @cluster.handle(setup, node, group, input)
+  out = @cluster.handle(setup, @now, node, group, input)
   for effect in out.effects {
     match effect {
       :send(to, message) => {

@@ -55,6 +55,18 @@ test "a move waits for a system that was down before the order, though an old an
   expect run.times(it => it == :noted(new_system, 0, :took_over)).map(at => at > 61s) == [true]
 }
 
+test "a run isn't stopped as overdue while an owner serves out a limit, or its timer is yet to ring" {
+  run = played("""
+    function g writes t takes 110ms
+    at 1s call g
+    at 1s move g limit 30s
+    at 1050ms crash new for 30s
+    """)
+  expect run.times(it => it is :overdue) == []
+  expect run.times(it => it is :noted(_, _, :reached_limit | :took_over)) == [31015ms, 61020ms]
+  expect played("at 0s call f\nat 0s move f limit 8760h").times(it => it is :overdue) == []
+}
+
 test "a run isn't stopped as overdue, however long one of its parts takes" {
   slow = each(
     "latency 1h",

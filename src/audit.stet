@@ -3,7 +3,8 @@
 //
 // The nodes' notes tell it what to expect, and after each of a system's steps it looks at that
 // system's disk, so a note can't be false or missing. All that it takes from the plan is the list
-// of functions and each one's group. It finds a table's group by seeing where calls use it.
+// of functions and each one's group. It finds a table's group by seeing where calls use it, and a
+// pause's limit from the script and the orders that the owner has acknowledged.
 import ./cluster { Cluster }
 import ./plan { GroupId, Plan }
 import ./protocol { Call, Event, Reading }
@@ -18,6 +19,7 @@ pub table Rule | text: Str {
   copied_once  | "Each copied change was applied once, and none echoed"
   made_once    | "No call's change was lost or made twice"
   settles      | "Every pause ended, and every group is where it was last ordered"
+  within_limit | "No owner kept a group paused beyond its limit"
 }
 
 pub type Audit {
@@ -25,6 +27,7 @@ pub type Audit {
   pub readonly breaches: Map<Rule, Text> = Map(),
   now: Duration = 0s,
   groups: List<Custody>,
+  limits: Map<(GroupId, Size), Duration?> = Map(),  // By the order's number.
   homes: Map<Text, GroupId> = Map(),  // Where each table was first written or needed current.
   rows: Map<Text, List<CallId>> = Map(),
   rows_held: Map<(Side, Text), Int> = Map(),
@@ -37,7 +40,10 @@ pub type Audit {
 data Custody {
   owner: Side? = :legacy,
   target: Side = :legacy,
+  limit: Duration? = none,           // That of the script's latest order.
+  orders_heard: [Size; 2] = [0, 0],  // By side.
   is_paused: Bool = false,
+  due: Duration? = none,  // When the owner has to have given the group away, or be serving it.
   log_sizes: [Size; 2] = [0, 0],  // By side.
 }
 
@@ -50,11 +56,24 @@ pub fn Audit.new(plan: Plan) -> Audit {
 pub fn Audit.observe(edit self, plan: Plan, now: Duration, happening: Happening, cluster: Cluster) {
   @now = now
   match happening {
-    :cue(cue) => if cue.act is :order(functions, target, _) {
-      for id in functions { @groups[plan.group_of[id]].target = target }
+    :cue(cue) => if cue.act is :order(functions, target, limit) {
+      for id in functions {
+        edit custody = @groups[plan.group_of[id]]
+        custody.target = target
+        custody.limit = limit
+      }
+    }
+    :noted(:console, group, :ordered(order)) =>
+      @limits[(group, order.number)] = @groups[group].limit
+    :sent(Envelope { from: :system(side), group, message: :noted(number), .. }, _) => {
+      edit heard = @groups[group].orders_heard[Int(side)]
+      heard = max(heard, number)
     }
     :arrived(call) => @unanswered.add(call)
     :crashed(:router(router)) => @unanswered.retain(call => call.router != router)
+    :crashed(:system(side)) => for group in 0..@groups.size {
+      if @groups[group].owner == side { @close_limit(group) }
+    }
     :sent(Envelope { from: :system(side), message: :entries(shipments, _), .. }, _) => {
       if shipments.any(shipment => @source_of(shipment.entry) != side) {
         @flag(:copied_once, "{side.text} sent an entry that it didn't make")
@@ -96,9 +115,19 @@ fn Audit.observe_system(edit self, plan: Plan, side: Side, group: GroupId, event
 
       for name in change.tables { @expect_row(side, name) }
     }
-    :draining(_) => @groups[group].is_paused = true
-    :called_off | :reached_limit | :reopened => @groups[group].is_paused = false
+    :draining(_, _) => {
+      edit custody = @groups[group]
+      custody.is_paused = true
+      if @limits.get((group, custody.orders_heard[Int(side)])) is some(some(limit)) {
+        custody.due = @now + limit
+      }
+    }
+    :called_off | :reached_limit | :reopened => {
+      @close_limit(group)
+      @groups[group].is_paused = false
+    }
     :handed_over => {
+      @close_limit(group)
       @groups[group].log_sizes[Int(side)] += 1
       if @groups[group].owner == side { @groups[group].owner = none }
     }
@@ -111,6 +140,13 @@ fn Audit.observe_system(edit self, plan: Plan, side: Side, group: GroupId, event
       @groups[group].is_paused = false
     }
     else => {}
+  }
+}
+
+// The owner has stopped keeping the group paused, by serving it, giving it away or crashing.
+fn Audit.close_limit(edit self, group: GroupId) {
+  if @groups[group].due.take() is some(due) and @now > due {
+    @flag(:within_limit, "group {group + 1} had been kept paused {@now - due} beyond its limit")
   }
 }
 
@@ -201,6 +237,10 @@ pub fn Audit.finish(edit self, plan: Plan, cluster: Cluster) {
   if not @unanswered.is_empty() { @flag(:settles, "a call was still unanswered") }
   for group, custody in copy @groups {
     if custody.is_paused { @flag(:settles, "group {group + 1} was still paused") }
+    if custody.due is not none {
+      @flag(:within_limit, "group {group + 1} was still kept paused, despite its limit")
+    }
+
     for side in Side.all {
       if cluster.replica(group, side).is_owner() != (side == custody.target) {
         @flag(:settles, "group {group + 1} wasn't on {custody.target.text} alone")

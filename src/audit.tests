@@ -3,7 +3,7 @@
 import ./helpers { call, new_system, old_system, shop }
 import ./cluster { Input }
 import ./plan { Function }
-import ./protocol { Node, Stamp }
+import ./protocol { Node, Order, Stamp }
 import ./replica { Change, Replica }
 import ./script { Cue }
 
@@ -67,7 +67,7 @@ test "a call that runs twice, or whose change is lost, is noticed" {
 test "unfinished work is noticed" {
   expect broken_at_end([:arrived(call(1))]) == [:settles]
   expect broken_at_end([:arrived(call(1)), :crashed(:router(0))]).is_empty()
-  expect broken_at_end([:noted(old_system, 0, :draining(0))]) == [:settles]
+  expect broken_at_end([:noted(old_system, 0, :draining(0, none))]) == [:settles]
 
   // This counts even if the order never reached the console.
   expect broken_at_end([:cue(Cue { at: 0s, act: :order([0], :modern, none), text: "move order" })])
@@ -136,4 +136,53 @@ test "a table that two groups use is noticed" {
 
   audit.observe(plan, 2s, ran(old_system, 2, 1), Cluster(shop()))
   expect audit.breaches.get(:one_writer) == "at 2s, old wrote orders without owning it"
+}
+
+// The script gives this order. The console's note leaves the limit out, as a faulty one might.
+fn ordered(number: Size, limit: Duration?) -> List<Happening> {
+  [
+    :cue(Cue { at: 0s, act: :order([0], :modern, limit), text: "move order" }),
+    :noted(:console, 0, :ordered(Order { number, target: :modern })),
+  ]
+}
+
+fn heard(system: Node, number: Size) -> Happening {
+  :sent(Envelope { from: system, to: :console, group: 0, message: :noted(number) }, [])
+}
+
+// The old system pauses at 1s. The latest order that it has heard has a limit of 100ms.
+fn audit_of_pause() -> Audit {
+  pause: List<Happening> = [
+    heard(old_system, 2),
+    heard(old_system, 1),
+    heard(new_system, 3),
+    :noted(old_system, 0, :draining(1, none)),
+    heard(old_system, 3),
+  ]
+  audit_of(ordered(1, 1s) + ordered(2, 100ms) + ordered(3, none) + pause)
+}
+
+test "an owner that keeps a group paused beyond its limit is noticed, however it lets go" {
+  end: Happening = each(
+    :noted(old_system, 0, :reached_limit),
+    :noted(old_system, 0, :called_off),
+    :noted(old_system, 0, :handed_over),
+    :crashed(old_system),
+  )
+  var on_time = audit_of_pause(), late = audit_of_pause()
+  on_time.observe(shop().plan, 1100ms, end, Cluster(shop()))
+  on_time.observe(shop().plan, 2s, :noted(old_system, 0, :reopened), Cluster(shop()))
+  expect on_time.breaches.is_empty()
+
+  late.observe(shop().plan, 1101ms, end, Cluster(shop()))
+  expect late.breaches.get(:within_limit)
+    == "at 1.101s, group 1 had been kept paused 1ms beyond its limit"
+}
+
+test "so is one that never does, though the other system has crashed" {
+  var audit = audit_of_pause()
+  audit.observe(shop().plan, 1s, :crashed(new_system), Cluster(shop()))
+  audit.finish(shop().plan, Cluster(shop()))
+  expect audit.breaches.get(:within_limit)
+    == "at 1s, group 1 was still kept paused, despite its limit"
 }

@@ -264,7 +264,7 @@ fn Backend.start_drain(edit self, setup: Setup, now: Duration, edit out: Outbox)
   @drains_begun += 1
   @memory.phase = :draining
   @memory.limit = @order.limit.map(length => Limit { length, runs_out: now + length })
-  out.note(:draining(@memory.running.size))
+  out.note(:draining(@memory.running.size, @order.limit))
   tell_routers(setup, :paused, edit out)
   if @memory.running.is_empty() {
     @hand_over(setup, edit out)

@@ -111,6 +111,14 @@ fn expect_report(input: Str, report: Str) {
   })
 }
 
+// The same for a script that has a limit, and so one more check.
+fn expect_limited_report(input: Str, report: Str) {
+  stdout = "{report}\n\n{all_ok}  ok  No owner kept a group paused beyond its limit\n"
+  with_tool(() => {
+    expect run_command("run -", input: input) == CommandResult { stdout }
+  })
+}
+
 const every_ending = """
   function pay writes ledger takes 100ms
   function audit current ledger
@@ -321,6 +329,102 @@ test "a call is late if it was on its way when the pause began" with scenarios {
           runs on  old
           calls    2 answered
           changes  1 copied to new, 0 to old
+      """,
+  )
+}
+
+test "a limit ends the pause if the other system went down during the drain" with scenarios {
+  expect_limited_report(
+    """
+      function pay writes x takes 110ms
+      at 1s call pay
+      at 1s move pay limit 200ms
+      at 1050ms crash new for 10s
+      at 1100ms call pay
+      """,
+    """
+      1 function in 1 group, played with seed 1
+
+      Group 1: pay
+        Tables that move with it
+          x  written by pay
+        Orders and pauses
+          1s       move pay limit 200ms
+          1.015s   paused for 200ms, until it reached its limit and old took calls again
+                   - 100ms to drain 1 running call
+                   - 100ms waiting to hear from new
+                   - meanwhile: at 1.05s crash new for 10s
+                   - 1 call was late, by up to 120ms
+          11.075s  paused for 5ms, until new took over and began copying to old
+                   - there were no calls to drain
+                   - 5ms to hand over, in 1 try, with 0 changes left to copy
+                   - no call was late
+        In the end
+          runs on  new
+          calls    2 answered
+          changes  2 copied to new, 0 to old
+      """,
+  )
+}
+
+test "the next pause waits until the owner has served for as long as the limit" with scenarios {
+  expect_limited_report(
+    """
+      function pay writes x takes 110ms
+      at 1s call pay
+      at 1s move pay limit 1m
+      at 1050ms crash new for 1m
+      """,
+    """
+      1 function in 1 group, played with seed 1
+
+      Group 1: pay
+        Tables that move with it
+          x  written by pay
+        Orders and pauses
+          1s        move pay limit 1m
+          1.015s    paused for 60s, until it reached its limit and old took calls again
+                    - 100ms to drain 1 running call
+                    - 59.9s waiting to hear from new
+                    - meanwhile: at 1.05s crash new for 1m
+                    - no call was late
+          121.015s  paused for 5ms, until new took over and began copying to old
+                    - there were no calls to drain
+                    - 5ms to hand over, in 1 try, with 0 changes left to copy
+                    - no call was late
+        In the end
+          runs on  new
+          calls    1 answered
+          changes  1 copied to new, 0 to old
+      """,
+  )
+}
+
+test "a fault in the handover takes a pause over its limit, and breaks no rule" with scenarios {
+  expect_limited_report(
+    """
+      function pay writes x
+      at 1s move pay limit 50ms
+      at 1012ms crash new for 1s
+      """,
+    """
+      1 function in 1 group, played with seed 1
+
+      Group 1: pay
+        Tables that move with it
+          x  written by pay
+        Orders and pauses
+          1s      move pay limit 50ms
+          1.015s  paused for 1.005s, until new took over and began copying to old
+                  - there were no calls to drain
+                  - 1.005s to hand over, in 21 tries, with 0 changes left to copy
+                  - meanwhile: at 1.012s crash new for 1s
+                  - 955ms over its limit of 50ms
+                  - no call was late
+        In the end
+          runs on  new
+          calls    0 answered
+          changes  0 copied to new, 0 to old
       """,
   )
 }

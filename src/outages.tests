@@ -45,7 +45,7 @@ fn Watcher.observe(edit self, now: Duration, happening: Happening) {
       wish.order = number
       wish.since = if order.target == side { none } else { wish.since else given }
     }
-    :noted(:system(side), group, :draining(calls)) => {
+    :noted(:system(side), group, :draining(calls, _)) => {
       if calls > 0 { @draining[(group, side)] = calls }
       wanted = @wishes[(group, side)].since else panic("only an order starts a drain")
       if @down_since.get(other(side)) is some(crashed) and crashed <= wanted {

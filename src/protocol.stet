@@ -56,7 +56,7 @@ pub type Event =
   | answered(Call)
   | ran(Call, List<Reading>)
   | applied(Entry)
-  | draining(running_calls: Size)
+  | draining(running_calls: Size, limit: Duration?)
   | drained        // The drain's last call has ended. A drain with no calls has no such event.
   | called_off     // The owner is keeping the group after all.
   | reached_limit  // It's serving again for now, though the order stands.

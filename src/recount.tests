@@ -108,7 +108,7 @@ fn History.pauses(self, group: GroupId) -> List<Pause> {
       .filter(delay => delay > 0s)
 
     // A drain that's cut short leaves no trace of how many calls it began with, but for its note.
-    :noted(_, _, :draining(noted_calls)) =
+    :noted(_, _, :draining(noted_calls, _)) =
       @sights[start - 1].happening else panic("a drain is noted just before the routers are told")
     ran = during.filter(
       sight => sight.happening is :noted(_, ran_in, :ran(_, _)) and ran_in == group

@@ -15,12 +15,14 @@ pub fn describe_run(script: Script, seed: Int, summary: Summary, audit: Audit) -
     text += plan_report.section("In the end", totals(group))
   }
 
-  "{text}\n{verdicts(audit)}"
+  has_limits = script.cues.any(cue => cue.act.limit() is not none)
+  "{text}\n{verdicts(audit, has_limits)}"
 }
 
-fn verdicts(audit: Audit) -> Text {
+fn verdicts(audit: Audit, has_limits: Bool) -> Text {
   var text = "Checks\n"
   for rule in Rule.all {
+    if rule == :within_limit and not has_limits { continue }
     text += if audit.breaches.get(rule) is some(breach) {
       "  BROKEN  {rule.text}: {breach}\n"
     } else {
@@ -78,6 +80,10 @@ fn describe_pause(cues: [Cue], pause: Pause) -> Item {
     if disturbs_systems(cue, pause.began, ended) {
       details.push("meanwhile: at {cue.at} {cue.text}")
     }
+  }
+
+  if pause.limit is some(limit) and ended - pause.began > limit {
+    details.push("{ended - pause.began - limit} over its limit of {limit}")
   }
 
   late_calls = pause.late_calls.with_noun("call was", "calls were")

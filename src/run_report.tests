@@ -8,7 +8,7 @@ test "a broken rule is shown with its first breach" {
     audit.observe(shop().plan, now, :noted(new_system, 0, :took_over), Cluster(shop()))
   }
 
-  expect verdicts(audit).lines()[1]
+  expect verdicts(audit, false).lines()[1]
     == "  BROKEN  {Rule.one_writer.text}: at 1s, new took group 1 before it was given up"
 }
 

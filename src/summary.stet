@@ -12,6 +12,7 @@ pub data Pause {
   owner: Side,
   began: Duration,
   running_calls: Size,
+  limit: Duration? = none,
   drained: Duration? = none,  // When the last of those calls ended.
   handover: Handover? = none,
   end: (Duration, Ending)? = none,
@@ -122,7 +123,8 @@ fn GroupSummary.count_answer(edit self, latency: Duration, arrived: Duration, de
 fn GroupSummary.follow_system(edit self, now: Duration, side: Side, event: Event) {
   match event {
     :applied(entry) => if entry.action is :change(_) { @copied_to[Int(side)] += 1 }
-    :draining(running_calls) => @pauses.push(Pause { owner: side, began: now, running_calls })
+    :draining(running_calls, limit) =>
+      @pauses.push(Pause { owner: side, began: now, running_calls, limit })
     :drained => {
       edit pause = @pauses.last() else panic("a drain ends after it begins")
       pause.drained = now

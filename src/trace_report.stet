@@ -75,7 +75,7 @@ fn describe_event(setup: Setup, event: Event) -> Text {
       :change(change) => "applies call {Int(change.call)}'s change to {change.tables.join(", ")}"
       :handover(order) => "applies the handover for order {order}"
     }
-    :draining(running) => "stops taking calls, with {running} running"
+    :draining(running, _) => "stops taking calls, with {running} running"
     :drained => "has drained, and waits to hear from the other system"
     :called_off => "calls the move off"
     :reached_limit => "reaches the pause's limit, and is serving again"

@@ -68,3 +68,8 @@ sabotage orders.stet 's/number + 1, target,/number + 1, target: if target == :mo
 sabotage orders.stet 's/side => side != from/side => side != from or side == :modern/' \
   'at 0s move pay' \
   'Every pause ended, and every group is where it was last ordered: at 7s, the nodes were still retrying, so the run was stopped'
+
+# The timer for a limit is set for twice as long.
+sabotage backend.stet 's/out.wake(length,/out.wake(length * 2,/' \
+  'at 0s call pay\nat 0s move pay limit 50ms\nat 20ms crash new for 1s' \
+  'No owner kept a group paused beyond its limit: at 115ms, group 1 had been kept paused 50ms beyond its limit'

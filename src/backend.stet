@@ -2,8 +2,10 @@
 //
 // When the team wants a group elsewhere, its owner lets the other system catch up, stops taking
 // calls, waits for those that are running, hears that the other system is still up, and hands over.
-// A retreat is the same move the other way.
-import ./plan { GroupId, Plan, is_tied }
+// A retreat is the same move the other way. If the order has a limit, the owner only pauses when
+// its running calls will end in time, and serves again if it still has the group when the limit
+// runs out.
+import ./plan { FunctionId, GroupId, Plan, is_tied }
 import ./protocol {
   BackendTimer, Call, Effect, Message, Node, Order, Outbox, Reading, Setup, Stamp,
 }
@@ -28,6 +30,8 @@ pub type Backend {
 data Memory {
   phase: Phase = :steady,
   running: Set<CallId> = Set(),
+  // Each function's latest call, while it's running. It will end last, as they all take as long.
+  last_calls: Map<FunctionId, LastCall> = Map(),
   confirmed: Size = 0,  // The other system's log is at least this long.
   batches_sent: Size = 0,
   awaited: Batch? = none,         // New changes wait until this is answered.
@@ -39,6 +43,7 @@ data Memory {
 // Once it has drained, the group stays paused while it waits to hear from the other system.
 type Phase = steady | catching_up(since_order: Size) | draining | drained
 
+data LastCall { id: CallId, ends: Duration }
 data Limit { length: Duration, runs_out: Duration }
 
 // A complete batch reached the end of the log when it was sent.
@@ -72,7 +77,7 @@ pub fn Backend.receive(
   }
 
   match message {
-    :call(call) => @start_call(setup, call, edit out)
+    :call(call) => @start_call(setup, now, call, edit out)
     :who_serves => if @is_serving() { out.send(from, :serving) }
     :entries(shipments, stamp) => {
       @apply_entries(setup, shipments, edit out)
@@ -179,13 +184,15 @@ fn tell_routers(setup: Setup, message: Message, edit out: Outbox) {
 
 // Running calls
 
-fn Backend.start_call(edit self, setup: Setup, call: Call, edit out: Outbox) {
+fn Backend.start_call(edit self, setup: Setup, now: Duration, call: Call, edit out: Outbox) {
   if @is_running(call.id) { return }
   if @replica.has_run(call.id) {
     out.send(:router(call.router), :done(call.id))
   } else if @is_serving() {
+    takes = setup.plan.functions[call.function].takes
     @memory.running.add(call.id)
-    out.wake(setup.plan.functions[call.function].takes, :backend(:call_ends(call)))
+    @memory.last_calls[call.function] = LastCall { id: call.id, ends: now + takes }
+    out.wake(takes, :backend(:call_ends(call)))
   } else {
     out.send(:router(call.router), :refused(call.id))
   }
@@ -223,6 +230,10 @@ fn Backend.finish_call(edit self, setup: Setup, call: Call, edit out: Outbox) {
   }
 
   @memory.running.swap_remove(call.id)
+  if @memory.last_calls.get(call.function)?.id == call.id {
+    @memory.last_calls.swap_remove(call.function)
+  }
+
   out.send(:router(call.router), :done(call.id))
 }
 
@@ -282,8 +293,22 @@ fn Backend.reach_limit(edit self, setup: Setup, now: Duration, edit out: Outbox)
   tell_routers(setup, :serving, edit out)
 }
 
-fn Backend.is_resting(self, now: Duration) -> Bool {
-  @memory.rests_until is some(until) and now < until
+// Whether a limit stops a pause from beginning now. It notes any calls that alone are to blame.
+fn Backend.is_held_back(self, setup: Setup, now: Duration, edit out: Outbox) -> Bool {
+  if @memory.rests_until is some(until) and now < until { return true }
+  limit = @order.limit else return false
+
+  // After the drain, it takes a round trip to hear from the other system, and a trip to hand over.
+  drained_by = now + limit - setup.latency * 3
+  too_long = @memory.last_calls.filter_map((function, call) => if call.ends > drained_by {
+    function
+  } else {
+    none
+  })
+
+  if too_long.is_empty() { return false }
+  out.note(:put_off(too_long))
+  true
 }
 
 // A handover can't be taken back, and takes a latency to arrive.
@@ -396,7 +421,7 @@ fn Backend.confirm(
     and stamp.order >= since_order
     and is_since_drain
     and batch.is_complete
-  if is_ready and @is_resting(now) {
+  if is_ready and @is_held_back(setup, now, edit out) {
     // Any answer would do for an empty batch. If each brought another, repeats would multiply.
     if stamp.batch == batch.number { @memory.awaited = none }
     return

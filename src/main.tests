@@ -429,6 +429,152 @@ test "a fault in the handover takes a pause over its limit, and breaks no rule" 
   )
 }
 
+test "a long call puts a move off, and the group goes on serving" with scenarios {
+  expect_limited_report(
+    """
+      function pay writes ledger
+      function statement current ledger takes 30s
+      at 0s call statement
+      at 1s move pay limit 200ms
+      at 10s call pay
+      at 29.9s call pay
+      """,
+    """
+      2 functions in 1 group, played with seed 1
+
+      Group 1: pay, statement
+        Tables that move with it
+          ledger  written by pay; needed current by statement
+        Orders and pauses
+          1s       move pay limit 200ms, which takes 1 other function along
+          1.015s   put off for 28.81s, by calls of statement
+          29.825s  paused for 195ms, until new took over and began copying to old
+                   - 180ms to drain 1 running call
+                   - 10ms waiting to hear from new
+                   - 5ms to hand over, in 1 try, with 0 changes left to copy
+                   - 1 call was late, by up to 125ms
+        In the end
+          runs on  new
+          calls    3 answered
+          changes  1 copied to new, 1 to old
+      """,
+  )
+}
+
+test "a later order replaces a limit, even with none" with scenarios {
+  expect_limited_report(
+    """
+      function pay writes x
+      function export current x takes 10s
+      function audit current x takes 5s
+      at 0s move pay
+      at 1s call audit export
+      at 2s retreat pay limit 100ms
+      at 2s call pay
+      at 3002ms retreat pay
+      """,
+    """
+      3 functions in 1 group, played with seed 1
+
+      Group 1: pay, export, audit
+        Tables that move with it
+          x  written by pay; needed current by export, audit
+        Orders and pauses
+          0s      move pay, which takes 2 other functions along
+          15ms    paused for 5ms, until new took over and began copying to old
+                  - there were no calls to drain
+                  - 5ms to hand over, in 1 try, with 0 changes left to copy
+                  - no call was late
+          2s      retreat pay limit 100ms, which takes 2 other functions along
+          2.015s  put off for 1s, by calls of export, audit
+          3.002s  retreat pay, which only changes the limit
+          3.015s  paused for 8.005s, until old took over and began copying to new
+                  - 7.99s to drain 2 running calls
+                  - 10ms waiting to hear from old
+                  - 5ms to hand over, in 1 try, with 0 changes left to copy
+                  - no call was late
+        In the end
+          runs on  old
+          calls    3 answered
+          changes  0 copied to new, 1 to old
+      """,
+  )
+}
+
+test "a pause begins if its calls leave three latencies of the limit, and not if they leave less"
+    with scenarios {
+  expect_limited_report(
+    """
+      function a writes x takes 195ms
+      function b writes y takes 196ms
+      at 1s call a b
+      at 1s move a b limit 200ms
+      """,
+    """
+      2 functions in 2 groups, played with seed 1
+
+      Group 1: a
+        Tables that move with it
+          x  written by a
+        Orders and pauses
+          1s      move a b limit 200ms
+          1.015s  paused for 200ms, until new took over and began copying to old
+                  - 185ms to drain 1 running call
+                  - 10ms waiting to hear from new
+                  - 5ms to hand over, in 1 try, with 0 changes left to copy
+                  - no call was late
+        In the end
+          runs on  new
+          calls    1 answered
+          changes  1 copied to new, 0 to old
+
+      Group 2: b
+        Tables that move with it
+          y  written by b
+        Orders and pauses
+          1s      move a b limit 200ms
+          1.015s  put off for 10ms, by calls of b
+          1.025s  paused for 191ms, until new took over and began copying to old
+                  - 176ms to drain 1 running call
+                  - 10ms waiting to hear from new
+                  - 5ms to hand over, in 1 try, with 0 changes left to copy
+                  - no call was late
+        In the end
+          runs on  new
+          calls    1 answered
+          changes  1 copied to new, 0 to old
+      """,
+  )
+}
+
+test "a retreat ends a move that's put off" with scenarios {
+  expect_limited_report(
+    """
+      function report writes x takes 30s
+      at 0s call report
+      at 1s move report limit 1s
+      at 2s crash new for 1s
+      at 5s retreat report
+      """,
+    """
+      1 function in 1 group, played with seed 1
+
+      Group 1: report
+        Tables that move with it
+          x  written by report
+        Orders and pauses
+          1s      move report limit 1s
+          1.015s  put off for 3.99s, by calls of report
+                  - meanwhile: at 2s crash new for 1s
+          5s      retreat report
+        In the end
+          runs on  old
+          calls    1 answered
+          changes  1 copied to new, 0 to old
+      """,
+  )
+}
+
 test "a seed repeats its run, and another seed gives another" with scenarios {
   with_tool(() => {
     first = run_command("run shop --seed 7")
@@ -490,6 +636,30 @@ const every_ending_steps: List<Text> = [
   "1055ms  group 1: new calls the move off",
   "2040ms  group 1: new is serving again",
 ]
+
+const limited_move = """
+  function a writes x takes 100ms
+  function b writes x takes 100ms
+  at 0ms call b a
+  at 0ms move a limit 100ms
+  at 30ms crash new for 1s
+  """
+
+const limited_move_steps: List<Text> = [
+  "0ms  group 1: console -> old: order 1, run on new, limit 100ms (due at 5ms)",
+  "15ms  group 1: old puts the pause off, for calls of a, b",
+  "25ms  group 1: old stops taking calls, with 2 running",
+  "125ms  group 1: old reaches the pause's limit, and is serving again",
+  "125ms  group 1: old -> r1: serving (due at 130ms)",
+]
+
+test "--trace has words for a limit" with scenarios {
+  with_tool(() => {
+    trace =
+      run_command("run - --trace", input: limited_move).stdout.lines().map(line => "{line.trim()}")
+    for line in limited_move_steps { expect trace.has(line) }
+  })
+}
 
 test "--trace has words for calls, crashes and a move that's called off" with scenarios {
   with_tool(() => {

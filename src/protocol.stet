@@ -56,6 +56,7 @@ pub type Event =
   | answered(Call)
   | ran(Call, List<Reading>)
   | applied(Entry)
+  | put_off(too_long: List<FunctionId>)  // Only these functions' running calls prevent a pause.
   | draining(running_calls: Size, limit: Duration?)
   | drained        // The drain's last call has ended. A drain with no calls has no such event.
   | called_off     // The owner is keeping the group after all.

@@ -4,7 +4,7 @@ import ./plan { FunctionId, GroupId }
 import ./plan_report
 import ./replica { Side, other }
 import ./script { Cue, Script }
-import ./summary { Ending, GroupSummary, Pause, Summary }
+import ./summary { Ending, GroupSummary, Pause, PutOff, Summary }
 
 pub fn describe_run(script: Script, seed: Int, summary: Summary, audit: Audit) -> Text {
   plan = script.setup.plan
@@ -37,6 +37,7 @@ data Item { at: Duration, title: Text, details: List<Text> = [] }
 
 fn timeline(script: Script, id: GroupId, group: GroupSummary) -> List<List<Text>> {
   var items = describe_orders(script.setup.plan.groups[id].functions, group.orders)
+  for put_off in group.put_offs { items.push(describe_put_off(script, put_off)) }
   for pause in group.pauses { items.push(describe_pause(script.cues, pause)) }
   items.sort_by(item => item.at)
 
@@ -72,16 +73,21 @@ fn describe_orders(members: [FunctionId], orders: [Cue]) -> List<Item> {
   items
 }
 
+fn describe_put_off(script: Script, put_off: PutOff) -> Item {
+  names = put_off.too_long.keys().sorted().map(id => script.setup.plan.functions[id].name)
+  cause = "by calls of {names.join(", ")}"
+  ended = put_off.ended else return Item { at: put_off.began, title: "put off for good, {cause}" }
+  Item {
+    at: put_off.began,
+    title: "put off for {ended - put_off.began}, {cause}",
+    details: describe_meanwhile(script.cues, put_off.began, ended),
+  }
+}
+
 fn describe_pause(cues: [Cue], pause: Pause) -> Item {
   (ended, ending) = pause.end
     else return Item { at: pause.began, title: "paused, and never resumed" }
-  var details = describe_stages(pause, ended)
-  for cue in cues {
-    if disturbs_systems(cue, pause.began, ended) {
-      details.push("meanwhile: at {cue.at} {cue.text}")
-    }
-  }
-
+  var details = describe_stages(pause, ended) + describe_meanwhile(cues, pause.began, ended)
   if pause.limit is some(limit) and ended - pause.began > limit {
     details.push("{ended - pause.began - limit} over its limit of {limit}")
   }
@@ -126,6 +132,12 @@ fn describe_stages(pause: Pause, ended: Duration) -> List<Text> {
   changes = handover.uncopied_changes.with_noun("change", "changes")
   tries = handover.tries.with_noun("try", "tries")
   drain + ["{ended - handover.at} to hand over, in {tries}, with {changes} left to copy"]
+}
+
+fn describe_meanwhile(cues: [Cue], from: Duration, to: Duration) -> List<Text> {
+  cues
+    .filter(cue => disturbs_systems(cue, from, to))
+    .map(cue => "meanwhile: at {cue.at} {cue.text}")
 }
 
 // Whether a system was down, or the link between the two was faulty, at some time in this span.

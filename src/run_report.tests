@@ -47,6 +47,12 @@ test "a pause that never ended says so" {
   expect describe_pause([], pause) == Item { at: 1s, title: "paused, and never resumed" }
 }
 
+test "so does a move that was put off for good" {
+  put_off = PutOff { began: 1s, too_long: Set.of([0]) }
+  expect describe_put_off(script.parse("function f"), put_off)
+    == Item { at: 1s, title: "put off for good, by calls of f" }
+}
+
 // The title of the last of these orders, for a group of f and g.
 fn last_title(orders: Str) -> Text {
   cues = orders.split(',').map(order => "at 1s {order}\n").join("")

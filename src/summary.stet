@@ -1,5 +1,5 @@
 // Measures a run for its report: each group's orders, pauses, calls and copied changes.
-import ./plan { GroupId }
+import ./plan { FunctionId, GroupId }
 import ./protocol { Call, Event, Message, Reading, Setup }
 import ./replica { Side }
 import ./script { Cue }
@@ -25,12 +25,17 @@ pub data Pause {
 // has room for the changes in front of the handover's own entry.
 pub data Handover { at: Duration, uncopied_changes: Size, tries: Size = 0 }
 
+// The time from when only running calls prevented a pause, until the group paused, or its owner was
+// told to keep it or restarted.
+pub data PutOff { began: Duration, ended: Duration? = none, too_long: Set<FunctionId> = Set() }
+
 // The reads of one table that missed a change, and the most changes that one missed.
 pub data Lag { reads: Size = 0, worst: Size = 0 }
 
 pub data GroupSummary {
   owner: Side = :legacy,
   orders: List<Cue> = [],
+  put_offs: List<PutOff> = [],
   pauses: List<Pause> = [],
   answered: Size = 0,
   cut_off: Size = 0,  // Their routers crashed before they were answered.
@@ -123,8 +128,17 @@ fn GroupSummary.count_answer(edit self, latency: Duration, arrived: Duration, de
 fn GroupSummary.follow_system(edit self, now: Duration, side: Side, event: Event) {
   match event {
     :applied(entry) => if entry.action is :change(_) { @copied_to[Int(side)] += 1 }
-    :draining(running_calls, limit) =>
+    :put_off(too_long) => {
+      if @put_offs.last() is none or @put_offs.last()?.ended is not none {
+        @put_offs.push(PutOff { began: now })
+      }
+
+      @put_offs[@put_offs.size - 1].too_long.extend(too_long)
+    }
+    :draining(running_calls, limit) => {
+      @end_put_off(now)
       @pauses.push(Pause { owner: side, began: now, running_calls, limit })
+    }
     :drained => {
       edit pause = @pauses.last() else panic("a drain ends after it begins")
       pause.drained = now
@@ -138,11 +152,22 @@ fn GroupSummary.follow_system(edit self, now: Duration, side: Side, event: Event
       @owner = side
       @end_pause(now, :moved)
     }
-    :called_off => @end_pause(now, :called_off)
+    :called_off => {
+      @end_put_off(now)
+      @end_pause(now, :called_off)
+    }
     :reached_limit => @end_pause(now, :reached_limit)
-    :reopened => @end_pause(now, :restarted)
+    :reopened => {
+      @end_put_off(now)
+      @end_pause(now, :restarted)
+    }
     else => {}
   }
+}
+
+fn GroupSummary.end_put_off(edit self, now: Duration) {
+  edit put_off = @put_offs.last() else return
+  if put_off.ended is none { put_off.ended = now }
 }
 
 fn GroupSummary.end_pause(edit self, now: Duration, ending: Ending) {

@@ -102,3 +102,37 @@ test "a backlog is copied before the pause, and not during it" {
   expect pauses.size == 1 and pauses[0].began > 3s
   expect pauses[0].handover?.uncopied_changes == 0
 }
+
+// When each began and ended.
+fn put_offs_after(cues: Str) -> List<(Duration, Duration?)> {
+  groups_after(cues)[0].put_offs.map(put_off => (put_off.began, put_off.ended))
+}
+
+// Answers come every 10ms from 25ms. The call fits this limit from 70ms.
+const tight_move = "at 0ms call f via r1\nat 10ms move f limit 50ms\n"
+
+test "a move is put off until the group pauses, or its owner is told to keep it or restarts" {
+  expect put_offs_after(tight_move) == [(25ms, 75ms)]
+  expect put_offs_after("{tight_move}at 40ms move f limit 40ms") == [(25ms, 85ms)]
+  expect put_offs_after("{tight_move}at 30ms retreat f\nat 40ms move f limit 50ms")
+    == [(25ms, 35ms), (55ms, 75ms)]
+  expect put_offs_after("{tight_move}at 30ms crash old for 20ms") == [(25ms, 50ms)]
+}
+
+test "a limit with no room for a drain waits for a moment with no calls" {
+  group = groups_after("at 0ms call f\nat 10ms move f limit 5ms")[0]
+  expect group.pauses.map(pause => (pause.began, pause.end)) == [(105ms, (110ms, :moved))]
+}
+
+// The last call runs from 985ms to 1085ms.
+test "calls that always overlap put a move off until they stop, however often answers are repeated" {
+  fault = each("", "at 0ms duplicate 100% between old new for 2s")
+  expect put_offs_after("at 0ms call f every 20ms for 1s\nat 10ms move f limit 50ms\n{fault}")
+    == [(25ms, 1055ms)]
+}
+
+// The first pause lasts from 75ms to 125ms, and the second call runs from 135ms to 235ms.
+test "a move isn't put off while its owner has to serve anyway" {
+  expect put_offs_after("{tight_move}at 100ms crash new for 20ms\nat 130ms call f")
+    == [(25ms, 75ms), (175ms, 205ms)]
+}

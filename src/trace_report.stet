@@ -75,6 +75,10 @@ fn describe_event(setup: Setup, event: Event) -> Text {
       :change(change) => "applies call {Int(change.call)}'s change to {change.tables.join(", ")}"
       :handover(order) => "applies the handover for order {order}"
     }
+    :put_off(too_long) => {
+      names = too_long.sorted().map(id => setup.plan.functions[id].name)
+      "puts the pause off, for calls of {names.join(", ")}"
+    }
     :draining(running, _) => "stops taking calls, with {running} running"
     :drained => "has drained, and waits to hear from the other system"
     :called_off => "calls the move off"

@@ -62,10 +62,12 @@ test "with no faults, each call of a group that stays is on time, however the ot
 // Only the faults that hit every message are kept. For the others, all groups draw from the same
 // random numbers, so one group's messages change which of another's are hit.
 test "through its own moves, crashes and cut links, a group's calls take as long as if no other moved" {
+  has_limits = each(false, true)
   for seed in 0..200 {
     storm = random_scripts.storm(seed)
     sure_faults = storm.faults.lines().filter(line => line.contains(" 100% ")).join("\n")
-    parsed = script.parse(Storm { ..storm, faults: sure_faults }.text())
+    text = Storm { ..storm, faults: sure_faults }.text()
+    parsed = script.parse(if has_limits { random_scripts.with_limits(text, seed) } else { text })
     for group in 0..parsed.setup.plan.groups.size {
       expect waits(parsed, group) == waits(with_orders_for(parsed, moved => moved == group), group)
     }

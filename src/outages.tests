@@ -141,3 +141,12 @@ test "no group is given to a system that has been down since before its drain en
 test "nor is any with the first 500 seeds" {
   expect List.filled_by(500, seed => seed).filter(seed => blind_handovers(seed) != []) == []
 }
+
+test "both rules hold with limits, which let an owner try again after a drain" {
+  for seed in 0..500 {
+    for text in [storm_with_outage(seed), drain_with_outage(seed)] {
+      watcher = watch(random_scripts.with_limits(text, seed), seed)
+      expect watcher.needless_pauses == [] and watcher.blind_handovers == []
+    }
+  }
+}

@@ -1,6 +1,7 @@
 // Makes scripts in which everything is drawn: the functions and their tables, the routers, the
 // latency, the calls, the orders and the faults.
 import random
+import ./script
 
 // A script's lines, by kind, so that a test can leave some out.
 pub data Storm {
@@ -25,6 +26,29 @@ pub fn storm(seed: Int) -> Storm {
   tick = [1, 5, 10][rng.below(3)]
   var maker = Maker { rng, functions, routers, tick }
   maker.storm()
+}
+
+// Gives most of a script's orders a limit. Some are at or beside a bound that the rules care about.
+pub fn with_limits(text: Str, seed: Int) -> Text {
+  var rng = random.new(seed), limited = ""
+  latency = script.parse(text).setup.latency.ms()
+  for line in text.lines() {
+    limited += line
+    if (line.contains(" move ") or line.contains(" retreat ")) and rng.chance(0.8) {
+      choices = [latency, latency * 3 - 1, latency * 3, latency * 4]
+      limit = if rng.chance(0.3) {
+        choices[rng.below(choices.size)]
+      } else {
+        latency * 3 + rng.below([10, 60][rng.below(2)]) * 5
+      }
+
+      limited += " limit {limit}ms"
+    }
+
+    limited += "\n"
+  }
+
+  limited
 }
 
 fn Maker.storm(edit self) -> Storm {

@@ -1,11 +1,11 @@
 // Works out the report's figures a second time, slowly, from a whole run's history. The summary
 // follows the systems' notes as they come, so this goes by the messages, the disks and the script.
 import ./plan { GroupId }
-import ./protocol { Call, Message, Node }
+import ./protocol { Call, Message, Node, Order }
 import ./random_scripts
 import ./replica { Entry, Side, other }
 import ./script { Script }
-import ./summary { Ending, Handover, Lag, Pause, Summary }
+import ./summary { Ending, Handover, Lag, Pause, PutOff, Summary }
 import ./world { Happening }
 
 // A happening, and the length of each system's log of each group after its step.
@@ -83,6 +83,27 @@ fn History.answers(self, group: GroupId) -> List<Answer> {
   answers
 }
 
+// The latest of the script's orders that the system had acknowledged before that sight.
+fn History.order_heard(self, group: GroupId, side: Side, before: Size) -> Order {
+  var number: Size = 0
+  for sight in @sights[..before] {
+    if sight.happening is :sent(envelope, _)
+        and (envelope.group, envelope.from) == (group, :system(side))
+        and envelope.message is :noted(heard) {
+      number = max(number, heard)
+    }
+  }
+
+  cues = @script.cues
+    .sorted_by(cue => cue.at)
+    .filter(
+      cue => cue.act is :order(ids, _, _)
+        and ids.any(id => @script.setup.plan.group_of[id] == group)
+    )
+  :order(_, target, limit) = cues[number - 1].act else panic("only orders were kept")
+  Order { number, target, limit }
+}
+
 // A pause lasts from when a system tells the routers so, until either says that it's serving.
 fn History.pauses(self, group: GroupId) -> List<Pause> {
   answers = @answers(group)
@@ -97,8 +118,10 @@ fn History.pauses(self, group: GroupId) -> List<Pause> {
       :moved
     } else if during.any(sight => sight.happening == :crashed(:system(owner))) {
       :restarted
-    } else {
+    } else if @order_heard(group, owner, start + length).target == owner {
       :called_off
+    } else {
+      :reached_limit
     }
 
     latency = @script.setup.latency
@@ -118,6 +141,7 @@ fn History.pauses(self, group: GroupId) -> List<Pause> {
       owner,
       began: first.at,
       running_calls,
+      limit: @order_heard(group, owner, start).limit,
       drained: if ran.size == running_calls { ran.last()?.at } else { none },
       handover: if ending == :moved { @handover(group, owner, during) } else { none },
       end: (last.at, ending),
@@ -141,6 +165,40 @@ fn History.handover(self, group: GroupId, owner: Side, during: [Sight]) -> Hando
     ),
     tries: during.count(sight => sight.ships(group, owner, size)),
   }
+}
+
+// Whether the owner pauses, restarts or acknowledges an order to keep the group at that sight.
+fn History.ends_put_off(self, group: GroupId, owner: Side, index: Size) -> Bool {
+  sight = @sights[index]
+  sight.teller(group, :paused) == owner
+    or sight.happening == :restarted(:system(owner))
+    or (sight.happening is :sent(envelope, _)
+      and (envelope.group, envelope.from) == (group, :system(owner))
+      and envelope.message is :noted(_)
+      and @order_heard(group, owner, index + 1).target == owner)
+}
+
+// Putting a pause off sends no message of its own, so this starts from the notes. Another test
+// holds those to the calls.
+fn History.put_offs(self, group: GroupId) -> List<PutOff> {
+  var put_offs = List<PutOff>(), end = 0
+  for start, first in @sights {
+    :noted(:system(owner), noted_in, :put_off(_)) = first.happening else continue
+    if noted_in != group or start < end { continue }
+    var put_off = PutOff { began: first.at }
+    end = start
+    while not @ends_put_off(group, owner, end) {
+      if @sights[end].happening is :noted(_, named_in, :put_off(ids)) and named_in == group {
+        put_off.too_long.extend(ids)
+      }
+
+      end += 1
+    }
+
+    put_offs.push(PutOff { ..put_off, ended: @sights[end].at })
+  }
+
+  put_offs
 }
 
 // A plain read misses the changes to its table that are only in the other system's log.
@@ -191,6 +249,7 @@ fn History.calls_in_script(self, group: GroupId) -> Int {
 fn expect_same_figures(history: History) {
   for group, figures in history.summary.groups {
     expect figures.pauses == history.pauses(group)
+    expect figures.put_offs == history.put_offs(group)
     expect figures.lags == history.lags(group)
 
     calls = history.calls(group).size
@@ -304,4 +363,140 @@ test "with no faults, a group's only pause is blamed for all that its calls lost
   }
 
   expect late_calls >= 100
+}
+
+// Limits
+
+// The other system is also down or cut off for a while, so that more pauses reach their limits.
+fn limited_history(seed: Int) -> History {
+  text = random_scripts.storm(seed).text() + """
+    function busy writes t0 takes 40ms
+    at 0s call busy every 15ms for 900ms
+    at 300ms move busy
+    at {310 + seed.floor_mod(100)}ms lose 100% between old new for 200ms
+    """
+  history_of(random_scripts.with_limits(text, seed), seed)
+}
+
+// These go by the messages and the disks, and by the script for each limit.
+fn expect_limits_to_be_kept(history: History) {
+  latency = history.script.setup.latency
+  for group in 0..history.summary.groups.size {
+    for pause in history.pauses(group) {
+      (some(limit), some((ended, ending))) = (pause.limit, pause.end) else continue
+      runs_out = pause.began + limit
+      expect (pause.drained else pause.began) + latency * 3 <= runs_out or pause.running_calls == 0
+      match ending {
+        :moved => expect pause.handover is some(handover) and handover.at + latency <= runs_out
+        :called_off => expect ended <= runs_out
+        :restarted => expect history.sights.any(
+          sight => sight.happening == :crashed(:system(pause.owner))
+            and pause.began <= sight.at <= runs_out
+        )
+        :reached_limit => expect ended == runs_out
+      }
+    }
+
+    expect_rests(history, group)
+  }
+}
+
+// An owner that has reached a limit is only excused from serving by a later order or a restart.
+fn expect_rests(history: History, group: GroupId) {
+  for start, first in history.sights {
+    :noted(:system(owner), reached_in, :reached_limit) = first.happening else continue
+    if reached_in != group { continue }
+    paused = history.sights[..start].find_last_where(sight => sight.teller(group, :paused) == owner)
+      else panic("a limit ends a pause")
+    length = history.sights[start..].find_where(
+      sight => sight.teller(group, :paused) == owner or sight.happening == :crashed(:system(owner))
+    ) else continue
+    next = history.sights[start + length]
+    expect next.happening is :crashed(_)
+      or next.at - first.at >= first.at - history.sights[paused].at
+      or history.order_heard(group, owner, start + length)
+        != history.order_heard(group, owner, start)
+  }
+}
+
+test "a storm keeps to its limits, and has the same figures when they're worked out again" (
+  seed: Int,
+) {
+  history = limited_history(seed)
+  expect_same_figures(history)
+  expect_limits_to_be_kept(history)
+}
+
+test "so do the first 200 storms with limits, which have every kind of pause" {
+  var pauses = List<Pause>(), put_offs = List<PutOff>()
+  for seed in 0..200 {
+    history = limited_history(seed)
+    expect_same_figures(history)
+    expect_limits_to_be_kept(history)
+    for group in history.summary.groups {
+      pauses += group.pauses.filter(pause => pause.limit is not none)
+      put_offs += group.put_offs
+    }
+  }
+
+  for ending in Ending.all { expect pauses.count(pause => pause.end?.1 == ending) >= 5 }
+  expect put_offs.count(put_off => put_off.too_long.size > 1) >= 5
+}
+
+fn calm_limited_history(seed: Int) -> History {
+  storm = random_scripts.storm(seed)
+  history_of(
+    random_scripts.with_limits(storm.declarations + storm.calls + storm.orders, seed),
+    seed,
+  )
+}
+
+test "with no faults, no pause outlasts its limit or is ended by it" {
+  var full_pauses = 0
+  for seed in 0..500 {
+    history = calm_limited_history(seed)
+    for group in 0..history.summary.groups.size {
+      for pause in history.pauses(group) {
+        (some(limit), some((ended, ending))) = (pause.limit, pause.end) else continue
+        expect ended - pause.began <= limit and ending != :reached_limit
+        if ended - pause.began == limit and pause.running_calls > 0 { full_pauses += 1 }
+      }
+    }
+  }
+
+  expect full_pauses >= 5
+}
+
+// This goes by when the calls did end. One that began in the answer's instant may be on either
+// side.
+test "with no faults, an owner looks at each round trip, and only waits for calls that are too long" {
+  var looks = 0
+  for seed in 0..200 {
+    history = calm_limited_history(seed)
+    setup = history.script.setup
+    for index, look in history.sights {
+      :noted(:system(owner), group, :put_off(named)) = look.happening else continue
+      limit = history.order_heard(group, owner, index).limit else panic("only a limit puts off")
+      var surely = Set<Size>(), perhaps = Set<Size>()
+      for sight in history.sights[index..] {
+        :noted(_, ran_in, :ran(call, _)) = sight.happening else continue
+        if ran_in != group or look.at + limit - sight.at >= setup.latency * 3 { continue }
+        began = sight.at - setup.plan.functions[call.function].takes
+        if began < look.at { surely.add(call.function) }
+        if began <= look.at { perhaps.add(call.function) }
+      }
+
+      expect not named.is_empty()
+        and Set.of(named).has_all(surely)
+        and perhaps.has_all(Set.of(named))
+      next = history.sights[index + 1..].first_where(
+        sight => sight.happening is :noted(_, noted_in, :put_off(_) | :draining(_, _) | :called_off)
+          and noted_in == group
+      ) else panic("the move was put off for good")
+      expect next.at - look.at <= setup.latency * 2
+      looks += 1
+    }
+  }
+
+  expect looks >= 1000
 }

@@ -42,6 +42,7 @@ fn breaches_in_script(text: Str, seed: Int) -> List<Text> {
 const move_under_load = "at 0ms call a b c every 15ms for 120ms\nat 20ms move a\n"
 
 test "a move survives each mishap at every millisecond" {
+  move = each("{move_under_load}", move_under_load.replace("move a", "move a limit 40ms"))
   mishap = each(
     "crash old for 1ms",
     "crash old for 90ms",
@@ -53,9 +54,7 @@ test "a move survives each mishap at every millisecond" {
     "retreat c",
   )
 
-  for ms in 15..90 {
-    expect breaches_in("{move_under_load}at {ms}ms {mishap}", 1) == []
-  }
+  for ms in 15..90 { expect breaches_in("{move}at {ms}ms {mishap}", 1) == [] }
 }
 
 test "a retreat at any stage of a move survives a crash at any stage" {
@@ -103,4 +102,16 @@ test "every rule holds in the first 1,000 such storms" {
   for seed in 0..1000 {
     expect breaches_in_script(random_scripts.storm(seed).text(), seed) == []
   }
+}
+
+fn limited_storm(seed: Int) -> Text {
+  random_scripts.with_limits(random_scripts.storm(seed).text(), seed)
+}
+
+test "every rule holds in storms with limits" (seed: Int) {
+  expect breaches_in_script(limited_storm(seed), seed) == []
+}
+
+test "every rule holds in the first 1,000 storms with limits" {
+  for seed in 0..1000 { expect breaches_in_script(limited_storm(seed), seed) == [] }
 }

@@ -347,6 +347,9 @@ fn Backend.ship_at_once(edit self, setup: Setup, edit out: Outbox) {
 }
 
 fn Backend.ship_news(edit self, setup: Setup, edit out: Outbox) {
+  claim is_routine(old out, out, @replica)
+  claim stamps_truly(old self, self, old out, out)
+
   if @memory.awaited is none and @has_news() { @ship(setup, @replica.log.size, edit out) }
 }
 
@@ -374,10 +377,13 @@ fn Backend.ship(edit self, setup: Setup, end: Size, edit out: Outbox) {
 fn Backend.apply_entries(edit self, setup: Setup, shipments: [Shipment], edit out: Outbox) {
   claim only_copied(old @replica, @replica, shipments) and is_routine(old out, out, @replica)
   claim @replica.log == old @replica.log or @memory.phase == :steady
+  claim stamps_truly(old self, self, old out, out)
+  claim if (old @replica).is_owner() { @replica.is_owner() }
 
   for shipment in shipments {
     invariant only_copied(old @replica, @replica, shipments)
     invariant is_routine(old out, out, @replica)
+    invariant stamps_truly(old self, self, old out, out)
 
     if @replica.is_owner() { break }  // It has every entry, so these are repeats.
     if not @replica.apply(shipment) { continue }
@@ -401,6 +407,9 @@ fn Backend.confirm(
 ) {
   claim only_handed_over(old @replica, @replica) and is_routine(old out, out, @replica)
   claim stamps_truly(old self, self, old out, out)
+  claim if (old @replica).is_owner() and not @replica.is_owner() {
+    stamp.drains_over == old @drains_begun
+  }
 
   @memory.confirmed = max(@memory.confirmed, log_size)
 

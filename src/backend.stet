@@ -70,6 +70,13 @@ pub fn Backend.receive(
     message is :copied(_, stamp) and stamp.drains_over == old @drains_begun
   }
 
+  // A pause keeps the limit that it began with, and only ends in a handover with a latency to
+  // spare.
+  claim begins_no_pause(old self, self) or begins_pause(old self, self, now, out)
+  claim if (old self).is_paused() and not @replica.is_owner() {
+    has_a_latency_left(old self, setup, now)
+  }
+
   // Each call that starts gets one timer.
   claim every id: CallId {
     count_timers(out.effects, id) - count_timers(old out.effects, id)
@@ -121,6 +128,10 @@ pub fn Backend.wake(edit self, setup: Setup, now: Duration, timer: BackendTimer,
   claim only_made(old @replica, @replica) and is_routine(old out, out, @replica)
   claim stamps_truly(old self, self, old out, out)
   claim @replica.is_owner() == (old @replica).is_owner()
+  claim begins_no_pause(old self, self)
+
+  // The timer for a pause's limit ends that pause.
+  claim if (old self).is_paused() and timer == :limit_runs_out(old @drains_begun) { @is_serving() }
 
   // A call that ends adds one row to each table that its function writes, and nothing else changes.
   claim every name: Text {
@@ -155,6 +166,7 @@ pub fn Backend.restart(edit self, setup: Setup, edit out: Outbox) {
   claim is_routine(old out, out, @replica)
   claim stamps_truly(old self, self, old out, out)
   claim every id: CallId { not @is_running(id) }
+  claim not @is_paused()
 
   @memory = Memory {}
   if @replica.is_owner() {
@@ -248,6 +260,7 @@ fn Backend.learn(edit self, order: Order) {
 fn Backend.follow_order(edit self, setup: Setup, edit out: Outbox) {
   claim identical(@replica, old @replica) and is_routine(old out, out, @replica)
   claim stamps_truly(old self, self, old out, out)
+  claim begins_no_pause(old self, self)
 
   if not @replica.is_owner() { return }
   if @order.target == @replica.side {
@@ -379,6 +392,7 @@ fn Backend.apply_entries(edit self, setup: Setup, shipments: [Shipment], edit ou
   claim @replica.log == old @replica.log or @memory.phase == :steady
   claim stamps_truly(old self, self, old out, out)
   claim if (old @replica).is_owner() { @replica.is_owner() }
+  claim begins_no_pause(old self, self)
 
   for shipment in shipments {
     invariant only_copied(old @replica, @replica, shipments)
@@ -409,6 +423,11 @@ fn Backend.confirm(
   claim stamps_truly(old self, self, old out, out)
   claim if (old @replica).is_owner() and not @replica.is_owner() {
     stamp.drains_over == old @drains_begun
+  }
+
+  claim begins_no_pause(old self, self) or begins_pause(old self, self, now, out)
+  claim if (old self).is_paused() and not @replica.is_owner() {
+    has_a_latency_left(old self, setup, now)
   }
 
   @memory.confirmed = max(@memory.confirmed, log_size)
@@ -525,6 +544,38 @@ pub spec fn is_draining(backend: Backend) -> Bool {
 
 spec fn drains_past(backend: Backend) -> Int {
   backend.drains_begun - if backend.memory.phase == :draining { 1 } else { 0 }
+}
+
+// If it's paused afterwards, that's the same pause as before, with the same limit.
+spec fn begins_no_pause(before: Backend, after: Backend) -> Bool {
+  if after.is_paused() {
+    before.is_paused()
+      and after.drains_begun == before.drains_begun
+      and after.memory.limit == before.memory.limit
+  }
+}
+
+// A pause begins now, with the limit of the latest order that it has heard, and a timer for that.
+spec fn begins_pause(before: Backend, after: Backend, now: Duration, out: Outbox) -> Bool {
+  not before.is_paused()
+    and after.memory.limit?.length == before.order.limit
+    and (if after.memory.limit is some(limit) { limit.runs_out == now + limit.length })
+    and is_limit_timed(after, out.effects)
+}
+
+spec fn has_a_latency_left(backend: Backend, setup: Setup, now: Duration) -> Bool {
+  if backend.memory.limit is some(limit) { now + setup.latency <= limit.runs_out }
+}
+
+// If it's paused with a limit, one of these is a timer for that pause, set for just that long.
+pub spec fn is_limit_timed(backend: Backend, effects: [Effect]) -> Bool {
+  if backend.is_paused() and backend.memory.limit is some(limit) {
+    any effect in effects {
+      effect is :wake(after, :backend(:limit_runs_out(drain)))
+        and after == limit.length
+        and drain == backend.drains_begun
+    }
+  }
 }
 
 // How many timers are set to end this call.

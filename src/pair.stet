@@ -6,7 +6,8 @@
 // be delivered at any time, any number of times or never, which covers each message fault. A call's
 // timer rings at most once, and not after a crash.
 import ./backend {
-  Backend, count_timers, is_draining, is_stamped_truly, ships_own_entries, timers_due,
+  Backend, count_timers, is_draining, is_limit_timed, is_stamped_truly, ships_own_entries,
+  timers_due,
 }
 import ./plan { Plan }
 import ./protocol { Effect, Message, Node, Outbox, Setup }
@@ -25,6 +26,8 @@ pub type Host { pub readonly backend: Backend, pub readonly effects: List<Effect
   // Each running call has one timer to end it, and no other call has any. So a call never ends
   // after its system has given the group away.
   claim every id: CallId { count_timers(@effects, id) == timers_due(@backend, id) }
+  // While it's paused with a limit, the timer that will end that pause has yet to ring.
+  claim is_limit_timed(@backend, @effects)
 
 pub fn Host.replica(self) -> read Replica { @backend.replica }
 

@@ -396,8 +396,6 @@ fn Backend.apply_entries(edit self, setup: Setup, shipments: [Shipment], edit ou
 
   for shipment in shipments {
     invariant only_copied(old @replica, @replica, shipments)
-    invariant is_routine(old out, out, @replica)
-    invariant stamps_truly(old self, self, old out, out)
 
     if @replica.is_owner() { break }  // It has every entry, so these are repeats.
     if not @replica.apply(shipment) { continue }

@@ -35,3 +35,15 @@ END
 expect_line '    calls    100,000 answered'
 expect_line '    runs on  old'
 test "$(grep -c 'took over' out)" = 2
+
+# 30,000 calls are running at each of 13,000 answers, and every message between the systems is
+# repeated. The move is put off until the calls stop.
+"$PROGRAM" run - > out <<'END'
+function statement writes ledger takes 30s
+at 0s call statement every 1ms for 100s
+at 0s duplicate 100% between old new for 200s
+at 1s move statement limit 200ms
+END
+expect_line '    1.015s    put off for 128.81s, by calls of statement'
+expect_line '    calls    100,000 answered'
+expect_line '    runs on  new'

@@ -26,8 +26,10 @@
 - A call reads and writes at the instant that it ends, and adds one row to each table that it writes.
 - A call that writes nothing may run more than once if it's retried.
 - If the receiving system goes down after the answer that the owner was waiting for, the handover
-  goes ahead, and the group stays paused until that system is back. A retreat can't end that pause.
-- After a drain, any answer to a batch sent since then is enough, even if changes are left to copy.
+  goes ahead, and the group stays paused until that system is back. No retreat or limit can end
+  that pause.
+- After a drain, any answer to a batch sent since then is enough, even if changes are left to copy,
+  so long as one latency of any limit is left.
 - An owner that crashes during a drain, or the wait after it, takes calls again when it restarts, and
   begins the move anew. No answer to a batch from before that drain was over counts for it.
 - A later order replaces an earlier one, which may then never be carried out.

@@ -14,7 +14,7 @@ script from standard input. It exits with 1 if a run broke a rule, 2 for a bad s
 and 101 if its output couldn't be written.
 
 Retries don't back off, so long outages are slow to play. A day's outage can take seconds for each
-group that's waiting.
+group that's waiting, and so can a day for which a limit holds a move back.
 
 This is part of the example's report:
 
@@ -49,8 +49,8 @@ that delay,** so the pause may not have caused all of it. A call can be late in 
 | `routers NAME...` | The default is `r1 r2`. |
 | `latency TIME` | How long a message takes. The default is 5ms. |
 | `at TIME call FUNCTION... [via ROUTER] [every TIME for TIME]` | Calls each function, once or repeatedly. |
-| `at TIME move FUNCTION...` | Orders their groups to the new system. All groups start on the old one. |
-| `at TIME retreat FUNCTION...` | Orders them back, even in the middle of a move. |
+| `at TIME move FUNCTION... [limit TIME]` | Orders their groups to the new system. All groups start on the old one. A limit bounds each group's pause. |
+| `at TIME retreat FUNCTION... [limit TIME]` | Orders them back, even in the middle of a move. |
 | `at TIME crash NODE for TIME` | A system or a router loses all that isn't on disk. |
 | `at TIME lose N% [LINKS] for TIME` | Loses messages. `100%` cuts the link. |
 | `at TIME duplicate N% [LINKS] for TIME` | Delivers messages twice. |
@@ -86,6 +86,35 @@ The nodes' rules are in src/backend.stet and src/replica.stet (a system and its 
 src/router.stet and src/orders.stet (the console). src/world.stet and src/network.stet simulate the
 rest.
 
+## Limits
+
+`at 1s move pay limit 200ms` limits the pause of each group that it moves. A limit has to be at least
+one latency. It's part of the order, so it survives crashes, and a later order replaces it, even with
+none. A pause keeps the limit of the latest order that its owner had heard when it began.
+
+**Putting a pause off.** The owner only begins a pause if each running call will end at least three
+latencies before the limit runs out: two to hear from the other system, and one to hand over.
+Otherwise it goes on serving and catching up, and looks again at each answer, once a round trip. The
+report then says how long the move was put off, and whose calls were too long:
+
+    1s       move pay limit 200ms, which takes 1 other function along
+    1.015s   put off for 28.81s, by calls of statement
+    29.825s  paused for 195ms, until new took over and began copying to old
+
+Calls are never cut off or held back to make room. So **long calls that always overlap put a move off
+until they stop.** To move sooner, give the order again with a longer limit, or with none. A limit
+below three latencies needs an answer to come when no call is running at all.
+
+**Reaching the limit.** The owner only gives the group away while at least one latency of the limit
+is left. If it still has the group when the limit runs out, it takes calls again at that instant. The
+order stands, so it tries again, any number of times. But it first serves for as long as that limit,
+unless it hears a later order or restarts.
+
+**A pause can still be too long.** A handover is never taken back, so a fault in the handover can
+take a pause over its limit, and so can the owner's crash. The report says by how much, as in "955ms
+over its limit of 50ms", and no rule is broken. A script with a limit gets one more check, which is
+broken if an owner that stayed up kept a group paused beyond its limit.
+
 ## What's proved, and what's tested
 
 **Proved,** for any list of functions (src/plan.stet):
@@ -101,6 +130,8 @@ src/cluster.stet):
   adds one row to each table that its function writes, and to no other.
 - A call reads the tables that it needs current from its own group.
 - A system only sends changes that it made itself, so none echoes.
+- A pause takes its limit from the latest order that the owner has heard, and keeps it.
+- After a drain, the owner only gives the group away with at least one latency of that limit left.
 - A step for one group changes nothing that any node holds for another.
 
 **Proved,** for the two systems together, through any calls, orders and crashes, however their
@@ -112,6 +143,8 @@ messages are lost, repeated or reordered (src/pair.stet, which runs the systems'
 - An owner never gives a group away on an answer to something that it sent before a drain's last call
   ended, even if it has restarted since. It goes by a stamp on each batch, and that the answer repeats
   that stamp is only tested.
+- While an owner that's up keeps a group paused under a limit, a timer is set for the length of that
+  limit, and the owner serves again when it rings. That it rings on time is only tested.
 
 **Where the proofs stop.** They say what can't happen, and not that a call is ever answered or a
 move ever made. They take it that a crash leaves the disk as its last transaction left it. Those of
@@ -124,22 +157,28 @@ and that a call's timer rings at most once, and not after a crash. That the simu
   with exit code 101.
 - An audit of each run (src/audit.stet) compares the nodes with a record kept as if by one system,
   and ends the report with its verdicts. After each of a system's steps, it looks on that system's
-  disk at who owns the group and at the new rows. If the nodes are still retrying long after the last
-  fault, the run is stopped, and reported as broken.
+  disk at who owns the group and at the new rows. It times each pause against the script's limit. If
+  the nodes are still retrying long after the last fault, the run is stopped, and reported as
+  broken.
 
 **Only tested,** mostly by that audit, with a mishap at each millisecond of a move, and with random
-storms of functions, routers, calls, orders and faults:
+storms of functions, routers, calls, orders, limits and faults:
 - Calls, orders and messages go to the right group, and plain reads see what their system holds.
 - A call is answered at most once, and only after its change has been made.
 - Once the faults are over, every pause ends, every change is copied, every call is answered unless
   its router crashed, and each group is where it was last ordered.
 - No group pauses for a system that has been down since before the move was ordered, and none is
   given to a system that has been down since before the last call of its drain ended.
+- By the time a limit runs out, an owner that has stayed up has given the group away or is serving
+  it. Without crashes or message faults, no pause outlasts its limit or is ended by it.
+- A pause is put off for just the calls that are too long, and after reaching a limit, an owner
+  serves for as long before it pauses again.
 - No pause is blamed for time that a call lost more than one latency before it began.
 - Moving a group makes no other group's calls late. This is tried with crashes and cut links, but
   not with delays, or faults that hit only some messages.
 - The report's figures, which src/recount.tests works out again from each storm's messages and
-  disks. The number of calls in a drain that led to no handover is only tested by examples.
+  disks. The number of calls in a drain that led to no handover is only tested by examples. When a
+  put-off began, and whose calls it names, are only held to the calls in storms with no faults.
 - A broken rule is reported and exits with 1. test/sabotage.sh builds the program with a bug for
   each.
 - Reading scripts, the simulated network, and the report's words.

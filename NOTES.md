@@ -1,9 +1,7 @@
 # Notes
 
 ## Open questions
-- After a limit ends a pause, the owner serves for that long unless it "hears a later order". Should
-  an order that it heard during that pause count? For now it doesn't, so callers get their respite,
-  and the team can end it by giving the order again.
+None.
 
 ## Rules that always hold
 1. No table can be written by both systems at once.
@@ -19,12 +17,21 @@
 9. By the time a pause's limit runs out, an owner that has stayed up has given the group away or is
    serving it again.
 10. Without crashes or message faults, no pause outlasts its limit or is ended by it.
+11. Lookups that are taken during a pause never make that pause longer.
+12. Without faults or a later order, no lookup is answered more than a round trip later than if it
+    had been held.
+13. Every call is answered just once, unless its router crashed.
 
 ## Other rules
 - Functions that need the same table current move together, even if no function writes it.
 - A retreat can't be forced while the group's owner is down. It waits until that system is back.
 - A call reads and writes at the instant that it ends, and adds one row to each table that it writes.
 - A call that writes nothing may run more than once if it's retried.
+- A lookup that's still running when its group is given away is refused at that instant, and starts
+  again on the other system. The pause can't wait for it, and to finish it would break rule 3.
+- A router sends lookups to a system that says it has paused, even if it never heard that system say
+  it was serving. Once that system refuses a lookup or leaves any call unanswered, the router holds
+  them until a system says that it's serving or has paused.
 - If the receiving system goes down after the answer that the owner was waiting for, the handover
   goes ahead, and the group stays paused until that system is back. No retreat or limit can end
   that pause.
@@ -35,6 +42,7 @@
 - A later order replaces an earlier one, which may then never be carried out.
 - An answer that comes with less than one latency of the limit left doesn't end the pause early. The
   group stays paused until the limit runs out.
+- An order that's heard during a pause doesn't excuse the owner from serving after the limit ends it.
 - An owner that crashes in the very instant that a limit runs out hasn't stayed up.
 - While a limit holds a pause back, the owner looks at late and repeated answers too, but only the
   answer to its latest batch brings another batch. So repeats can't multiply.
@@ -55,7 +63,7 @@
 - A fault hits the messages that are sent while it lasts. Overlapping losses each get their chance,
   the longest of overlapping delays applies, and no message arrives more than twice.
 - All groups' faults draw on the same random numbers, so changing one group's cues can change which
-  of another's messages are hit.
+  of another's messages are hit. So can adding a call, even a lookup during a pause.
 - Overlapping crashes keep a node down until the last of them ends.
 - Within one instant, restarts come first, then the script's lines in their order, and then the rest.
 - Names are ASCII letters, digits, `_`, `-` and `.`, and case matters. No function or router may be

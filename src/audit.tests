@@ -112,7 +112,7 @@ test "a note that the disk doesn't bear out is noticed at once" {
 test "a change that no note tells of, or the wrong change, is noticed at once" {
   cluster = cluster_after(old_system, [
     :message(:router(0), :call(call(1))),
-    :timer(:backend(:call_ends(call(1)))),
+    :timer(:backend(:call_ends(call(1), 0))),
   ])
   step: Happening = :stepped(:legacy, 0)
   expect audit_of([ran(old_system, 1, 0), step], cluster).breaches.is_empty()

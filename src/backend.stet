@@ -5,6 +5,9 @@
 // A retreat is the same move the other way. If the order has a limit, the owner only pauses when
 // its running calls will end in time, and serves again if it still has the group when the limit
 // runs out.
+//
+// A paused owner still takes lookups, which write nothing. The pause doesn't wait for those, so any
+// that are left when it hands over are refused, and their routers send them to the other system.
 import ./plan { FunctionId, GroupId, Plan, is_tied }
 import ./protocol {
   BackendTimer, Call, Effect, Message, Node, Order, Outbox, Reading, Setup, Stamp,
@@ -29,7 +32,12 @@ pub type Backend {
 // All that a crash wipes.
 data Memory {
   phase: Phase = :steady,
-  running: Set<CallId> = Set(),
+  running: Set<CallId> = Set(),  // The calls that a drain waits for.
+  // The other running calls, which are lookups that it has taken during the latest pause.
+  pause_lookups: Map<CallId, Call> = Map(),
+  // Each handover begins a new one. A dropped lookup's timer can't then end a later try of that
+  // call.
+  tenure: Size = 0,
   // Each function's latest call, while it's running. It will end last, as they all take as long.
   last_calls: Map<FunctionId, LastCall> = Map(),
   confirmed: Size = 0,  // The other system's log is at least this long.
@@ -111,7 +119,7 @@ pub fn wake(
   timer: BackendTimer,
   edit out: Outbox,
 ) {
-  require if timer is :call_ends(call) { setup.plan.group_of[call.function] == group }
+  require if timer is :call_ends(call, _) { setup.plan.group_of[call.function] == group }
 
   // Only a group's owner writes to a table, and only to one of that group's own.
   claim every name: Text {
@@ -120,7 +128,10 @@ pub fn wake(
     }
   }
 
-  if timer is :call_ends(call) { out.note(:ran(call, read_tables(system, setup.plan, call))) }
+  if system[group].call_ended_by(timer) is some(call) {
+    out.note(:ran(call, read_tables(system, setup.plan, call)))
+  }
+
   system[group].wake(setup, now, timer, edit out)
 }
 
@@ -135,7 +146,8 @@ pub fn Backend.wake(edit self, setup: Setup, now: Duration, timer: BackendTimer,
 
   // A call that ends adds one row to each table that its function writes, and nothing else changes.
   claim every name: Text {
-    if timer is :call_ends(call) and setup.plan.functions[call.function].writes.has(name) {
+    if (old self).call_ended_by(timer) is some(call)
+        and setup.plan.functions[call.function].writes.has(name) {
       @replica.rows(name) == (old @replica).rows(name) + [call.id]
     } else {
       @replica.rows(name) == (old @replica).rows(name)
@@ -144,12 +156,13 @@ pub fn Backend.wake(edit self, setup: Setup, now: Duration, timer: BackendTimer,
 
   // Only the call whose timer has rung ends.
   claim every id: CallId {
-    @is_running(id)
-      == ((old self).is_running(id) and not (timer is :call_ends(call) and call.id == id))
+    @is_running(id) == ((old self).is_running(id) and (old self).call_ended_by(timer)?.id != id)
   }
 
   match timer {
-    :call_ends(call) => @finish_call(setup, call, edit out)
+    :call_ends(_, _) => if @call_ended_by(timer) is some(call) {
+      @finish_call(setup, call, edit out)
+    }
     :batch_overdue(number) => if @memory.awaited?.number == number { @probe(setup, edit out) }
     :limit_runs_out(drain) => if @is_paused() and drain == @drains_begun {
       @reach_limit(setup, now, edit out)
@@ -178,7 +191,10 @@ pub fn Backend.restart(edit self, setup: Setup, edit out: Outbox) {
   @probe(setup, edit out)
 }
 
-pub fn Backend.is_running(self, id: CallId) -> Bool { @memory.running.has(id) }
+pub fn Backend.is_running(self, id: CallId) -> Bool {
+  @memory.running.has(id) or @memory.pause_lookups.has(id)
+}
+
 fn Backend.is_paused(self) -> Bool { @memory.phase is :draining | :drained }
 fn Backend.is_serving(self) -> Bool { @replica.is_owner() and not @is_paused() }
 fn Backend.peer(self) -> Node { :system(other(@replica.side)) }
@@ -200,14 +216,25 @@ fn Backend.start_call(edit self, setup: Setup, now: Duration, call: Call, edit o
   if @is_running(call.id) { return }
   if @replica.has_run(call.id) {
     out.send(:router(call.router), :done(call.id))
-  } else if @is_serving() {
-    takes = setup.plan.functions[call.function].takes
+    return
+  }
+
+  if @is_serving() {
     @memory.running.add(call.id)
-    @memory.last_calls[call.function] = LastCall { id: call.id, ends: now + takes }
-    out.wake(takes, :backend(:call_ends(call)))
+  } else if @is_paused() and setup.is_lookup(call) {
+    @memory.pause_lookups[call.id] = call
   } else {
     out.send(:router(call.router), :refused(call.id))
+    return
   }
+
+  takes = setup.plan.functions[call.function].takes
+  @memory.last_calls[call.function] = LastCall { id: call.id, ends: now + takes }
+  out.wake(takes, :backend(:call_ends(call, @memory.tenure)))
+}
+
+fn Backend.call_ended_by(self, timer: BackendTimer) -> Call? {
+  if timer is :call_ends(call, tenure) and tenure == @memory.tenure { call } else { none }
 }
 
 fn read_tables(system: [Backend], plan: Plan, call: Call) -> List<Reading> {
@@ -242,11 +269,21 @@ fn Backend.finish_call(edit self, setup: Setup, call: Call, edit out: Outbox) {
   }
 
   @memory.running.swap_remove(call.id)
+  @memory.pause_lookups.swap_remove(call.id)
   if @memory.last_calls.get(call.function)?.id == call.id {
     @memory.last_calls.swap_remove(call.function)
   }
 
   out.send(:router(call.router), :done(call.id))
+}
+
+// Once the group is gone, they could miss a change that they have to see. Their routers are told,
+// so that they don't wait for a timeout.
+fn Backend.drop_lookups(edit self, edit out: Outbox) {
+  for id, call in @memory.pause_lookups { out.send(:router(call.router), :refused(id)) }
+  @memory.pause_lookups = Map()
+  @memory.last_calls = Map()
+  @memory.tenure += 1
 }
 
 // Moving the group
@@ -284,6 +321,10 @@ fn Backend.follow_order(edit self, setup: Setup, edit out: Outbox) {
 fn Backend.start_drain(edit self, setup: Setup, now: Duration, edit out: Outbox) {
   proved require @replica.is_owner()
   claim only_handed_over(old @replica, @replica) and is_routine(old out, out, @replica)
+
+  // This pause does wait for any lookups that are left from the last one.
+  for id, _ in @memory.pause_lookups { @memory.running.add(id) }
+  @memory.pause_lookups = Map()
 
   @drains_begun += 1
   @memory.phase = :draining
@@ -343,6 +384,7 @@ fn Backend.hand_over(edit self, setup: Setup, edit out: Outbox) {
   @replica.hand_over(@order.number)
   out.note(:handed_over)
   @ship_at_once(setup, edit out)
+  @drop_lookups(edit out)
 }
 
 // Copying the log
@@ -578,7 +620,7 @@ pub spec fn is_limit_timed(backend: Backend, effects: [Effect]) -> Bool {
 
 // How many timers are set to end this call.
 pub spec fn count_timers(effects: [Effect], id: CallId) -> Int {
-  effects.count(effect => effect is :wake(_, :backend(:call_ends(call))) and call.id == id)
+  effects.count(effect => effect is :wake(_, :backend(:call_ends(call, _))) and call.id == id)
 }
 
 // How many there should be.

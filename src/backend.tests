@@ -1,16 +1,16 @@
-import ./helpers { call, new_system, sent_to, shop }
+import ./helpers { call, lookup, new_system, sent_to, shop, shop_with_lookup }
 
 const router: Node = :router(0)
 
 fn Backend.hear(edit self, from: Node, message: Message, now: Duration = 0s) -> Outbox {
   var out = Outbox {}
-  @receive(shop(), now, from, message, edit out)
+  @receive(shop_with_lookup(), now, from, message, edit out)
   out
 }
 
 fn Backend.ring(edit self, timer: BackendTimer, now: Duration = 0s) -> Outbox {
   var out = Outbox {}
-  @wake(shop(), now, timer, edit out)
+  @wake(shop_with_lookup(), now, timer, edit out)
   out
 }
 
@@ -23,7 +23,7 @@ fn Backend.hear_peer(edit self, sent: Outbox, now: Duration = 0s) -> Outbox {
 
 fn Backend.run_call(edit self, id: Int) -> Outbox {
   _ = @hear(router, :call(call(id)))
-  @ring(:call_ends(call(id)))
+  @ring(:call_ends(call(id), 0))
 }
 
 test "only the owner takes calls" {
@@ -37,7 +37,7 @@ test "a repeated call is answered by either system, and isn't run again" {
   var legacy = Backend(:legacy), modern = Backend(:modern)
   _ = legacy.hear(router, :call(call(1)))
   expect legacy.hear(router, :call(call(1))).effects.is_empty()
-  _ = modern.hear_peer(legacy.ring(:call_ends(call(1))))
+  _ = modern.hear_peer(legacy.ring(:call_ends(call(1), 0)))
   expect legacy.hear(router, :call(call(1))).effects == [:send(router, :done(CallId(1)))]
   expect modern.hear(router, :call(call(1))).effects == [:send(router, :done(CallId(1)))]
 }
@@ -100,7 +100,7 @@ test "a move refuses new calls, waits for running ones, and reverses the copying
   expect sent_to(router, legacy.hear(router, :call(call(2)))) == [:refused(CallId(2))]
   expect legacy.replica.is_owner()
 
-  answer = modern.hear_peer(legacy.ring(:call_ends(call(1))))
+  answer = modern.hear_peer(legacy.ring(:call_ends(call(1), 0)))
   expect legacy.replica.is_owner()
   expect sent_to(router, legacy.hear(router, :call(call(2)))) == [:refused(CallId(2))]
 
@@ -116,7 +116,7 @@ test "a retreat during the drain calls the move off, and a late repeat doesn't r
   _ = start_draining(edit legacy, edit modern, 1)
   expect sent_to(router, legacy.hear_order(2, :legacy)) == [:serving]
   _ = legacy.hear_order(1, :modern)
-  _ = legacy.ring(:call_ends(call(1)))
+  _ = legacy.ring(:call_ends(call(1), 0))
   expect legacy.is_serving() and legacy.memory.phase == :steady
 }
 
@@ -152,8 +152,8 @@ test "the batch that ends a drain is sent at once, though an earlier batch hasn'
   var legacy = Backend(:legacy), modern = Backend(:modern)
   for id in [1, 2] { _ = legacy.hear(router, :call(call(id))) }
   _ = start_draining(edit legacy, edit modern, 1)
-  _ = legacy.ring(:call_ends(call(1)))
-  answer = modern.hear_peer(legacy.ring(:call_ends(call(2))))
+  _ = legacy.ring(:call_ends(call(1), 0))
+  answer = modern.hear_peer(legacy.ring(:call_ends(call(2), 0)))
   _ = modern.hear_peer(legacy.hear_peer(answer))
   expect modern.is_serving() and modern.replica.rows("orders") == [CallId(1), CallId(2)]
 }
@@ -162,9 +162,9 @@ test "an answer from before the drain's last call doesn't give the group away, e
   var legacy = Backend(:legacy), modern = Backend(:modern), ignored = Outbox {}
   for id in [1, 2] { _ = legacy.hear(router, :call(call(id))) }
   _ = start_draining(edit legacy, edit modern, 1)
-  early_answer = modern.hear_peer(legacy.ring(:call_ends(call(1))))
+  early_answer = modern.hear_peer(legacy.ring(:call_ends(call(1), 0)))
   (ends, crashes) = each((true, false), (true, true), (false, true))
-  if ends { _ = legacy.ring(:call_ends(call(2))) }
+  if ends { _ = legacy.ring(:call_ends(call(2), 0)) }
   if crashes { legacy.restart(shop(), edit ignored) }
   _ = legacy.hear_peer(early_answer)
   expect legacy.replica.is_owner() and legacy.is_serving() == crashes
@@ -175,7 +175,7 @@ fn drain_with_limit(edit legacy: Backend, edit modern: Backend) -> Outbox {
   _ = legacy.hear(router, :call(call(1)))
   paused = legacy.hear_peer(modern.hear_peer(legacy.hear_order(1, :modern, 100ms)))
   expect paused.effects.has(:wake(100ms, :backend(:limit_runs_out(1))))
-  modern.hear_peer(legacy.ring(:call_ends(call(1)), 20ms))
+  modern.hear_peer(legacy.ring(:call_ends(call(1), 0), 20ms))
 }
 
 test "the group is only given away with a latency of the pause's own limit left" {
@@ -228,4 +228,48 @@ test "the timer of a pause that's over doesn't end the next one" {
   _ = legacy.hear(router, :call(call(2)))
   _ = start_draining(edit legacy, edit modern, 3)
   expect legacy.ring(:limit_runs_out(1), 100ms).effects.is_empty() and legacy.is_paused()
+}
+
+// Lookups
+
+test "a paused owner takes lookups and no other calls, and its drain doesn't wait for them" {
+  var legacy = Backend(:legacy), modern = Backend(:modern)
+  _ = legacy.hear(router, :call(lookup(1)))
+  _ = start_draining(edit legacy, edit modern, 1)
+  expect legacy.hear(router, :call(lookup(2))).effects
+    == [:wake(500ms, :backend(:call_ends(lookup(2), 0)))]
+  expect legacy.hear(router, :call(lookup(2))).effects.is_empty()
+  expect legacy.hear(router, :call(call(3))).effects == [:send(router, :refused(CallId(3)))]
+  expect modern.hear(router, :call(lookup(4))).effects == [:send(router, :refused(CallId(4)))]
+
+  _ = legacy.hear(router, :call(lookup(4)))
+  expect legacy.ring(:call_ends(lookup(2), 0)).effects == [:send(router, :done(CallId(2)))]
+  expect legacy.ring(:call_ends(lookup(1), 0)).effects.has(:note(:drained))
+}
+
+test "a handover refuses the lookups that are left, and nothing of them lingers" {
+  var legacy = Backend(:legacy), modern = Backend(:modern)
+  answer = drain_with_limit(edit legacy, edit modern)
+  _ = legacy.hear(router, :call(lookup(2)))
+  handover = legacy.hear_peer(answer)
+  expect sent_to(router, handover) == [:refused(CallId(2))]
+  expect sent_to(router, legacy.hear(router, :call(lookup(2)))) == [:refused(CallId(2))]
+
+  // The group comes back before the lookup's timer rings.
+  _ = legacy.hear_peer(modern.hear_peer(handover))
+  _ = legacy.hear_peer(start_draining(edit modern, edit legacy, 2))
+  expect legacy.is_serving() and legacy.memory.last_calls.is_empty()
+  _ = legacy.hear(router, :call(lookup(2)))
+  expect legacy.ring(:call_ends(lookup(2), 0)).effects.is_empty()
+  expect sent_to(router, legacy.ring(:call_ends(lookup(2), 1))) == [:done(CallId(2))]
+}
+
+test "a lookup that outlives its pause puts off the next one, or is drained by it" {
+  var legacy = Backend(:legacy), modern = Backend(:modern)
+  answer = drain_with_limit(edit legacy, edit modern)
+  _ = legacy.hear(router, :call(lookup(2)), 50ms)
+  _ = legacy.ring(:limit_runs_out(1), 100ms)
+  expect legacy.hear_peer(answer, 464ms).effects.has(:note(:put_off([1])))
+  expect legacy.hear_peer(answer, 465ms).effects.has(:note(:draining(1, 100ms)))
+  expect legacy.ring(:call_ends(lookup(2), 0), 550ms).effects.has(:note(:drained))
 }

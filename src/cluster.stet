@@ -25,6 +25,10 @@ pub fn Cluster.new(setup: Setup) -> Cluster {
   }
 }
 
+pub fn Cluster.backend(self, group: GroupId, side: Side) -> read Backend {
+  @systems[Int(side)][group]
+}
+
 pub fn Cluster.replica(self, group: GroupId, side: Side) -> read Replica {
   @systems[Int(side)][group].replica
 }

@@ -10,6 +10,13 @@ pub fn shop() -> Setup {
   Setup { plan: Plan([Function { name: "order", writes: ["orders"] }]), routers: ["r1"] }
 }
 
+// The shop, with a lookup in the same group.
+pub fn shop_with_lookup() -> Setup {
+  track = Function { name: "track", current: ["orders"], takes: 500ms }
+  Setup { ..shop(), plan: Plan(shop().plan.functions + [track]) }
+}
+
+pub fn lookup(id: Int) -> Call { Call { ..call(id), function: 1 } }
 pub fn call(id: Int) -> Call { Call { id: CallId(id), function: 0, router: 0 } }
 
 pub fn sent_to(node: Node, out: Outbox) -> List<Message> {

@@ -1,10 +1,11 @@
 // No group pauses for a system that has been down since before the move was ordered, and none is
 // given to a system that has been down since before the drain's last call.
 import random
+import ./cluster { Cluster }
 import ./plan { GroupId }
 import ./protocol { Order }
 import ./random_scripts
-import ./replica { Side, other }
+import ./replica { CallId, Side, other }
 import ./script
 import ./world { Envelope, Happening }
 
@@ -18,15 +19,17 @@ data Watcher {
   orders: Map<(GroupId, Size), (Duration, Order)> = Map(),
   wishes: Map<(GroupId, Side), Wish> = Map(),
   down_since: Map<Side, Duration> = Map(),
-  draining: Map<(GroupId, Side), Int> = Map(),  // How many calls each drain has left.
+  calls: List<CallId> = [],
+  draining: Map<(GroupId, Side), List<CallId>> = Map(),  // The calls that each drain has left.
   // The systems that were down when a drain of the group lost its last call, and still are.
   absent: Set<(GroupId, Side)> = Set(),
   needless_pauses: List<Duration> = [],
   blind_handovers: List<Duration> = [],
 }
 
-fn Watcher.observe(edit self, now: Duration, happening: Happening) {
+fn Watcher.observe(edit self, now: Duration, happening: Happening, nodes: Cluster) {
   match happening {
+    :arrived(call) => @calls.push(call.id)
     :crashed(:system(side)) => {
       @down_since[side] = now
       for (group, owner) in @draining.keys() {
@@ -45,15 +48,18 @@ fn Watcher.observe(edit self, now: Duration, happening: Happening) {
       wish.order = number
       wish.since = if order.target == side { none } else { wish.since else given }
     }
-    :noted(:system(side), group, :draining(calls, _)) => {
-      if calls > 0 { @draining[(group, side)] = calls }
+    :noted(:system(side), group, :draining(_, _)) => {
+      calls = @calls.filter(id => nodes.backend(group, side).is_running(id))
+      if not calls.is_empty() { @draining[(group, side)] = calls }
       wanted = @wishes[(group, side)].since else panic("only an order starts a drain")
       if @down_since.get(other(side)) is some(crashed) and crashed <= wanted {
         @needless_pauses.push(now)
       }
     }
-    :noted(:system(side), group, :ran(_, _)) => if @draining.get((group, side)) is some(calls) {
-      if calls == 1 { @end_drain(group, side) } else { @draining[(group, side)] = calls - 1 }
+    :noted(:system(side), group, :ran(call, _)) => {
+      edit calls = @draining.get((group, side)) else return
+      calls.retain(id => id != call.id)
+      if calls.is_empty() { @end_drain(group, side) }
     }
     :noted(:system(side), group, :called_off) => _ = @draining.swap_remove((group, side))
     :noted(:system(side), group, :handed_over) => if @absent.has((group, other(side))) {
@@ -109,9 +115,9 @@ fn drain_with_outage(seed: Int) -> Text {
 
 fn watch(text: Str, seed: Int) -> Watcher {
   var watcher = Watcher {}
-  _ = world.play(script.parse(text), seed, (now, happening, _) => {
+  _ = world.play(script.parse(text), seed, (now, happening, nodes) => {
     if now > 20s or happening is :overdue { panic("the run should have settled by now") }
-    watcher.observe(now, happening)
+    watcher.observe(now, happening, nodes)
   })
 
   watcher

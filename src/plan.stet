@@ -25,6 +25,8 @@ pub fn Function.tied_tables(self) -> List<Text> {
   @writes + @current
 }
 
+pub fn Function.is_lookup(self) -> Bool { @writes.is_empty() }
+
 // Functions that move together, and the tables that move with them.
 pub data Group { functions: List<FunctionId> = [], tables: Set<Text> = Set() }
 

@@ -17,6 +17,8 @@ pub fn Setup.timeout(self) -> Duration { @latency * 2 + 40ms }
 
 pub data Call { id: CallId, function: FunctionId, router: RouterId }
 
+pub fn Setup.is_lookup(self, call: Call) -> Bool { @plan.functions[call.function].is_lookup() }
+
 // The team's wish for where a group should run, and for how long it may pause on the way. It
 // replaces any order with a lower number.
 pub data Order { number: Size = 0, target: Side = :legacy, limit: Duration? = none }
@@ -42,7 +44,11 @@ pub type Message =
   | order(Order)
   | noted(order: Size)
 
-pub type BackendTimer = call_ends(Call) | batch_overdue(number: Size) | limit_runs_out(drain: Size)
+pub type BackendTimer =
+  | call_ends(Call, tenure: Size)
+  | batch_overdue(number: Size)
+  | limit_runs_out(drain: Size)
+
 pub type RouterTimer = call_overdue(CallId, attempt: Size) | ask_again
 pub type Timer = backend(BackendTimer) | router(RouterTimer) | order_overdue(number: Size)
 

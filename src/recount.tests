@@ -8,8 +8,9 @@ import ./script { Script }
 import ./summary { Ending, Handover, Lag, Pause, PutOff, Summary }
 import ./world { Happening }
 
-// A happening, and the length of each system's log of each group after its step.
-data Sight { at: Duration, happening: Happening, log_sizes: List<[Int; 2]> }
+// A happening, and the length of each system's log of each group after its step. If a pause begins
+// there, it also has the calls that the owner is running.
+data Sight { at: Duration, happening: Happening, log_sizes: List<[Int; 2]>, running: List<Call> }
 
 // The logs are each group's as the run left them.
 data History { script: Script, sights: List<Sight>, logs: List<List<Entry>>, summary: Summary }
@@ -17,14 +18,21 @@ data History { script: Script, sights: List<Sight>, logs: List<List<Entry>>, sum
 fn history_of(text: Str, seed: Int) -> History {
   parsed = script.parse(text)
   groups = parsed.setup.plan.groups.size
-  var sights = List<Sight>(), figures = Summary(parsed.setup)
+  var sights = List<Sight>(), figures = Summary(parsed.setup), calls = List<Call>()
   cluster = world.play(parsed, seed, (at, happening, nodes) => {
     if at > 10s or happening is :overdue { panic("the run should have settled by now:\n{text}") }
     log_sizes = List.filled_by(groups, group => [
       nodes.replica(group, :legacy).log.size,
       nodes.replica(group, :modern).log.size,
     ])
-    sights.push(Sight { at, happening, log_sizes })
+    if happening is :arrived(call) { calls.push(call) }
+    running: List<Call> = if happening is :noted(:system(side), group, :draining(_, _)) {
+      calls.filter(call => nodes.backend(group, side).is_running(call.id))
+    } else {
+      []
+    }
+
+    sights.push(Sight { at, happening, log_sizes, running })
     figures.observe(parsed.setup, at, happening)
   })
 
@@ -130,19 +138,21 @@ fn History.pauses(self, group: GroupId) -> List<Pause> {
       .map(answer => Answer { ..answer, arrived: max(answer.arrived, first.at - latency) }.delay())
       .filter(delay => delay > 0s)
 
-    // A drain that's cut short leaves no trace of how many calls it began with, but for its note.
-    :noted(_, _, :draining(noted_calls, _)) =
-      @sights[start - 1].happening else panic("a drain is noted just before the routers are told")
-    ran = during.filter(
-      sight => sight.happening is :noted(_, ran_in, :ran(_, _)) and ran_in == group
+    // A drain is noted just before the routers are told. A lookup that it waits for may be repeated
+    // once it has ended, so only the first run counts.
+    running = @sights[start - 1].running
+    ends = running.filter_map(
+      call => during.first_where(
+        sight => sight.happening is :noted(_, _, :ran(ran, _)) and ran == call
+      )?.at
     )
-    running_calls = if ending == :moved { ran.size } else { noted_calls }
+    expect ending != :moved or ends.size == running.size
     pauses.push(Pause {
       owner,
       began: first.at,
-      running_calls,
+      running_calls: running.size,
       limit: @order_heard(group, owner, start).limit,
-      drained: if ran.size == running_calls { ran.last()?.at } else { none },
+      drained: if ends.size == running.size { ends.max() } else { none },
       handover: if ending == :moved { @handover(group, owner, during) } else { none },
       end: (last.at, ending),
       late_calls: delays.size,

@@ -1,5 +1,5 @@
 // The rules that a router follows for one group. It sends calls to the system that last said it was
-// serving, and holds them while none does.
+// serving, and holds them while none does. A system that has paused still gets the lookups.
 //
 // Its route is only a guess, since a system refuses any call that it mustn't run. So a move never
 // waits for a router, and a router needs no disk.
@@ -8,6 +8,7 @@ import ./replica { CallId, Side }
 
 pub type Router {
   route: Side?,
+  lookup_route: Side?,  // Where lookups go while there's no route: the last to serve or pause.
   held: Map<CallId, Call> = Map(),
   sent: Map<CallId, Attempt> = Map(),
   attempts_made: Size = 0,
@@ -16,13 +17,13 @@ pub type Router {
 
 data Attempt { call: Call, to: Side, number: Size }
 
-pub fn Router.new() -> Router { Router { route: :legacy } }
+pub fn Router.new() -> Router { Router { route: :legacy, lookup_route: :legacy } }
 
 // A router that has crashed has lost its calls, and doesn't know where the group is.
-pub fn Router.restarted() -> Router { Router { route: none } }
+pub fn Router.restarted() -> Router { Router { route: none, lookup_route: none } }
 
 pub fn Router.dispatch(edit self, setup: Setup, call: Call, edit out: Outbox) {
-  to = @route else {
+  to = @route_for(setup, call) else {
     @held[call.id] = call
     out.note(:held(call.id))
     if not @is_asking { @ask_who_serves(setup, edit out) }
@@ -43,11 +44,20 @@ pub fn Router.receive(edit self, setup: Setup, from: Side, message: Message, edi
       if @sent.swap_remove(id) is some(attempt) { out.note(:answered(attempt.call)) }
       if @held.swap_remove(id) is some(call) { out.note(:answered(call)) }
     }
-    :refused(id) => if @sent.get(id)?.to == from { @retry(setup, id, edit out) }
-    :paused => @distrust(from)
+    :refused(id) => if @sent.get(id) is some(attempt) and attempt.to == from {
+      // A system that refuses any other call may only have paused.
+      if setup.is_lookup(attempt.call) { @distrust_for_lookups(from) }
+      @retry(setup, id, edit out)
+    }
+    :paused => {
+      @distrust(from)
+      @lookup_route = from
+      @release(setup, edit out)
+    }
     :serving => {
       @route = from
-      for _, call in replace(edit @held, Map()) { @dispatch(setup, call, edit out) }
+      @lookup_route = from
+      @release(setup, edit out)
     }
     else => panic("a router was sent another node's message")
   }
@@ -55,10 +65,28 @@ pub fn Router.receive(edit self, setup: Setup, from: Side, message: Message, edi
 
 pub fn Router.wake(edit self, setup: Setup, timer: RouterTimer, edit out: Outbox) {
   match timer {
-    :call_overdue(id, number) => if @sent.get(id)?.number == number { @retry(setup, id, edit out) }
+    :call_overdue(id, number) => if @sent.get(id) is some(attempt) and attempt.number == number {
+      @distrust_for_lookups(attempt.to)
+      @retry(setup, id, edit out)
+    }
     :ask_again => {
       @is_asking = false
       if not @held.is_empty() { @ask_who_serves(setup, edit out) }
+    }
+  }
+}
+
+fn Router.route_for(self, setup: Setup, call: Call) -> Side? {
+  if setup.is_lookup(call) { @route else @lookup_route } else { @route }
+}
+
+// Sends each held call that now has somewhere to go.
+fn Router.release(edit self, setup: Setup, edit out: Outbox) {
+  for id, call in replace(edit @held, Map()) {
+    if @route_for(setup, call) is none {
+      @held[id] = call
+    } else {
+      @dispatch(setup, call, edit out)
     }
   }
 }
@@ -71,6 +99,10 @@ fn Router.retry(edit self, setup: Setup, id: CallId, edit out: Outbox) {
 
 fn Router.distrust(edit self, side: Side) {
   if @route == side { @route = none }
+}
+
+fn Router.distrust_for_lookups(edit self, side: Side) {
+  if @lookup_route == side { @lookup_route = none }
 }
 
 fn Router.ask_who_serves(edit self, setup: Setup, edit out: Outbox) {

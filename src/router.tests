@@ -1,20 +1,20 @@
-import ./helpers { call, new_system, old_system, sent_to, shop }
+import ./helpers { call, lookup, new_system, old_system, sent_to, shop_with_lookup }
 
 fn Router.hear(edit self, from: Side, message: Message) -> Outbox {
   var out = Outbox {}
-  @receive(shop(), from, message, edit out)
+  @receive(shop_with_lookup(), from, message, edit out)
   out
 }
 
 fn Router.ring(edit self, timer: RouterTimer) -> Outbox {
   var out = Outbox {}
-  @wake(shop(), timer, edit out)
+  @wake(shop_with_lookup(), timer, edit out)
   out
 }
 
 fn Router.accept(edit self, id: Int) -> Outbox {
   var out = Outbox {}
-  @dispatch(shop(), call(id), edit out)
+  @dispatch(shop_with_lookup(), call(id), edit out)
   out
 }
 
@@ -53,4 +53,54 @@ test "a restarted router asks both systems until one is serving" {
   for system in [old_system, new_system] {
     expect sent_to(system, first) == [:who_serves] and sent_to(system, again) == [:who_serves]
   }
+}
+
+// Lookups
+
+fn Router.look_up(edit self, id: Int) -> Outbox {
+  var out = Outbox {}
+  @dispatch(shop_with_lookup(), lookup(id), edit out)
+  out
+}
+
+test "lookups go to a paused owner, whether it has said so or only refused another call" {
+  var router = Router()
+  _ = router.accept(1)
+  _ = router.hear(:legacy, each(:paused, :refused(CallId(1))))
+  expect sent_to(old_system, router.look_up(2)) == [:call(lookup(2))]
+  expect router.accept(3).effects.has(:note(:held(CallId(3))))
+}
+
+test "after a refused lookup or an overdue call, lookups are held for the next owner" {
+  var router = Router()
+  _ = router.accept(1)
+  _ = router.hear(:legacy, :paused)
+  _ = router.look_up(2)
+  _ = if each(true, false) {
+    router.hear(:legacy, :refused(CallId(2)))
+  } else {
+    router.ring(:call_overdue(CallId(1), 1))
+  }
+
+  expect router.look_up(3).effects == [:note(:held(CallId(3)))]
+  expect sent_to(new_system, router.hear(:modern, :serving)).last() == :call(lookup(3))
+}
+
+test "news of a pause releases the lookups that were held, and nothing else" {
+  var router = Router.restarted()
+  _ = router.accept(1)
+  _ = router.look_up(2)
+  expect sent_to(new_system, router.hear(:modern, :paused)) == [:call(lookup(2))]
+  expect sent_to(old_system, router.hear(:legacy, :serving)) == [:call(call(1))]
+}
+
+test "late news from the former owner doesn't divert lookups from the new one" {
+  var router = Router()
+  _ = router.look_up(1)
+  _ = router.hear(:modern, :serving)
+  _ = router.hear(:legacy, :paused)
+  expect sent_to(new_system, router.look_up(2)) == [:call(lookup(2))]
+
+  _ = router.hear(:modern, :paused)
+  expect sent_to(new_system, router.hear(:legacy, :refused(CallId(1)))) == [:call(lookup(1))]
 }

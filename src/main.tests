@@ -778,6 +778,40 @@ test "a lookup that outlives a pause that's called off is drained by the next on
   expect_report(input, report)
 }
 
+// The first lookup starts again as soon as a held one would have. The second is sent to old just
+// before its router hears from new, which costs it a round trip. The third is on time.
+test "a lookup that meets the handover runs on the other system, and is counted as late"
+    with scenarios {
+  input = """
+    function pay writes ledger takes 200ms
+    function statement current ledger takes 500ms
+    at 990ms call pay
+    at 1s move pay
+    at 1100ms call statement
+    at 1214ms call statement
+    at 1216ms call statement
+    """
+  report = """
+    2 functions in 1 group, played with seed 1
+
+    Group 1: pay, statement
+      Tables that move with it
+        ledger  written by pay; needed current by statement
+      Orders and pauses
+        1s      move pay, which takes 1 other function along
+        1.015s  paused for 195ms, until new took over and began copying to old
+                - 180ms to drain 1 running call
+                - 10ms waiting to hear from new
+                - 5ms to hand over, in 1 try, with 0 changes left to copy
+                - 2 calls were late, by up to 115ms
+      In the end
+        runs on  new
+        calls    4 answered
+        changes  1 copied to new, 0 to old
+    """
+  expect_report(input, report)
+}
+
 test "a seed repeats its run, and another seed gives another" with scenarios {
   with_tool(() => {
     first = run_command("run shop --seed 7")

@@ -1,0 +1,177 @@
+// Lookups are answered during a pause, and cost neither that pause nor their callers more than the
+// rules allow. These go by the clock, and by comparing runs that differ only in their lookups.
+import random
+import ./audit { Audit }
+import ./plan { GroupId }
+import ./protocol { Call }
+import ./random_scripts
+import ./script { Script }
+import ./summary { Ending, Pause, Summary }
+import ./world
+
+data Answer { call: Call, arrived: Duration, at: Duration }
+
+// The answers are in the order that their calls arrived.
+data Run { script: Script, answers: List<Answer>, summary: Summary }
+
+// It also expects no rule to be broken, which includes that each call is answered just once.
+fn run_of(text: Str) -> Run {
+  parsed = script.parse(text)
+  plan = parsed.setup.plan
+  var checker = Audit(plan), figures = Summary(parsed.setup)
+  var arrivals = Map<Call, Duration>(), answers = List<Answer>()
+  cluster = world.play(parsed, 1, (now, happening, nodes) => {
+    if happening is :arrived(call) { arrivals[call] = now }
+    if happening is :noted(_, _, :answered(call)) {
+      answers.push(Answer { call, arrived: arrivals[call], at: now })
+    }
+
+    checker.observe(plan, now, happening, nodes)
+    figures.observe(parsed.setup, now, happening)
+  })
+
+  checker.finish(plan, cluster)
+  expect checker.breaches.values().map(breach => "{breach}, in:\n{text}") == []
+  Run {
+    script: parsed,
+    answers: answers.sorted_by(answer => Int(answer.call.id)),
+    summary: figures,
+  }
+}
+
+fn Run.pauses(self, group: GroupId) -> List<Pause> { @summary.groups[group].pauses }
+
+fn end_of(pause: Pause) -> Duration { pause.end?.0 else panic("a pause never ended") }
+
+// These scripts declare `look` first, so it's function 0, in group 0.
+fn Run.looks(self) -> List<Answer> { @answers.filter(answer => answer.call.function == 0) }
+
+// Puts `look` and a busy function that it needs in front of a storm's declarations.
+fn with_look(declarations: Str, seed: Int) -> Text {
+  var rng = random.new(seed)
+  """
+    function look takes {rng.between(1, [10, 60, 600][rng.below(3)])}ms current t0
+    function busy takes {rng.between(1, 400)}ms writes t0
+    {declarations}at 0s call busy every {rng.between(20, 200)}ms for 1s
+
+    """
+}
+
+// Calls of `look` that reach the owner from just after the pause begins until some time after it.
+fn looks_during(pause: Pause, latency: Duration) -> Text {
+  first = pause.began - latency + 1ms
+  span = (end_of(pause) - first + latency * 3).ms()
+  "at {first.ms()}ms call look via r0 every {span / 40 + 1}ms for {span}ms\n"
+}
+
+// Only the faults that hit every message are kept, since more messages would change the others.
+test "lookups that are taken during a pause never make it longer, or change its drain" {
+  mishaps = ["", "lose 100% to new for 1s", "retreat busy", "crash old for 5ms"]
+  var endings = List<Ending?>()
+  for seed in 0..400 {
+    storm = random_scripts.storm(seed)
+    sure_faults = storm.faults.lines().filter(line => line.contains(" 100% ")).join("\n")
+    cues = storm.calls + storm.orders + storm.crashes + "{sure_faults}\nat 300ms move busy\n"
+    var text = random_scripts.with_limits(with_look(storm.declarations, seed) + cues, seed)
+    first = run_of(text).pauses(0).first()?.began else continue
+    if seed % 4 > 0 { text += "at {first.ms() + 1}ms {mishaps[seed % 4]}\n" }
+
+    quiet = run_of(text)
+    pause = quiet.pauses(0)[0]
+    crowded = run_of(text + looks_during(pause, quiet.script.setup.latency)).pauses(0)[0]
+    expect Pause { ..crowded, late_calls: pause.late_calls, worst_delay: pause.worst_delay }
+      == pause
+    endings.push(pause.end?.1)
+  }
+
+  for ending in Ending.all { expect endings.count(seen => seen == ending) >= 5 }
+}
+
+// To see how long they'd have been held, `look` is given a table to write.
+test "with no faults or later order, no lookup is over a round trip later than if it had been held" {
+  var sooner = 0, at_the_bound = 0
+  is_retreat = each(false, true)
+  for seed in 0..300 {
+    storm = random_scripts.storm(seed)
+    earlier = if is_retreat { "at 0s move busy\n" } else { "" }
+    order = "at 900ms {if is_retreat { "retreat" } else { "move" }} busy"
+    limit = ["", " limit 500ms"][seed % 2]
+    ordered = with_look(storm.declarations, seed) + storm.calls + "{earlier}{order}{limit}\n"
+    quiet = run_of(ordered)
+    pause = quiet.pauses(0).first_where(pause => pause.began > 900ms) else continue
+    latency = quiet.script.setup.latency
+
+    // The worst case is a router that has had no refusal, and is just about to hear of the new
+    // owner.
+    with_looks = ordered
+      + if seed % 3 == 0 {
+        "at {(end_of(pause) + latency).ms()}ms call look via r0\n"
+      } else {
+        looks_during(pause, latency)
+      }
+
+    taken = run_of(with_looks).looks()
+    held = run_of(with_looks.replace("ms current t0\nfunction busy", "ms writes t0\nfunction busy"))
+      .looks()
+    expect taken.size == held.size
+    for at, answer in taken {
+      expect answer.at <= held[at].at + latency * 2
+      if answer.at < held[at].at { sooner += 1 }
+      if answer.at == held[at].at + latency * 2 { at_the_bound += 1 }
+    }
+  }
+
+  expect sooner >= 1000 and at_the_bound >= 5
+}
+
+test "with no faults, only a handover makes a lookup late, whatever the orders" {
+  var answered_in_pauses = 0
+  for seed in 0..300 {
+    storm = random_scripts.storm(seed)
+    run = run_of(
+      random_scripts.with_limits(
+        with_look(storm.declarations, seed)
+          + storm.calls
+          + storm.orders
+          + "at 0s call look every 13ms for 1s\nat 300ms move busy\n",
+        seed,
+      )
+    )
+    setup = run.script.setup
+    for answer in run.answers {
+      function = setup.plan.functions[answer.call.function]
+      if not function.writes.is_empty() { continue }
+      ends = answer.arrived + setup.latency + function.takes
+      pauses = run.pauses(setup.plan.group_of[answer.call.function])
+
+      // A router hears of the new owner two latencies after a handover.
+      meets_handover = pauses.any(
+        pause => pause.handover is some(handover)
+          and answer.arrived - setup.latency * 2 <= handover.at <= ends
+      )
+      if meets_handover { continue }
+      expect answer.at == ends + setup.latency
+      if pauses.any(pause => pause.began < answer.arrived < end_of(pause)) {
+        answered_in_pauses += 1
+      }
+    }
+  }
+
+  expect answered_in_pauses >= 1000
+}
+
+fn stormy_looks(seed: Int) -> Text {
+  storm = random_scripts.storm(seed)
+  text = random_scripts.Storm { ..storm, declarations: with_look(storm.declarations, seed) }.text()
+    + "at 0s call look every 13ms for 1500ms\n"
+    + List.filled_by(6, at => "at {200 + at * 150}ms {["move", "retreat"][at % 2]} busy\n").join("")
+  random_scripts.with_limits(text, seed)
+}
+
+test "every rule holds in a storm in which a group goes to and fro under lookups" (seed: Int) {
+  _ = run_of(stormy_looks(seed))
+}
+
+test "so it does in the first 500 such storms" {
+  for seed in 0..500 { _ = run_of(stormy_looks(seed)) }
+}

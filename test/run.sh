@@ -47,3 +47,16 @@ END
 expect_line '    1.015s    put off for 128.81s, by calls of statement'
 expect_line '    calls    100,000 answered'
 expect_line '    runs on  new'
+
+# 200,000 lookups are made during one pause. Some 50,000 are still running at the handover, and
+# start again on the other system.
+"$PROGRAM" run - > out <<'END'
+function pay writes ledger
+function statement current ledger takes 50s
+at 1s call pay
+at 1s move pay
+at 1020ms crash new for 200s
+at 1020ms call statement every 1ms for 200s
+END
+expect_line '    calls    200,001 answered'
+expect_line '    runs on  new'

@@ -39,6 +39,11 @@ sabotage plan.stet 's/^  @writes + @current$/  @writes/' \
   'at 0s call pay\nat 1s call check' \
   'Functions only ran where their group was: at 1.025s, ledger was in both group 1 and group 2'
 
+# A lookup that was taken during a pause goes on running after the handover.
+sabotage backend.stet '/^  @drop_lookups(edit out)$/s/@drop_lookups(edit out)/if false { & }/' \
+  'at 0s call pay\nat 0s move pay\nat 20ms call check' \
+  'Functions only ran where their group was: at 45ms, check ran on old'
+
 # Every table looks empty.
 sabotage backend.stet 's/rows: system\[group\].replica.rows(name).size/& * 0/' \
   'at 0s call pay\nat 1s call check' \

@@ -25,9 +25,11 @@ pub type Backend {
 }
   // Only the owner has calls running, so a group is never given away before it has drained.
   claim @replica.is_owner() or (@memory.running.is_empty() and @memory.phase == :steady)
+  claim @replica.is_owner() or @memory.pause_lookups.is_empty()
   claim if @memory.phase == :drained { @memory.running.is_empty() }
   // A call whose change has been made isn't running again.
   claim every id in @memory.running { not @replica.has_run(id) }
+  claim every id, _ in @memory.pause_lookups { not @replica.has_run(id) }
 
 // All that a crash wipes.
 data Memory {
@@ -35,8 +37,7 @@ data Memory {
   running: Set<CallId> = Set(),  // The calls that a drain waits for.
   // The other running calls, which are lookups that it has taken during the latest pause.
   pause_lookups: Map<CallId, Call> = Map(),
-  // Each handover begins a new one. A dropped lookup's timer can't then end a later try of that
-  // call.
+  // Each handover begins a new one, so that a dropped lookup's timer can't end a later try of it.
   tenure: Size = 0,
   // Each function's latest call, while it's running. It will end last, as they all take as long.
   last_calls: Map<FunctionId, LastCall> = Map(),
@@ -86,10 +87,7 @@ pub fn Backend.receive(
   }
 
   // Each call that starts gets one timer.
-  claim every id: CallId {
-    count_timers(out.effects, id) - count_timers(old out.effects, id)
-      == timers_due(self, id) - timers_due(old self, id)
-  }
+  claim times_each_call(old self, self, old out, out)
 
   match message {
     :call(call) => @start_call(setup, now, call, edit out)
@@ -138,7 +136,7 @@ pub fn wake(
 pub fn Backend.wake(edit self, setup: Setup, now: Duration, timer: BackendTimer, edit out: Outbox) {
   claim only_made(old @replica, @replica) and is_routine(old out, out, @replica)
   claim stamps_truly(old self, self, old out, out)
-  claim @replica.is_owner() == (old @replica).is_owner()
+  claim @replica.is_owner() == (old @replica).is_owner() and tenure_of(self) == tenure_of(old self)
   claim begins_no_pause(old self, self)
 
   // The timer for a pause's limit ends that pause.
@@ -146,7 +144,8 @@ pub fn Backend.wake(edit self, setup: Setup, now: Duration, timer: BackendTimer,
 
   // A call that ends adds one row to each table that its function writes, and nothing else changes.
   claim every name: Text {
-    if (old self).call_ended_by(timer) is some(call)
+    if timer is :call_ends(call, tenure)
+        and tenure == tenure_of(old self)
         and setup.plan.functions[call.function].writes.has(name) {
       @replica.rows(name) == (old @replica).rows(name) + [call.id]
     } else {
@@ -156,7 +155,11 @@ pub fn Backend.wake(edit self, setup: Setup, now: Duration, timer: BackendTimer,
 
   // Only the call whose timer has rung ends.
   claim every id: CallId {
-    @is_running(id) == ((old self).is_running(id) and (old self).call_ended_by(timer)?.id != id)
+    @is_running(id)
+      == ((old self).is_running(id)
+        and not (timer is :call_ends(call, tenure)
+          and call.id == id
+          and tenure == tenure_of(old self)))
   }
 
   match timer {
@@ -213,6 +216,9 @@ fn tell_routers(setup: Setup, message: Message, edit out: Outbox) {
 // Running calls
 
 fn Backend.start_call(edit self, setup: Setup, now: Duration, call: Call, edit out: Outbox) {
+  claim adds_no_echo(old out, out, @replica) and stamps_truly(old self, self, old out, out)
+  claim times_each_call(old self, self, old out, out)
+
   if @is_running(call.id) { return }
   if @replica.has_run(call.id) {
     out.send(:router(call.router), :done(call.id))
@@ -280,6 +286,11 @@ fn Backend.finish_call(edit self, setup: Setup, call: Call, edit out: Outbox) {
 // Once the group is gone, they could miss a change that they have to see. Their routers are told,
 // so that they don't wait for a timeout.
 fn Backend.drop_lookups(edit self, edit out: Outbox) {
+  claim (old out.effects).is_prefix_of(out.effects) and times_no_call(old out, out)
+  claim every at in old out.effects.size..out.effects.size {
+    out.effects[at] is :send(_, :refused(_))
+  }
+
   for id, call in @memory.pause_lookups { out.send(:router(call.router), :refused(id)) }
   @memory.pause_lookups = Map()
   @memory.last_calls = Map()
@@ -319,13 +330,13 @@ fn Backend.follow_order(edit self, setup: Setup, edit out: Outbox) {
 }
 
 fn Backend.start_drain(edit self, setup: Setup, now: Duration, edit out: Outbox) {
-  proved require @replica.is_owner()
+  proved require @replica.is_owner() and not @is_paused()
   claim only_handed_over(old @replica, @replica) and is_routine(old out, out, @replica)
+  claim stamps_truly(old self, self, old out, out)
+  claim not @is_paused() or begins_pause(old self, self, now, out)
+  claim keeps_calls(old self, self)
 
-  // This pause does wait for any lookups that are left from the last one.
-  for id, _ in @memory.pause_lookups { @memory.running.add(id) }
-  @memory.pause_lookups = Map()
-
+  @count_lookups_in()
   @drains_begun += 1
   @memory.phase = :draining
   @memory.limit = @order.limit.map(length => Limit { length, runs_out: now + length })
@@ -336,6 +347,16 @@ fn Backend.start_drain(edit self, setup: Setup, now: Duration, edit out: Outbox)
   } else if @order.limit is some(length) {
     out.wake(length, :backend(:limit_runs_out(@drains_begun)))
   }
+}
+
+// A pause does wait for any lookups that are left from the last one.
+fn Backend.count_lookups_in(edit self) {
+  proved require not @is_paused()
+  claim every id: CallId { @memory.running.has(id) == (old self).is_running(id) }
+  claim @memory.pause_lookups.is_empty()
+
+  for id, _ in @memory.pause_lookups { @memory.running.add(id) }
+  @memory.pause_lookups = Map()
 }
 
 // The order stands, so `follow_order` then goes back to catching up.
@@ -379,12 +400,14 @@ fn Backend.drains_over(self) -> Size {
 fn Backend.hand_over(edit self, setup: Setup, edit out: Outbox) {
   proved require @replica.is_owner() and @memory.running.is_empty()
   claim only_handed_over(old @replica, @replica) and is_routine(old out, out, @replica)
+  claim stamps_truly(old self, self, old out, out)
+  claim not @replica.is_owner() and keeps_calls(old self, self)
 
+  @drop_lookups(edit out)
   @memory.phase = :steady
   @replica.hand_over(@order.number)
   out.note(:handed_over)
   @ship_at_once(setup, edit out)
-  @drop_lookups(edit out)
 }
 
 // Copying the log
@@ -465,6 +488,7 @@ fn Backend.confirm(
     stamp.drains_over == old @drains_begun
   }
 
+  claim keeps_calls(old self, self)
   claim begins_no_pause(old self, self) or begins_pause(old self, self, now, out)
   claim if (old self).is_paused() and not @replica.is_owner() {
     has_a_latency_left(old self, setup, now)
@@ -546,7 +570,36 @@ pub spec fn adds_no_echo(before: Outbox, after: Outbox, replica: Replica) -> Boo
 // It sets no timer to end a call.
 pub spec fn times_no_call(before: Outbox, after: Outbox) -> Bool {
   every id: CallId {
-    count_timers(after.effects, id) == count_timers(before.effects, id)
+    every tenure: Size {
+      count_timers(after.effects, id, tenure) == count_timers(before.effects, id, tenure)
+    }
+  }
+}
+
+// It sets one timer for each call that it starts, and only stops a call by ending its tenure.
+spec fn times_each_call(
+  before: Backend,
+  after: Backend,
+  sent_before: Outbox,
+  sent: Outbox,
+) -> Bool {
+  tenure_of(before) <= tenure_of(after) and every id: CallId {
+    every tenure: Size {
+      if tenure >= tenure_of(after) {
+        count_timers(sent.effects, id, tenure) - count_timers(sent_before.effects, id, tenure)
+          == timers_due(after, id, tenure) - timers_due(before, id, tenure)
+      }
+    }
+  }
+}
+
+// The same calls are running, unless it has handed over, which ends its tenure.
+spec fn keeps_calls(before: Backend, after: Backend) -> Bool {
+  if before.replica.is_owner() and not after.replica.is_owner() {
+    tenure_of(after) == tenure_of(before) + 1
+  } else {
+    tenure_of(after) == tenure_of(before)
+      and every id: CallId { after.is_running(id) == before.is_running(id) }
   }
 }
 
@@ -577,7 +630,7 @@ pub spec fn is_stamped_truly(effect: Effect, backend: Backend) -> Bool {
   if effect is :send(_, :entries(_, stamp)) { stamp.drains_over <= drains_past(backend) }
 }
 
-// Whether it's paused, and still has a call running.
+// Whether it's paused, and still has a call to wait for.
 pub spec fn is_draining(backend: Backend) -> Bool {
   backend.is_paused() and not backend.memory.running.is_empty()
 }
@@ -618,12 +671,18 @@ pub spec fn is_limit_timed(backend: Backend, effects: [Effect]) -> Bool {
   }
 }
 
-// How many timers are set to end this call.
-pub spec fn count_timers(effects: [Effect], id: CallId) -> Int {
-  effects.count(effect => effect is :wake(_, :backend(:call_ends(call, _))) and call.id == id)
+pub spec fn tenure_of(backend: Backend) -> Size { backend.memory.tenure }
+
+// How many timers were set in that tenure to end this call.
+pub spec fn count_timers(effects: [Effect], id: CallId, tenure: Size) -> Int {
+  effects.count(
+    effect => effect is :wake(_, :backend(:call_ends(call, set_in)))
+      and call.id == id
+      and set_in == tenure
+  )
 }
 
-// How many there should be.
-pub spec fn timers_due(backend: Backend, id: CallId) -> Int {
-  if backend.is_running(id) { 1 } else { 0 }
+// How many there should be, unless that tenure is over.
+pub spec fn timers_due(backend: Backend, id: CallId, tenure: Size) -> Int {
+  if tenure == tenure_of(backend) and backend.is_running(id) { 1 } else { 0 }
 }

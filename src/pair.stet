@@ -7,7 +7,7 @@
 // timer rings at most once, and not after a crash.
 import ./backend {
   Backend, count_timers, is_draining, is_limit_timed, is_stamped_truly, ships_own_entries,
-  timers_due,
+  tenure_of, timers_due,
 }
 import ./plan { Plan }
 import ./protocol { Effect, Message, Node, Outbox, Setup }
@@ -23,9 +23,15 @@ pub type Step =
 pub type Host { pub readonly backend: Backend, pub readonly effects: List<Effect> = [] }
   claim every effect in @effects { ships_own_entries(effect, @backend.replica) }
   claim every effect in @effects { is_stamped_truly(effect, @backend) }
-  // Each running call has one timer to end it, and no other call has any. So a call never ends
-  // after its system has given the group away.
-  claim every id: CallId { count_timers(@effects, id) == timers_due(@backend, id) }
+  // Leaving aside those of past tenures, which are ignored, each running call has one timer to end
+  // it, and no other call has any. So a call never ends after its system has given the group away.
+  claim every id: CallId {
+    every tenure: Size {
+      if tenure >= tenure_of(@backend) {
+        count_timers(@effects, id, tenure) == timers_due(@backend, id, tenure)
+      }
+    }
+  }
   // While it's paused with a limit, the timer that will end that pause has yet to ring.
   claim is_limit_timed(@backend, @effects)
 
@@ -135,11 +141,11 @@ pub proof fn table_has_one_writer_at_most(plan: Plan, pairs: [Pair], name: Text)
 
 // Whenever a call can end, its system owns the group, and the other has no call running.
 pub proof fn calls_end_on_the_owner(pair: Pair, id: CallId, another: CallId) {
-  claim if count_timers(pair.legacy.effects, id) > 0 {
+  claim if count_timers(pair.legacy.effects, id, tenure_of(pair.legacy.backend)) > 0 {
     pair.legacy.replica().is_owner() and not pair.modern.backend.is_running(another)
   }
 
-  claim if count_timers(pair.modern.effects, id) > 0 {
+  claim if count_timers(pair.modern.effects, id, tenure_of(pair.modern.backend)) > 0 {
     pair.modern.replica().is_owner() and not pair.legacy.backend.is_running(another)
   }
 }

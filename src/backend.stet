@@ -89,6 +89,26 @@ pub fn Backend.receive(
   // Each call that starts gets one timer.
   claim times_each_call(old self, self, old out, out)
 
+  // An owner takes any new lookup, even while it's paused. No other call starts in a pause.
+  claim if message is :call(call)
+      and is_new_lookup(old self, setup, call)
+      and (old @replica).is_owner() {
+    @is_running(call.id)
+  }
+
+  claim every id: CallId {
+    if (old self).is_paused() and @is_running(id) and not (old self).is_running(id) {
+      message is :call(call) and call.id == id and is_new_lookup(old self, setup, call)
+    }
+  }
+
+  // The pause doesn't wait for those, either to end its drain or to hand over.
+  claim drain_goes_on(old self, self)
+  claim if is_cue_to_hand_over(old self, setup, now, message) { not @replica.is_owner() }
+
+  // They're the only calls that a message can stop, and their routers are told.
+  claim refuses_what_it_drops(old self, self, out)
+
   match message {
     :call(call) => @start_call(setup, now, call, edit out)
     :who_serves => if @is_serving() { out.send(from, :serving) }
@@ -137,7 +157,7 @@ pub fn Backend.wake(edit self, setup: Setup, now: Duration, timer: BackendTimer,
   claim only_made(old @replica, @replica) and is_routine(old out, out, @replica)
   claim stamps_truly(old self, self, old out, out)
   claim @replica.is_owner() == (old @replica).is_owner() and tenure_of(self) == tenure_of(old self)
-  claim begins_no_pause(old self, self)
+  claim begins_no_pause(old self, self) and drain_goes_on(old self, self)
 
   // The timer for a pause's limit ends that pause.
   claim if (old self).is_paused() and timer == :limit_runs_out(old @drains_begun) { @is_serving() }
@@ -287,6 +307,10 @@ fn Backend.finish_call(edit self, setup: Setup, call: Call, edit out: Outbox) {
 // so that they don't wait for a timeout.
 fn Backend.drop_lookups(edit self, edit out: Outbox) {
   claim (old out.effects).is_prefix_of(out.effects) and times_no_call(old out, out)
+  claim every id, call in old @memory.pause_lookups {
+    out.effects.has(:send(:router(call.router), :refused(id)))
+  }
+
   claim every at in old out.effects.size..out.effects.size {
     out.effects[at] is :send(_, :refused(_))
   }
@@ -334,7 +358,7 @@ fn Backend.start_drain(edit self, setup: Setup, now: Duration, edit out: Outbox)
   claim only_handed_over(old @replica, @replica) and is_routine(old out, out, @replica)
   claim stamps_truly(old self, self, old out, out)
   claim not @is_paused() or begins_pause(old self, self, now, out)
-  claim keeps_calls(old self, self)
+  claim keeps_calls(old self, self) and refuses_what_it_drops(old self, self, out)
 
   @count_lookups_in()
   @drains_begun += 1
@@ -402,6 +426,9 @@ fn Backend.hand_over(edit self, setup: Setup, edit out: Outbox) {
   claim only_handed_over(old @replica, @replica) and is_routine(old out, out, @replica)
   claim stamps_truly(old self, self, old out, out)
   claim not @replica.is_owner() and keeps_calls(old self, self)
+  claim every id, call in old @memory.pause_lookups {
+    out.effects.has(:send(:router(call.router), :refused(id)))
+  }
 
   @drop_lookups(edit out)
   @memory.phase = :steady
@@ -488,7 +515,11 @@ fn Backend.confirm(
     stamp.drains_over == old @drains_begun
   }
 
-  claim keeps_calls(old self, self)
+  claim keeps_calls(old self, self) and refuses_what_it_drops(old self, self, out)
+  claim if is_cue_to_hand_over(old self, setup, now, :copied(log_size, stamp)) {
+    not @replica.is_owner()
+  }
+
   claim begins_no_pause(old self, self) or begins_pause(old self, self, now, out)
   claim if (old self).is_paused() and not @replica.is_owner() {
     has_a_latency_left(old self, setup, now)
@@ -603,6 +634,45 @@ spec fn keeps_calls(before: Backend, after: Backend) -> Bool {
   }
 }
 
+spec fn is_new_lookup(backend: Backend, setup: Setup, call: Call) -> Bool {
+  setup.plan.functions.get(call.function) is some(function)
+    and function.writes.is_empty()
+    and not backend.replica.has_run(call.id)
+}
+
+// No call joins a drain that has begun, and the drain is over as soon as its own calls have ended.
+spec fn drain_goes_on(before: Backend, after: Backend) -> Bool {
+  if before.is_paused() and after.is_paused() {
+    (every id in after.memory.running { before.memory.running.has(id) })
+      and (after.memory.phase == :drained) == after.memory.running.is_empty()
+  }
+}
+
+// The drain is over, and this answers a batch that was sent since, with time left to hand over.
+spec fn is_cue_to_hand_over(
+  backend: Backend,
+  setup: Setup,
+  now: Duration,
+  message: Message,
+) -> Bool {
+  backend.memory.phase == :drained
+    and message is :copied(_, stamp)
+    and stamp.drains_over == backend.drains_begun
+    and has_a_latency_left(backend, setup, now)
+}
+
+// A call only stops at the handover, if it was taken during the pause that led to it.
+spec fn refuses_what_it_drops(before: Backend, after: Backend, out: Outbox) -> Bool {
+  every id: CallId {
+    if before.is_running(id) and not after.is_running(id) {
+      before.is_paused()
+        and not after.replica.is_owner()
+        and before.memory.pause_lookups.get(id) is some(call)
+        and out.effects.has(:send(:router(call.router), :refused(id)))
+    }
+  }
+}
+
 // Each entry that it ships is in this system's log, and is one that the system made itself.
 pub spec fn ships_own_entries(effect: Effect, replica: Replica) -> Bool {
   if effect is :send(_, :entries(shipments, _)) {
@@ -649,11 +719,14 @@ spec fn begins_no_pause(before: Backend, after: Backend) -> Bool {
 }
 
 // A pause begins now, with the limit of the latest order that it has heard, and a timer for that.
+// Its drain has all the calls that were running.
 spec fn begins_pause(before: Backend, after: Backend, now: Duration, out: Outbox) -> Bool {
   not before.is_paused()
     and after.memory.limit?.length == before.order.limit
     and (if after.memory.limit is some(limit) { limit.runs_out == now + limit.length })
     and is_limit_timed(after, out.effects)
+    and after.memory.pause_lookups.is_empty()
+    and every id: CallId { after.memory.running.has(id) == before.is_running(id) }
 }
 
 spec fn has_a_latency_left(backend: Backend, setup: Setup, now: Duration) -> Bool {

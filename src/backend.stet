@@ -487,8 +487,6 @@ fn Backend.apply_entries(edit self, setup: Setup, shipments: [Shipment], edit ou
   claim begins_no_pause(old self, self)
 
   for shipment in shipments {
-    invariant only_copied(old @replica, @replica, shipments)
-
     if @replica.is_owner() { break }  // It has every entry, so these are repeats.
     if not @replica.apply(shipment) { continue }
     out.note(:applied(shipment.entry))

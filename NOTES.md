@@ -1,7 +1,9 @@
 # Notes
 
 ## Open questions
-None.
+- If faults leave a router with stale news of who owns a group, its lookup is refused, and a paused
+  owner doesn't answer when it asks who is serving. Does that count as having "waited in vain for an
+  answer"? For now it does, so that router may hold lookups for the rest of the pause.
 
 ## Rules that always hold
 1. No table can be written by both systems at once.

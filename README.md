@@ -73,7 +73,8 @@ Each group has one log of changes. Its owner appends to it, and the other system
 1. **Order.** The console repeats the team's order until both systems have saved it.
 2. **Catch up.** The owner keeps serving until the other system has answered since the order, and
    is nearly level.
-3. **Drain.** The pause begins. The owner finishes its running calls, and routers hold new ones.
+3. **Drain.** The pause begins. The owner finishes its running calls, and routers hold new ones,
+   apart from [lookups](#lookups).
 4. **Wait to hear.** When the last call ends, the owner sends what the other system hasn't confirmed,
    even if that's nothing, and waits for an answer to something that it has sent since. It's still
    the owner, and the group is still paused. With no calls to drain, it skips this step.
@@ -85,6 +86,24 @@ A retreat calls off a move that hasn't been handed over, and otherwise is the sa
 The nodes' rules are in src/backend.stet and src/replica.stet (a system and its disk),
 src/router.stet and src/orders.stet (the console). src/world.stet and src/network.stet simulate the
 rest.
+
+## Lookups
+
+A lookup is a function that writes no table, such as `function balance current ledger`. Scripts need
+no word for it. A paused owner goes on taking its group's lookups, and routers go on sending them to
+it, until it gives the group away. They run in their usual time, and then aren't late.
+
+The drain is only the calls that were running when the pause began, lookups among them. The pause
+doesn't wait for a lookup that it takes later. If a limit or a later order ends the pause, that call
+carries on like any other, so it can put off the next pause, or be drained by it.
+
+**A lookup can still be late,** and is then counted like any other call:
+- One that's still running when the group is given away is refused, since it could miss the new
+  owner's changes. It starts again from the beginning on the other system, once that has taken over.
+- One that's sent before its router has heard of the new owner is refused too. Without faults or a
+  later order, that costs at most a round trip more than holding it would have.
+- A router that has restarted, has waited in vain for an answer, or has had a lookup refused, holds
+  lookups until a system says that it's serving or has paused. That can be the rest of a pause.
 
 ## Limits
 
@@ -108,7 +127,7 @@ below three latencies needs an answer to come when no call is running at all.
 **Reaching the limit.** The owner only gives the group away while at least one latency of the limit
 is left. If it still has the group when the limit runs out, it takes calls again at that instant. The
 order stands, so it tries again, any number of times. But it first serves for as long as that limit,
-unless it hears a later order or restarts.
+unless it then hears a later order or restarts.
 
 **A pause can still be too long.** A handover is never taken back, so a fault in the handover can
 take a pause over its limit, and so can the owner's crash. The report says by how much, as in "955ms
@@ -124,8 +143,12 @@ broken if an owner that stayed up kept a group paused beyond its limit.
 
 **Proved,** for each step of a node, whatever it's sent (src/backend.stet, src/replica.stet and
 src/cluster.stet):
-- A system only has calls running while it owns their group, so it drains before it hands over. A
-  running call stops only by ending or by a crash.
+- A system only has calls running while it owns their group. A running call stops only by ending or
+  by a crash, but for a lookup that was taken during a pause. That pause's handover stops it, and
+  sends its router a refusal.
+- An owner takes any new lookup, even while it's paused, and starts no other call during a pause.
+- A drain is the calls that were running when its pause began, and is over as soon as they've ended.
+  An answer in time then gives the group away, whatever lookups are running.
 - A system only changes a table by copying, or by a call while it owns that table's group. A call
   adds one row to each table that its function writes, and to no other.
 - A call reads the tables that it needs current from its own group.
@@ -173,12 +196,16 @@ storms of functions, routers, calls, orders, limits and faults:
   it. Without crashes or message faults, no pause outlasts its limit or is ended by it.
 - A pause is put off for just the calls that are too long, and after reaching a limit, an owner
   serves for as long before it pauses again.
+- Lookups that are taken during a pause never make it longer. This is tried with crashes and cut
+  links, but not with delays, or faults that hit only some messages.
+- Routers go on sending lookups to a paused owner. Without faults, only a handover makes one late,
+  and without a later order either, by at most a round trip more than if it had been held.
 - No pause is blamed for time that a call lost more than one latency before it began.
 - Moving a group makes no other group's calls late. This is tried with crashes and cut links, but
   not with delays, or faults that hit only some messages.
 - The report's figures, which src/recount.tests works out again from each storm's messages and
-  disks. The number of calls in a drain that led to no handover is only tested by examples. When a
-  put-off began, and whose calls it names, are only held to the calls in storms with no faults.
+  disks, and the calls that were running as each pause began. When a put-off began, and whose calls
+  it names, are only held to the calls in storms with no faults.
 - A broken rule is reported and exits with 1. test/sabotage.sh builds the program with a bug for
   each.
 - Reading scripts, the simulated network, and the report's words.

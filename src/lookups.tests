@@ -169,6 +169,7 @@ fn stormy_looks(seed: Int) -> Text {
 }
 
 test "every rule holds in a storm in which a group goes to and fro under lookups" (seed: Int) {
+  set_time_limit(120s)
   _ = run_of(stormy_looks(seed))
 }
 

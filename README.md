@@ -143,17 +143,18 @@ broken if an owner that stayed up kept a group paused beyond its limit.
 
 **Proved,** for each step of a node, whatever it's sent (src/backend.stet, src/replica.stet and
 src/cluster.stet):
-- A system only has calls running while it owns their group. A running call stops only by ending or
-  by a crash, but for a lookup that was taken during a pause. That pause's handover stops it, and
-  sends its router a refusal.
+- A system only has calls running while it owns their group.
+- A running call only stops by ending, by a crash, or at a handover, which sends its router a
+  refusal. That a handover only stops lookups that were taken during its pause is only tested.
 - An owner takes any new lookup, even while it's paused, and starts no other call during a pause.
-- A drain is the calls that were running when its pause began, and is over as soon as they've ended.
-  An answer in time then gives the group away, whatever lookups are running.
+- A drain begins with all the calls that are running, and no call joins it later. It's over as soon
+  as none is left in it. An answer in time then gives the group away, whatever lookups are running.
 - A system only changes a table by copying, or by a call while it owns that table's group. A call
   adds one row to each table that its function writes, and to no other.
 - A call reads the tables that it needs current from its own group.
 - A system only sends changes that it made itself, so none echoes.
-- A pause takes its limit from the latest order that the owner has heard, and keeps it.
+- A pause takes its limit from the owner's saved order, and keeps it. That the saved order is the
+  latest that the owner has heard, even after a crash, is only tested.
 - After a drain, the owner only gives the group away with at least one latency of that limit left.
 - A step for one group changes nothing that any node holds for another.
 
@@ -163,17 +164,19 @@ messages are lost, repeated or reordered (src/pair.stet, which runs the systems'
 - A call only ends on the system that owns its group.
 - The owner's tables have every row that the other system's have.
 - No call's change is in a table twice, and none is ever dropped from a system's log.
-- An owner never gives a group away on an answer to something that it sent before a drain's last call
-  ended, even if it has restarted since. It goes by a stamp on each batch, and that the answer repeats
-  that stamp is only tested.
+- An owner never gives a group away on an answer to something that it sent before its drain was
+  over, even if it has restarted since. Each answer says when the message that it answers was sent,
+  and that it says so truly is only tested.
 - While an owner that's up keeps a group paused under a limit, a timer is set for the length of that
   limit, and the owner serves again when it rings. That it rings on time is only tested.
 
 **Where the proofs stop.** They say what can't happen, and not that a call is ever answered or a
-move ever made. They take it that a crash leaves the disk as its last transaction left it. Those of
-the two systems also take it that copied entries only arrive as they were sent, for the same group,
-and that a call's timer rings at most once, and not after a crash. That the simulator
-(src/world.stet and src/cluster.stet) keeps to this is only tested.
+move ever made. That a drain waits for every one of its calls to end is only tested.
+
+They take it that a crash leaves the disk as its last transaction left it. Those of the two systems
+also take it that copied entries only arrive as they were sent, for the same group, and that a
+call's timer rings at most once, and not after a crash. That the simulator (src/world.stet and
+src/cluster.stet) keeps to this is only tested.
 
 **Checked at run time:**
 - As each call ends, that it was running, and in its function's group. If not, the program stops

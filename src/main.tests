@@ -55,6 +55,20 @@ test "a mistyped keyword isn't taken for a table" with scenarios {
   })
 }
 
+test "both commands refuse a table that's spelled with other capitals" with scenarios {
+  command = each("plan -", "run -")
+  input = """
+    function pay writes ledger
+    function refund writes Ledger
+    at 0s call pay refund every 10ms for 2s
+    at 1s move pay
+    """
+  stderr = "cutover: line 2: the tables 'ledger' and 'Ledger' differ only in capitals\n"
+  with_tool(() => {
+    expect run_command(command, input: input) == CommandResult { exit_code: 2, stderr }
+  })
+}
+
 test "a time isn't rounded to whole milliseconds" with scenarios {
   stderr = "cutover: line 1: '1.0001ms' has to be whole milliseconds, from 0 to a year\n"
   with_tool(() => {

@@ -117,6 +117,56 @@ test complaint {
   "function read writes t\nrouters Take"                => "none"
 }
 
+// A script of functions, and each table that it names, in order, with its line's number. The
+// functions are F0, f0, F1, f1 and so on, since only tables ignore capitals.
+fn mixed_spellings(seed: Int) -> (Text, List<(Int, Text)>) {
+  var rng = random.new(seed), text = "", mentions = List<(Int, Text)>()
+  for at in 0..rng.between(1, 5) {
+    text += "function {["F", "f"][at % 2]}{at / 2}"
+    for clause in ["writes", "current", "reads"] {
+      words = ["ab", "a.b", "c-1", "d_e"].filter(_ => rng.chance(0.2))
+      if not words.is_empty() { text += " {clause}" }
+      for word in words {
+        name = with_capitals(word, if rng.chance(0.7) { seed % 8 } else { rng.below(8) })
+        text += " {name}"
+        mentions.push((at + 1, name))
+      }
+    }
+
+    text += "\n"
+  }
+
+  (text, mentions)
+}
+
+// The line on which a table is first spelled a second way, and both spellings.
+fn first_clash(mentions: [(Int, Text)]) -> (Int, Text, Text)? {
+  for at, (line, second) in mentions {
+    for (_, first) in mentions[..at] {
+      if first != second and first.equals_no_case_ascii(second) { return (line, first, second) }
+    }
+  }
+
+  none
+}
+
+test "a script is refused at the first line that spells a table a second way, and only then" {
+  var refused = 0
+  for seed in 0..2000 {
+    (text, mentions) = mixed_spellings(seed)
+    said = complaint(text)
+    if first_clash(mentions) is some((line, first, second)) {
+      expect said.starts_with("{line + 1}: ")
+      expect said.contains("'{first}'") and said.contains("'{second}'")
+      refused += 1
+    } else {
+      expect said == "none"
+    }
+  }
+
+  expect 500 <= refused <= 1500
+}
+
 test "a script means the same, and has the same line numbers, with any mix of line ends" (
   seed: Int,
 ) {

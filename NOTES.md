@@ -6,7 +6,7 @@
   answer"? For now it does, so that router may hold lookups for the rest of the pause.
 
 ## Rules that always hold
-1. No table can be written by both systems at once.
+1. No table can be written by both systems at once, whatever capitals a script spells it with.
 2. Functions that write the same table, or need it current, move together, and nothing else has to.
 3. A read that must be current sees every change that has been made to its table.
 4. A copied change is applied once, and is never sent back to the system that made it.
@@ -68,6 +68,6 @@
   of another's messages are hit. So can adding a call, even a lookup during a pause.
 - Overlapping crashes keep a node down until the last of them ends.
 - Within one instant, restarts come first, then the script's lines in their order, and then the rest.
-- Names are ASCII letters, digits, `_`, `-` and `.`, and case matters. No function or router may be
-  called old, new, console, via, every, for, from, to, between or limit, and no function may be
-  called writes, current, reads or takes.
+- Names are ASCII letters, digits, `_`, `-` and `.`. Functions or routers whose names differ only in
+  capitals are different ones. No function or router may be called old, new, console, via, every,
+  for, from, to, between or limit, and no function may be called writes, current, reads or takes.

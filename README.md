@@ -66,6 +66,9 @@ since that's likely to be a mistyped keyword. **Other slips can't be told from n
 `function bill reads rates wirtes ledger` reads three tables and writes none. So look over the tables
 that `plan` lists.
 
+A script is refused if two tables' names differ only in capitals, such as `ledger` and `Ledger`,
+since the database takes them for one table. That goes for tables that are only read, too.
+
 ## How a group moves
 
 Each group has one log of changes. Its owner appends to it, and the other system copies it in order.

@@ -42,6 +42,7 @@ const like_keywords: List<Text> = ["write", "writes", "read", "reads", "take", "
 data Declarations {
   functions: List<Function> = [],
   function_ids: Map<Text, FunctionId> = Map(),
+  table_spellings: Map<Text, Text> = Map(),  // By the name in lower case.
   routers: List<Text>? = none,
   latency: Duration? = none,
 }
@@ -81,6 +82,7 @@ fn Declarations.add(edit self, keyword: Str, rest: [Text]) {
         fail Mistake { message: "there's already a function '{function.name}'" }
       }
 
+      for name in function.tied_tables() + function.reads { @add_table(name) }
       @function_ids[function.name] = @functions.size
       @functions.push(function)
     }
@@ -98,6 +100,14 @@ fn Declarations.add(edit self, keyword: Str, rest: [Text]) {
       @latency = parse_span(only_word(keyword, rest))
     }
     else => fail Mistake { message: "expected function, routers, latency or at, not '{keyword}'" }
+  }
+}
+
+// The team's database ignores capitals, so the plan would take one table for two.
+fn Declarations.add_table(edit self, name: Text) {
+  first = @table_spellings.get_or_insert(name.lower_ascii(), name)
+  if first != name {
+    fail Mistake { message: "the tables '{first}' and '{name}' differ only in capitals" }
   }
 }
 

@@ -684,6 +684,91 @@ test "lookups are answered while the owner waits for a system that's down" with 
   expect_report(input, report)
 }
 
+test "a lost lookup only holds up the others until its router has asked again" with scenarios {
+  input = """
+    function pay writes ledger
+    function balance current ledger
+    at 1s call pay
+    at 1s move pay
+    at 1020ms crash new for 2s
+    at 1100ms call balance every 5ms for 1800ms
+    at 1205ms lose 100% from r1 to old for 1ms
+    """
+  report = """
+    2 functions in 1 group, played with seed 1
+
+    Group 1: pay, balance
+      Tables that move with it
+        ledger  written by pay; needed current by balance
+      Orders and pauses
+        1s      move pay, which takes 1 other function along
+        1.015s  paused for 2.025s, until new took over and began copying to old
+                - 10ms to drain 1 running call
+                - 2.01s waiting to hear from new
+                - 5ms to hand over, in 1 try, with 0 changes left to copy
+                - meanwhile: at 1.02s crash new for 2s
+                - 2 calls were late, by up to 80ms
+      In the end
+        runs on  new
+        calls    361 answered
+        changes  1 copied to new, 0 to old
+    """
+  expect_report(input, report)
+}
+
+test "so does a router's stale news of the owner" with scenarios {
+  input = """
+    function pay writes ledger
+    function balance current ledger
+    at 0s move pay
+    at 0s lose 100% to r1 for 1020ms
+    at 1s call pay via r2
+    at 1s retreat pay
+    at 1020ms crash old for 2s
+    at 1100ms call balance via r1 every 5ms for 1800ms
+    """
+  report = """
+    2 functions in 1 group, played with seed 1
+
+    Group 1: pay, balance
+      Tables that move with it
+        ledger  written by pay; needed current by balance
+      Orders and pauses
+        0s      move pay, which takes 1 other function along
+        15ms    paused for 5ms, until new took over and began copying to old
+                - there were no calls to drain
+                - 5ms to hand over, in 1 try, with 0 changes left to copy
+                - no call was late
+        1s      retreat pay, which takes 1 other function along
+        1.015s  paused for 2.025s, until old took over and began copying to new
+                - 10ms to drain 1 running call
+                - 2.01s waiting to hear from old
+                - 5ms to hand over, in 1 try, with 0 changes left to copy
+                - meanwhile: at 1.02s crash old for 2s
+                - 16 calls were late, by up to 80ms
+      In the end
+        runs on  old
+        calls    361 answered
+        changes  0 copied to new, 1 to old
+    """
+  expect_report(input, report)
+}
+
+test "so does a router's restart" with scenarios {
+  input = """
+    function pay writes ledger
+    function balance current ledger
+    at 1s call pay
+    at 1s move pay
+    at 1020ms crash new for 2s
+    at 1050ms crash r1 for 1ms
+    at 1100ms call balance via r1 every 20ms for 1800ms
+    """
+  with_tool(() => {
+    expect run_command("run -", input: input).stdout.contains("- 1 call was late, by up to 10ms\n")
+  })
+}
+
 test "a retreat drains a lookup that was running, and answers others meanwhile" with scenarios {
   input = """
     function pay writes ledger

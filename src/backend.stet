@@ -102,7 +102,12 @@ pub fn Backend.receive(
     }
   }
 
-  // The pause doesn't wait for those, either to end its drain or to hand over.
+  // So an owner always tells a router that asks whether it's serving or has paused.
+  claim if message is :who_serves and (old @replica).is_owner() {
+    out.effects.has(:send(from, if (old self).is_paused() { :paused } else { :serving }))
+  }
+
+  // The pause doesn't wait for those lookups, either to end its drain or to hand over.
   claim drain_goes_on(old self, self)
   claim if is_cue_to_hand_over(old self, setup, now, message) { not @replica.is_owner() }
 

@@ -3,11 +3,12 @@
 import random
 import ./audit { Audit }
 import ./plan { GroupId }
-import ./protocol { Call }
+import ./protocol { Call, Node }
 import ./random_scripts
+import ./replica { CallId, Side }
 import ./script { Script }
 import ./summary { Ending, Pause, Summary }
-import ./world
+import ./world { Envelope }
 
 data Answer { call: Call, arrived: Duration, at: Duration }
 
@@ -175,4 +176,102 @@ test "every rule holds in a storm in which a group goes to and fro under lookups
 
 test "so it does in the first 500 such storms" {
   for seed in 0..500 { _ = run_of(stormy_looks(seed)) }
+}
+
+// Holding lookups
+
+data Span { from: Duration, to: Duration }
+
+// A time for which a router held one of group 0's lookups.
+data Hold { router: Node, span: Span }
+
+// The group's holds, and the times for which its owner was up and paused.
+fn holds_and_pauses(parsed: Script, seed: Int) -> (List<Hold>, List<Span>) {
+  var holds = List<Hold>(), pauses = List<Span>()
+  var lookups = Set<CallId>(), held = Map<CallId, (Node, Duration)>()
+  var paused: (Side, Duration)? = none
+  _ = world.play(parsed, seed, (now, happening, _) => {
+    var let_go = List<CallId>(), stopped: Side? = none
+    match happening {
+      :arrived(call) => if parsed.setup.is_lookup(call) { lookups.add(call.id) }
+      :noted(router, 0, :held(id)) => if lookups.has(id) { held[id] = (router, now) }
+      :sent(Envelope { message: :call(call), .. }, _) | :noted(_, _, :answered(call)) =>
+        let_go.push(call.id)
+      :crashed(:router(id)) => let_go = held.filter((_, hold) => hold.0 == :router(id)).keys()
+      :noted(:system(side), 0, :draining(_, _)) => paused = (side, now)
+      :noted(:system(side), 0, :called_off | :reached_limit | :handed_over)
+        | :crashed(:system(side)) => stopped = side
+      else => {}
+    }
+
+    for id in let_go {
+      (router, from) = held.swap_remove(id) else continue
+      holds.push(Hold { router, span: Span { from, to: now } })
+    }
+
+    if paused is some((owner, from)) and stopped == owner {
+      pauses.push(Span { from, to: now })
+      paused = none
+    }
+  })
+
+  expect held.is_empty() and paused is none
+  (holds, pauses)
+}
+
+// The longest stretch of that time in which no fault covers any of the router's links.
+fn longest_sound(parsed: Script, router: Node, span: Span) -> Duration {
+  var from = span.from, longest = 0s
+  for cue in parsed.cues.sorted_by(cue => cue.at) {
+    :fault(fault, lasts) = cue.act else continue
+    if Side.all.any(
+      side => fault.links.covers(router, :system(side)) or fault.links.covers(:system(side), router)
+    ) {
+      longest = max(longest, min(cue.at, span.to) - from)
+      from = max(from, cue.at + lasts)
+    }
+  }
+
+  max(longest, span.to - from)
+}
+
+// A storm with a long pause, in which brief mishaps hit a router.
+fn shaken_looks(seed: Int) -> Text {
+  var rng = random.new(seed), text = stormy_looks(seed)
+  text += "at {rng.between(200, 900)}ms lose 100% between old new for 1s\n"
+  for _ in 0..rng.between(1, 4) {
+    mishap = ["crash r0", "lose 100% from r0", "lose 100% to r0", "delay 300ms to r0"][rng.below(4)]
+    text += "at {rng.between(200, 1400)}ms {mishap} for {rng.between(1, 60)}ms\n"
+  }
+
+  text
+}
+
+// Returns how many holds came within a round trip of the bound.
+fn expect_brief_holds(seed: Int) -> Int {
+  parsed = script.parse(shaken_looks(seed))
+  round_trip = parsed.setup.latency * 2
+  (holds, pauses) = holds_and_pauses(parsed, seed)
+  var near_the_bound = 0
+  for hold in holds {
+    for pause in pauses {
+      both = Span { from: max(hold.span.from, pause.from), to: min(hold.span.to, pause.to) }
+      wait = longest_sound(parsed, hold.router, both)
+      expect wait <= round_trip * 2 + 40ms
+      if wait > round_trip + 40ms { near_the_bound += 1 }
+    }
+  }
+
+  near_the_bound
+}
+
+test "while an owner is up and paused, sound links hold a lookup for two round trips and 40ms at most" (
+  seed: Int,
+) {
+  set_time_limit(120s)
+  _ = expect_brief_holds(seed)
+}
+
+test "so it is in the first 500 storms that shake a router" {
+  expect List.filled_by(500, seed => expect_brief_holds(seed)).sum() >= 20
 }

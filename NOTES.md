@@ -1,9 +1,7 @@
 # Notes
 
 ## Open questions
-- If faults leave a router with stale news of who owns a group, its lookup is refused, and a paused
-  owner doesn't answer when it asks who is serving. Does that count as having "waited in vain for an
-  answer"? For now it does, so that router may hold lookups for the rest of the pause.
+None.
 
 ## Rules that always hold
 1. No table can be written by both systems at once, whatever capitals a script spells it with.
@@ -23,6 +21,8 @@
 12. Without faults or a later order, no lookup is answered more than a round trip later than if it
     had been held.
 13. Every call is answered just once, unless its router crashed.
+14. While an owner is up and paused, a router that's up and whose links are sound never holds a
+    lookup for longer than two round trips plus 40ms.
 
 ## Other rules
 - Functions that need the same table current move together, even if no function writes it.
@@ -32,8 +32,9 @@
 - A lookup that's still running when its group is given away is refused at that instant, and starts
   again on the other system. The pause can't wait for it, and to finish it would break rule 3.
 - A router sends lookups to a system that says it has paused, even if it never heard that system say
-  it was serving. Once that system refuses a lookup or leaves any call unanswered, the router holds
-  them until a system says that it's serving or has paused.
+  it was serving.
+- A lookup that's lost, or sent to a system that's down, isn't held. Its router waits for its answer
+  as for any call's, so a long lookup can be later than rule 14's bound.
 - If the receiving system goes down after the answer that the owner was waiting for, the handover
   goes ahead, and the group stays paused until that system is back. No retreat or limit can end
   that pause.

@@ -106,7 +106,9 @@ carries on like any other, so it can put off the next pause, or be drained by it
 - One that's sent before its router has heard of the new owner is refused too. Without faults or a
   later order, that costs at most a round trip more than holding it would have.
 - A router that has restarted, has waited in vain for an answer, or has had a lookup refused, holds
-  lookups until a system says that it's serving or has paused. That can be the rest of a pause.
+  lookups and asks who is serving. A paused owner answers that it has paused, and then gets them.
+  While that owner is up and the router's links are sound, this takes at most two round trips plus
+  40ms.
 
 ## Limits
 

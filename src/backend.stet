@@ -116,7 +116,9 @@ pub fn Backend.receive(
 
   match message {
     :call(call) => @start_call(setup, now, call, edit out)
-    :who_serves => if @is_serving() { out.send(from, :serving) }
+    :who_serves => if @replica.is_owner() {
+      out.send(from, if @is_paused() { :paused } else { :serving })
+    }
     :entries(shipments, stamp) => {
       @apply_entries(setup, shipments, edit out)
       out.send(@peer(), :copied(@replica.log.size, stamp))

@@ -235,13 +235,21 @@ fn longest_sound(parsed: Script, router: Node, span: Span) -> Duration {
   max(longest, span.to - from)
 }
 
-// A storm with a long pause, in which brief mishaps hit a router.
+// A storm, and then a long drain, during which mishaps hit the router that takes the lookups.
 fn shaken_looks(seed: Int) -> Text {
-  var rng = random.new(seed), text = stormy_looks(seed)
-  text += "at {rng.between(200, 900)}ms lose 100% between old new for 1s\n"
-  for _ in 0..rng.between(1, 4) {
-    mishap = ["crash r0", "lose 100% from r0", "lose 100% to r0", "delay 300ms to r0"][rng.below(4)]
-    text += "at {rng.between(200, 1400)}ms {mishap} for {rng.between(1, 60)}ms\n"
+  var rng = random.new(seed)
+  (stay, go) = [("move", "retreat"), ("retreat", "move")][rng.below(2)]
+  var text = stormy_looks(seed) + """
+    function slow writes t0 takes 1500ms
+    at 1s {stay} slow
+    at 1500ms call slow
+    at 1600ms {go} slow
+    at 1500ms call look busy via r0 every {rng.between(10, 200)}ms for 1500ms
+
+    """
+  for _ in 0..rng.between(1, 6) {
+    mishap = ["crash r0", "lose 100% from r0", "lose 70% to r0", "delay 300ms to r0"][rng.below(4)]
+    text += "at {rng.between(1000, 2800)}ms {mishap} for {rng.between(1, 400)}ms\n"
   }
 
   text

@@ -115,11 +115,13 @@ fn History.order_heard(self, group: GroupId, side: Side, before: Size) -> Order 
 // A pause lasts from when a system tells the routers so, until either says that it's serving.
 fn History.pauses(self, group: GroupId) -> List<Pause> {
   answers = @answers(group)
-  var pauses = List<Pause>()
+  var pauses = List<Pause>(), end = 0
   for start, first in @sights {
     owner = first.teller(group, :paused) else continue
+    if start < end { continue }  // It's saying so again, to a router that has asked.
     length = @sights[start..].find_where(sight => sight.teller(group, :serving) is not none)
       else panic("a pause never ended")
+    end = start + length
     during = @sights[start..start + length]
     last = @sights[start + length]
     ending: Ending = if last.teller(group, :serving) != owner {
@@ -416,8 +418,9 @@ fn expect_rests(history: History, group: GroupId) {
   for start, first in history.sights {
     :noted(:system(owner), reached_in, :reached_limit) = first.happening else continue
     if reached_in != group { continue }
-    paused = history.sights[..start].find_last_where(sight => sight.teller(group, :paused) == owner)
-      else panic("a limit ends a pause")
+    paused = history.sights[..start].find_last_where(
+      sight => sight.happening is :noted(_, paused_in, :draining(_, _)) and paused_in == group
+    ) else panic("a limit ends a pause")
     length = history.sights[start..].find_where(
       sight => sight.teller(group, :paused) == owner or sight.happening == :crashed(:system(owner))
     ) else continue

@@ -1,5 +1,6 @@
 // The rules that a router follows for one group. It sends calls to the system that last said it was
-// serving, and holds them while none does. A system that has paused still gets the lookups.
+// serving, and holds them while none does. A system that says it has paused, then or when it's
+// asked, still gets the lookups.
 //
 // Its route is only a guess, since a system refuses any call that it mustn't run. So a move never
 // waits for a router, and a router needs no disk.
@@ -10,6 +11,7 @@ pub type Router {
   route: Side?,
   lookup_route: Side?,  // Where lookups go while there's no route: the last to serve or pause.
   held: Map<CallId, Call> = Map(),
+  writes_in_front: Size = 0,  // At least this many held calls come before any lookup.
   sent: Map<CallId, Attempt> = Map(),
   attempts_made: Size = 0,
   is_asking: Bool = false,  // Whether an `ask_again` timer is set.
@@ -42,6 +44,7 @@ pub fn Router.receive(edit self, setup: Setup, from: Side, message: Message, edi
     :done(id) => {
       // A late answer may find its call held again, and a repeated one finds nothing.
       if @sent.swap_remove(id) is some(attempt) { out.note(:answered(attempt.call)) }
+      if @held.position(id) is some(at) { @writes_in_front = min(@writes_in_front, at) }
       if @held.swap_remove(id) is some(call) { out.note(:answered(call)) }
     }
     :refused(id) => if @sent.get(id) is some(attempt) and attempt.to == from {
@@ -52,12 +55,14 @@ pub fn Router.receive(edit self, setup: Setup, from: Side, message: Message, edi
     :paused => {
       @distrust(from)
       @lookup_route = from
-      @release(setup, edit out)
+
+      // It hears this each time that it asks, so it mustn't go through all the writes again.
+      @release(setup, @writes_in_front, edit out)
     }
     :serving => {
       @route = from
       @lookup_route = from
-      @release(setup, edit out)
+      @release(setup, 0, edit out)
     }
     else => panic("a router was sent another node's message")
   }
@@ -80,15 +85,19 @@ fn Router.route_for(self, setup: Setup, call: Call) -> Side? {
   if setup.is_lookup(call) { @route else @lookup_route } else { @route }
 }
 
-// Sends each held call that now has somewhere to go.
-fn Router.release(edit self, setup: Setup, edit out: Outbox) {
-  for id, call in replace(edit @held, Map()) {
+// Sends each held call from this position on that now has somewhere to go, as every lookup has.
+fn Router.release(edit self, setup: Setup, first: Size, edit out: Outbox) {
+  calls = List.filled_by(@held.size - first, at => @held.value_at(first + at))
+  for call in reverse calls { @held.swap_remove(call.id) }
+  for call in calls {
     if @route_for(setup, call) is none {
-      @held[id] = call
+      @held[call.id] = call
     } else {
       @dispatch(setup, call, edit out)
     }
   }
+
+  @writes_in_front = @held.size
 }
 
 fn Router.retry(edit self, setup: Setup, id: CallId, edit out: Outbox) {

@@ -94,6 +94,22 @@ test "news of a pause releases the lookups that were held, and nothing else" {
   expect sent_to(old_system, router.hear(:legacy, :serving)) == [:call(call(1))]
 }
 
+test "each answer that the owner has paused releases the latest lookups, and the writes keep their order" {
+  var router = Router.restarted()
+  for id in 1..=3 { _ = router.accept(id) }
+  _ = router.hear(:legacy, :paused)
+  _ = router.look_up(4)
+  _ = router.hear(:legacy, :refused(CallId(4)))
+  for id in 5..=6 { _ = router.accept(id) }
+  expect sent_to(old_system, router.hear(:legacy, :paused)) == [:call(lookup(4))]
+  expect router.held.keys().map(id => Int(id)) == [1, 2, 3, 5, 6]
+
+  // A late answer to the first call moves the lookup into its place.
+  _ = router.hear(:legacy, :refused(CallId(4)))
+  _ = router.hear(:legacy, :done(CallId(1)))
+  expect sent_to(old_system, router.hear(:legacy, :paused)) == [:call(lookup(4))]
+}
+
 test "late news from the former owner doesn't divert lookups from the new one" {
   var router = Router()
   _ = router.look_up(1)

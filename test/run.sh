@@ -60,3 +60,17 @@ at 1020ms call statement every 1ms for 200s
 END
 expect_line '    calls    200,001 answered'
 expect_line '    runs on  new'
+
+# 120,000 writes are held through one pause, while lost lookups make each router ask who is serving
+# again and again. If every answer made it go through those writes, this would take far longer.
+"$PROGRAM" run - > out <<'END'
+function pay writes ledger
+function balance current ledger
+at 1s call pay
+at 1s move pay
+at 1020ms crash new for 20m
+at 1020ms call pay balance every 10ms for 20m
+at 1020ms lose 20% to old for 20m
+END
+expect_line '    calls    240,001 answered'
+expect_line '    runs on  new'

@@ -255,6 +255,97 @@ test "the owner waits for a system that went down during the drain, and then han
   )
 }
 
+test "after a late answer, an idle owner waits to hear, and a retreat ends that pause"
+    with scenarios {
+  input = """
+    function pay writes ledger
+    at 0s delay 20s from new to old for 1015ms
+    at 1s move pay
+    at 1011ms crash new for 10m
+    at 20s call pay
+    at 30s retreat pay
+    """
+  report = """
+    1 function in 1 group, played with seed 1
+
+    Group 1: pay
+      Tables that move with it
+        ledger  written by pay
+      Orders and pauses
+        1s      move pay
+        3.886s  paused for 26.119s, until a later order kept it on old
+                - there were no calls to drain
+                - 26.119s waiting to hear from new
+                - meanwhile: at 1.011s crash new for 10m
+                - 1 call was late, by up to 10.01s
+        30s     retreat pay
+      In the end
+        runs on  old
+        calls    1 answered
+        changes  1 copied to new, 0 to old
+    """
+  expect_report(input, report)
+}
+
+test "so does a limit" with scenarios {
+  input = """
+    function pay writes ledger
+    at 0s delay 20s from new to old for 1015ms
+    at 1s move pay limit 100ms
+    at 1011ms crash new for 3s
+    """
+  report = """
+    1 function in 1 group, played with seed 1
+
+    Group 1: pay
+      Tables that move with it
+        ledger  written by pay
+      Orders and pauses
+        1s      move pay limit 100ms
+        3.886s  paused for 100ms, until it reached its limit and old took calls again
+                - there were no calls to drain
+                - 100ms waiting to hear from new
+                - meanwhile: at 1.011s crash new for 3s
+                - no call was late
+        4.086s  paused for 5ms, until new took over and began copying to old
+                - there were no calls to drain
+                - 5ms to hand over, in 1 try, with 0 changes left to copy
+                - no call was late
+      In the end
+        runs on  new
+        calls    0 answered
+        changes  0 copied to new, 0 to old
+    """
+  expect_limited_report(input, report)
+}
+
+test "an answer that takes just a round trip and 40ms hands an idle group over at once"
+    with scenarios {
+  input = """
+    function pay writes ledger
+    at 0s delay 40ms from new to old for 1015ms
+    at 1s move pay
+    """
+  report = """
+    1 function in 1 group, played with seed 1
+
+    Group 1: pay
+      Tables that move with it
+        ledger  written by pay
+      Orders and pauses
+        1s     move pay
+        1.02s  paused for 5ms, until new took over and began copying to old
+               - there were no calls to drain
+               - 5ms to hand over, in 1 try, with 0 changes left to copy
+               - no call was late
+      In the end
+        runs on  new
+        calls    0 answered
+        changes  0 copied to new, 0 to old
+    """
+  expect_report(input, report)
+}
+
 test "a pause isn't blamed for an earlier outage" with scenarios {
   expect_report(
     """

@@ -1,5 +1,6 @@
 // No group pauses for a system that has been down since before the move was ordered, and none is
-// given to a system that has been down since before the drain's last call.
+// given to a system that has been down since before the drain's last call, or since well before the
+// pause.
 import random
 import ./cluster { Cluster }
 import ./plan { GroupId }
@@ -23,6 +24,9 @@ data Watcher {
   draining: Map<(GroupId, Side), List<CallId>> = Map(),  // The calls that each drain has left.
   // The systems that were down when a drain of the group lost its last call, and still are.
   absent: Set<(GroupId, Side)> = Set(),
+  paused_at: Map<GroupId, Duration> = Map(),
+  // For each handover to a system that's down, how long it had been down when the pause began.
+  absences: List<Duration> = [],
   needless_pauses: List<Duration> = [],
   blind_handovers: List<Duration> = [],
 }
@@ -49,6 +53,7 @@ fn Watcher.observe(edit self, now: Duration, happening: Happening, nodes: Cluste
       wish.since = if order.target == side { none } else { wish.since else given }
     }
     :noted(:system(side), group, :draining(_, _)) => {
+      @paused_at[group] = now
       calls = @calls.filter(id => nodes.backend(group, side).is_running(id))
       if not calls.is_empty() { @draining[(group, side)] = calls }
       wanted = @wishes[(group, side)].since else panic("only an order starts a drain")
@@ -62,8 +67,11 @@ fn Watcher.observe(edit self, now: Duration, happening: Happening, nodes: Cluste
       if calls.is_empty() { @end_drain(group, side) }
     }
     :noted(:system(side), group, :called_off) => _ = @draining.swap_remove((group, side))
-    :noted(:system(side), group, :handed_over) => if @absent.has((group, other(side))) {
-      @blind_handovers.push(now)
+    :noted(:system(side), group, :handed_over) => {
+      if @absent.has((group, other(side))) { @blind_handovers.push(now) }
+      if @down_since.get(other(side)) is some(crashed) {
+        @absences.push(@paused_at[group] - crashed)
+      }
     }
     else => {}
   }
@@ -113,6 +121,30 @@ fn drain_with_outage(seed: Int) -> Text {
   text
 }
 
+// The heir goes down soon after an order for a group with few calls or none, and its answers turn
+// up late and twice. Meanwhile the owner may restart.
+fn idle_with_outage(seed: Int) -> Text {
+  var rng = random.new(seed)
+  heir = Side.all[rng.below(2)]
+  (go, stay) = if heir == :modern { ("move", "retreat") } else { ("retreat", "move") }
+  var text = """
+    latency {rng.between(1, 20)}ms
+    function rare writes t
+    at 0s {stay} rare
+    at {rng.between(100, 600)}ms call rare
+    at 300ms {go} rare
+    at 200ms delay {rng.between(1, [100, 1500][rng.below(2)])}ms between old new for 1s
+    at 200ms duplicate {rng.between(0, 100)}% for 1s
+    at {rng.between(300, 400)}ms crash {heir.text} for 3s
+
+    """
+  for _ in 0..rng.below(3) {
+    text += "at {rng.between(300, 900)}ms crash {other(heir).text} for {rng.between(1, 50)}ms\n"
+  }
+
+  text
+}
+
 fn watch(text: Str, seed: Int) -> Watcher {
   var watcher = Watcher {}
   _ = world.play(script.parse(text), seed, (now, happening, nodes) => {
@@ -155,4 +187,30 @@ test "both rules hold with limits, which let an owner try again after a drain" {
       expect watcher.needless_pauses == [] and watcher.blind_handovers == []
     }
   }
+}
+
+// Returns how many groups were given to a system that went down just before their pauses.
+fn expect_no_long_absence(seed: Int) -> Int {
+  var near_misses = 0
+  for plain in [storm_with_outage(seed), drain_with_outage(seed), idle_with_outage(seed)] {
+    for text in [plain, random_scripts.with_limits(plain, seed)] {
+      for absence in watch(text, seed).absences {
+        expect absence <= script.parse(text).setup.latency * 2 + 40ms
+        if absence > 0s { near_misses += 1 }
+      }
+    }
+  }
+
+  near_misses
+}
+
+test "no group is given to a system that was down over a round trip and 40ms before its pause" (
+  seed: Int,
+) {
+  set_time_limit(120s)
+  _ = expect_no_long_absence(seed)
+}
+
+test "nor is any with the first 500 seeds, though some systems go down just before" {
+  expect List.filled_by(500, seed => expect_no_long_absence(seed)).sum() >= 20
 }

@@ -23,6 +23,8 @@ None.
 13. Every call is answered just once, unless its router crashed.
 14. While an owner is up and paused, a router that's up and whose links are sound never holds a
     lookup for longer than two round trips plus 40ms.
+15. No group is given to a system that has been down since more than a round trip plus 40ms before
+    the pause began.
 
 ## Other rules
 - Functions that need the same table current move together, even if no function writes it.
@@ -45,6 +47,8 @@ None.
 - A later order replaces an earlier one, which may then never be carried out.
 - An answer that comes with less than one latency of the limit left doesn't end the pause early. The
   group stays paused until the limit runs out.
+- A late answer begins an idle group's pause even under a limit of less than three latencies, which
+  leaves no time to hear again. That pause lasts until its limit runs out.
 - An order that's heard during a pause doesn't excuse the owner from serving after the limit ends it.
 - An owner that crashes in the very instant that a limit runs out hasn't stayed up.
 - While a limit holds a pause back, the owner looks at late and repeated answers too, but only the
@@ -58,8 +62,9 @@ None.
   longest wait for a call's answer, plus twice its longest limit.
 - Routers that are up take calls in turn. A call is turned away if its `via` router is down, or all are.
 - A router's crash cuts off its unanswered calls. Each of those makes its change once or not at all.
-- The report's "waiting to hear" lasts from a drain's last call until the handover, or else until the
-  pause ends. A drain is only "cut short" if its calls hadn't all ended.
+- The report's "waiting to hear" lasts from a drain's last call, or from the pause's start if it had
+  none, until the handover, or else until the pause ends. A drain is only "cut short" if its calls
+  hadn't all ended.
 - A handover's tries are the batches that the owner sends from when it gives the group away until
   the other system takes over.
 - `every A for B` makes its first call at once, and none at the very end of B.

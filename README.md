@@ -80,7 +80,9 @@ Each group has one log of changes. Its owner appends to it, and the other system
    apart from [lookups](#lookups).
 4. **Wait to hear.** When the last call ends, the owner sends what the other system hasn't confirmed,
    even if that's nothing, and waits for an answer to something that it has sent since. It's still
-   the owner, and the group is still paused. With no calls to drain, it skips this step.
+   the owner, and the group is still paused. With no calls to drain, it skips this step, unless the
+   answer that began the pause was late: it came more than a round trip plus 40ms after its batch
+   was sent. The wait itself accepts late answers, and a retreat or a limit can end it.
 5. **Hand over.** The owner's last entry gives the group away. The other system can only reach that
    entry by applying all those before it. It then serves, and the copying runs the other way.
 

@@ -131,8 +131,8 @@ pub fn Backend.receive(
     else => panic("a system was sent another node's message")
   }
 
-  @follow_order(setup, edit out)
-  @ship_news(setup, edit out)
+  @follow_order(setup, now, edit out)
+  @ship_news(setup, now, edit out)
 }
 
 // This takes all of a system's groups, since a call may read tables that move with other groups.
@@ -193,18 +193,18 @@ pub fn Backend.wake(edit self, setup: Setup, now: Duration, timer: BackendTimer,
     :call_ends(_, _) => if @call_ended_by(timer) is some(call) {
       @finish_call(setup, call, edit out)
     }
-    :batch_overdue(number) => if @memory.awaited?.number == number { @probe(setup, edit out) }
+    :batch_overdue(number) => if @memory.awaited?.number == number { @probe(setup, now, edit out) }
     :limit_runs_out(drain) => if @is_paused() and drain == @drains_begun {
       @reach_limit(setup, now, edit out)
     }
   }
 
-  @follow_order(setup, edit out)
-  @ship_news(setup, edit out)
+  @follow_order(setup, now, edit out)
+  @ship_news(setup, now, edit out)
 }
 
 // Calls that were running have changed nothing, and their routers will send them again.
-pub fn Backend.restart(edit self, setup: Setup, edit out: Outbox) {
+pub fn Backend.restart(edit self, setup: Setup, now: Duration, edit out: Outbox) {
   claim identical(@replica, old @replica)
   claim is_routine(old out, out, @replica)
   claim stamps_truly(old self, self, old out, out)
@@ -217,8 +217,8 @@ pub fn Backend.restart(edit self, setup: Setup, edit out: Outbox) {
     tell_routers(setup, :serving, edit out)
   }
 
-  @follow_order(setup, edit out)
-  @probe(setup, edit out)
+  @follow_order(setup, now, edit out)
+  @probe(setup, now, edit out)
 }
 
 pub fn Backend.is_running(self, id: CallId) -> Bool {
@@ -336,7 +336,7 @@ fn Backend.learn(edit self, order: Order) {
   @memory.rests_until = none
 }
 
-fn Backend.follow_order(edit self, setup: Setup, edit out: Outbox) {
+fn Backend.follow_order(edit self, setup: Setup, now: Duration, edit out: Outbox) {
   claim identical(@replica, old @replica) and is_routine(old out, out, @replica)
   claim stamps_truly(old self, self, old out, out)
   claim begins_no_pause(old self, self)
@@ -355,12 +355,13 @@ fn Backend.follow_order(edit self, setup: Setup, edit out: Outbox) {
     :draining => if @memory.running.is_empty() {
       @memory.phase = :drained
       out.note(:drained)
-      @ship_at_once(setup, edit out)
+      @ship_at_once(setup, now, edit out)
     }
   }
 }
 
-fn Backend.start_drain(edit self, setup: Setup, now: Duration, edit out: Outbox) {
+// It takes the stamp of the answer that begins the pause.
+fn Backend.start_drain(edit self, setup: Setup, now: Duration, stamp: Stamp, edit out: Outbox) {
   proved require @replica.is_owner() and not @is_paused()
   claim only_handed_over(old @replica, @replica) and is_routine(old out, out, @replica)
   claim stamps_truly(old self, self, old out, out)
@@ -373,8 +374,12 @@ fn Backend.start_drain(edit self, setup: Setup, now: Duration, edit out: Outbox)
   @memory.limit = @order.limit.map(length => Limit { length, runs_out: now + length })
   out.note(:draining(@memory.running.size, @order.limit))
   tell_routers(setup, :paused, edit out)
-  if @memory.running.is_empty() {
-    @hand_over(setup, edit out)
+
+  // The other system may have gone down long before a late answer came. So then even a drain with
+  // no calls is left for `follow_order` to end, and the owner waits to hear.
+  is_late = now - stamp.sent > setup.timeout()
+  if @memory.running.is_empty() and not is_late {
+    @hand_over(setup, now, edit out)
   } else if @order.limit is some(length) {
     out.wake(length, :backend(:limit_runs_out(@drains_begun)))
   }
@@ -428,7 +433,7 @@ fn Backend.drains_over(self) -> Size {
   if @memory.phase == :draining { @drains_begun - 1 } else { @drains_begun }
 }
 
-fn Backend.hand_over(edit self, setup: Setup, edit out: Outbox) {
+fn Backend.hand_over(edit self, setup: Setup, now: Duration, edit out: Outbox) {
   proved require @replica.is_owner() and @memory.running.is_empty()
   claim only_handed_over(old @replica, @replica) and is_routine(old out, out, @replica)
   claim stamps_truly(old self, self, old out, out)
@@ -441,7 +446,7 @@ fn Backend.hand_over(edit self, setup: Setup, edit out: Outbox) {
   @memory.phase = :steady
   @replica.hand_over(@order.number)
   out.note(:handed_over)
-  @ship_at_once(setup, edit out)
+  @ship_at_once(setup, now, edit out)
 }
 
 // Copying the log
@@ -454,24 +459,24 @@ fn Backend.has_news(self) -> Bool {
 }
 
 // Callers are waiting, so this doesn't wait for an earlier batch to be answered.
-fn Backend.ship_at_once(edit self, setup: Setup, edit out: Outbox) {
-  @ship(setup, @replica.log.size, edit out)
+fn Backend.ship_at_once(edit self, setup: Setup, now: Duration, edit out: Outbox) {
+  @ship(setup, now, @replica.log.size, edit out)
 }
 
-fn Backend.ship_news(edit self, setup: Setup, edit out: Outbox) {
+fn Backend.ship_news(edit self, setup: Setup, now: Duration, edit out: Outbox) {
   claim is_routine(old out, out, @replica)
   claim stamps_truly(old self, self, old out, out)
 
-  if @memory.awaited is none and @has_news() { @ship(setup, @replica.log.size, edit out) }
+  if @memory.awaited is none and @has_news() { @ship(setup, now, @replica.log.size, edit out) }
 }
 
-fn Backend.probe(edit self, setup: Setup, edit out: Outbox) {
+fn Backend.probe(edit self, setup: Setup, now: Duration, edit out: Outbox) {
   @memory.awaited = none
   end = min(@first_unconfirmed() + probe_size, @replica.log.size)
-  if @has_news() { @ship(setup, end, edit out) }
+  if @has_news() { @ship(setup, now, end, edit out) }
 }
 
-fn Backend.ship(edit self, setup: Setup, end: Size, edit out: Outbox) {
+fn Backend.ship(edit self, setup: Setup, now: Duration, end: Size, edit out: Outbox) {
   claim is_routine(old out, out, @replica)
   claim stamps_truly(old self, self, old out, out)
 
@@ -479,7 +484,7 @@ fn Backend.ship(edit self, setup: Setup, end: Size, edit out: Outbox) {
   for position in @first_unconfirmed()..end { shipments.push(@replica.shipment(position)) }
   @memory.batches_sent += 1
   number = @memory.batches_sent
-  stamp = Stamp { order: @order.number, drains_over: @drains_over(), batch: number }
+  stamp = Stamp { order: @order.number, drains_over: @drains_over(), batch: number, sent: now }
   out.send(@peer(), :entries(shipments, stamp))
 
   @memory.awaited = Batch { number, end, is_complete: end == @replica.log.size }
@@ -536,7 +541,7 @@ fn Backend.confirm(
   // sent since the latest drain. That goes for a move that begins anew after a crash, too.
   is_since_drain = stamp.drains_over == @drains_begun
   if @memory.phase == :drained and is_since_drain and @has_time_to_hand_over(setup, now) {
-    @hand_over(setup, edit out)
+    @hand_over(setup, now, edit out)
     return
   }
 
@@ -556,7 +561,7 @@ fn Backend.confirm(
   }
 
   @memory.awaited = none
-  if is_ready { @start_drain(setup, now, edit out) }
+  if is_ready { @start_drain(setup, now, stamp, edit out) }
 }
 
 // Terms for the claims

@@ -52,7 +52,7 @@ test "after a timeout or a crash, a short batch goes first, and its answer bring
   var legacy = Backend(:legacy), modern = Backend(:modern), probe = Outbox {}
   for id in 1..=40 { _ = legacy.run_call(id) }
   if each(true, false) {
-    legacy.restart(shop(), edit probe)
+    legacy.restart(shop(), 0s, edit probe)
   } else {
     probe = legacy.ring(:batch_overdue(1))
   }
@@ -131,9 +131,9 @@ test "a handover overrides an older order that the new owner still holds" {
 test "an order and a handover both survive a crash" {
   var legacy = Backend(:legacy), modern = Backend(:modern), first = Outbox {}, second = Outbox {}
   _ = legacy.hear_order(1, :modern)
-  legacy.restart(shop(), edit first)
+  legacy.restart(shop(), 0s, edit first)
   _ = legacy.hear_peer(modern.hear_peer(first))
-  legacy.restart(shop(), edit second)
+  legacy.restart(shop(), 0s, edit second)
   expect not legacy.is_serving() and not modern.is_serving()
   _ = modern.hear_peer(second)
   expect modern.is_serving()
@@ -165,9 +165,29 @@ test "an answer from before the drain's last call doesn't give the group away, e
   early_answer = modern.hear_peer(legacy.ring(:call_ends(call(1), 0)))
   (ends, crashes) = each((true, false), (true, true), (false, true))
   if ends { _ = legacy.ring(:call_ends(call(2), 0)) }
-  if crashes { legacy.restart(shop(), edit ignored) }
+  if crashes { legacy.restart(shop(), 0s, edit ignored) }
   _ = legacy.hear_peer(early_answer)
   expect legacy.replica.is_owner() and legacy.is_serving() == crashes
+}
+
+test "an idle group is handed over at once unless the answer is late, even after a crash" {
+  var legacy = Backend(:legacy), modern = Backend(:modern), ignored = Outbox {}
+  answer = modern.hear_peer(legacy.hear_order(1, :modern))
+  if each(true, false) { legacy.restart(shop(), 40ms, edit ignored) }
+  (now, is_late) = each((50ms, false), (51ms, true))
+  _ = legacy.hear_peer(answer, now)
+  expect legacy.replica.is_owner() == is_late and not legacy.is_serving()
+}
+
+test "an idle owner's wait ends on any answer to a batch sent since it began, and on no other" {
+  var legacy = Backend(:legacy), modern = Backend(:modern)
+  first = modern.hear_peer(legacy.hear_order(1, :modern))
+  second = modern.hear_peer(legacy.ring(:batch_overdue(1), 50ms))
+  question = legacy.hear_peer(first, 55ms)
+  _ = legacy.hear_peer(second, 60ms)
+  expect legacy.is_paused()
+  _ = legacy.hear_peer(modern.hear_peer(question), 10s)
+  expect not legacy.replica.is_owner()
 }
 
 // Pauses at 0ms with a limit of 100ms, and drains one call. Returns the answer that it waits for.
@@ -202,7 +222,7 @@ test "after reaching a limit, the owner serves for as long, unless it's ordered 
     (110ms, 2, true, true),
   )
   _ = legacy.hear_order(order, :modern, 10ms)
-  if restarts { legacy.restart(shop(), edit ignored) }
+  if restarts { legacy.restart(shop(), 0s, edit ignored) }
 
   // The answer is from before the second order, so it only brings another batch.
   _ = legacy.hear_peer(modern.hear_peer(legacy.hear_peer(answer, 105ms)), now)
@@ -216,7 +236,10 @@ test "while the owner has to serve, each batch's answer brings one more batch, h
   expect sent_to(new_system, legacy.hear_peer(answer, 110ms)).size == 1
   expect sent_to(new_system, legacy.hear_peer(answer, 110ms)).is_empty()
 
-  _ = legacy.hear_peer(answer, 200ms)
+  // By now that answer is late, so it only begins the pause.
+  question = legacy.hear_peer(answer, 200ms)
+  expect legacy.is_paused()
+  _ = legacy.hear_peer(modern.hear_peer(question), 210ms)
   expect not legacy.replica.is_owner()
 }
 

@@ -97,7 +97,7 @@ fn give_system(
   match input {
     :message(from, message) => system[group].receive(setup, now, from, message, edit out)
     :timer(:backend(timer)) => backend.wake(edit system, group, setup, now, timer, edit out)
-    :restart => system[group].restart(setup, edit out)
+    :restart => system[group].restart(setup, now, edit out)
     else => panic("a system was given another node's input")
   }
 }

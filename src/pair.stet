@@ -97,7 +97,7 @@ fn Host.act(edit self, setup: Setup, now: Duration, there: Host, step: Step) {
       @hear(setup, now, :system(there.replica().side), message)
     }
     :ring(index) => @ring(setup, now, index)
-    :crash => @crash(setup)
+    :crash => @crash(setup, now)
   }
 }
 
@@ -115,9 +115,9 @@ fn Host.ring(edit self, setup: Setup, now: Duration, index: Size) {
   @effects += out.effects
 }
 
-fn Host.crash(edit self, setup: Setup) {
+fn Host.crash(edit self, setup: Setup, now: Duration) {
   var out = Outbox {}
-  @backend.restart(setup, edit out)
+  @backend.restart(setup, now, edit out)
   @effects.retain(effect => effect is not :wake(_, _))
   @effects += out.effects
 }

@@ -23,10 +23,11 @@ pub fn Setup.is_lookup(self, call: Call) -> Bool { @plan.functions[call.function
 // replaces any order with a lower number.
 pub data Order { number: Size = 0, target: Side = :legacy, limit: Duration? = none }
 
-// When a batch was sent: after this order, and once this many of its sender's drains were over.
-// Both numbers survive a crash. The answer repeats them, which shows that the other system was up
-// after that, however long the answer took. The batch's own number starts again after a crash.
-pub data Stamp { order: Size = 0, drains_over: Size = 0, batch: Size = 0 }
+// When a batch was sent: after this order, once this many of its sender's drains were over, and at
+// this time by its sender's clock. All three survive a crash. The answer repeats them, which shows
+// that the other system was up after that, however long the answer took. The batch's own number
+// starts again after a crash.
+pub data Stamp { order: Size = 0, drains_over: Size = 0, sent: Duration = 0s, batch: Size = 0 }
 
 pub type Message =
   // From a router to a system.
@@ -64,7 +65,7 @@ pub type Event =
   | applied(Entry)
   | put_off(too_long: List<FunctionId>)  // Only these functions' running calls prevent a pause.
   | draining(running_calls: Size, limit: Duration?)
-  | drained        // The drain's last call has ended. A drain with no calls has no such event.
+  | drained        // The drain has no call left, and the owner waits to hear.
   | called_off     // The owner is keeping the group after all.
   | reached_limit  // It's serving again for now, though the order stands.
   | handed_over

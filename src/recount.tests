@@ -1,7 +1,7 @@
 // Works out the report's figures a second time, slowly, from a whole run's history. The summary
 // follows the systems' notes as they come, so this goes by the messages, the disks and the script.
 import ./plan { GroupId }
-import ./protocol { Call, Message, Node, Order }
+import ./protocol { Call, Message, Node, Order, Stamp }
 import ./random_scripts
 import ./replica { Entry, Side, other }
 import ./script { Script }
@@ -149,12 +149,23 @@ fn History.pauses(self, group: GroupId) -> List<Pause> {
       )?.at
     )
     expect ending != :moved or ends.size == running.size
+
+    // A pause's sights have the disks as they are after its first step.
+    is_given_away = replica.owner_after(@logs[group], first.log_sizes[group][Int(owner)]) != owner
+    if running.is_empty() {
+      expect @lateness_at(group, owner, first.at).has(not is_given_away)
+    }
+
     pauses.push(Pause {
       owner,
       began: first.at,
       running_calls: running.size,
       limit: @order_heard(group, owner, start).limit,
-      drained: if ends.size == running.size { ends.max() } else { none },
+      drained: if ends.size < running.size or is_given_away {
+        none
+      } else {
+        ends.max() else first.at
+      },
       handover: if ending == :moved { @handover(group, owner, during) } else { none },
       end: (last.at, ending),
       late_calls: delays.size,
@@ -163,6 +174,24 @@ fn History.pauses(self, group: GroupId) -> List<Pause> {
   }
 
   pauses
+}
+
+// Whether each answer that reaches the owner in that instant is late, going by when its batch was
+// seen to be sent.
+fn History.lateness_at(self, group: GroupId, owner: Side, at: Duration) -> List<Bool> {
+  var sent_at = Map<Stamp, Duration>(), lateness = List<Bool>()
+  for sight in @sights {
+    :sent(envelope, arrivals) = sight.happening else continue
+    if envelope.group != group { continue }
+    match envelope.message {
+      :entries(_, stamp) if envelope.from == :system(owner) => sent_at[stamp] = sight.at
+      :copied(_, stamp) if envelope.to == :system(owner) and arrivals.has(at) =>
+        lateness.push(at - sent_at[stamp] > @script.setup.latency * 2 + 40ms)
+      else => {}
+    }
+  }
+
+  lateness
 }
 
 // The handover is the last entry in the owner's log once the pause is over.
@@ -300,6 +329,7 @@ test "so are those of the first 300 storms, which have every kind of pause witho
   }
 
   expect pauses.count(pause => pause.drained is not none and pause.handover is none) >= 5
+  expect pauses.count(pause => pause.drained is not none and pause.running_calls == 0) >= 5
   expect pauses.count(pause => pause.late_calls > 1) >= 5
   handovers = pauses.filter_map(pause => pause.handover)
   expect handovers.count(handover => handover.tries > 1) >= 5

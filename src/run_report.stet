@@ -119,19 +119,21 @@ fn describe_ending(ending: Ending, owner: Side) -> Text {
 
 fn describe_stages(pause: Pause, ended: Duration) -> List<Text> {
   running = pause.running_calls.with_noun("running call", "running calls")
-  drain: List<Text> = match pause.drained {
-    some(drained) => [
-      "{drained - pause.began} to drain {running}",
-      "{(pause.handover?.at else ended) - drained} waiting to hear from {other(pause.owner).text}",
-    ]
-    none if pause.running_calls == 0 => ["there were no calls to drain"]
+  var stages: List<Text> = match pause.drained {
+    _ if pause.running_calls == 0 => ["there were no calls to drain"]
+    some(drained) => ["{drained - pause.began} to drain {running}"]
     none => ["the drain of {running} was cut short"]
   }
 
-  handover = pause.handover else return drain
+  if pause.drained is some(drained) {
+    wait = (pause.handover?.at else ended) - drained
+    stages.push("{wait} waiting to hear from {other(pause.owner).text}")
+  }
+
+  handover = pause.handover else return stages
   changes = handover.uncopied_changes.with_noun("change", "changes")
   tries = handover.tries.with_noun("try", "tries")
-  drain + ["{ended - handover.at} to hand over, in {tries}, with {changes} left to copy"]
+  stages + ["{ended - handover.at} to hand over, in {tries}, with {changes} left to copy"]
 }
 
 fn describe_meanwhile(cues: [Cue], from: Duration, to: Duration) -> List<Text> {

@@ -13,7 +13,7 @@ pub data Pause {
   began: Duration,
   running_calls: Size,
   limit: Duration? = none,
-  drained: Duration? = none,  // When the last of those calls ended.
+  drained: Duration? = none,  // When those calls had ended, and it began waiting to hear.
   handover: Handover? = none,
   end: (Duration, Ending)? = none,
   // The calls that the pause is blamed for, and the most that one of them lost.

@@ -505,6 +505,40 @@ test "the next pause waits until the owner has served for as long as the limit" 
   )
 }
 
+test "an order that changes nothing doesn't cut that time short" with scenarios {
+  input = """
+    function pay writes ledger
+    at 1s call pay
+    at 1s move pay limit 10s
+    at 1020ms crash new for 11s
+    at 13s move pay limit 10s
+    """
+  report = """
+    1 function in 1 group, played with seed 1
+
+    Group 1: pay
+      Tables that move with it
+        ledger  written by pay
+      Orders and pauses
+        1s       move pay limit 10s
+        1.015s   paused for 10s, until it reached its limit and old took calls again
+                 - 10ms to drain 1 running call
+                 - 9.99s waiting to hear from new
+                 - meanwhile: at 1.02s crash new for 11s
+                 - no call was late
+        13s      move pay limit 10s, which changes nothing for this group
+        21.015s  paused for 5ms, until new took over and began copying to old
+                 - there were no calls to drain
+                 - 5ms to hand over, in 1 try, with 0 changes left to copy
+                 - no call was late
+      In the end
+        runs on  new
+        calls    1 answered
+        changes  1 copied to new, 0 to old
+    """
+  expect_limited_report(input, report)
+}
+
 test "a fault in the handover takes a pause over its limit, and breaks no rule" with scenarios {
   expect_limited_report(
     """

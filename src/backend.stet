@@ -86,6 +86,17 @@ pub fn Backend.receive(
     has_a_latency_left(old self, setup, now)
   }
 
+  // No message cuts short the time that an owner has to serve after a limit, unless it's a new
+  // order with another side or limit. Such an order ends that time.
+  claim if (old @replica).is_owner() {
+    @memory.rests_until
+      == if is_change_of_order(old self, message) { none } else { old @memory.rests_until }
+  }
+
+  claim if (old self).is_serving() and old @memory.rests_until is some(until) and now < until {
+    @is_serving()
+  }
+
   // Each call that starts gets one timer.
   claim times_each_call(old self, self, old out, out)
 
@@ -737,6 +748,12 @@ spec fn begins_pause(before: Backend, after: Backend, now: Duration, out: Outbox
     and is_limit_timed(after, out.effects)
     and after.memory.pause_lookups.is_empty()
     and every id: CallId { after.memory.running.has(id) == before.is_running(id) }
+}
+
+spec fn is_change_of_order(backend: Backend, message: Message) -> Bool {
+  message is :order(order)
+    and order.number > backend.order.number
+    and (order.target != backend.order.target or order.limit != backend.order.limit)
 }
 
 spec fn has_a_latency_left(backend: Backend, setup: Setup, now: Duration) -> Bool {

@@ -1,12 +1,13 @@
 // Works out the report's figures a second time, slowly, from a whole run's history. The summary
 // follows the systems' notes as they come, so this goes by the messages, the disks and the script.
+import random
 import ./plan { GroupId }
 import ./protocol { Call, Message, Node, Order, Stamp }
 import ./random_scripts
 import ./replica { Entry, Side, other }
 import ./script { Script }
 import ./summary { Ending, Handover, Lag, Pause, PutOff, Summary }
-import ./world { Happening }
+import ./world { Envelope, Happening }
 
 // A happening, and the length of each system's log of each group after its step. If a pause begins
 // there, it also has the calls that the owner is running.
@@ -443,7 +444,8 @@ fn expect_limits_to_be_kept(history: History) {
   }
 }
 
-// An owner that has reached a limit is only excused from serving by a later order or a restart.
+// An owner that has reached a limit is only excused from serving by a restart, or by an order with
+// another side or limit than it had heard last.
 fn expect_rests(history: History, group: GroupId) {
   for start, first in history.sights {
     :noted(:system(owner), reached_in, :reached_limit) = first.happening else continue
@@ -455,10 +457,17 @@ fn expect_rests(history: History, group: GroupId) {
       sight => sight.teller(group, :paused) == owner or sight.happening == :crashed(:system(owner))
     ) else continue
     next = history.sights[start + length]
+    had = history.order_heard(group, owner, start)
+    is_told_otherwise = List.filled_by(length, at => start + at).any(index => {
+      :sent(Envelope { message: :noted(_), .. }, _) =
+        history.sights[index].happening else return false
+      heard = history.order_heard(group, owner, index + 1)
+      (heard.target, heard.limit) != (had.target, had.limit)
+    })
+
     expect next.happening is :crashed(_)
       or next.at - first.at >= first.at - history.sights[paused].at
-      or history.order_heard(group, owner, start + length)
-        != history.order_heard(group, owner, start)
+      or is_told_otherwise
   }
 }
 
@@ -484,6 +493,32 @@ test "so do the first 200 storms with limits, which have every kind of pause" {
 
   for ending in Ending.all { expect pauses.count(pause => pause.end?.1 == ending) >= 5 }
   expect put_offs.count(put_off => put_off.too_long.size > 1) >= 5
+}
+
+// The first pause reaches its limit, and more orders come during it and after it. Most are repeats.
+fn reordered_history(seed: Int) -> History {
+  var rng = random.new(seed)
+  (stay, go) = [("move", "retreat"), ("retreat", "move")][rng.below(2)]
+  var text = """
+    function pay writes ledger
+    at 0s {stay} pay
+    at 100ms call pay
+    at 100ms {go} pay limit 1s
+    at 120ms lose 100% between old new for 1s
+    at 200ms {["lose 50%", "duplicate 50%", "delay 300ms"][rng.below(3)]} from console for 2s
+
+    """
+  for _ in 0..rng.between(1, 4) {
+    others = ["{go} pay", "{go} pay limit 999ms", "{stay} pay limit 1s"]
+    order = if rng.chance(0.7) { "{go} pay limit 1000ms" } else { others[rng.below(3)] }
+    text += "at {rng.between(900, 2200)}ms {order}\n"
+  }
+
+  history_of(text, seed)
+}
+
+test "an owner serves its time after a limit, however often the order is repeated" {
+  for seed in 0..300 { expect_limits_to_be_kept(reordered_history(seed)) }
 }
 
 fn calm_limited_history(seed: Int) -> History {

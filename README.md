@@ -134,7 +134,7 @@ below three latencies needs an answer to come when no call is running at all.
 **Reaching the limit.** The owner only gives the group away while at least one latency of the limit
 is left. If it still has the group when the limit runs out, it takes calls again at that instant. The
 order stands, so it tries again, any number of times. But it first serves for as long as that limit,
-unless it then hears a later order or restarts.
+unless it restarts, or hears a later order with another side or limit than the last one that it heard.
 
 **A pause can still be too long.** A handover is never taken back, so a fault in the handover can
 take a pause over its limit, and so can the owner's crash. The report says by how much, as in "955ms

@@ -343,8 +343,8 @@ fn Backend.drop_lookups(edit self, edit out: Outbox) {
 
 fn Backend.learn(edit self, order: Order) {
   if order.number <= @order.number { return }
+  if (order.target, order.limit) != (@order.target, @order.limit) { @memory.rests_until = none }
   @order = order
-  @memory.rests_until = none
 }
 
 fn Backend.follow_order(edit self, setup: Setup, now: Duration, edit out: Outbox) {

@@ -210,18 +210,20 @@ test "the group is only given away with a latency of the pause's own limit left"
   expect legacy.is_serving() == is_kept
 }
 
-test "after reaching a limit, the owner serves for as long, unless it's ordered anew or restarts" {
+test "after reaching a limit, the owner serves for as long, unless its order changes or it restarts" {
   var legacy = Backend(:legacy), modern = Backend(:modern), ignored = Outbox {}
   answer = drain_with_limit(edit legacy, edit modern)
   _ = legacy.hear_order(2, :modern, 10ms)
   _ = legacy.ring(:limit_runs_out(1), 100ms)
-  (now, order, restarts, moves) = each(
-    (199ms, 2, false, false),
-    (200ms, 2, false, true),
-    (110ms, 3, false, true),
-    (110ms, 2, true, true),
+  (now, order, limit, restarts, moves) = each(
+    (199ms, 2, 10ms, false, false),
+    (200ms, 2, 10ms, false, true),
+    (199ms, 3, 10ms, false, false),
+    (110ms, 3, 100ms, false, true),
+    (110ms, 1, 100ms, false, false),
+    (110ms, 2, 10ms, true, true),
   )
-  _ = legacy.hear_order(order, :modern, 10ms)
+  _ = legacy.hear_order(order, :modern, limit)
   if restarts { legacy.restart(shop(), 0s, edit ignored) }
 
   // The answer is from before the second order, so it only brings another batch.

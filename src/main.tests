@@ -273,6 +273,8 @@ test "after a late answer, an idle owner waits to hear, and a retreat ends that 
         ledger  written by pay
       Orders and pauses
         1s      move pay
+                - meanwhile: at 0s delay 20s from new to old for 1015ms
+                - meanwhile: at 1.011s crash new for 10m
         3.886s  paused for 26.119s, until a later order kept it on old
                 - there were no calls to drain
                 - 26.119s waiting to hear from new
@@ -302,6 +304,8 @@ test "so does a limit" with scenarios {
         ledger  written by pay
       Orders and pauses
         1s      move pay limit 100ms
+                - meanwhile: at 0s delay 20s from new to old for 1015ms
+                - meanwhile: at 1.011s crash new for 3s
         3.886s  paused for 100ms, until it reached its limit and old took calls again
                 - there were no calls to drain
                 - 100ms waiting to hear from new
@@ -334,6 +338,7 @@ test "an answer that takes just a round trip and 40ms hands an idle group over a
         ledger  written by pay
       Orders and pauses
         1s     move pay
+               - meanwhile: at 0s delay 40ms from new to old for 1015ms
         1.02s  paused for 5ms, until new took over and began copying to old
                - there were no calls to drain
                - 5ms to hand over, in 1 try, with 0 changes left to copy
@@ -362,6 +367,7 @@ test "a pause isn't blamed for an earlier outage" with scenarios {
           x  written by pay
         Orders and pauses
           2s         move pay
+                     - meanwhile: at 0s crash old for 1h
           3600.015s  paused for 30ms, until new took over and began copying to old
                      - 15ms to drain 1 running call
                      - 10ms waiting to hear from new
@@ -373,6 +379,35 @@ test "a pause isn't blamed for an earlier outage" with scenarios {
           changes  1 copied to new, 0 to old
       """,
   )
+}
+
+test "an order that stalls lists what was wrong with the systems meanwhile" with scenarios {
+  input = """
+    function pay writes ledger
+    at 0s crash new for 1s
+    at 0s lose 100% between old new for 10s
+    at 1s move pay
+    at 2s crash r1 for 5s
+    """
+  report = """
+    1 function in 1 group, played with seed 1
+
+    Group 1: pay
+      Tables that move with it
+        ledger  written by pay
+      Orders and pauses
+        1s       move pay
+                 - meanwhile: at 0s lose 100% between old new for 10s
+        10.015s  paused for 5ms, until new took over and began copying to old
+                 - there were no calls to drain
+                 - 5ms to hand over, in 1 try, with 0 changes left to copy
+                 - no call was late
+      In the end
+        runs on  new
+        calls    0 answered
+        changes  0 copied to new, 0 to old
+    """
+  expect_report(input, report)
 }
 
 test "a call is late if a router held it until it heard that the pause was over" with scenarios {

@@ -1,6 +1,9 @@
 import ./cluster { Cluster }
 import ./helpers { new_system, shop }
+import ./random_scripts
 import ./summary { Lag }
+import ./words
+import ./world
 
 test "a broken rule is shown with its first breach" {
   var audit = Audit(shop().plan)
@@ -69,4 +72,59 @@ test last_title {
   "move f limit 1s, move f, move f"      => "move f, which changes nothing for this group"
   "retreat f limit 1s"                   => "retreat f limit 1s, which changes nothing for this group"
   "move f limit 1s, retreat f g"         => "retreat f g"
+}
+
+// Each group's orders and pauses, read back from the report's rows.
+fn timelines_of(parsed: Script, seed: Int) -> List<List<Item>> {
+  var figures = Summary(parsed.setup), timelines = List<List<Item>>()
+  _ = world.play(parsed, seed, (now, happening, _) => figures.observe(parsed.setup, now, happening))
+  for id, group in figures.groups {
+    var items = List<Item>()
+    for row in timeline(parsed, id, group) {
+      if row[0].is_empty() {
+        items[items.size - 1].details.push(row[1].trim_prefix("- "))
+      } else {
+        items.push(Item { at: words.parse_time(row[0]), title: row[1] })
+      }
+    }
+
+    timelines.push(items)
+  }
+
+  timelines
+}
+
+fn Item.is_wait(self) -> Bool {
+  @title.starts_with("paused") or @title.starts_with("put off")
+}
+
+test "an order has the meanwhile lines of a pause as long as its stall, and no others" {
+  var stalls = List<Text>(), prompt_despite_faults = 0
+  for seed in 0..500 {
+    parsed = script.parse(random_scripts.with_limits(random_scripts.storm(seed).text(), seed))
+    for items in timelines_of(parsed, seed) {
+      for at, order in items {
+        if order.is_wait() { continue }
+        if items.get(at + 1)?.is_wait() != true {
+          expect order.details == []
+          continue
+        }
+
+        next = items[at + 1]
+        pause = Pause { owner: :legacy, began: order.at, running_calls: 0, end: (next.at, :moved) }
+        lines =
+          describe_pause(parsed.cues, pause).details.filter(line => line.contains("meanwhile"))
+        if next.at <= order.at + parsed.setup.latency * 3 {
+          expect order.details == []
+          if lines != [] { prompt_despite_faults += 1 }
+        } else {
+          expect order.details == lines
+          if lines != [] { stalls.push(next.title) }
+        }
+      }
+    }
+  }
+
+  expect prompt_despite_faults >= 5
+  for kind in ["paused", "put off"] { expect stalls.count(title => title.starts_with(kind)) >= 5 }
 }

@@ -67,6 +67,8 @@ None.
 - The report's "waiting to hear" lasts from a drain's last call, or from the pause's start if it had
   none, until the handover, or else until the pause ends. A drain is only "cut short" if its calls
   hadn't all ended.
+- An order whose next line is another order gets no "meanwhile" lines, however long it stalled. Nor
+  does a stall get any for a fault that's only on the console's links.
 - A handover's tries are the batches that the owner sends from when it gives the group away until
   the other system takes over.
 - `every A for B` makes its first call at once, and none at the very end of B.

@@ -41,6 +41,15 @@ as if it had arrived no earlier than one latency before the pause began. It's la
 zero, and "by up to" is the longest such delay. **Faults during or after the pause can still add to
 that delay,** so the pause may not have caused all of it. A call can be late in more than one pause.
 
+A pause or a put-off has a "meanwhile" line for each crash of a system, and each fault on the link
+between the two, that it overlaps. A move can also stall before either begins. So if the next line
+after an order is a pause or a put-off that begins more than three latencies later, the order gets
+the "meanwhile" lines for that time:
+
+    1s       move pay
+             - meanwhile: at 0s lose 100% between old new for 10s
+    10.015s  paused for 5ms, until new took over and began copying to old
+
 ## Scripts
 
 | Line | Meaning |

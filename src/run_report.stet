@@ -33,13 +33,14 @@ fn verdicts(audit: Audit, has_limits: Bool) -> Text {
   text
 }
 
-data Item { at: Duration, title: Text, details: List<Text> = [] }
+data Item { at: Duration, title: Text, details: List<Text> = [], is_order: Bool = false }
 
 fn timeline(script: Script, id: GroupId, group: GroupSummary) -> List<List<Text>> {
   var items = describe_orders(script.setup.plan.groups[id].functions, group.orders)
   for put_off in group.put_offs { items.push(describe_put_off(script, put_off)) }
   for pause in group.pauses { items.push(describe_pause(script.cues, pause)) }
   items.sort_by(item => item.at)
+  explain_stalls(script, edit items)
 
   var rows = List<List<Text>>()
   for item in items {
@@ -48,6 +49,17 @@ fn timeline(script: Script, id: GroupId, group: GroupSummary) -> List<List<Text>
   }
 
   rows
+}
+
+// An order takes a trip to reach the owner, which then takes a round trip to hear from the other
+// system. If a pause or a put-off is longer than that in coming, the order says what was wrong.
+fn explain_stalls(script: Script, edit items: [Item]) {
+  for at in 1..items.size {
+    (from, to) = (items[at - 1].at, items[at].at)
+    if items[at - 1].is_order and not items[at].is_order and to - from > script.setup.latency * 3 {
+      items[at - 1].details = describe_meanwhile(script.cues, from, to)
+    }
+  }
 }
 
 fn describe_orders(members: [FunctionId], orders: [Cue]) -> List<Item> {
@@ -65,7 +77,7 @@ fn describe_orders(members: [FunctionId], orders: [Cue]) -> List<Item> {
       title += ", which takes {unnamed.with_noun("other function", "other functions")} along"
     }
 
-    items.push(Item { at: cue.at, title })
+    items.push(Item { at: cue.at, title, is_order: true })
     last_target = target
     last_limit = limit
   }

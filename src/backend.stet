@@ -79,6 +79,12 @@ pub fn Backend.receive(
     message is :copied(_, stamp) and stamp.drains_over == old @drains_begun
   }
 
+  // That batch was sent during the pause, or at most a round trip and 40ms before it. An idle group
+  // only waits to hear if the answer that begins its pause is later than that.
+  claim if (old self).is_serving() and not @is_serving() {
+    message is :copied(_, stamp) and @replica.is_owner() == has_to_wait(old self, setup, now, stamp)
+  }
+
   // A pause keeps the limit that it began with, and only ends in a handover with a latency to
   // spare.
   claim begins_no_pause(old self, self) or begins_pause(old self, self, now, out)
@@ -93,9 +99,7 @@ pub fn Backend.receive(
       == if is_change_of_order(old self, message) { none } else { old @memory.rests_until }
   }
 
-  claim if (old self).is_serving() and old @memory.rests_until is some(until) and now < until {
-    @is_serving()
-  }
+  claim if is_resting(old self, now) { @is_serving() }
 
   // Each call that starts gets one timer.
   claim times_each_call(old self, self, old out, out)
@@ -378,6 +382,7 @@ fn Backend.start_drain(edit self, setup: Setup, now: Duration, stamp: Stamp, edi
   claim stamps_truly(old self, self, old out, out)
   claim not @is_paused() or begins_pause(old self, self, now, out)
   claim keeps_calls(old self, self) and refuses_what_it_drops(old self, self, out)
+  claim @replica.is_owner() == has_to_wait(old self, setup, now, stamp)
 
   @count_lookups_in()
   @drains_begun += 1
@@ -506,7 +511,7 @@ fn Backend.apply_entries(edit self, setup: Setup, shipments: [Shipment], edit ou
   claim only_copied(old @replica, @replica, shipments) and is_routine(old out, out, @replica)
   claim @replica.log == old @replica.log or @memory.phase == :steady
   claim stamps_truly(old self, self, old out, out)
-  claim if (old @replica).is_owner() { @replica.is_owner() }
+  claim if (old @replica).is_owner() { identical(self, old self) }
   claim begins_no_pause(old self, self)
 
   for shipment in shipments {
@@ -544,6 +549,11 @@ fn Backend.confirm(
   claim begins_no_pause(old self, self) or begins_pause(old self, self, now, out)
   claim if (old self).is_paused() and not @replica.is_owner() {
     has_a_latency_left(old self, setup, now)
+  }
+
+  claim if is_resting(old self, now) { @is_serving() }
+  claim if (old self).is_serving() and not @is_serving() {
+    @replica.is_owner() == has_to_wait(old self, setup, now, stamp)
   }
 
   @memory.confirmed = max(@memory.confirmed, log_size)
@@ -748,6 +758,16 @@ spec fn begins_pause(before: Backend, after: Backend, now: Duration, out: Outbox
     and is_limit_timed(after, out.effects)
     and after.memory.pause_lookups.is_empty()
     and every id: CallId { after.memory.running.has(id) == before.is_running(id) }
+}
+
+spec fn has_to_wait(backend: Backend, setup: Setup, now: Duration, stamp: Stamp) -> Bool {
+  not backend.memory.running.is_empty()
+    or not backend.memory.pause_lookups.is_empty()
+    or now - stamp.sent > setup.latency * 2 + 40ms
+}
+
+spec fn is_resting(backend: Backend, now: Duration) -> Bool {
+  backend.is_serving() and backend.memory.rests_until is some(until) and now < until
 }
 
 spec fn is_change_of_order(backend: Backend, message: Message) -> Bool {

@@ -35,8 +35,7 @@ None.
   again on the other system. The pause can't wait for it, and to finish it would break rule 3.
 - A router sends lookups to a system that says it has paused, even if it never heard that system say
   it was serving.
-- A lookup that's lost, or sent to a system that's down, isn't held. Its router waits for its answer
-  as for any call's, so a long lookup can be later than rule 14's bound.
+- A lookup that's lost, or sent to a system that's down, doesn't count as held for rule 14.
 - If the receiving system goes down after the answer that the owner was waiting for, the handover
   goes ahead, and the group stays paused until that system is back. No retreat or limit can end
   that pause.

@@ -116,6 +116,8 @@ carries on like any other, so it can put off the next pause, or be drained by it
   owner's changes. It starts again from the beginning on the other system, once that has taken over.
 - One that's sent before its router has heard of the new owner is refused too. Without faults or a
   later order, that costs at most a round trip more than holding it would have.
+- One that's lost, or sent to a system that's down, is only tried again after its function's time, a
+  round trip and 40ms.
 - A router that has restarted, has waited in vain for an answer, or has had a lookup refused, holds
   lookups and asks who is serving. A paused owner answers that it has paused, and then gets them.
   While that owner is up and the router's links are sound, this takes at most two round trips plus
@@ -143,7 +145,8 @@ below three latencies needs an answer to come when no call is running at all.
 **Reaching the limit.** The owner only gives the group away while at least one latency of the limit
 is left. If it still has the group when the limit runs out, it takes calls again at that instant. The
 order stands, so it tries again, any number of times. But it first serves for as long as that limit,
-unless it restarts, or hears a later order with another side or limit than the last one that it heard.
+unless it restarts, or hears a later order with another side or limit than the last one that it
+heard.
 
 **A pause can still be too long.** A handover is never taken back, so a fault in the handover can
 take a pause over its limit, and so can the owner's crash. The report says by how much, as in "955ms
@@ -163,6 +166,7 @@ src/cluster.stet):
 - A running call only stops by ending, by a crash, or at a handover, which sends its router a
   refusal. That a handover only stops lookups that were taken during its pause is only tested.
 - An owner takes any new lookup, even while it's paused, and starts no other call during a pause.
+- An owner tells any router that asks whether it's serving or has paused.
 - A drain begins with all the calls that are running, and no call joins it later. It's over as soon
   as none is left in it. An answer in time then gives the group away, whatever lookups are running.
 - A system only changes a table by copying, or by a call while it owns that table's group. A call
@@ -172,6 +176,11 @@ src/cluster.stet):
 - A pause takes its limit from the owner's saved order, and keeps it. That the saved order is the
   latest that the owner has heard, even after a crash, is only tested.
 - After a drain, the owner only gives the group away with at least one latency of that limit left.
+- An owner only skips the wait to hear if no call is running and the answer isn't late, and then it
+  always does. Each answer says when its batch was sent, and that it says so truly is only tested.
+- No message begins a pause while an owner has to serve after a limit, or changes that time, unless
+  it's a later order with another side or limit. Such an order ends it. How long that time is, and
+  that nothing else but a restart ends it, is only tested.
 - A step for one group changes nothing that any node holds for another.
 
 **Proved,** for the two systems together, through any calls, orders and crashes, however their
@@ -210,7 +219,8 @@ storms of functions, routers, calls, orders, limits and faults:
 - Once the faults are over, every pause ends, every change is copied, every call is answered unless
   its router crashed, and each group is where it was last ordered.
 - No group pauses for a system that has been down since before the move was ordered, and none is
-  given to a system that has been down since before the last call of its drain ended.
+  given to a system that has been down since before the last call of its drain ended, or since more
+  than a round trip plus 40ms before its pause began.
 - By the time a limit runs out, an owner that has stayed up has given the group away or is serving
   it. Without crashes or message faults, no pause outlasts its limit or is ended by it.
 - A pause is put off for just the calls that are too long, and after reaching a limit, an owner
@@ -219,6 +229,8 @@ storms of functions, routers, calls, orders, limits and faults:
   links, but not with delays, or faults that hit only some messages.
 - Routers go on sending lookups to a paused owner. Without faults, only a handover makes one late,
   and without a later order either, by at most a round trip more than if it had been held.
+- While an owner is up and paused, a router that's up and whose links are sound never holds a lookup
+  for longer than two round trips plus 40ms.
 - No pause is blamed for time that a call lost more than one latency before it began.
 - Moving a group makes no other group's calls late. This is tried with crashes and cut links, but
   not with delays, or faults that hit only some messages.
@@ -227,4 +239,6 @@ storms of functions, routers, calls, orders, limits and faults:
   it names, are only held to the calls in storms with no faults.
 - A broken rule is reported and exits with 1. test/sabotage.sh builds the program with a bug for
   each.
-- Reading scripts, the simulated network, and the report's words.
+- Reading scripts, which includes refusing a table that's spelled two ways. The proofs take names as
+  they're spelled.
+- The simulated network, and the report's words and "meanwhile" lines.

@@ -117,7 +117,7 @@ pub fn Backend.receive(
     }
   }
 
-  // So an owner always tells a router that asks whether it's serving or has paused.
+  // An owner tells any router that asks whether it's serving or has paused.
   claim if message is :who_serves and (old @replica).is_owner() {
     out.effects.has(:send(from, if (old self).is_paused() { :paused } else { :serving }))
   }

@@ -1,6 +1,6 @@
 // The rules that a router follows for one group. It sends calls to the system that last said it was
-// serving, and holds them while none does. A system that says it has paused, then or when it's
-// asked, still gets the lookups.
+// serving, and holds them while none does. It asks who is serving for as long as it holds any. A
+// system that says it has paused still gets the lookups.
 //
 // Its route is only a guess, since a system refuses any call that it mustn't run. So a move never
 // waits for a router, and a router needs no disk.

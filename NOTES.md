@@ -8,42 +8,44 @@ None.
 2. Functions that write the same table, or need it current, move together, and nothing else has to.
 3. A read that must be current sees every change that has been made to its table.
 4. A copied change is applied once, and is never sent back to the system that made it.
-5. No call's change is lost or made twice, whatever is retried, moved or moved back.
+5. No call's change is lost or made twice, whatever is retried, moved or moved back, and every call
+   is answered just once, unless its router crashed.
 6. Once the faults are over, every pause ends. Whatever the limits, once the calls are over too, each
    group is where the team last ordered it.
 7. A group is never given to a system that has been down since before the last call of its drain
-   ended, however messages are delayed or repeated, and whatever restarts.
+   ended, or since more than a round trip plus 40ms before the pause began, however messages are
+   delayed or repeated, and whatever restarts.
 8. No pause is blamed for time that a call lost more than one latency before it began.
 9. By the time a pause's limit runs out, an owner that has stayed up has given the group away or is
-   serving it again.
-10. Without crashes or message faults, no pause outlasts its limit or is ended by it.
-11. Lookups that are taken during a pause never make that pause longer.
-12. Without faults or a later order, no lookup is answered more than a round trip later than if it
-    had been held.
-13. Every call is answered just once, unless its router crashed.
-14. While an owner is up and paused, a router that's up and whose links are sound never holds a
-    lookup for longer than two round trips plus 40ms.
-15. No group is given to a system that has been down since more than a round trip plus 40ms before
-    the pause began.
+   serving it again. Without crashes or message faults, no pause outlasts its limit or is ended by it.
+10. Lookups that are taken during a pause never make that pause longer.
+11. While an owner is up and paused, a router that's up and whose links are sound never holds a
+    lookup for longer than two round trips plus 40ms. Without faults or a later order, no lookup is
+    answered more than a round trip later than if it had been held for the whole pause.
 
 ## Other rules
+
+### Calls and routers
 - Functions that need the same table current move together, even if no function writes it.
-- A retreat can't be forced while the group's owner is down. It waits until that system is back.
-- A call reads and writes at the instant that it ends, and adds one row to each table that it writes.
-- A call that writes nothing may run more than once if it's retried.
-- A lookup that's still running when its group is given away is refused at that instant, and starts
-  again on the other system. The pause can't wait for it, and to finish it would break rule 3.
+- A call reads and writes at the instant that it ends.
+- A lookup may run more than once if it's retried.
+- Routers that are up take calls in turn. A call is turned away if its `via` router is down, or all are.
+- A router's crash cuts off its unanswered calls. Each of those makes its change once or not at all.
 - A router sends lookups to a system that says it has paused, even if it never heard that system say
   it was serving.
-- A lookup that's lost, or sent to a system that's down, doesn't count as held for rule 14.
-- If the receiving system goes down after the answer that the owner was waiting for, the handover
-  goes ahead, and the group stays paused until that system is back. No retreat or limit can end
-  that pause.
-- After a drain, any answer to a batch sent since then is enough, even if changes are left to copy,
-  so long as one latency of any limit is left.
-- An owner that crashes during a drain, or the wait after it, takes calls again when it restarts, and
-  begins the move anew. No answer to a batch from before that drain was over counts for it.
+- A node tries again after a round trip plus 40ms, and for a call, the time that it takes. It never
+  gives up.
+
+### Moves
 - A later order replaces an earlier one, which may then never be carried out.
+- A retreat waits while the group's owner is down.
+- After a drain, any answer to a batch sent since then is enough, even if changes are left to copy.
+- If the receiving system goes down after that answer, the handover goes ahead, and the group stays
+  paused until that system is back.
+- An owner that crashes during a drain, or the wait after it, takes calls again when it restarts, and
+  begins the move anew.
+
+### Limits
 - An answer that comes with less than one latency of the limit left doesn't end the pause early. The
   group stays paused until the limit runs out.
 - A late answer begins an idle group's pause even under a limit of less than three latencies, which
@@ -54,22 +56,18 @@ None.
 - An owner that crashes in the very instant that a limit runs out hasn't stayed up.
 - While a limit holds a pause back, the owner looks at late and repeated answers too, but only the
   answer to its latest batch brings another batch. So repeats can't multiply.
+
+### The report
+- "Waiting to hear" lasts from a drain's last call, or from the pause's start if it had none, until
+  the handover, or else until the pause ends. A drain is only "cut short" if its calls hadn't all
+  ended.
+- A handover's tries are the batches that the owner sends from when it gives the group away until
+  the other system takes over.
 - The time that an owner has to serve after reaching a limit isn't reported as "put off".
 - A group's first order has no previous one, so a first `retreat` "changes nothing for this group",
   even with a limit. Limits are compared by length, so `1s` is the same as `1000ms`.
-- A node tries again after a round trip plus 40ms, and for a call, the time that it takes. It never
-  backs off or gives up.
-- A run is stopped as broken if it outlasts its script's calls, faults and delays by 100 times the
-  longest wait for a call's answer, plus twice its longest limit.
-- Routers that are up take calls in turn. A call is turned away if its `via` router is down, or all are.
-- A router's crash cuts off its unanswered calls. Each of those makes its change once or not at all.
-- The report's "waiting to hear" lasts from a drain's last call, or from the pause's start if it had
-  none, until the handover, or else until the pause ends. A drain is only "cut short" if its calls
-  hadn't all ended.
-- An order whose next line is another order gets no "meanwhile" lines, however long it stalled. Nor
-  does a stall get any for a fault that's only on the console's links.
-- A handover's tries are the batches that the owner sends from when it gives the group away until
-  the other system takes over.
+
+### Scripts and the simulation
 - `every A for B` makes its first call at once, and none at the very end of B.
 - A fault hits the messages that are sent while it lasts. Overlapping losses each get their chance,
   the longest of overlapping delays applies, and no message arrives more than twice.
@@ -77,6 +75,8 @@ None.
   of another's messages are hit. So can adding a call, even a lookup during a pause.
 - Overlapping crashes keep a node down until the last of them ends.
 - Within one instant, restarts come first, then the script's lines in their order, and then the rest.
-- Names are ASCII letters, digits, `_`, `-` and `.`. Functions or routers whose names differ only in
-  capitals are different ones. No function or router may be called old, new, console, via, every,
-  for, from, to, between or limit, and no function may be called writes, current, reads or takes.
+- A run is stopped as broken if it outlasts its script's calls, faults and delays by 100 times the
+  longest wait for a call's answer, plus twice its longest limit.
+- Names are ASCII letters, digits, `_`, `-` and `.`. No function or router may be called old, new,
+  console, via, every, for, from, to, between or limit, and no function may be called writes,
+  current, reads or takes.

@@ -1,4 +1,4 @@
-import server/scenarios { CommandResult, run_command }
+import server/scenarios { CommandResult, run_command, write_file }
 
 const shop: Str = embed "../examples/shop.cutover"
 
@@ -37,6 +37,39 @@ test "plan explains each group" with scenarios {
   })
 }
 
+test "plan says why a table is in a group or outside it, even if nothing writes it" with scenarios {
+  input = """
+    function order writes orders reads prices pins
+    function ship current orders
+    function price writes prices
+    function quote current rates
+    function convert current rates
+    """
+  stdout = """
+    5 functions in 3 groups
+
+    Group 1: order, ship
+      Tables that move with it
+        orders  written by order; needed current by ship
+      Other tables that it reads
+        prices  read by order; moves with group 2, so it may lag
+        pins    read by order; never written
+
+    Group 2: price
+      Tables that move with it
+        prices  written by price
+
+    Group 3: quote, convert
+      Tables that move with it
+        rates  needed current by quote, convert
+
+    """
+  with_tool(() => {
+    write_file("shop.cutover", input)
+    expect run_command("plan shop.cutover") == CommandResult { stdout }
+  })
+}
+
 test "a bad command line, file or script exits with 2" with scenarios {
   with_tool(() => {
     expect run_command("plan").exit_code == 2
@@ -66,6 +99,14 @@ test "both commands refuse a table that's spelled with other capitals" with scen
   stderr = "cutover: line 2: the tables 'ledger' and 'Ledger' differ only in capitals\n"
   with_tool(() => {
     expect run_command(command, input: input) == CommandResult { exit_code: 2, stderr }
+  })
+}
+
+test "a fault between two routers is refused, since they have no link" with scenarios {
+  input = "function pay writes ledger\nat 1s lose 50% between r1 r2 for 1s\n"
+  stderr = "cutover: line 2: those nodes never send each other messages\n"
+  with_tool(() => {
+    expect run_command("run -", input: input) == CommandResult { exit_code: 2, stderr }
   })
 }
 
@@ -347,6 +388,38 @@ test "an answer that takes just a round trip and 40ms hands an idle group over a
         runs on  new
         calls    0 answered
         changes  0 copied to new, 0 to old
+    """
+  expect_report(input, report)
+}
+
+test "an owner that restarts during a drain pauses again, and a call is late in both pauses"
+    with scenarios {
+  input = """
+    function pay writes ledger takes 100ms
+    at 0s call pay
+    at 10ms move pay
+    at 50ms crash old for 10ms
+    """
+  report = """
+    1 function in 1 group, played with seed 1
+
+    Group 1: pay
+      Tables that move with it
+        ledger  written by pay
+      Orders and pauses
+        10ms  move pay
+        25ms  paused for 35ms, until old restarted and took calls again
+              - the drain of 1 running call was cut short
+              - meanwhile: at 50ms crash old for 10ms
+              - 1 call was late, by up to 130ms
+        70ms  paused for 5ms, until new took over and began copying to old
+              - there were no calls to drain
+              - 5ms to hand over, in 1 try, with 0 changes left to copy
+              - 1 call was late, by up to 85ms
+      In the end
+        runs on  new
+        calls    1 answered
+        changes  0 copied to new, 1 to old
     """
   expect_report(input, report)
 }
@@ -721,6 +794,33 @@ test "a pause begins if its calls leave three latencies of the limit, and not if
   )
 }
 
+test "a limit of one latency puts a move off until no call is running" with scenarios {
+  input = """
+    function pay writes ledger takes 100ms
+    at 0s call pay
+    at 10ms move pay limit 5ms
+    """
+  report = """
+    1 function in 1 group, played with seed 1
+
+    Group 1: pay
+      Tables that move with it
+        ledger  written by pay
+      Orders and pauses
+        10ms   move pay limit 5ms
+        25ms   put off for 80ms, by calls of pay
+        105ms  paused for 5ms, until new took over and began copying to old
+               - there were no calls to drain
+               - 5ms to hand over, in 1 try, with 1 change left to copy
+               - no call was late
+      In the end
+        runs on  new
+        calls    1 answered
+        changes  1 copied to new, 0 to old
+    """
+  expect_limited_report(input, report)
+}
+
 test "a retreat ends a move that's put off" with scenarios {
   expect_limited_report(
     """
@@ -1037,6 +1137,36 @@ test "a lookup that outlives a pause that's called off is drained by the next on
   expect_report(input, report)
 }
 
+test "a lookup that's still running at the handover starts again, and doesn't lengthen the pause"
+    with scenarios {
+  input = """
+    function pay writes ledger takes 200ms
+    function statement current ledger takes 500ms
+    at 990ms call pay
+    at 1s move pay
+    at 1100ms call statement
+    """
+  report = """
+    2 functions in 1 group, played with seed 1
+
+    Group 1: pay, statement
+      Tables that move with it
+        ledger  written by pay; needed current by statement
+      Orders and pauses
+        1s      move pay, which takes 1 other function along
+        1.015s  paused for 195ms, until new took over and began copying to old
+                - 180ms to drain 1 running call
+                - 10ms waiting to hear from new
+                - 5ms to hand over, in 1 try, with 0 changes left to copy
+                - 1 call was late, by up to 115ms
+      In the end
+        runs on  new
+        calls    2 answered
+        changes  1 copied to new, 0 to old
+    """
+  expect_report(input, report)
+}
+
 // The first lookup starts again as soon as a held one would have. The second is sent to old just
 // before its router hears from new, which costs it a round trip. The third is on time.
 test "a lookup that meets the handover runs on the other system, and is counted as late"
@@ -1069,6 +1199,73 @@ test "a lookup that meets the handover runs on the other system, and is counted 
         changes  1 copied to new, 0 to old
     """
   expect_report(input, report)
+}
+
+test "the totals count the calls that a router's crash cuts off or turns away" with scenarios {
+  input = """
+    routers north south
+    latency 10ms
+    function pay writes ledger
+    at 0s call pay via north
+    at 15ms crash north for 1s
+    at 100ms call pay via north
+    at 100ms call pay
+    """
+  report = """
+    1 function in 1 group, played with seed 1
+
+    Group 1: pay
+      Tables that move with it
+        ledger  written by pay
+      In the end
+        runs on  old
+        calls    1 answered, 1 cut off by a router's crash, 1 turned away
+        changes  2 copied to new, 0 to old
+    """
+  expect_report(input, report)
+}
+
+test "the totals count repeated changes, and the reads that lagged" with scenarios {
+  input = """
+    function price writes prices
+    function browse reads prices
+    at 0s move browse
+    at 1s lose 100% between old new for 1s
+    at 1s call price price
+    at 1500ms call browse
+    at 3s duplicate 100% from old to new for 1s
+    at 3s call price
+    """
+  report = """
+    2 functions in 2 groups, played with seed 7
+
+    Group 1: price
+      Tables that move with it
+        prices  written by price
+      In the end
+        runs on  old
+        calls    3 answered
+        changes  3 copied to new, 0 to old, 1 repeat ignored
+
+    Group 2: browse
+      Other tables that it reads
+        prices  read by browse; moves with group 1, so it may lag
+      Orders and pauses
+        0s    move browse
+        15ms  paused for 5ms, until new took over and began copying to old
+              - there were no calls to drain
+              - 5ms to hand over, in 1 try, with 0 changes left to copy
+              - no call was late
+      In the end
+        runs on  new
+        calls    1 answered
+        changes  0 copied to new, 0 to old
+        lag      1 read of prices, by up to 2 changes
+    """
+  with_tool(() => {
+    expect run_command("run - --seed 7", input: input)
+      == CommandResult { stdout: "{report}\n\n{all_ok}" }
+  })
 }
 
 test "a seed repeats its run, and another seed gives another" with scenarios {
@@ -1112,6 +1309,66 @@ test "--trace prints every step, and then the same report" with scenarios {
     report = run_command("run -", input: lost_order).stdout
     expect run_command("run - --trace", input: lost_order)
       == CommandResult { stdout: "{lost_order_trace.join("\n")}\n\n{report}" }
+  })
+}
+
+const restarted_router_trace: List<Text> = [
+  "     0ms  script: crash r for 1ms",
+  "     0ms  r crashes",
+  "     1ms  r restarts",
+  "     1ms  script: call pay balance pay",
+  "     1ms  r gets call 1 of pay",
+  "     1ms  group 1: r holds call 1",
+  "     1ms  group 1: r -> old: who is serving? (due at 6ms)",
+  "     1ms  group 1: r -> new: who is serving? (due at 6ms)",
+  "     1ms  r gets call 2 of balance",
+  "     1ms  group 1: r holds call 2",
+  "     1ms  r gets call 3 of pay",
+  "     1ms  group 1: r holds call 3",
+  "     6ms  group 1: old -> r: serving (due at 11ms)",
+  "    11ms  group 1: r -> old: call 1 of pay (due at 16ms)",
+  "    11ms  group 1: r -> old: call 2 of balance (due at 16ms)",
+  "    11ms  group 1: r -> old: call 3 of pay (due at 16ms)",
+  "    36ms  group 1: old finishes call 1 of pay",
+  "    36ms  group 1: old -> r: call 1 is done (due at 41ms)",
+  "    36ms  group 1: old -> new: 1 entry, from entry 1 (due at 41ms)",
+  "    36ms  group 1: old finishes call 2 of balance",
+  "    36ms  group 1: old -> r: call 2 is done (due at 41ms)",
+  "    36ms  group 1: old finishes call 3 of pay",
+  "    36ms  group 1: old -> r: call 3 is done (due at 41ms)",
+  "    41ms  group 1: r answers call 1 of pay",
+  "    41ms  group 1: new applies call 1's change to ledger",
+  "    41ms  group 1: new -> old: has 1 entry (due at 46ms)",
+  "    41ms  group 1: r answers call 2 of balance",
+  "    41ms  group 1: r answers call 3 of pay",
+  "    46ms  group 1: old -> new: 1 entry, from entry 2 (due at 51ms)",
+  "    51ms  group 1: new applies call 3's change to ledger",
+  "    51ms  group 1: new -> old: has 2 entries (due at 56ms)",
+]
+
+test "--trace shows a restarted router holding calls, and then sending them in order"
+    with scenarios {
+  input = """
+    routers r
+    function pay writes ledger
+    function balance current ledger
+    at 0s crash r for 1ms
+    at 1ms call pay balance pay
+    """
+  report = """
+    2 functions in 1 group, played with seed 1
+
+    Group 1: pay, balance
+      Tables that move with it
+        ledger  written by pay; needed current by balance
+      In the end
+        runs on  old
+        calls    3 answered
+        changes  2 copied to new, 0 to old
+    """
+  stdout = "{restarted_router_trace.join("\n")}\n\n{report}\n\n{all_ok}"
+  with_tool(() => {
+    expect run_command("run - --trace", input: input) == CommandResult { stdout }
   })
 }
 

@@ -1,21 +1,14 @@
 // The rules that a system follows for one group. The old and the new system follow the same ones.
 //
-// When the team wants a group elsewhere, its owner lets the other system catch up, stops taking
-// calls, waits for those that are running, hears that the other system is still up, and hands over.
-// A retreat is the same move the other way. If the order has a limit, the owner only pauses when
-// its running calls will end in time, and serves again if it still has the group when the limit
-// runs out.
-//
-// A paused owner still takes lookups, which write nothing. The pause doesn't wait for those, so any
-// that are left when it hands over are refused, and their routers send them to the other system.
+// This file has a system's state and its three kinds of step: a message, a timer and a restart.
+// What they do about calls, moving and copying is in the parts.
+part backend/calls, backend/moving, backend/copying
+
 import ./plan { FunctionId, GroupId, Plan, is_tied }
 import ./protocol {
   BackendTimer, Call, Effect, Message, Node, Order, Outbox, Reading, Setup, Stamp,
 }
 import ./replica { CallId, Change, Replica, Shipment, Side, is_by, other, owner_after }
-
-// A system that may be down is only sent this many entries, until it answers.
-const probe_size = 16
 
 pub type Backend {
   pub readonly replica: Replica,
@@ -253,336 +246,6 @@ fn tell_routers(setup: Setup, message: Message, edit out: Outbox) {
   claim times_no_call(old out, out)
 
   for router in 0..setup.routers.size { out.send(:router(router), message) }
-}
-
-// Running calls
-
-fn Backend.start_call(edit self, setup: Setup, now: Duration, call: Call, edit out: Outbox) {
-  claim adds_no_echo(old out, out, @replica) and stamps_truly(old self, self, old out, out)
-  claim times_each_call(old self, self, old out, out)
-
-  if @is_running(call.id) { return }
-  if @replica.has_run(call.id) {
-    out.send(:router(call.router), :done(call.id))
-    return
-  }
-
-  if @is_serving() {
-    @memory.running.add(call.id)
-  } else if @is_paused() and setup.is_lookup(call) {
-    @memory.pause_lookups[call.id] = call
-  } else {
-    out.send(:router(call.router), :refused(call.id))
-    return
-  }
-
-  takes = setup.plan.functions[call.function].takes
-  @memory.last_calls[call.function] = LastCall { id: call.id, ends: now + takes }
-  out.wake(takes, :backend(:call_ends(call, @memory.tenure)))
-}
-
-fn Backend.call_ended_by(self, timer: BackendTimer) -> Call? {
-  if timer is :call_ends(call, tenure) and tenure == @memory.tenure { call } else { none }
-}
-
-fn read_tables(system: [Backend], plan: Plan, call: Call) -> List<Reading> {
-  // A table that the function writes or needs current is read from the function's own group.
-  claim every reading in result {
-    if is_tied(plan.functions[call.function], reading.name) {
-      reading.rows == system[plan.group_of[call.function]].replica.rows(reading.name).size
-    }
-  }
-
-  // None of those is left out.
-  claim every name: Text {
-    if is_tied(plan.functions[call.function], name) {
-      any reading in result { reading.name == name }
-    }
-  }
-
-  function = plan.functions[call.function]
-  (function.tied_tables() + function.reads).map(name => match plan.group_of_table.get(name) {
-    some(group) => Reading { name, rows: system[group].replica.rows(name).size }
-    none => Reading { name, rows: 0 }  // No function writes it.
-  })
-}
-
-// A call does all of its reading and writing as it ends, in one transaction.
-fn Backend.finish_call(edit self, setup: Setup, call: Call, edit out: Outbox) {
-  require @is_running(call.id)
-
-  function = setup.plan.functions[call.function]
-  if not function.writes.is_empty() {
-    @replica.write(Change { call: call.id, tables: function.writes })
-  }
-
-  @memory.running.swap_remove(call.id)
-  @memory.pause_lookups.swap_remove(call.id)
-  if @memory.last_calls.get(call.function)?.id == call.id {
-    @memory.last_calls.swap_remove(call.function)
-  }
-
-  out.send(:router(call.router), :done(call.id))
-}
-
-// Once the group is gone, they could miss a change that they have to see. Their routers are told,
-// so that they don't wait for a timeout.
-fn Backend.drop_lookups(edit self, edit out: Outbox) {
-  claim (old out.effects).is_prefix_of(out.effects) and times_no_call(old out, out)
-  claim every id, call in old @memory.pause_lookups {
-    out.effects.has(:send(:router(call.router), :refused(id)))
-  }
-
-  claim every at in old out.effects.size..out.effects.size {
-    out.effects[at] is :send(_, :refused(_))
-  }
-
-  for id, call in @memory.pause_lookups { out.send(:router(call.router), :refused(id)) }
-  @memory.pause_lookups = Map()
-  @memory.last_calls = Map()
-  @memory.tenure += 1
-}
-
-// Moving the group
-
-fn Backend.learn(edit self, order: Order) {
-  if order.number <= @order.number { return }
-  if (order.target, order.limit) != (@order.target, @order.limit) { @memory.rests_until = none }
-  @order = order
-}
-
-fn Backend.follow_order(edit self, setup: Setup, now: Duration, edit out: Outbox) {
-  claim identical(@replica, old @replica) and is_routine(old out, out, @replica)
-  claim stamps_truly(old self, self, old out, out)
-  claim begins_no_pause(old self, self)
-
-  if not @replica.is_owner() { return }
-  if @order.target == @replica.side {
-    if @memory.phase != :steady { out.note(:called_off) }
-    if @is_paused() { tell_routers(setup, :serving, edit out) }
-    @memory.phase = :steady
-    return
-  }
-
-  match @memory.phase {
-    :steady => @memory.phase = :catching_up(@order.number)
-    :catching_up(_) | :drained => {}  // These end in `confirm`.
-    :draining => if @memory.running.is_empty() {
-      @memory.phase = :drained
-      out.note(:drained)
-      @ship_at_once(setup, now, edit out)
-    }
-  }
-}
-
-// It takes the stamp of the answer that begins the pause.
-fn Backend.start_drain(edit self, setup: Setup, now: Duration, stamp: Stamp, edit out: Outbox) {
-  proved require @replica.is_owner() and not @is_paused()
-  claim only_handed_over(old @replica, @replica) and is_routine(old out, out, @replica)
-  claim stamps_truly(old self, self, old out, out)
-  claim not @is_paused() or begins_pause(old self, self, now, out)
-  claim keeps_calls(old self, self) and refuses_what_it_drops(old self, self, out)
-  claim @replica.is_owner() == has_to_wait(old self, setup, now, stamp)
-
-  @count_lookups_in()
-  @drains_begun += 1
-  @memory.phase = :draining
-  @memory.limit = @order.limit.map(length => Limit { length, runs_out: now + length })
-  out.note(:draining(@memory.running.size, @order.limit))
-  tell_routers(setup, :paused, edit out)
-
-  // The other system may have gone down long before a late answer came. So then even a drain with
-  // no calls is left for `follow_order` to end, and the owner waits to hear.
-  is_late = now - stamp.sent > setup.timeout()
-  if @memory.running.is_empty() and not is_late {
-    @hand_over(setup, now, edit out)
-  } else if @order.limit is some(length) {
-    out.wake(length, :backend(:limit_runs_out(@drains_begun)))
-  }
-}
-
-// A pause does wait for any lookups that are left from the last one.
-fn Backend.count_lookups_in(edit self) {
-  proved require not @is_paused()
-  claim every id: CallId { @memory.running.has(id) == (old self).is_running(id) }
-  claim @memory.pause_lookups.is_empty()
-
-  for id, _ in @memory.pause_lookups { @memory.running.add(id) }
-  @memory.pause_lookups = Map()
-}
-
-// The order stands, so `follow_order` then goes back to catching up.
-fn Backend.reach_limit(edit self, setup: Setup, now: Duration, edit out: Outbox) {
-  limit = @memory.limit else panic("only a pause with a limit sets a timer for it")
-  @memory.phase = :steady
-  @memory.rests_until = now + limit.length
-  out.note(:reached_limit)
-  tell_routers(setup, :serving, edit out)
-}
-
-// Whether a limit stops a pause from beginning now. It notes any calls that alone are to blame.
-fn Backend.is_held_back(self, setup: Setup, now: Duration, edit out: Outbox) -> Bool {
-  if @memory.rests_until is some(until) and now < until { return true }
-  limit = @order.limit else return false
-
-  // After the drain, it takes a round trip to hear from the other system, and a trip to hand over.
-  drained_by = now + limit - setup.latency * 3
-  too_long = @memory.last_calls.filter_map((function, call) => if call.ends > drained_by {
-    function
-  } else {
-    none
-  })
-
-  if too_long.is_empty() { return false }
-  out.note(:put_off(too_long))
-  true
-}
-
-// A handover can't be taken back, and takes a latency to arrive.
-fn Backend.has_time_to_hand_over(self, setup: Setup, now: Duration) -> Bool {
-  limit = @memory.limit else return true
-  now + setup.latency <= limit.runs_out
-}
-
-// A drain is over once its last call has ended, or a retreat, a crash or a limit has cut it short.
-fn Backend.drains_over(self) -> Size {
-  if @memory.phase == :draining { @drains_begun - 1 } else { @drains_begun }
-}
-
-fn Backend.hand_over(edit self, setup: Setup, now: Duration, edit out: Outbox) {
-  proved require @replica.is_owner() and @memory.running.is_empty()
-  claim only_handed_over(old @replica, @replica) and is_routine(old out, out, @replica)
-  claim stamps_truly(old self, self, old out, out)
-  claim not @replica.is_owner() and keeps_calls(old self, self)
-  claim every id, call in old @memory.pause_lookups {
-    out.effects.has(:send(:router(call.router), :refused(id)))
-  }
-
-  @drop_lookups(edit out)
-  @memory.phase = :steady
-  @replica.hand_over(@order.number)
-  out.note(:handed_over)
-  @ship_at_once(setup, now, edit out)
-}
-
-// Copying the log
-
-fn Backend.first_unconfirmed(self) -> Size { max(@memory.confirmed, @replica.own_from) }
-
-// While a move waits for a sign of life, even an empty batch is worth sending, to get an answer.
-fn Backend.has_news(self) -> Bool {
-  @first_unconfirmed() < @replica.log.size or @memory.phase is :catching_up(_) | :drained
-}
-
-// Callers are waiting, so this doesn't wait for an earlier batch to be answered.
-fn Backend.ship_at_once(edit self, setup: Setup, now: Duration, edit out: Outbox) {
-  @ship(setup, now, @replica.log.size, edit out)
-}
-
-fn Backend.ship_news(edit self, setup: Setup, now: Duration, edit out: Outbox) {
-  claim is_routine(old out, out, @replica)
-  claim stamps_truly(old self, self, old out, out)
-
-  if @memory.awaited is none and @has_news() { @ship(setup, now, @replica.log.size, edit out) }
-}
-
-fn Backend.probe(edit self, setup: Setup, now: Duration, edit out: Outbox) {
-  @memory.awaited = none
-  end = min(@first_unconfirmed() + probe_size, @replica.log.size)
-  if @has_news() { @ship(setup, now, end, edit out) }
-}
-
-fn Backend.ship(edit self, setup: Setup, now: Duration, end: Size, edit out: Outbox) {
-  claim is_routine(old out, out, @replica)
-  claim stamps_truly(old self, self, old out, out)
-
-  var shipments = List<Shipment>()
-  for position in @first_unconfirmed()..end { shipments.push(@replica.shipment(position)) }
-  @memory.batches_sent += 1
-  number = @memory.batches_sent
-  stamp = Stamp { order: @order.number, drains_over: @drains_over(), batch: number, sent: now }
-  out.send(@peer(), :entries(shipments, stamp))
-
-  @memory.awaited = Batch { number, end, is_complete: end == @replica.log.size }
-  out.wake(setup.timeout(), :backend(:batch_overdue(number)))
-}
-
-fn Backend.apply_entries(edit self, setup: Setup, shipments: [Shipment], edit out: Outbox) {
-  claim only_copied(old @replica, @replica, shipments) and is_routine(old out, out, @replica)
-  claim @replica.log == old @replica.log or @memory.phase == :steady
-  claim stamps_truly(old self, self, old out, out)
-  claim if (old @replica).is_owner() { identical(self, old self) }
-  claim begins_no_pause(old self, self)
-
-  for shipment in shipments {
-    if @replica.is_owner() { break }  // It has every entry, so these are repeats.
-    if not @replica.apply(shipment) { continue }
-    out.note(:applied(shipment.entry))
-    if shipment.entry.action is :handover(number) {
-      // Without this, an older order that it still held would send the group straight back.
-      @learn(Order { number, target: @replica.side })
-      out.note(:took_over)
-      tell_routers(setup, :serving, edit out)
-    }
-  }
-}
-
-fn Backend.confirm(
-  edit self,
-  setup: Setup,
-  now: Duration,
-  log_size: Size,
-  stamp: Stamp,
-  edit out: Outbox,
-) {
-  claim only_handed_over(old @replica, @replica) and is_routine(old out, out, @replica)
-  claim stamps_truly(old self, self, old out, out)
-  claim if (old @replica).is_owner() and not @replica.is_owner() {
-    stamp.drains_over == old @drains_begun
-  }
-
-  claim keeps_calls(old self, self) and refuses_what_it_drops(old self, self, out)
-  claim if is_cue_to_hand_over(old self, setup, now, :copied(log_size, stamp)) {
-    not @replica.is_owner()
-  }
-
-  claim begins_no_pause(old self, self) or begins_pause(old self, self, now, out)
-  claim if (old self).is_paused() and not @replica.is_owner() {
-    has_a_latency_left(old self, setup, now)
-  }
-
-  claim if is_resting(old self, now) { @is_serving() }
-  claim if (old self).is_serving() and not @is_serving() {
-    @replica.is_owner() == has_to_wait(old self, setup, now, stamp)
-  }
-
-  @memory.confirmed = max(@memory.confirmed, log_size)
-
-  // An answer may have been on its way for any time, so it's only a sign of life if its batch was
-  // sent since the latest drain. That goes for a move that begins anew after a crash, too.
-  is_since_drain = stamp.drains_over == @drains_begun
-  if @memory.phase == :drained and is_since_drain and @has_time_to_hand_over(setup, now) {
-    @hand_over(setup, now, edit out)
-    return
-  }
-
-  batch = @memory.awaited else return
-  if log_size < batch.end { return }
-
-  // So that the pause is short, it only starts once the other system is nearly level, and has been
-  // up since the order.
-  is_ready = @memory.phase is :catching_up(since_order)
-    and stamp.order >= since_order
-    and is_since_drain
-    and batch.is_complete
-  if is_ready and @is_held_back(setup, now, edit out) {
-    // Any answer would do for an empty batch. If each brought another, repeats would multiply.
-    if stamp.batch == batch.number { @memory.awaited = none }
-    return
-  }
-
-  @memory.awaited = none
-  if is_ready { @start_drain(setup, now, stamp, edit out) }
 }
 
 // Terms for the claims

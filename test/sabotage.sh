@@ -40,17 +40,17 @@ sabotage plan.stet 's/^  @writes + @current$/  @writes/' \
   'Functions only ran where their group was: at 1.025s, ledger was in both group 1 and group 2'
 
 # A lookup that was taken during a pause goes on running after the handover.
-sabotage backend.stet '/^  @drop_lookups(edit out)$/s/@drop_lookups(edit out)/if false { & }/' \
+sabotage backend/moving.stet '/^  @drop_lookups(edit out)$/s/@drop_lookups(edit out)/if false { & }/' \
   'at 0s call pay\nat 0s move pay\nat 20ms call check' \
   'Functions only ran where their group was: at 45ms, check ran on old'
 
 # Every table looks empty.
-sabotage backend.stet 's/rows: system\[group\].replica.rows(name).size/& * 0/' \
+sabotage backend/calls.stet 's/rows: system\[group\].replica.rows(name).size/& * 0/' \
   'at 0s call pay\nat 1s call check' \
   'Reads that had to be current saw every change: at 1.025s, check saw a stale copy of ledger'
 
 # Every table is read from the first group.
-sabotage backend.stet 's/rows: system\[group\]/rows: system[group * 0]/' \
+sabotage backend/calls.stet 's/rows: system\[group\]/rows: system[group * 0]/' \
   'function stock writes items\nfunction shop reads items\nat 0s call stock\nat 1s call shop' \
   "Other reads saw every change that had reached their system: at 1.025s, shop didn't see what old holds of items"
 
@@ -60,7 +60,7 @@ sabotage replica.stet 's/if shipment.position != @log.size/if shipment.position 
   'Each copied change was applied once, and none echoed: at 30ms, new applied call 1 again'
 
 # A call is answered, but its change isn't saved.
-sabotage backend.stet 's/if not function.writes.is_empty()/if function.writes.size > 1/' \
+sabotage backend/calls.stet 's/if not function.writes.is_empty()/if function.writes.size > 1/' \
   'at 0s call pay' \
   "No call's change was lost or made twice: at 25ms, old's log of group 1 wasn't what it had made and copied"
 
@@ -75,6 +75,6 @@ sabotage orders.stet 's/side => side != from/side => side != from or side == :mo
   'Every pause ended, and every group is where it was last ordered: at 7s, the nodes were still retrying, so the run was stopped'
 
 # The timer for a limit is set for twice as long.
-sabotage backend.stet 's/out.wake(length,/out.wake(length * 2,/' \
+sabotage backend/moving.stet 's/out.wake(length,/out.wake(length * 2,/' \
   'at 0s call pay\nat 0s move pay limit 50ms\nat 20ms crash new for 1s' \
   'No owner kept a group paused beyond its limit: at 115ms, group 1 had been kept paused 50ms beyond its limit'

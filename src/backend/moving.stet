@@ -1,0 +1,128 @@
+// How an owner gives its group away.
+//
+// When the team wants a group elsewhere, its owner lets the other system catch up, stops taking
+// calls, waits for those that are running, hears that the other system is still up, and hands over.
+// A retreat is the same move the other way. If the order has a limit, the owner only pauses when
+// its running calls will end in time, and serves again if it still has the group when the limit
+// runs out.
+part of backend
+
+fn Backend.learn(edit self, order: Order) {
+  if order.number <= @order.number { return }
+  if (order.target, order.limit) != (@order.target, @order.limit) { @memory.rests_until = none }
+  @order = order
+}
+
+fn Backend.follow_order(edit self, setup: Setup, now: Duration, edit out: Outbox) {
+  claim identical(@replica, old @replica) and is_routine(old out, out, @replica)
+  claim stamps_truly(old self, self, old out, out)
+  claim begins_no_pause(old self, self)
+
+  if not @replica.is_owner() { return }
+  if @order.target == @replica.side {
+    if @memory.phase != :steady { out.note(:called_off) }
+    if @is_paused() { tell_routers(setup, :serving, edit out) }
+    @memory.phase = :steady
+    return
+  }
+
+  match @memory.phase {
+    :steady => @memory.phase = :catching_up(@order.number)
+    :catching_up(_) | :drained => {}  // These end in `confirm`.
+    :draining => if @memory.running.is_empty() {
+      @memory.phase = :drained
+      out.note(:drained)
+      @ship_at_once(setup, now, edit out)
+    }
+  }
+}
+
+// It takes the stamp of the answer that begins the pause.
+fn Backend.start_drain(edit self, setup: Setup, now: Duration, stamp: Stamp, edit out: Outbox) {
+  proved require @replica.is_owner() and not @is_paused()
+  claim only_handed_over(old @replica, @replica) and is_routine(old out, out, @replica)
+  claim stamps_truly(old self, self, old out, out)
+  claim not @is_paused() or begins_pause(old self, self, now, out)
+  claim keeps_calls(old self, self) and refuses_what_it_drops(old self, self, out)
+  claim @replica.is_owner() == has_to_wait(old self, setup, now, stamp)
+
+  @count_lookups_in()
+  @drains_begun += 1
+  @memory.phase = :draining
+  @memory.limit = @order.limit.map(length => Limit { length, runs_out: now + length })
+  out.note(:draining(@memory.running.size, @order.limit))
+  tell_routers(setup, :paused, edit out)
+
+  // The other system may have gone down long before a late answer came. So then even a drain with
+  // no calls is left for `follow_order` to end, and the owner waits to hear.
+  is_late = now - stamp.sent > setup.timeout()
+  if @memory.running.is_empty() and not is_late {
+    @hand_over(setup, now, edit out)
+  } else if @order.limit is some(length) {
+    out.wake(length, :backend(:limit_runs_out(@drains_begun)))
+  }
+}
+
+// A pause does wait for any lookups that are left from the last one.
+fn Backend.count_lookups_in(edit self) {
+  proved require not @is_paused()
+  claim every id: CallId { @memory.running.has(id) == (old self).is_running(id) }
+  claim @memory.pause_lookups.is_empty()
+
+  for id, _ in @memory.pause_lookups { @memory.running.add(id) }
+  @memory.pause_lookups = Map()
+}
+
+// The order stands, so `follow_order` then goes back to catching up.
+fn Backend.reach_limit(edit self, setup: Setup, now: Duration, edit out: Outbox) {
+  limit = @memory.limit else panic("only a pause with a limit sets a timer for it")
+  @memory.phase = :steady
+  @memory.rests_until = now + limit.length
+  out.note(:reached_limit)
+  tell_routers(setup, :serving, edit out)
+}
+
+// Whether a limit stops a pause from beginning now. It notes any calls that alone are to blame.
+fn Backend.is_held_back(self, setup: Setup, now: Duration, edit out: Outbox) -> Bool {
+  if @memory.rests_until is some(until) and now < until { return true }
+  limit = @order.limit else return false
+
+  // After the drain, it takes a round trip to hear from the other system, and a trip to hand over.
+  drained_by = now + limit - setup.latency * 3
+  too_long = @memory.last_calls.filter_map((function, call) => if call.ends > drained_by {
+    function
+  } else {
+    none
+  })
+
+  if too_long.is_empty() { return false }
+  out.note(:put_off(too_long))
+  true
+}
+
+// A handover can't be taken back, and takes a latency to arrive.
+fn Backend.has_time_to_hand_over(self, setup: Setup, now: Duration) -> Bool {
+  limit = @memory.limit else return true
+  now + setup.latency <= limit.runs_out
+}
+
+// A drain is over once its last call has ended, or a retreat, a crash or a limit has cut it short.
+fn Backend.drains_over(self) -> Size {
+  if @memory.phase == :draining { @drains_begun - 1 } else { @drains_begun }
+}
+
+fn Backend.hand_over(edit self, setup: Setup, now: Duration, edit out: Outbox) {
+  proved require @replica.is_owner() and @memory.running.is_empty()
+  claim only_handed_over(old @replica, @replica) and is_routine(old out, out, @replica)
+  claim stamps_truly(old self, self, old out, out)
+  claim not @replica.is_owner() and keeps_calls(old self, self)
+  claim every id, call in old @memory.pause_lookups {
+    out.effects.has(:send(:router(call.router), :refused(id)))
+  }
+
+  @drop_lookups(edit out)
+  @memory.phase = :steady
+  @replica.hand_over(@order.number)
+  out.note(:handed_over)
+  @ship_at_once(setup, now, edit out)
+}

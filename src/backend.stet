@@ -1,8 +1,11 @@
 // The rules that a system follows for one group. The old and the new system follow the same ones.
 //
 // This file has a system's state and its three kinds of step: a message, a timer and a restart.
-// What they do about calls, moving and copying is in the parts.
-part backend/calls, backend/moving, backend/copying
+// What they do about calls, moving and copying is in the parts, each with a file of the terms that
+// its claims use.
+part backend/calls, backend/call_terms
+part backend/moving, backend/move_terms
+part backend/copying, backend/copy_terms
 
 import ./plan { FunctionId, GroupId, Plan, is_tied }
 import ./protocol {
@@ -246,226 +249,4 @@ fn tell_routers(setup: Setup, message: Message, edit out: Outbox) {
   claim times_no_call(old out, out)
 
   for router in 0..setup.routers.size { out.send(:router(router), message) }
-}
-
-// Terms for the claims
-
-// The log has only gained entries that this system made while it owned the group.
-pub spec fn only_made(before: Replica, after: Replica) -> Bool {
-  before.side == after.side
-    and before.log.is_prefix_of(after.log)
-    and every at in before.log.size..after.log.size {
-      after.log[at].author == after.side
-        and owner_after(after.log, at) == after.side
-        and if after.log[at].action is :change(change) {
-          every earlier in 0..at { not is_by(after.log[earlier], change.call) }
-        }
-    }
-}
-
-// The log has gained nothing but a handover, if that.
-pub spec fn only_handed_over(before: Replica, after: Replica) -> Bool {
-  only_made(before, after)
-    and (after.log == before.log
-      or (after.log.size == before.log.size + 1
-        and after.log[before.log.size].action is :handover(_)))
-}
-
-// The log has only gained entries from these shipments, each at its own position.
-pub spec fn only_copied(before: Replica, after: Replica, shipments: [Shipment]) -> Bool {
-  before.side == after.side
-    and before.log.is_prefix_of(after.log)
-    and every at in before.log.size..after.log.size {
-      any shipment in shipments { shipment.position == at and shipment.entry == after.log[at] }
-    }
-}
-
-// What every step does, unless it starts a call.
-pub spec fn is_routine(before: Outbox, after: Outbox, replica: Replica) -> Bool {
-  adds_no_echo(before, after, replica) and times_no_call(before, after)
-}
-
-pub spec fn adds_no_echo(before: Outbox, after: Outbox, replica: Replica) -> Bool {
-  before.effects.is_prefix_of(after.effects)
-    and every at in before.effects.size..after.effects.size {
-      ships_own_entries(after.effects[at], replica)
-    }
-}
-
-// It sets no timer to end a call.
-pub spec fn times_no_call(before: Outbox, after: Outbox) -> Bool {
-  every id: CallId {
-    every tenure: Size {
-      count_timers(after.effects, id, tenure) == count_timers(before.effects, id, tenure)
-    }
-  }
-}
-
-// It sets one timer for each call that it starts, and only stops a call by ending its tenure.
-spec fn times_each_call(
-  before: Backend,
-  after: Backend,
-  sent_before: Outbox,
-  sent: Outbox,
-) -> Bool {
-  tenure_of(before) <= tenure_of(after) and every id: CallId {
-    every tenure: Size {
-      if tenure >= tenure_of(after) {
-        count_timers(sent.effects, id, tenure) - count_timers(sent_before.effects, id, tenure)
-          == timers_due(after, id, tenure) - timers_due(before, id, tenure)
-      }
-    }
-  }
-}
-
-// The same calls are running, unless it has handed over, which ends its tenure.
-spec fn keeps_calls(before: Backend, after: Backend) -> Bool {
-  if before.replica.is_owner() and not after.replica.is_owner() {
-    tenure_of(after) == tenure_of(before) + 1
-  } else {
-    tenure_of(after) == tenure_of(before)
-      and every id: CallId { after.is_running(id) == before.is_running(id) }
-  }
-}
-
-spec fn is_new_lookup(backend: Backend, setup: Setup, call: Call) -> Bool {
-  setup.plan.functions.get(call.function) is some(function)
-    and function.writes.is_empty()
-    and not backend.replica.has_run(call.id)
-}
-
-// No call joins a drain that has begun, and the drain is over as soon as its own calls have ended.
-spec fn drain_goes_on(before: Backend, after: Backend) -> Bool {
-  if before.is_paused() and after.is_paused() {
-    (every id in after.memory.running { before.memory.running.has(id) })
-      and (after.memory.phase == :drained) == after.memory.running.is_empty()
-  }
-}
-
-// The drain is over, and this answers a batch that was sent since, with time left to hand over.
-spec fn is_cue_to_hand_over(
-  backend: Backend,
-  setup: Setup,
-  now: Duration,
-  message: Message,
-) -> Bool {
-  backend.memory.phase == :drained
-    and message is :copied(_, stamp)
-    and stamp.drains_over == backend.drains_begun
-    and has_a_latency_left(backend, setup, now)
-}
-
-// A call only stops at the handover, if it was taken during the pause that led to it.
-spec fn refuses_what_it_drops(before: Backend, after: Backend, out: Outbox) -> Bool {
-  every id: CallId {
-    if before.is_running(id) and not after.is_running(id) {
-      before.is_paused()
-        and not after.replica.is_owner()
-        and before.memory.pause_lookups.get(id) is some(call)
-        and out.effects.has(:send(:router(call.router), :refused(id)))
-    }
-  }
-}
-
-// Each entry that it ships is in this system's log, and is one that the system made itself.
-pub spec fn ships_own_entries(effect: Effect, replica: Replica) -> Bool {
-  if effect is :send(_, :entries(shipments, _)) {
-    every shipment in shipments {
-      shipment.entry.author == replica.side and replica.log.get(shipment.position) == shipment.entry
-    }
-  }
-}
-
-// No drain is forgotten, and no new batch is stamped as after a drain that's still under way.
-pub spec fn stamps_truly(
-  before: Backend,
-  after: Backend,
-  sent_before: Outbox,
-  sent: Outbox,
-) -> Bool {
-  before.drains_begun <= after.drains_begun
-    and drains_past(before) <= drains_past(after)
-    and every at in sent_before.effects.size..sent.effects.size {
-      is_stamped_truly(sent.effects[at], after)
-    }
-}
-
-pub spec fn is_stamped_truly(effect: Effect, backend: Backend) -> Bool {
-  if effect is :send(_, :entries(_, stamp)) { stamp.drains_over <= drains_past(backend) }
-}
-
-// Whether it's paused, and still has a call to wait for.
-pub spec fn is_draining(backend: Backend) -> Bool {
-  backend.is_paused() and not backend.memory.running.is_empty()
-}
-
-spec fn drains_past(backend: Backend) -> Int {
-  backend.drains_begun - if backend.memory.phase == :draining { 1 } else { 0 }
-}
-
-// If it's paused afterwards, that's the same pause as before, with the same limit.
-spec fn begins_no_pause(before: Backend, after: Backend) -> Bool {
-  if after.is_paused() {
-    before.is_paused()
-      and after.drains_begun == before.drains_begun
-      and after.memory.limit == before.memory.limit
-  }
-}
-
-// A pause begins now, with the limit of the latest order that it has heard, and a timer for that.
-// Its drain has all the calls that were running.
-spec fn begins_pause(before: Backend, after: Backend, now: Duration, out: Outbox) -> Bool {
-  not before.is_paused()
-    and after.memory.limit?.length == before.order.limit
-    and (if after.memory.limit is some(limit) { limit.runs_out == now + limit.length })
-    and is_limit_timed(after, out.effects)
-    and after.memory.pause_lookups.is_empty()
-    and every id: CallId { after.memory.running.has(id) == before.is_running(id) }
-}
-
-spec fn has_to_wait(backend: Backend, setup: Setup, now: Duration, stamp: Stamp) -> Bool {
-  not backend.memory.running.is_empty()
-    or not backend.memory.pause_lookups.is_empty()
-    or now - stamp.sent > setup.latency * 2 + 40ms
-}
-
-spec fn is_resting(backend: Backend, now: Duration) -> Bool {
-  backend.is_serving() and backend.memory.rests_until is some(until) and now < until
-}
-
-spec fn is_change_of_order(backend: Backend, message: Message) -> Bool {
-  message is :order(order)
-    and order.number > backend.order.number
-    and (order.target != backend.order.target or order.limit != backend.order.limit)
-}
-
-spec fn has_a_latency_left(backend: Backend, setup: Setup, now: Duration) -> Bool {
-  if backend.memory.limit is some(limit) { now + setup.latency <= limit.runs_out }
-}
-
-// If it's paused with a limit, one of these is a timer for that pause, set for just that long.
-pub spec fn is_limit_timed(backend: Backend, effects: [Effect]) -> Bool {
-  if backend.is_paused() and backend.memory.limit is some(limit) {
-    any effect in effects {
-      effect is :wake(after, :backend(:limit_runs_out(drain)))
-        and after == limit.length
-        and drain == backend.drains_begun
-    }
-  }
-}
-
-pub spec fn tenure_of(backend: Backend) -> Size { backend.memory.tenure }
-
-// How many timers were set in that tenure to end this call.
-pub spec fn count_timers(effects: [Effect], id: CallId, tenure: Size) -> Int {
-  effects.count(
-    effect => effect is :wake(_, :backend(:call_ends(call, set_in)))
-      and call.id == id
-      and set_in == tenure
-  )
-}
-
-// How many there should be, unless that tenure is over.
-pub spec fn timers_due(backend: Backend, id: CallId, tenure: Size) -> Int {
-  if tenure == tenure_of(backend) and backend.is_running(id) { 1 } else { 0 }
 }

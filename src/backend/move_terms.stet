@@ -1,0 +1,110 @@
+// Terms for the claims about moving, in the order of a move. Most compare a system before a step
+// with the same one after it.
+part of backend
+
+// Beginning a pause
+
+// A pause begins now, with the limit of the latest order that it has heard, and a timer for that.
+// Its drain has all the calls that were running.
+spec fn begins_pause(before: Backend, after: Backend, now: Duration, out: Outbox) -> Bool {
+  not before.is_paused()
+    and after.memory.limit?.length == before.order.limit
+    and (if after.memory.limit is some(limit) { limit.runs_out == now + limit.length })
+    and is_limit_timed(after, out.effects)
+    and after.memory.pause_lookups.is_empty()
+    and every id: CallId { after.memory.running.has(id) == before.is_running(id) }
+}
+
+// If it's paused afterwards, that's the same pause as before, with the same limit.
+spec fn begins_no_pause(before: Backend, after: Backend) -> Bool {
+  if after.is_paused() {
+    before.is_paused()
+      and after.drains_begun == before.drains_begun
+      and after.memory.limit == before.memory.limit
+  }
+}
+
+spec fn has_to_wait(backend: Backend, setup: Setup, now: Duration, stamp: Stamp) -> Bool {
+  not backend.memory.running.is_empty()
+    or not backend.memory.pause_lookups.is_empty()
+    or now - stamp.sent > setup.latency * 2 + 40ms
+}
+
+// The drain
+
+// No call joins a drain that has begun, and the drain is over as soon as its own calls have ended.
+spec fn drain_goes_on(before: Backend, after: Backend) -> Bool {
+  if before.is_paused() and after.is_paused() {
+    (every id in after.memory.running { before.memory.running.has(id) })
+      and (after.memory.phase == :drained) == after.memory.running.is_empty()
+  }
+}
+
+// Whether it's paused, and still has a call to wait for.
+pub spec fn is_draining(backend: Backend) -> Bool {
+  backend.is_paused() and not backend.memory.running.is_empty()
+}
+
+// No drain is forgotten, and no new batch is stamped as after a drain that's still under way.
+pub spec fn stamps_truly(
+  before: Backend,
+  after: Backend,
+  sent_before: Outbox,
+  sent: Outbox,
+) -> Bool {
+  before.drains_begun <= after.drains_begun
+    and drains_past(before) <= drains_past(after)
+    and every at in sent_before.effects.size..sent.effects.size {
+      is_stamped_truly(sent.effects[at], after)
+    }
+}
+
+pub spec fn is_stamped_truly(effect: Effect, backend: Backend) -> Bool {
+  if effect is :send(_, :entries(_, stamp)) { stamp.drains_over <= drains_past(backend) }
+}
+
+spec fn drains_past(backend: Backend) -> Int {
+  backend.drains_begun - if backend.memory.phase == :draining { 1 } else { 0 }
+}
+
+// Handing over
+
+// The drain is over, and this answers a batch that was sent since, with time left to hand over.
+spec fn is_cue_to_hand_over(
+  backend: Backend,
+  setup: Setup,
+  now: Duration,
+  message: Message,
+) -> Bool {
+  backend.memory.phase == :drained
+    and message is :copied(_, stamp)
+    and stamp.drains_over == backend.drains_begun
+    and has_a_latency_left(backend, setup, now)
+}
+
+// Limits
+
+spec fn has_a_latency_left(backend: Backend, setup: Setup, now: Duration) -> Bool {
+  if backend.memory.limit is some(limit) { now + setup.latency <= limit.runs_out }
+}
+
+// If it's paused with a limit, one of these is a timer for that pause, set for just that long.
+pub spec fn is_limit_timed(backend: Backend, effects: [Effect]) -> Bool {
+  if backend.is_paused() and backend.memory.limit is some(limit) {
+    any effect in effects {
+      effect is :wake(after, :backend(:limit_runs_out(drain)))
+        and after == limit.length
+        and drain == backend.drains_begun
+    }
+  }
+}
+
+spec fn is_resting(backend: Backend, now: Duration) -> Bool {
+  backend.is_serving() and backend.memory.rests_until is some(until) and now < until
+}
+
+spec fn is_change_of_order(backend: Backend, message: Message) -> Bool {
+  message is :order(order)
+    and order.number > backend.order.number
+    and (order.target != backend.order.target or order.limit != backend.order.limit)
+}

@@ -64,66 +64,24 @@ pub fn Backend.receive(
   message: Message,
   edit out: Outbox,
 ) {
-  // A message never makes a change. It can only bring copies, or lead to a handover.
-  claim only_handed_over(old @replica, @replica)
-    or (message is :entries(shipments, _) and only_copied(old @replica, @replica, shipments))
+  // The log and its copies
+  claim makes_no_change(old @replica, @replica, message)
   claim adds_no_echo(old out, out, @replica)
-  claim stamps_truly(old self, self, old out, out)
 
-  // The group is only given away on an answer to a batch that's stamped as after the latest drain.
-  claim if (old @replica).is_owner() and not @replica.is_owner() {
-    message is :copied(_, stamp) and stamp.drains_over == old @drains_begun
-  }
-
-  // That batch was sent during the pause, or at most a round trip and 40ms before it. An idle group
-  // only waits to hear if the answer that begins its pause is later than that.
-  claim if (old self).is_serving() and not @is_serving() {
-    message is :copied(_, stamp) and @replica.is_owner() == has_to_wait(old self, setup, now, stamp)
-  }
-
-  // A pause keeps the limit that it began with, and only ends in a handover with a latency to
-  // spare.
-  claim begins_no_pause(old self, self) or begins_pause(old self, self, now, out)
-  claim if (old self).is_paused() and not @replica.is_owner() {
-    has_a_latency_left(old self, setup, now)
-  }
-
-  // No message cuts short the time that an owner has to serve after a limit, unless it's a new
-  // order with another side or limit. Such an order ends that time.
-  claim if (old @replica).is_owner() {
-    @memory.rests_until
-      == if is_change_of_order(old self, message) { none } else { old @memory.rests_until }
-  }
-
-  claim if is_resting(old self, now) { @is_serving() }
-
-  // Each call that starts gets one timer.
+  // Calls
+  claim takes_any_lookup(old self, self, setup, message)
+  claim takes_only_lookups_in_pause(old self, self, setup, message)
+  claim tells_who_serves(old self, from, message, out)
+  claim refuses_what_it_drops(old self, self, out)
   claim times_each_call(old self, self, old out, out)
 
-  // An owner takes any new lookup, even while it's paused. No other call starts in a pause.
-  claim if message is :call(call)
-      and is_new_lookup(old self, setup, call)
-      and (old @replica).is_owner() {
-    @is_running(call.id)
-  }
-
-  claim every id: CallId {
-    if (old self).is_paused() and @is_running(id) and not (old self).is_running(id) {
-      message is :call(call) and call.id == id and is_new_lookup(old self, setup, call)
-    }
-  }
-
-  // An owner tells any router that asks whether it's serving or has paused.
-  claim if message is :who_serves and (old @replica).is_owner() {
-    out.effects.has(:send(from, if (old self).is_paused() { :paused } else { :serving }))
-  }
-
-  // The pause doesn't wait for those lookups, either to end its drain or to hand over.
-  claim drain_goes_on(old self, self)
-  claim if is_cue_to_hand_over(old self, setup, now, message) { not @replica.is_owner() }
-
-  // They're the only calls that a message can stop, and their routers are told.
-  claim refuses_what_it_drops(old self, self, out)
+  // Moving
+  claim pauses_on_an_answer(old self, self, setup, now, message)
+  claim drain_goes_on(old self, self) and stamps_truly(old self, self, old out, out)
+  claim hands_over_only_after_drain(old self, self, message)
+  claim hands_over_on_cue(old self, self, setup, now, message)
+  claim keeps_to_limit(old self, self, setup, now, out)
+  claim serves_its_time(old self, self, now, message)
 
   match message {
     :call(call) => @start_call(setup, now, call, edit out)

@@ -3,10 +3,38 @@ part of backend
 
 // Which calls start and stop
 
+// An owner takes any new lookup, even while it's paused.
+spec fn takes_any_lookup(before: Backend, after: Backend, setup: Setup, message: Message) -> Bool {
+  if message is :call(call) and is_new_lookup(before, setup, call) and before.replica.is_owner() {
+    after.is_running(call.id)
+  }
+}
+
+// No other call starts in a pause.
+spec fn takes_only_lookups_in_pause(
+  before: Backend,
+  after: Backend,
+  setup: Setup,
+  message: Message,
+) -> Bool {
+  every id: CallId {
+    if before.is_paused() and after.is_running(id) and not before.is_running(id) {
+      message is :call(call) and call.id == id and is_new_lookup(before, setup, call)
+    }
+  }
+}
+
 spec fn is_new_lookup(backend: Backend, setup: Setup, call: Call) -> Bool {
   setup.plan.functions.get(call.function) is some(function)
     and function.writes.is_empty()
     and not backend.replica.has_run(call.id)
+}
+
+// An owner tells any router that asks whether it's serving or has paused.
+spec fn tells_who_serves(backend: Backend, from: Node, message: Message, out: Outbox) -> Bool {
+  if message is :who_serves and backend.replica.is_owner() {
+    out.effects.has(:send(from, if backend.is_paused() { :paused } else { :serving }))
+  }
 }
 
 // The same calls are running, unless it has handed over, which ends its tenure.
@@ -19,7 +47,8 @@ spec fn keeps_calls(before: Backend, after: Backend) -> Bool {
   }
 }
 
-// A call only stops at the handover, if it was taken during the pause that led to it.
+// A call only stops at the handover, if it was taken during the pause that led to it, and its
+// router is told.
 spec fn refuses_what_it_drops(before: Backend, after: Backend, out: Outbox) -> Bool {
   every id: CallId {
     if before.is_running(id) and not after.is_running(id) {

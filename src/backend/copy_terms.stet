@@ -4,6 +4,12 @@ part of backend
 
 // What a log may gain
 
+// A message never makes a change. It can only bring copies, or lead to a handover.
+spec fn makes_no_change(before: Replica, after: Replica, message: Message) -> Bool {
+  only_handed_over(before, after)
+    or (message is :entries(shipments, _) and only_copied(before, after, shipments))
+}
+
 // The log has only gained entries that this system made while it owned the group.
 pub spec fn only_made(before: Replica, after: Replica) -> Bool {
   before.side == after.side

@@ -72,26 +72,15 @@ fn Backend.confirm(
   stamp: Stamp,
   edit out: Outbox,
 ) {
+  spec answer = Message.copied(log_size, stamp)
   claim only_handed_over(old @replica, @replica) and is_routine(old out, out, @replica)
-  claim stamps_truly(old self, self, old out, out)
-  claim if (old @replica).is_owner() and not @replica.is_owner() {
-    stamp.drains_over == old @drains_begun
-  }
-
   claim keeps_calls(old self, self) and refuses_what_it_drops(old self, self, out)
-  claim if is_cue_to_hand_over(old self, setup, now, :copied(log_size, stamp)) {
-    not @replica.is_owner()
-  }
-
-  claim begins_no_pause(old self, self) or begins_pause(old self, self, now, out)
-  claim if (old self).is_paused() and not @replica.is_owner() {
-    has_a_latency_left(old self, setup, now)
-  }
-
-  claim if is_resting(old self, now) { @is_serving() }
-  claim if (old self).is_serving() and not @is_serving() {
-    @replica.is_owner() == has_to_wait(old self, setup, now, stamp)
-  }
+  claim pauses_on_an_answer(old self, self, setup, now, answer)
+  claim stamps_truly(old self, self, old out, out)
+  claim hands_over_only_after_drain(old self, self, answer)
+  claim hands_over_on_cue(old self, self, setup, now, answer)
+  claim keeps_to_limit(old self, self, setup, now, out)
+  claim serves_its_time(old self, self, now, answer)
 
   @memory.confirmed = max(@memory.confirmed, log_size)
 

@@ -4,6 +4,27 @@ part of backend
 
 // Beginning a pause
 
+// Only an answer begins a pause. The owner then gives the group away at once, unless it has a call
+// running, or that answer's batch was sent more than a round trip and 40ms ago.
+spec fn pauses_on_an_answer(
+  before: Backend,
+  after: Backend,
+  setup: Setup,
+  now: Duration,
+  message: Message,
+) -> Bool {
+  if before.is_serving() and not after.is_serving() {
+    message is :copied(_, stamp)
+      and after.replica.is_owner() == has_to_wait(before, setup, now, stamp)
+  }
+}
+
+spec fn has_to_wait(backend: Backend, setup: Setup, now: Duration, stamp: Stamp) -> Bool {
+  not backend.memory.running.is_empty()
+    or not backend.memory.pause_lookups.is_empty()
+    or now - stamp.sent > setup.latency * 2 + 40ms
+}
+
 // A pause begins now, with the limit of the latest order that it has heard, and a timer for that.
 // Its drain has all the calls that were running.
 spec fn begins_pause(before: Backend, after: Backend, now: Duration, out: Outbox) -> Bool {
@@ -22,12 +43,6 @@ spec fn begins_no_pause(before: Backend, after: Backend) -> Bool {
       and after.drains_begun == before.drains_begun
       and after.memory.limit == before.memory.limit
   }
-}
-
-spec fn has_to_wait(backend: Backend, setup: Setup, now: Duration, stamp: Stamp) -> Bool {
-  not backend.memory.running.is_empty()
-    or not backend.memory.pause_lookups.is_empty()
-    or now - stamp.sent > setup.latency * 2 + 40ms
 }
 
 // The drain
@@ -69,20 +84,45 @@ spec fn drains_past(backend: Backend) -> Int {
 
 // Handing over
 
-// The drain is over, and this answers a batch that was sent since, with time left to hand over.
-spec fn is_cue_to_hand_over(
-  backend: Backend,
+// The group is only given away on an answer to a batch that's stamped as after the latest drain.
+spec fn hands_over_only_after_drain(before: Backend, after: Backend, message: Message) -> Bool {
+  if before.replica.is_owner() and not after.replica.is_owner() {
+    message is :copied(_, stamp) and stamp.drains_over == before.drains_begun
+  }
+}
+
+// Once the drain is over, any such answer that leaves time to hand over gives the group away,
+// whatever lookups are running.
+spec fn hands_over_on_cue(
+  before: Backend,
+  after: Backend,
   setup: Setup,
   now: Duration,
   message: Message,
 ) -> Bool {
-  backend.memory.phase == :drained
-    and message is :copied(_, stamp)
-    and stamp.drains_over == backend.drains_begun
-    and has_a_latency_left(backend, setup, now)
+  if before.memory.phase == :drained
+      and message is :copied(_, stamp)
+      and stamp.drains_over == before.drains_begun
+      and has_a_latency_left(before, setup, now) {
+    not after.replica.is_owner()
+  }
 }
 
 // Limits
+
+// A pause keeps the limit that it began with, and only ends in a handover with a latency to spare.
+spec fn keeps_to_limit(
+  before: Backend,
+  after: Backend,
+  setup: Setup,
+  now: Duration,
+  out: Outbox,
+) -> Bool {
+  (begins_no_pause(before, after) or begins_pause(before, after, now, out))
+    and if before.is_paused() and not after.replica.is_owner() {
+      has_a_latency_left(before, setup, now)
+    }
+}
 
 spec fn has_a_latency_left(backend: Backend, setup: Setup, now: Duration) -> Bool {
   if backend.memory.limit is some(limit) { now + setup.latency <= limit.runs_out }
@@ -97,6 +137,16 @@ pub spec fn is_limit_timed(backend: Backend, effects: [Effect]) -> Bool {
         and drain == backend.drains_begun
     }
   }
+}
+
+// No message cuts short the time that an owner has to serve after a limit, unless it's a new order
+// with another side or limit. Such an order ends that time.
+spec fn serves_its_time(before: Backend, after: Backend, now: Duration, message: Message) -> Bool {
+  (if is_resting(before, now) { after.is_serving() })
+    and if before.replica.is_owner() {
+      after.memory.rests_until
+        == if is_change_of_order(before, message) { none } else { before.memory.rests_until }
+    }
 }
 
 spec fn is_resting(backend: Backend, now: Duration) -> Bool {

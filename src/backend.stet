@@ -92,7 +92,7 @@ pub fn Backend.receive(
       @apply_entries(setup, shipments, edit out)
       out.send(@peer(), :copied(@replica.log.size, stamp))
     }
-    :copied(log_size, stamp) => @confirm(setup, now, log_size, stamp, edit out)
+    :copied(log_size, stamp) => @hear_answer(setup, now, log_size, stamp, edit out)
     :order(order) => {
       @learn(order)
       out.send(:console, :noted(order.number))

@@ -64,49 +64,15 @@ fn Backend.apply_entries(edit self, setup: Setup, shipments: [Shipment], edit ou
   }
 }
 
-fn Backend.confirm(
-  edit self,
-  setup: Setup,
-  now: Duration,
-  log_size: Size,
-  stamp: Stamp,
-  edit out: Outbox,
-) {
-  spec answer = Message.copied(log_size, stamp)
-  claim only_handed_over(old @replica, @replica) and is_routine(old out, out, @replica)
-  claim keeps_calls(old self, self) and refuses_what_it_drops(old self, self, out)
-  claim pauses_on_an_answer(old self, self, setup, now, answer)
-  claim stamps_truly(old self, self, old out, out)
-  claim hands_over_only_after_drain(old self, self, answer)
-  claim hands_over_on_cue(old self, self, setup, now, answer)
-  claim keeps_to_limit(old self, self, setup, now, out)
-  claim serves_its_time(old self, self, now, answer)
-
+// Returns whether the other system has all of the batch that's awaited.
+fn Backend.confirm(edit self, log_size: Size) -> Bool {
   @memory.confirmed = max(@memory.confirmed, log_size)
+  @memory.awaited is some(batch) and batch.end <= log_size
+}
 
-  // An answer may have been on its way for any time, so it's only a sign of life if its batch was
-  // sent since the latest drain. That goes for a move that begins anew after a crash, too.
-  is_since_drain = stamp.drains_over == @drains_begun
-  if @memory.phase == :drained and is_since_drain and @has_time_to_hand_over(setup, now) {
-    @hand_over(setup, now, edit out)
-    return
-  }
-
-  batch = @memory.awaited else return
-  if log_size < batch.end { return }
-
-  // So that the pause is short, it only starts once the other system is nearly level, and has been
-  // up since the order.
-  is_ready = @memory.phase is :catching_up(since_order)
-    and stamp.order >= since_order
-    and is_since_drain
-    and batch.is_complete
-  if is_ready and @is_held_back(setup, now, edit out) {
-    // Any answer would do for an empty batch. If each brought another, repeats would multiply.
-    if stamp.batch == batch.number { @memory.awaited = none }
-    return
-  }
-
-  @memory.awaited = none
-  if is_ready { @start_drain(setup, now, stamp, edit out) }
+// Lets the next batch go, if this answer is to the latest. It's for an owner that asks again and
+// again. Any answer would do for an empty batch, and if each brought another, repeats would
+// multiply.
+fn Backend.ask_again(edit self, stamp: Stamp) {
+  if @memory.awaited?.number == stamp.batch { @memory.awaited = none }
 }

@@ -28,13 +28,94 @@ fn Backend.follow_order(edit self, setup: Setup, now: Duration, edit out: Outbox
 
   match @memory.phase {
     :steady => @memory.phase = :catching_up(@order.number)
-    :catching_up(_) | :drained => {}  // These end in `confirm`.
+    :catching_up(_) | :drained => {}  // These end in `hear_answer`.
     :draining => if @memory.running.is_empty() {
       @memory.phase = :drained
       out.note(:drained)
       @ship_at_once(setup, now, edit out)
     }
   }
+}
+
+// The other system's answers are what take a move from catching up to a pause, and to a handover.
+fn Backend.hear_answer(
+  edit self,
+  setup: Setup,
+  now: Duration,
+  log_size: Size,
+  stamp: Stamp,
+  edit out: Outbox,
+) {
+  spec answer = Message.copied(log_size, stamp)
+  claim only_handed_over(old @replica, @replica) and is_routine(old out, out, @replica)
+  claim keeps_calls(old self, self) and refuses_what_it_drops(old self, self, out)
+  claim pauses_on_an_answer(old self, self, setup, now, answer)
+  claim stamps_truly(old self, self, old out, out)
+  claim hands_over_only_after_drain(old self, self, answer)
+  claim hands_over_on_cue(old self, self, setup, now, answer)
+  claim keeps_to_limit(old self, self, setup, now, out)
+  claim serves_its_time(old self, self, now, answer)
+
+  has_batch = @confirm(log_size)
+  if @may_hand_over(setup, now, stamp) {
+    @hand_over(setup, now, edit out)
+  } else if has_batch and @has_caught_up(stamp) {
+    @pause_or_put_off(setup, now, stamp, edit out)
+  } else if has_batch {
+    @memory.awaited = none
+  }
+}
+
+// An answer may have been on its way for any time, so it's only a sign of life if its batch was
+// sent since the latest drain. That goes for a move that begins anew after a crash, too.
+fn Backend.is_since_drain(self, stamp: Stamp) -> Bool { stamp.drains_over == @drains_begun }
+
+// So that the pause is short, it only begins once the other system is nearly level, and has been up
+// since the order. This is for an answer that confirms the awaited batch.
+fn Backend.has_caught_up(self, stamp: Stamp) -> Bool {
+  @memory.phase is :catching_up(since_order)
+    and stamp.order >= since_order
+    and @is_since_drain(stamp)
+    and @memory.awaited?.is_complete == true
+}
+
+fn Backend.pause_or_put_off(
+  edit self,
+  setup: Setup,
+  now: Duration,
+  stamp: Stamp,
+  edit out: Outbox,
+) {
+  if @has_to_serve(now) {
+    @ask_again(stamp)
+    return
+  }
+
+  too_long = @too_long_for_limit(setup, now)
+  if too_long.is_empty() {
+    @memory.awaited = none
+    @start_drain(setup, now, stamp, edit out)
+  } else {
+    out.note(:put_off(too_long))
+    @ask_again(stamp)
+  }
+}
+
+fn Backend.has_to_serve(self, now: Duration) -> Bool {
+  @memory.rests_until is some(until) and now < until
+}
+
+// The functions whose running calls wouldn't end in time, if a pause began now.
+fn Backend.too_long_for_limit(self, setup: Setup, now: Duration) -> List<FunctionId> {
+  limit = @order.limit else return []
+
+  // After the drain, it takes a round trip to hear from the other system, and a trip to hand over.
+  drained_by = now + limit - setup.latency * 3
+  @memory.last_calls.filter_map((function, call) => if call.ends > drained_by {
+    function
+  } else {
+    none
+  })
 }
 
 // It takes the stamp of the answer that begins the pause.
@@ -82,33 +163,19 @@ fn Backend.reach_limit(edit self, setup: Setup, now: Duration, edit out: Outbox)
   tell_routers(setup, :serving, edit out)
 }
 
-// Whether a limit stops a pause from beginning now. It notes any calls that alone are to blame.
-fn Backend.is_held_back(self, setup: Setup, now: Duration, edit out: Outbox) -> Bool {
-  if @memory.rests_until is some(until) and now < until { return true }
-  limit = @order.limit else return false
+// A drain is over once its last call has ended, or a retreat, a crash or a limit has cut it short.
+fn Backend.drains_over(self) -> Size {
+  if @memory.phase == :draining { @drains_begun - 1 } else { @drains_begun }
+}
 
-  // After the drain, it takes a round trip to hear from the other system, and a trip to hand over.
-  drained_by = now + limit - setup.latency * 3
-  too_long = @memory.last_calls.filter_map((function, call) => if call.ends > drained_by {
-    function
-  } else {
-    none
-  })
-
-  if too_long.is_empty() { return false }
-  out.note(:put_off(too_long))
-  true
+fn Backend.may_hand_over(self, setup: Setup, now: Duration, stamp: Stamp) -> Bool {
+  @memory.phase == :drained and @is_since_drain(stamp) and @has_time_to_hand_over(setup, now)
 }
 
 // A handover can't be taken back, and takes a latency to arrive.
 fn Backend.has_time_to_hand_over(self, setup: Setup, now: Duration) -> Bool {
   limit = @memory.limit else return true
   now + setup.latency <= limit.runs_out
-}
-
-// A drain is over once its last call has ended, or a retreat, a crash or a limit has cut it short.
-fn Backend.drains_over(self) -> Size {
-  if @memory.phase == :draining { @drains_begun - 1 } else { @drains_begun }
 }
 
 fn Backend.hand_over(edit self, setup: Setup, now: Duration, edit out: Outbox) {

@@ -48,14 +48,14 @@ None.
 ### Limits
 - An answer that comes with less than one latency of the limit left doesn't end the pause early. The
   group stays paused until the limit runs out.
-- A late answer begins an idle group's pause even under a limit of less than three latencies, which
-  leaves no time to hear again. That pause lasts until its limit runs out.
+- An overdue answer begins an idle group's pause even under a limit of less than three latencies,
+  which leaves no time to hear again. That pause lasts until its limit runs out.
 - An order that's heard during a pause doesn't excuse the owner from serving after the limit ends it.
 - An owner compares an order with the latest that it has heard. If it missed one, an order that the
   report says "changes nothing for this group" can still end its time to serve.
 - An owner that crashes in the very instant that a limit runs out hasn't stayed up.
-- While a limit holds a pause back, the owner looks at late and repeated answers too, but only the
-  answer to its latest batch brings another batch. So repeats can't multiply.
+- While a limit holds a pause back, the owner looks at overdue and repeated answers too, but only
+  the answer to its latest batch brings another batch. So repeats can't multiply.
 
 ### The report
 - "Waiting to hear" lasts from a drain's last call, or from the pause's start if it had none, until

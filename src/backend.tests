@@ -170,13 +170,13 @@ test "an answer from before the drain's last call doesn't give the group away, e
   expect legacy.replica.is_owner() and legacy.is_serving() == crashes
 }
 
-test "an idle group is handed over at once unless the answer is late, even after a crash" {
+test "an idle group is handed over at once unless the answer is overdue, even after a crash" {
   var legacy = Backend(:legacy), modern = Backend(:modern), ignored = Outbox {}
   answer = modern.hear_peer(legacy.hear_order(1, :modern))
   if each(true, false) { legacy.restart(shop(), 40ms, edit ignored) }
-  (now, is_late) = each((50ms, false), (51ms, true))
+  (now, waits) = each((50ms, false), (51ms, true))
   _ = legacy.hear_peer(answer, now)
-  expect legacy.replica.is_owner() == is_late and not legacy.is_serving()
+  expect legacy.replica.is_owner() == waits and not legacy.is_serving()
 }
 
 test "an idle owner's wait ends on any answer to a batch sent since it began, and on no other" {
@@ -238,7 +238,7 @@ test "while the owner has to serve, each batch's answer brings one more batch, h
   expect sent_to(new_system, legacy.hear_peer(answer, 110ms)).size == 1
   expect sent_to(new_system, legacy.hear_peer(answer, 110ms)).is_empty()
 
-  // By now that answer is late, so it only begins the pause.
+  // By now that answer is overdue, so it only begins the pause.
   question = legacy.hear_peer(answer, 200ms)
   expect legacy.is_paused()
   _ = legacy.hear_peer(modern.hear_peer(question), 210ms)

@@ -296,7 +296,7 @@ test "the owner waits for a system that went down during the drain, and then han
   )
 }
 
-test "after a late answer, an idle owner waits to hear, and a retreat ends that pause"
+test "after an overdue answer, an idle owner waits to hear, and a retreat ends that pause"
     with scenarios {
   input = """
     function pay writes ledger

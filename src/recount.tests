@@ -154,7 +154,7 @@ fn History.pauses(self, group: GroupId) -> List<Pause> {
     // A pause's sights have the disks as they are after its first step.
     is_given_away = replica.owner_after(@logs[group], first.log_sizes[group][Int(owner)]) != owner
     if running.is_empty() {
-      expect @lateness_at(group, owner, first.at).has(not is_given_away)
+      expect @overdue_at(group, owner, first.at).has(not is_given_away)
     }
 
     pauses.push(Pause {
@@ -177,22 +177,22 @@ fn History.pauses(self, group: GroupId) -> List<Pause> {
   pauses
 }
 
-// Whether each answer that reaches the owner in that instant is late, going by when its batch was
-// seen to be sent.
-fn History.lateness_at(self, group: GroupId, owner: Side, at: Duration) -> List<Bool> {
-  var sent_at = Map<Stamp, Duration>(), lateness = List<Bool>()
+// Whether each answer that reaches the owner in that instant is overdue, going by when its batch
+// was seen to be sent.
+fn History.overdue_at(self, group: GroupId, owner: Side, at: Duration) -> List<Bool> {
+  var sent_at = Map<Stamp, Duration>(), overdue = List<Bool>()
   for sight in @sights {
     :sent(envelope, arrivals) = sight.happening else continue
     if envelope.group != group { continue }
     match envelope.message {
       :entries(_, stamp) if envelope.from == :system(owner) => sent_at[stamp] = sight.at
       :copied(_, stamp) if envelope.to == :system(owner) and arrivals.has(at) =>
-        lateness.push(at - sent_at[stamp] > @script.setup.latency * 2 + 40ms)
+        overdue.push(at - sent_at[stamp] > @script.setup.latency * 2 + 40ms)
       else => {}
     }
   }
 
-  lateness
+  overdue
 }
 
 // The handover is the last entry in the owner's log once the pause is over.

@@ -29,11 +29,7 @@ fn Backend.follow_order(edit self, setup: Setup, now: Duration, edit out: Outbox
   match @memory.phase {
     :steady => @memory.phase = :catching_up(@order.number)
     :catching_up(_) | :drained => {}  // These end in `hear_answer`.
-    :draining => if @memory.running.is_empty() {
-      @memory.phase = :drained
-      out.note(:drained)
-      @ship_at_once(setup, now, edit out)
-    }
+    :draining => if @memory.running.is_empty() { @wait_to_hear(setup, now, edit out) }
   }
 }
 
@@ -118,7 +114,8 @@ fn Backend.too_long_for_limit(self, setup: Setup, now: Duration) -> List<Functio
   })
 }
 
-// It takes the stamp of the answer that begins the pause.
+// A pause begins at the drain, the wait to hear or the handover, whichever is the first that it
+// needs. The stamp is that of the answer that begins it.
 fn Backend.start_drain(edit self, setup: Setup, now: Duration, stamp: Stamp, edit out: Outbox) {
   proved require @replica.is_owner() and not @is_paused()
   claim only_handed_over(old @replica, @replica) and is_routine(old out, out, @replica)
@@ -134,14 +131,30 @@ fn Backend.start_drain(edit self, setup: Setup, now: Duration, stamp: Stamp, edi
   out.note(:draining(@memory.running.size, @order.limit))
   tell_routers(setup, :paused, edit out)
 
-  // The other system may have gone down long before a late answer came. So then even a drain with
-  // no calls is left for `follow_order` to end, and the owner waits to hear.
-  is_late = now - stamp.sent > setup.timeout()
-  if @memory.running.is_empty() and not is_late {
+  if not @memory.running.is_empty() {
+    @set_limit_timer(edit out)
+  } else if is_overdue(setup, now, stamp) {
+    @set_limit_timer(edit out)
+    @wait_to_hear(setup, now, edit out)
+  } else {
     @hand_over(setup, now, edit out)
-  } else if @order.limit is some(length) {
-    out.wake(length, :backend(:limit_runs_out(@drains_begun)))
   }
+}
+
+// The other system may have gone down long before such an answer came.
+fn is_overdue(setup: Setup, now: Duration, stamp: Stamp) -> Bool {
+  now - stamp.sent > setup.timeout()
+}
+
+fn Backend.set_limit_timer(self, edit out: Outbox) {
+  if @order.limit is some(length) { out.wake(length, :backend(:limit_runs_out(@drains_begun))) }
+}
+
+// With no call left to drain, the owner asks for a sign of life, and stays paused until it has one.
+fn Backend.wait_to_hear(edit self, setup: Setup, now: Duration, edit out: Outbox) {
+  @memory.phase = :drained
+  out.note(:drained)
+  @ship_at_once(setup, now, edit out)
 }
 
 // A pause does wait for any lookups that are left from the last one.

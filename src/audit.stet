@@ -115,7 +115,7 @@ fn Audit.observe_system(edit self, plan: Plan, side: Side, group: GroupId, event
 
       for name in change.tables { @expect_row(side, name) }
     }
-    :draining(_, _) => {
+    :pause_began(_, _) => {
       edit custody = @groups[group]
       custody.is_paused = true
       if @limits.get((group, custody.orders_heard[Int(side)])) is some(some(limit)) {

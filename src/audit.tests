@@ -67,7 +67,7 @@ test "a call that runs twice, or whose change is lost, is noticed" {
 test "unfinished work is noticed" {
   expect broken_at_end([:arrived(call(1))]) == [:settles]
   expect broken_at_end([:arrived(call(1)), :crashed(:router(0))]).is_empty()
-  expect broken_at_end([:noted(old_system, 0, :draining(0, none))]) == [:settles]
+  expect broken_at_end([:noted(old_system, 0, :pause_began(0, none))]) == [:settles]
 
   // This counts even if the order never reached the console.
   expect broken_at_end([:cue(Cue { at: 0s, act: :order([0], :modern, none), text: "move order" })])
@@ -156,7 +156,7 @@ fn audit_of_pause() -> Audit {
     heard(old_system, 2),
     heard(old_system, 1),
     heard(new_system, 3),
-    :noted(old_system, 0, :draining(1, none)),
+    :noted(old_system, 0, :pause_began(1, none)),
     heard(old_system, 3),
   ]
   audit_of(ordered(1, 1s) + ordered(2, 100ms) + ordered(3, none) + pause)

@@ -16,13 +16,13 @@ import ./replica { CallId, Change, Replica, Shipment, Side, is_by, other, owner_
 pub type Backend {
   pub readonly replica: Replica,
   order: Order = Order {},              // The latest that it has heard. This is on disk too.
-  pub readonly drains_begun: Size = 0,  // So is this, since an answer can outlive a crash.
+  pub readonly pauses_begun: Size = 0,  // So is this, since an answer can outlive a crash.
   memory: Memory = Memory {},
 }
   // Only the owner has calls running, so a group is never given away before it has drained.
   claim @replica.is_owner() or (@memory.running.is_empty() and @memory.phase == :steady)
   claim @replica.is_owner() or @memory.pause_lookups.is_empty()
-  claim if @memory.phase == :drained { @memory.running.is_empty() }
+  claim if @memory.phase == :waiting_to_hear { @memory.running.is_empty() }
   // A call whose change has been made isn't running again.
   claim every id in @memory.running { not @replica.has_run(id) }
   claim every id, _ in @memory.pause_lookups { not @replica.has_run(id) }
@@ -45,8 +45,8 @@ data Memory {
 }
 
 // How far an owner has got with giving the group away. Catching up holds the order that began it.
-// Once it has drained, the group stays paused while it waits to hear from the other system.
-type Phase = steady | catching_up(since_order: Size) | draining | drained
+// The group is paused in the last two phases, and stays so until the other system takes over.
+type Phase = steady | catching_up(since_order: Size) | draining | waiting_to_hear
 
 data LastCall { id: CallId, ends: Duration }
 data Limit { length: Duration, runs_out: Duration }
@@ -136,7 +136,7 @@ pub fn Backend.wake(edit self, setup: Setup, now: Duration, timer: BackendTimer,
   claim begins_no_pause(old self, self) and drain_goes_on(old self, self)
 
   // The timer for a pause's limit ends that pause.
-  claim if (old self).is_paused() and timer == :limit_runs_out(old @drains_begun) { @is_serving() }
+  claim if (old self).is_paused() and timer == :limit_runs_out(old @pauses_begun) { @is_serving() }
 
   // A call that ends adds one row to each table that its function writes, and nothing else changes.
   claim every name: Text {
@@ -163,7 +163,7 @@ pub fn Backend.wake(edit self, setup: Setup, now: Duration, timer: BackendTimer,
       @finish_call(setup, call, edit out)
     }
     :batch_overdue(number) => if @memory.awaited?.number == number { @probe(setup, now, edit out) }
-    :limit_runs_out(drain) => if @is_paused() and drain == @drains_begun {
+    :limit_runs_out(pause) => if @is_paused() and pause == @pauses_begun {
       @reach_limit(setup, now, edit out)
     }
   }
@@ -194,7 +194,7 @@ pub fn Backend.is_running(self, id: CallId) -> Bool {
   @memory.running.has(id) or @memory.pause_lookups.has(id)
 }
 
-fn Backend.is_paused(self) -> Bool { @memory.phase is :draining | :drained }
+fn Backend.is_paused(self) -> Bool { @memory.phase is :draining | :waiting_to_hear }
 fn Backend.is_serving(self) -> Bool { @replica.is_owner() and not @is_paused() }
 fn Backend.peer(self) -> Node { :system(other(@replica.side)) }
 

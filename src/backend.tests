@@ -69,7 +69,7 @@ fn Backend.hear_order(edit self, number: Size, target: Side, limit: Duration? = 
 }
 
 // Orders a move, and lets the owner hear that the other system is level.
-fn start_draining(edit owner: Backend, edit heir: Backend, order: Size) -> Outbox {
+fn order_pause(edit owner: Backend, edit heir: Backend, order: Size) -> Outbox {
   answer = heir.hear_peer(owner.hear_order(order, heir.replica.side))
   owner.hear_peer(answer)
 }
@@ -82,7 +82,7 @@ test "the owner goes on serving until the other system answers" {
   expect legacy.is_serving()
 }
 
-test "an answer from before the order doesn't start the drain, and a second order doesn't delay it" {
+test "an answer from before the order doesn't begin the pause, and a second order doesn't delay it" {
   var legacy = Backend(:legacy), modern = Backend(:modern)
   early_answer = modern.hear_peer(legacy.run_call(1))
   _ = legacy.hear_order(1, :modern)
@@ -96,7 +96,7 @@ test "an answer from before the order doesn't start the drain, and a second orde
 test "a move refuses new calls, waits for running ones, and reverses the copying" {
   var legacy = Backend(:legacy), modern = Backend(:modern)
   _ = legacy.hear(router, :call(call(1)))
-  expect sent_to(router, start_draining(edit legacy, edit modern, 1)) == [:paused]
+  expect sent_to(router, order_pause(edit legacy, edit modern, 1)) == [:paused]
   expect sent_to(router, legacy.hear(router, :call(call(2)))) == [:refused(CallId(2))]
   expect legacy.replica.is_owner()
 
@@ -113,7 +113,7 @@ test "a move refuses new calls, waits for running ones, and reverses the copying
 test "a retreat during the drain calls the move off, and a late repeat doesn't revive it" {
   var legacy = Backend(:legacy), modern = Backend(:modern)
   _ = legacy.hear(router, :call(call(1)))
-  _ = start_draining(edit legacy, edit modern, 1)
+  _ = order_pause(edit legacy, edit modern, 1)
   expect sent_to(router, legacy.hear_order(2, :legacy)) == [:serving]
   _ = legacy.hear_order(1, :modern)
   _ = legacy.ring(:call_ends(call(1), 0))
@@ -123,7 +123,7 @@ test "a retreat during the drain calls the move off, and a late repeat doesn't r
 test "a handover overrides an older order that the new owner still holds" {
   var legacy = Backend(:legacy), modern = Backend(:modern)
   _ = modern.hear_order(2, :legacy)
-  handover = start_draining(edit legacy, edit modern, 3)
+  handover = order_pause(edit legacy, edit modern, 3)
   _ = modern.hear_peer(handover)
   expect modern.is_serving() and modern.memory.phase == :steady
 }
@@ -151,7 +151,7 @@ test "an owner applies no entry, and still acknowledges what it holds" {
 test "the batch that ends a drain is sent at once, though an earlier batch hasn't been answered" {
   var legacy = Backend(:legacy), modern = Backend(:modern)
   for id in [1, 2] { _ = legacy.hear(router, :call(call(id))) }
-  _ = start_draining(edit legacy, edit modern, 1)
+  _ = order_pause(edit legacy, edit modern, 1)
   _ = legacy.ring(:call_ends(call(1), 0))
   answer = modern.hear_peer(legacy.ring(:call_ends(call(2), 0)))
   _ = modern.hear_peer(legacy.hear_peer(answer))
@@ -161,7 +161,7 @@ test "the batch that ends a drain is sent at once, though an earlier batch hasn'
 test "an answer from before the drain's last call doesn't give the group away, even after a crash" {
   var legacy = Backend(:legacy), modern = Backend(:modern), ignored = Outbox {}
   for id in [1, 2] { _ = legacy.hear(router, :call(call(id))) }
-  _ = start_draining(edit legacy, edit modern, 1)
+  _ = order_pause(edit legacy, edit modern, 1)
   early_answer = modern.hear_peer(legacy.ring(:call_ends(call(1), 0)))
   (ends, crashes) = each((true, false), (true, true), (false, true))
   if ends { _ = legacy.ring(:call_ends(call(2), 0)) }
@@ -251,7 +251,7 @@ test "the timer of a pause that's over doesn't end the next one" {
   _ = legacy.hear_order(2, :legacy)
   _ = legacy.hear_peer(answer)
   _ = legacy.hear(router, :call(call(2)))
-  _ = start_draining(edit legacy, edit modern, 3)
+  _ = order_pause(edit legacy, edit modern, 3)
   expect legacy.ring(:limit_runs_out(1), 100ms).effects.is_empty() and legacy.is_paused()
 }
 
@@ -260,7 +260,7 @@ test "the timer of a pause that's over doesn't end the next one" {
 test "a paused owner takes lookups and no other calls, and its drain doesn't wait for them" {
   var legacy = Backend(:legacy), modern = Backend(:modern)
   _ = legacy.hear(router, :call(lookup(1)))
-  _ = start_draining(edit legacy, edit modern, 1)
+  _ = order_pause(edit legacy, edit modern, 1)
   expect legacy.hear(router, :call(lookup(2))).effects
     == [:wake(500ms, :backend(:call_ends(lookup(2), 0)))]
   expect legacy.hear(router, :call(lookup(2))).effects.is_empty()
@@ -282,7 +282,7 @@ test "a handover refuses the lookups that are left, and nothing of them lingers"
 
   // The group comes back before the lookup's timer rings.
   _ = legacy.hear_peer(modern.hear_peer(handover))
-  _ = legacy.hear_peer(start_draining(edit modern, edit legacy, 2))
+  _ = legacy.hear_peer(order_pause(edit modern, edit legacy, 2))
   expect legacy.is_serving() and legacy.memory.last_calls.is_empty()
   _ = legacy.hear(router, :call(lookup(2)))
   expect legacy.ring(:call_ends(lookup(2), 0)).effects.is_empty()
@@ -295,6 +295,6 @@ test "a lookup that outlives its pause puts off the next one, or is drained by i
   _ = legacy.hear(router, :call(lookup(2)), 50ms)
   _ = legacy.ring(:limit_runs_out(1), 100ms)
   expect legacy.hear_peer(answer, 464ms).effects.has(:note(:put_off([1])))
-  expect legacy.hear_peer(answer, 465ms).effects.has(:note(:draining(1, 100ms)))
+  expect legacy.hear_peer(answer, 465ms).effects.has(:note(:pause_began(1, 100ms)))
   expect legacy.ring(:call_ends(lookup(2), 0), 550ms).effects.has(:note(:drained))
 }

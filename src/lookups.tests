@@ -198,7 +198,7 @@ fn holds_and_pauses(parsed: Script, seed: Int) -> (List<Hold>, List<Span>) {
       :sent(Envelope { message: :call(call), .. }, _) | :noted(_, _, :answered(call)) =>
         let_go.push(call.id)
       :crashed(:router(id)) => let_go = held.filter((_, hold) => hold.0 == :router(id)).keys()
-      :noted(:system(side), 0, :draining(_, _)) => paused = (side, now)
+      :noted(:system(side), 0, :pause_began(_, _)) => paused = (side, now)
       :noted(:system(side), 0, :called_off | :reached_limit | :handed_over)
         | :crashed(:system(side)) => stopped = side
       else => {}

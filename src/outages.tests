@@ -52,11 +52,11 @@ fn Watcher.observe(edit self, now: Duration, happening: Happening, nodes: Cluste
       wish.order = number
       wish.since = if order.target == side { none } else { wish.since else given }
     }
-    :noted(:system(side), group, :draining(_, _)) => {
+    :noted(:system(side), group, :pause_began(_, _)) => {
       @paused_at[group] = now
       calls = @calls.filter(id => nodes.backend(group, side).is_running(id))
       if not calls.is_empty() { @draining[(group, side)] = calls }
-      wanted = @wishes[(group, side)].since else panic("only an order starts a drain")
+      wanted = @wishes[(group, side)].since else panic("only an order begins a pause")
       if @down_since.get(other(side)) is some(crashed) and crashed <= wanted {
         @needless_pauses.push(now)
       }

@@ -6,7 +6,7 @@
 // be delivered at any time, any number of times or never, which covers each message fault. A call's
 // timer rings at most once, and not after a crash.
 import ./backend {
-  Backend, count_timers, is_draining, is_limit_timed, is_stamped_truly, ships_own_entries,
+  Backend, count_timers, waits_for_calls, is_limit_timed, is_stamped_truly, ships_own_entries,
   tenure_of, timers_due,
 }
 import ./plan { Plan }
@@ -72,9 +72,9 @@ pub fn Pair.step(edit self, setup: Setup, now: Duration, side: Side, step: Step)
   claim (old @legacy.replica().log).is_prefix_of(@legacy.replica().log)
   claim (old @modern.replica().log).is_prefix_of(@modern.replica().log)
 
-  // No drain is forgotten, so a batch that's stamped as before one stays so.
-  claim old @legacy.backend.drains_begun <= @legacy.backend.drains_begun
-  claim old @modern.backend.drains_begun <= @modern.backend.drains_begun
+  // No pause is forgotten, so a batch that's stamped as before its drain was over stays so.
+  claim old @legacy.backend.pauses_begun <= @legacy.backend.pauses_begun
+  claim old @modern.backend.pauses_begun <= @modern.backend.pauses_begun
 
   match side {
     :legacy => @legacy.act(setup, now, @modern, step)
@@ -154,8 +154,8 @@ pub proof fn calls_end_on_the_owner(pair: Pair, id: CallId, another: CallId) {
 // before that drain. So `Backend.receive` won't give the group away on its answer, then or later.
 pub proof fn batches_predate_the_drain(host: Host) {
   claim every effect in host.effects {
-    if is_draining(host.backend) and effect is :send(_, :entries(_, stamp)) {
-      stamp.drains_over < host.backend.drains_begun
+    if waits_for_calls(host.backend) and effect is :send(_, :entries(_, stamp)) {
+      stamp.drains_over < host.backend.pauses_begun
     }
   }
 }

@@ -48,7 +48,7 @@ pub type Message =
 pub type BackendTimer =
   | call_ends(Call, tenure: Size)
   | batch_overdue(number: Size)
-  | limit_runs_out(drain: Size)
+  | limit_runs_out(pause: Size)
 
 pub type RouterTimer = call_overdue(CallId, attempt: Size) | ask_again
 pub type Timer = backend(BackendTimer) | router(RouterTimer) | order_overdue(number: Size)
@@ -64,7 +64,7 @@ pub type Event =
   | ran(Call, List<Reading>)
   | applied(Entry)
   | put_off(too_long: List<FunctionId>)  // Only these functions' running calls prevent a pause.
-  | draining(running_calls: Size, limit: Duration?)
+  | pause_began(running_calls: Size, limit: Duration?)
   | drained        // The drain has no call left, and the owner waits to hear.
   | called_off     // The owner is keeping the group after all.
   | reached_limit  // It's serving again for now, though the order stands.

@@ -27,7 +27,7 @@ fn history_of(text: Str, seed: Int) -> History {
       nodes.replica(group, :modern).log.size,
     ])
     if happening is :arrived(call) { calls.push(call) }
-    running: List<Call> = if happening is :noted(:system(side), group, :draining(_, _)) {
+    running: List<Call> = if happening is :noted(:system(side), group, :pause_began(_, _)) {
       calls.filter(call => nodes.backend(group, side).is_running(call.id))
     } else {
       []
@@ -141,8 +141,8 @@ fn History.pauses(self, group: GroupId) -> List<Pause> {
       .map(answer => Answer { ..answer, arrived: max(answer.arrived, first.at - latency) }.delay())
       .filter(delay => delay > 0s)
 
-    // A drain is noted just before the routers are told. A lookup that it waits for may be repeated
-    // once it has ended, so only the first run counts.
+    // A pause is noted just before the routers are told. A lookup in its drain may be repeated once
+    // it has ended, so only the first run counts.
     running = @sights[start - 1].running
     ends = running.filter_map(
       call => during.first_where(
@@ -451,7 +451,7 @@ fn expect_rests(history: History, group: GroupId) {
     :noted(:system(owner), reached_in, :reached_limit) = first.happening else continue
     if reached_in != group { continue }
     paused = history.sights[..start].find_last_where(
-      sight => sight.happening is :noted(_, paused_in, :draining(_, _)) and paused_in == group
+      sight => sight.happening is :noted(_, paused_in, :pause_began(_, _)) and paused_in == group
     ) else panic("a limit ends a pause")
     length = history.sights[start..].find_where(
       sight => sight.teller(group, :paused) == owner or sight.happening == :crashed(:system(owner))
@@ -568,7 +568,8 @@ test "with no faults, an owner looks at each round trip, and only waits for call
         and Set.of(named).has_all(surely)
         and perhaps.has_all(Set.of(named))
       next = history.sights[index + 1..].first_where(
-        sight => sight.happening is :noted(_, noted_in, :put_off(_) | :draining(_, _) | :called_off)
+        sight => sight.happening
+            is :noted(_, noted_in, :put_off(_) | :pause_began(_, _) | :called_off)
           and noted_in == group
       ) else panic("the move was put off for good")
       expect next.at - look.at <= setup.latency * 2

@@ -7,7 +7,8 @@ import ./world { Envelope, Happening }
 
 pub type Ending = moved | called_off | reached_limit | restarted
 
-// The time from when an owner stopped taking calls until either system took them again.
+// The time from when an owner stopped taking all calls but lookups, until either system took every
+// kind again.
 pub data Pause {
   owner: Side,
   began: Duration,
@@ -135,17 +136,17 @@ fn GroupSummary.follow_system(edit self, now: Duration, side: Side, event: Event
 
       @put_offs[@put_offs.size - 1].too_long.extend(too_long)
     }
-    :draining(running_calls, limit) => {
+    :pause_began(running_calls, limit) => {
       @end_put_off(now)
       @pauses.push(Pause { owner: side, began: now, running_calls, limit })
     }
     :drained => {
-      edit pause = @pauses.last() else panic("a drain ends after it begins")
+      edit pause = @pauses.last() else panic("a drain is part of a pause")
       pause.drained = now
     }
     :handed_over => {
       uncopied_changes = @changes - @copied_to.sum()
-      edit pause = @pauses.last() else panic("a handover follows a drain")
+      edit pause = @pauses.last() else panic("a handover is part of a pause")
       pause.handover = Handover { at: now, uncopied_changes }
     }
     :took_over => {

@@ -79,7 +79,7 @@ fn describe_event(setup: Setup, event: Event) -> Text {
       names = too_long.sorted().map(id => setup.plan.functions[id].name)
       "puts the pause off, for calls of {names.join(", ")}"
     }
-    :draining(running, _) => "stops taking calls, with {running} running"
+    :pause_began(running, _) => "stops taking calls, with {running} running"
     :drained => "has drained, and waits to hear from the other system"
     :called_off => "calls the move off"
     :reached_limit => "reaches the pause's limit, and is serving again"

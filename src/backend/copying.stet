@@ -8,7 +8,7 @@ fn Backend.first_unconfirmed(self) -> Size { max(@memory.confirmed, @replica.own
 
 // While a move waits for a sign of life, even an empty batch is worth sending, to get an answer.
 fn Backend.has_news(self) -> Bool {
-  @first_unconfirmed() < @replica.log.size or @memory.phase is :catching_up(_) | :drained
+  @first_unconfirmed() < @replica.log.size or @memory.phase is :catching_up(_) | :waiting_to_hear
 }
 
 // Callers are waiting, so this doesn't wait for an earlier batch to be answered.

@@ -40,7 +40,7 @@ spec fn begins_pause(before: Backend, after: Backend, now: Duration, out: Outbox
 spec fn begins_no_pause(before: Backend, after: Backend) -> Bool {
   if after.is_paused() {
     before.is_paused()
-      and after.drains_begun == before.drains_begun
+      and after.pauses_begun == before.pauses_begun
       and after.memory.limit == before.memory.limit
   }
 }
@@ -51,23 +51,23 @@ spec fn begins_no_pause(before: Backend, after: Backend) -> Bool {
 spec fn drain_goes_on(before: Backend, after: Backend) -> Bool {
   if before.is_paused() and after.is_paused() {
     (every id in after.memory.running { before.memory.running.has(id) })
-      and (after.memory.phase == :drained) == after.memory.running.is_empty()
+      and (after.memory.phase == :waiting_to_hear) == after.memory.running.is_empty()
   }
 }
 
 // Whether it's paused, and still has a call to wait for.
-pub spec fn is_draining(backend: Backend) -> Bool {
+pub spec fn waits_for_calls(backend: Backend) -> Bool {
   backend.is_paused() and not backend.memory.running.is_empty()
 }
 
-// No drain is forgotten, and no new batch is stamped as after a drain that's still under way.
+// No pause is forgotten, and no new batch is stamped as after a drain that's still under way.
 pub spec fn stamps_truly(
   before: Backend,
   after: Backend,
   sent_before: Outbox,
   sent: Outbox,
 ) -> Bool {
-  before.drains_begun <= after.drains_begun
+  before.pauses_begun <= after.pauses_begun
     and drains_past(before) <= drains_past(after)
     and every at in sent_before.effects.size..sent.effects.size {
       is_stamped_truly(sent.effects[at], after)
@@ -79,7 +79,7 @@ pub spec fn is_stamped_truly(effect: Effect, backend: Backend) -> Bool {
 }
 
 spec fn drains_past(backend: Backend) -> Int {
-  backend.drains_begun - if backend.memory.phase == :draining { 1 } else { 0 }
+  backend.pauses_begun - if backend.memory.phase == :draining { 1 } else { 0 }
 }
 
 // Handing over
@@ -87,7 +87,7 @@ spec fn drains_past(backend: Backend) -> Int {
 // The group is only given away on an answer to a batch that's stamped as after the latest drain.
 spec fn hands_over_only_after_drain(before: Backend, after: Backend, message: Message) -> Bool {
   if before.replica.is_owner() and not after.replica.is_owner() {
-    message is :copied(_, stamp) and stamp.drains_over == before.drains_begun
+    message is :copied(_, stamp) and stamp.drains_over == before.pauses_begun
   }
 }
 
@@ -100,9 +100,9 @@ spec fn hands_over_on_cue(
   now: Duration,
   message: Message,
 ) -> Bool {
-  if before.memory.phase == :drained
+  if before.memory.phase == :waiting_to_hear
       and message is :copied(_, stamp)
-      and stamp.drains_over == before.drains_begun
+      and stamp.drains_over == before.pauses_begun
       and has_a_latency_left(before, setup, now) {
     not after.replica.is_owner()
   }
@@ -132,9 +132,9 @@ spec fn has_a_latency_left(backend: Backend, setup: Setup, now: Duration) -> Boo
 pub spec fn is_limit_timed(backend: Backend, effects: [Effect]) -> Bool {
   if backend.is_paused() and backend.memory.limit is some(limit) {
     any effect in effects {
-      effect is :wake(after, :backend(:limit_runs_out(drain)))
+      effect is :wake(after, :backend(:limit_runs_out(pause)))
         and after == limit.length
-        and drain == backend.drains_begun
+        and pause == backend.pauses_begun
     }
   }
 }

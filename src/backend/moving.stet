@@ -1,10 +1,12 @@
 // How an owner gives its group away.
 //
-// When the team wants a group elsewhere, its owner lets the other system catch up, stops taking
-// calls, waits for those that are running, hears that the other system is still up, and hands over.
-// A retreat is the same move the other way. If the order has a limit, the owner only pauses when
-// its running calls will end in time, and serves again if it still has the group when the limit
-// runs out.
+// When the team wants a group elsewhere, its owner lets the other system catch up, and then pauses:
+// it takes no more calls but lookups. The pause has three stages. The owner drains the calls that
+// were running, waits to hear that the other system is still up, and hands over. A retreat is the
+// same move the other way.
+//
+// If the order has a limit, the owner only pauses when its running calls will end in time, and
+// serves again if it still has the group when the limit runs out.
 part of backend
 
 fn Backend.learn(edit self, order: Order) {
@@ -28,7 +30,7 @@ fn Backend.follow_order(edit self, setup: Setup, now: Duration, edit out: Outbox
 
   match @memory.phase {
     :steady => @memory.phase = :catching_up(@order.number)
-    :catching_up(_) | :drained => {}  // These end in `hear_answer`.
+    :catching_up(_) | :waiting_to_hear => {}  // These end in `hear_answer`.
     :draining => if @memory.running.is_empty() { @wait_to_hear(setup, now, edit out) }
   }
 }
@@ -64,7 +66,7 @@ fn Backend.hear_answer(
 
 // An answer may have been on its way for any time, so it's only a sign of life if its batch was
 // sent since the latest drain. That goes for a move that begins anew after a crash, too.
-fn Backend.is_since_drain(self, stamp: Stamp) -> Bool { stamp.drains_over == @drains_begun }
+fn Backend.is_since_drain(self, stamp: Stamp) -> Bool { stamp.drains_over == @pauses_begun }
 
 // So that the pause is short, it only begins once the other system is nearly level, and has been up
 // since the order. This is for an answer that confirms the awaited batch.
@@ -90,7 +92,7 @@ fn Backend.pause_or_put_off(
   too_long = @too_long_for_limit(setup, now)
   if too_long.is_empty() {
     @memory.awaited = none
-    @start_drain(setup, now, stamp, edit out)
+    @begin_pause(setup, now, stamp, edit out)
   } else {
     out.note(:put_off(too_long))
     @ask_again(stamp)
@@ -116,7 +118,7 @@ fn Backend.too_long_for_limit(self, setup: Setup, now: Duration) -> List<Functio
 
 // A pause begins at the drain, the wait to hear or the handover, whichever is the first that it
 // needs. The stamp is that of the answer that begins it.
-fn Backend.start_drain(edit self, setup: Setup, now: Duration, stamp: Stamp, edit out: Outbox) {
+fn Backend.begin_pause(edit self, setup: Setup, now: Duration, stamp: Stamp, edit out: Outbox) {
   proved require @replica.is_owner() and not @is_paused()
   claim only_handed_over(old @replica, @replica) and is_routine(old out, out, @replica)
   claim stamps_truly(old self, self, old out, out)
@@ -125,10 +127,10 @@ fn Backend.start_drain(edit self, setup: Setup, now: Duration, stamp: Stamp, edi
   claim @replica.is_owner() == has_to_wait(old self, setup, now, stamp)
 
   @count_lookups_in()
-  @drains_begun += 1
+  @pauses_begun += 1
   @memory.phase = :draining
   @memory.limit = @order.limit.map(length => Limit { length, runs_out: now + length })
-  out.note(:draining(@memory.running.size, @order.limit))
+  out.note(:pause_began(@memory.running.size, @order.limit))
   tell_routers(setup, :paused, edit out)
 
   if not @memory.running.is_empty() {
@@ -147,12 +149,12 @@ fn is_overdue(setup: Setup, now: Duration, stamp: Stamp) -> Bool {
 }
 
 fn Backend.set_limit_timer(self, edit out: Outbox) {
-  if @order.limit is some(length) { out.wake(length, :backend(:limit_runs_out(@drains_begun))) }
+  if @order.limit is some(length) { out.wake(length, :backend(:limit_runs_out(@pauses_begun))) }
 }
 
 // With no call left to drain, the owner asks for a sign of life, and stays paused until it has one.
 fn Backend.wait_to_hear(edit self, setup: Setup, now: Duration, edit out: Outbox) {
-  @memory.phase = :drained
+  @memory.phase = :waiting_to_hear
   out.note(:drained)
   @ship_at_once(setup, now, edit out)
 }
@@ -176,13 +178,16 @@ fn Backend.reach_limit(edit self, setup: Setup, now: Duration, edit out: Outbox)
   tell_routers(setup, :serving, edit out)
 }
 
-// A drain is over once its last call has ended, or a retreat, a crash or a limit has cut it short.
+// Each pause has one drain, which may have no calls. It's over once its last call has ended, or a
+// retreat, a crash or a limit has cut it short.
 fn Backend.drains_over(self) -> Size {
-  if @memory.phase == :draining { @drains_begun - 1 } else { @drains_begun }
+  if @memory.phase == :draining { @pauses_begun - 1 } else { @pauses_begun }
 }
 
 fn Backend.may_hand_over(self, setup: Setup, now: Duration, stamp: Stamp) -> Bool {
-  @memory.phase == :drained and @is_since_drain(stamp) and @has_time_to_hand_over(setup, now)
+  @memory.phase == :waiting_to_hear
+    and @is_since_drain(stamp)
+    and @has_time_to_hand_over(setup, now)
 }
 
 // A handover can't be taken back, and takes a latency to arrive.

@@ -12,6 +12,7 @@ import ./protocol {
   BackendTimer, Call, Effect, Message, Node, Order, Outbox, Reading, Setup, Stamp,
 }
 import ./replica { CallId, Change, Replica, Shipment, Side, is_by, other, owner_after }
+import ./running_calls { RunningCalls, has_none_in_drain, is_in_drain }
 
 pub type Backend {
   pub readonly replica: Replica,
@@ -20,23 +21,17 @@ pub type Backend {
   memory: Memory = Memory {},
 }
   // Only the owner has calls running, so a group is never given away before it has drained.
-  claim @replica.is_owner() or (@memory.running.is_empty() and @memory.phase == :steady)
-  claim @replica.is_owner() or @memory.pause_lookups.is_empty()
-  claim if @memory.phase == :waiting_to_hear { @memory.running.is_empty() }
+  claim @replica.is_owner() or (@memory.running.all.is_empty() and @memory.phase == :steady)
+  claim if @memory.phase == :waiting_to_hear { has_none_in_drain(@memory.running) }
   // A call whose change has been made isn't running again.
-  claim every id in @memory.running { not @replica.has_run(id) }
-  claim every id, _ in @memory.pause_lookups { not @replica.has_run(id) }
+  claim every id in @memory.running.all { not @replica.has_run(id) }
 
 // All that a crash wipes.
 data Memory {
   phase: Phase = :steady,
-  running: Set<CallId> = Set(),  // The calls that a drain waits for.
-  // The other running calls, which are lookups that it has taken during the latest pause.
-  pause_lookups: Map<CallId, Call> = Map(),
+  running: RunningCalls = RunningCalls(),
   // Each handover begins a new one, so that a dropped lookup's timer can't end a later try of it.
   tenure: Size = 0,
-  // Each function's latest call, while it's running. It will end last, as they all take as long.
-  last_calls: Map<FunctionId, LastCall> = Map(),
   confirmed: Size = 0,  // The other system's log is at least this long.
   batches_sent: Size = 0,
   awaited: Batch? = none,         // New changes wait until this is answered.
@@ -48,7 +43,6 @@ data Memory {
 // The group is paused in the last two phases, and stays so until the other system takes over.
 type Phase = steady | catching_up(since_order: Size) | draining | waiting_to_hear
 
-data LastCall { id: CallId, ends: Duration }
 data Limit { length: Duration, runs_out: Duration }
 
 // A complete batch reached the end of the log when it was sent.
@@ -190,9 +184,7 @@ pub fn Backend.restart(edit self, setup: Setup, now: Duration, edit out: Outbox)
   @probe(setup, now, edit out)
 }
 
-pub fn Backend.is_running(self, id: CallId) -> Bool {
-  @memory.running.has(id) or @memory.pause_lookups.has(id)
-}
+pub fn Backend.is_running(self, id: CallId) -> Bool { @memory.running.all.has(id) }
 
 fn Backend.is_paused(self) -> Bool { @memory.phase is :draining | :waiting_to_hear }
 fn Backend.is_serving(self) -> Bool { @replica.is_owner() and not @is_paused() }

@@ -283,7 +283,7 @@ test "a handover refuses the lookups that are left, and nothing of them lingers"
   // The group comes back before the lookup's timer rings.
   _ = legacy.hear_peer(modern.hear_peer(handover))
   _ = legacy.hear_peer(order_pause(edit modern, edit legacy, 2))
-  expect legacy.is_serving() and legacy.memory.last_calls.is_empty()
+  expect legacy.is_serving() and legacy.memory.running.outlasting(0s).is_empty()
   _ = legacy.hear(router, :call(lookup(2)))
   expect legacy.ring(:call_ends(lookup(2), 0)).effects.is_empty()
   expect sent_to(router, legacy.ring(:call_ends(lookup(2), 1))) == [:done(CallId(2))]

@@ -54,7 +54,7 @@ spec fn refuses_what_it_drops(before: Backend, after: Backend, out: Outbox) -> B
     if before.is_running(id) and not after.is_running(id) {
       before.is_paused()
         and not after.replica.is_owner()
-        and before.memory.pause_lookups.get(id) is some(call)
+        and before.memory.running.pause_lookups.get(id) is some(call)
         and out.effects.has(:send(:router(call.router), :refused(id)))
     }
   }

@@ -14,18 +14,18 @@ fn Backend.start_call(edit self, setup: Setup, now: Duration, call: Call, edit o
     return
   }
 
-  if @is_serving() {
-    @memory.running.add(call.id)
-  } else if @is_paused() and setup.is_lookup(call) {
-    @memory.pause_lookups[call.id] = call
-  } else {
+  if not @may_start(setup, call) {
     out.send(:router(call.router), :refused(call.id))
     return
   }
 
   takes = setup.plan.functions[call.function].takes
-  @memory.last_calls[call.function] = LastCall { id: call.id, ends: now + takes }
+  @memory.running.start(call, now + takes, @is_paused())
   out.wake(takes, :backend(:call_ends(call, @memory.tenure)))
+}
+
+fn Backend.may_start(self, setup: Setup, call: Call) -> Bool {
+  @is_serving() or (@is_paused() and setup.is_lookup(call))
 }
 
 fn Backend.call_ended_by(self, timer: BackendTimer) -> Call? {
@@ -63,20 +63,17 @@ fn Backend.finish_call(edit self, setup: Setup, call: Call, edit out: Outbox) {
     @replica.write(Change { call: call.id, tables: function.writes })
   }
 
-  @memory.running.swap_remove(call.id)
-  @memory.pause_lookups.swap_remove(call.id)
-  if @memory.last_calls.get(call.function)?.id == call.id {
-    @memory.last_calls.swap_remove(call.function)
-  }
-
+  @memory.running.finish(call)
   out.send(:router(call.router), :done(call.id))
 }
 
-// Once the group is gone, they could miss a change that they have to see. Their routers are told,
-// so that they don't wait for a timeout.
+// After a drain, only the lookups that the pause took are left. Once the group is gone, they could
+// miss a change that they have to see. Their routers are told, so that they don't wait for a
+// timeout.
 fn Backend.drop_lookups(edit self, edit out: Outbox) {
+  proved require has_none_in_drain(@memory.running)
   claim (old out.effects).is_prefix_of(out.effects) and times_no_call(old out, out)
-  claim every id, call in old @memory.pause_lookups {
+  claim every id, call in old @memory.running.pause_lookups {
     out.effects.has(:send(:router(call.router), :refused(id)))
   }
 
@@ -84,8 +81,7 @@ fn Backend.drop_lookups(edit self, edit out: Outbox) {
     out.effects[at] is :send(_, :refused(_))
   }
 
-  for id, call in @memory.pause_lookups { out.send(:router(call.router), :refused(id)) }
-  @memory.pause_lookups = Map()
-  @memory.last_calls = Map()
+  for id, call in @memory.running.pause_lookups { out.send(:router(call.router), :refused(id)) }
+  @memory.running = RunningCalls()
   @memory.tenure += 1
 }

@@ -20,9 +20,7 @@ spec fn pauses_on_an_answer(
 }
 
 spec fn has_to_wait(backend: Backend, setup: Setup, now: Duration, stamp: Stamp) -> Bool {
-  not backend.memory.running.is_empty()
-    or not backend.memory.pause_lookups.is_empty()
-    or now - stamp.sent > setup.latency * 2 + 40ms
+  not backend.memory.running.all.is_empty() or now - stamp.sent > setup.latency * 2 + 40ms
 }
 
 // A pause begins now, with the limit of the latest order that it has heard, and a timer for that.
@@ -32,8 +30,10 @@ spec fn begins_pause(before: Backend, after: Backend, now: Duration, out: Outbox
     and after.memory.limit?.length == before.order.limit
     and (if after.memory.limit is some(limit) { limit.runs_out == now + limit.length })
     and is_limit_timed(after, out.effects)
-    and after.memory.pause_lookups.is_empty()
-    and every id: CallId { after.memory.running.has(id) == before.is_running(id) }
+    and after.memory.running.pause_lookups.is_empty()
+    and every id: CallId {
+      is_in_drain(after.memory.running, id) == before.is_running(id)
+    }
 }
 
 // If it's paused afterwards, that's the same pause as before, with the same limit.
@@ -50,14 +50,15 @@ spec fn begins_no_pause(before: Backend, after: Backend) -> Bool {
 // No call joins a drain that has begun, and the drain is over as soon as its own calls have ended.
 spec fn drain_goes_on(before: Backend, after: Backend) -> Bool {
   if before.is_paused() and after.is_paused() {
-    (every id in after.memory.running { before.memory.running.has(id) })
-      and (after.memory.phase == :waiting_to_hear) == after.memory.running.is_empty()
+    (every id: CallId {
+      if is_in_drain(after.memory.running, id) { is_in_drain(before.memory.running, id) }
+    }) and (after.memory.phase == :waiting_to_hear) == has_none_in_drain(after.memory.running)
   }
 }
 
 // Whether it's paused, and still has a call to wait for.
 pub spec fn waits_for_calls(backend: Backend) -> Bool {
-  backend.is_paused() and not backend.memory.running.is_empty()
+  backend.is_paused() and not has_none_in_drain(backend.memory.running)
 }
 
 // No pause is forgotten, and no new batch is stamped as after a drain that's still under way.

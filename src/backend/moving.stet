@@ -31,7 +31,7 @@ fn Backend.follow_order(edit self, setup: Setup, now: Duration, edit out: Outbox
   match @memory.phase {
     :steady => @memory.phase = :catching_up(@order.number)
     :catching_up(_) | :waiting_to_hear => {}  // These end in `hear_answer`.
-    :draining => if @memory.running.is_empty() { @wait_to_hear(setup, now, edit out) }
+    :draining => if @memory.running.is_drained() { @wait_to_hear(setup, now, edit out) }
   }
 }
 
@@ -84,6 +84,8 @@ fn Backend.pause_or_put_off(
   stamp: Stamp,
   edit out: Outbox,
 ) {
+  proved require @memory.phase is :catching_up(_)
+
   if @has_to_serve(now) {
     @ask_again(stamp)
     return
@@ -108,12 +110,7 @@ fn Backend.too_long_for_limit(self, setup: Setup, now: Duration) -> List<Functio
   limit = @order.limit else return []
 
   // After the drain, it takes a round trip to hear from the other system, and a trip to hand over.
-  drained_by = now + limit - setup.latency * 3
-  @memory.last_calls.filter_map((function, call) => if call.ends > drained_by {
-    function
-  } else {
-    none
-  })
+  @memory.running.outlasting(now + limit - setup.latency * 3)
 }
 
 // A pause begins at the drain, the wait to hear or the handover, whichever is the first that it
@@ -126,14 +123,14 @@ fn Backend.begin_pause(edit self, setup: Setup, now: Duration, stamp: Stamp, edi
   claim keeps_calls(old self, self) and refuses_what_it_drops(old self, self, out)
   claim @replica.is_owner() == has_to_wait(old self, setup, now, stamp)
 
-  @count_lookups_in()
+  @memory.running.begin_drain()
   @pauses_begun += 1
   @memory.phase = :draining
   @memory.limit = @order.limit.map(length => Limit { length, runs_out: now + length })
-  out.note(:pause_began(@memory.running.size, @order.limit))
+  out.note(:pause_began(@memory.running.all.size, @order.limit))
   tell_routers(setup, :paused, edit out)
 
-  if not @memory.running.is_empty() {
+  if not @memory.running.is_drained() {
     @set_limit_timer(edit out)
   } else if is_overdue(setup, now, stamp) {
     @set_limit_timer(edit out)
@@ -154,19 +151,11 @@ fn Backend.set_limit_timer(self, edit out: Outbox) {
 
 // With no call left to drain, the owner asks for a sign of life, and stays paused until it has one.
 fn Backend.wait_to_hear(edit self, setup: Setup, now: Duration, edit out: Outbox) {
+  proved require @is_paused() and has_none_in_drain(@memory.running)
+
   @memory.phase = :waiting_to_hear
   out.note(:drained)
   @ship_at_once(setup, now, edit out)
-}
-
-// A pause does wait for any lookups that are left from the last one.
-fn Backend.count_lookups_in(edit self) {
-  proved require not @is_paused()
-  claim every id: CallId { @memory.running.has(id) == (old self).is_running(id) }
-  claim @memory.pause_lookups.is_empty()
-
-  for id, _ in @memory.pause_lookups { @memory.running.add(id) }
-  @memory.pause_lookups = Map()
 }
 
 // The order stands, so `follow_order` then goes back to catching up.
@@ -197,11 +186,11 @@ fn Backend.has_time_to_hand_over(self, setup: Setup, now: Duration) -> Bool {
 }
 
 fn Backend.hand_over(edit self, setup: Setup, now: Duration, edit out: Outbox) {
-  proved require @replica.is_owner() and @memory.running.is_empty()
+  proved require @replica.is_owner() and has_none_in_drain(@memory.running)
   claim only_handed_over(old @replica, @replica) and is_routine(old out, out, @replica)
   claim stamps_truly(old self, self, old out, out)
   claim not @replica.is_owner() and keeps_calls(old self, self)
-  claim every id, call in old @memory.pause_lookups {
+  claim every id, call in old @memory.running.pause_lookups {
     out.effects.has(:send(:router(call.router), :refused(id)))
   }
 

@@ -2,14 +2,13 @@
 // serving, and holds them while none does. It asks who is serving for as long as it holds any. A
 // system that says it has paused still gets the lookups.
 //
-// Its route is only a guess, since a system refuses any call that it mustn't run. So a move never
-// waits for a router, and a router needs no disk.
+// Its route is only a guess, so a move never waits for a router, and a router needs no disk.
 import ./protocol { Call, Message, Outbox, RouterTimer, Setup }
 import ./replica { CallId, Side }
+import ./route { Route, Sign }
 
 pub type Router {
-  route: Side?,
-  lookup_route: Side?,  // Where lookups go while there's no route: the last to serve or pause.
+  route: Route,
   held: Map<CallId, Call> = Map(),
   writes_in_front: Size = 0,  // At least this many held calls come before any lookup.
   sent: Map<CallId, Attempt> = Map(),
@@ -19,10 +18,10 @@ pub type Router {
 
 data Attempt { call: Call, to: Side, number: Size }
 
-pub fn Router.new() -> Router { Router { route: :legacy, lookup_route: :legacy } }
+pub fn Router.new() -> Router { Router { route: :serving(:legacy) } }
 
 // A router that has crashed has lost its calls, and doesn't know where the group is.
-pub fn Router.restarted() -> Router { Router { route: none, lookup_route: none } }
+pub fn Router.restarted() -> Router { Router { route: :unknown } }
 
 pub fn Router.dispatch(edit self, setup: Setup, call: Call, edit out: Outbox) {
   to = @route_for(setup, call) else {
@@ -48,20 +47,17 @@ pub fn Router.receive(edit self, setup: Setup, from: Side, message: Message, edi
       if @held.swap_remove(id) is some(call) { out.note(:answered(call)) }
     }
     :refused(id) => if @sent.get(id) is some(attempt) and attempt.to == from {
-      // A system that refuses any other call may only have paused.
-      if setup.is_lookup(attempt.call) { @distrust_for_lookups(from) }
-      @retry(setup, id, edit out)
+      sign: Sign = if setup.is_lookup(attempt.call) { :failed_call } else { :refused_write }
+      @retry(setup, id, sign, edit out)
     }
     :paused => {
-      @distrust(from)
-      @lookup_route = from
+      @route = @route.after(:says_paused, from)
 
       // It hears this each time that it asks, so it mustn't go through all the writes again.
       @release(setup, @writes_in_front, edit out)
     }
     :serving => {
-      @route = from
-      @lookup_route = from
+      @route = @route.after(:says_serving, from)
       @release(setup, 0, edit out)
     }
     else => panic("a router was sent another node's message")
@@ -71,8 +67,7 @@ pub fn Router.receive(edit self, setup: Setup, from: Side, message: Message, edi
 pub fn Router.wake(edit self, setup: Setup, timer: RouterTimer, edit out: Outbox) {
   match timer {
     :call_overdue(id, number) => if @sent.get(id) is some(attempt) and attempt.number == number {
-      @distrust_for_lookups(attempt.to)
-      @retry(setup, id, edit out)
+      @retry(setup, id, :failed_call, edit out)
     }
     :ask_again => {
       @is_asking = false
@@ -82,7 +77,7 @@ pub fn Router.wake(edit self, setup: Setup, timer: RouterTimer, edit out: Outbox
 }
 
 fn Router.route_for(self, setup: Setup, call: Call) -> Side? {
-  if setup.is_lookup(call) { @route else @lookup_route } else { @route }
+  @route.side_for(setup.is_lookup(call))
 }
 
 // Sends each held call from this position on that now has somewhere to go, as every lookup has.
@@ -100,18 +95,10 @@ fn Router.release(edit self, setup: Setup, first: Size, edit out: Outbox) {
   @writes_in_front = @held.size
 }
 
-fn Router.retry(edit self, setup: Setup, id: CallId, edit out: Outbox) {
+fn Router.retry(edit self, setup: Setup, id: CallId, sign: Sign, edit out: Outbox) {
   attempt = @sent.swap_remove(id) else panic("only a call that was sent is retried")
-  @distrust(attempt.to)
+  @route = @route.after(sign, attempt.to)
   @dispatch(setup, attempt.call, edit out)
-}
-
-fn Router.distrust(edit self, side: Side) {
-  if @route == side { @route = none }
-}
-
-fn Router.distrust_for_lookups(edit self, side: Side) {
-  if @lookup_route == side { @lookup_route = none }
 }
 
 fn Router.ask_who_serves(edit self, setup: Setup, edit out: Outbox) {

@@ -3,14 +3,14 @@
 // system that says it has paused still gets the lookups.
 //
 // Its route is only a guess, so a move never waits for a router, and a router needs no disk.
+import ./held_calls { HeldCalls }
 import ./protocol { Call, Message, Outbox, RouterTimer, Setup }
 import ./replica { CallId, Side }
 import ./route { Route, Sign }
 
 pub type Router {
   route: Route,
-  held: Map<CallId, Call> = Map(),
-  writes_in_front: Size = 0,  // At least this many held calls come before any lookup.
+  held: HeldCalls = HeldCalls(),
   sent: Map<CallId, Attempt> = Map(),
   attempts_made: Size = 0,
   is_asking: Bool = false,  // Whether an `ask_again` timer is set.
@@ -24,8 +24,8 @@ pub fn Router.new() -> Router { Router { route: :serving(:legacy) } }
 pub fn Router.restarted() -> Router { Router { route: :unknown } }
 
 pub fn Router.dispatch(edit self, setup: Setup, call: Call, edit out: Outbox) {
-  to = @route_for(setup, call) else {
-    @held[call.id] = call
+  to = @route.side_for(setup.is_lookup(call)) else {
+    @held.add(call)
     out.note(:held(call.id))
     if not @is_asking { @ask_who_serves(setup, edit out) }
     return
@@ -43,8 +43,7 @@ pub fn Router.receive(edit self, setup: Setup, from: Side, message: Message, edi
     :done(id) => {
       // A late answer may find its call held again, and a repeated one finds nothing.
       if @sent.swap_remove(id) is some(attempt) { out.note(:answered(attempt.call)) }
-      if @held.position(id) is some(at) { @writes_in_front = min(@writes_in_front, at) }
-      if @held.swap_remove(id) is some(call) { out.note(:answered(call)) }
+      if @held.remove(id) is some(call) { out.note(:answered(call)) }
     }
     :refused(id) => if @sent.get(id) is some(attempt) and attempt.to == from {
       sign: Sign = if setup.is_lookup(attempt.call) { :failed_call } else { :refused_write }
@@ -52,13 +51,11 @@ pub fn Router.receive(edit self, setup: Setup, from: Side, message: Message, edi
     }
     :paused => {
       @route = @route.after(:says_paused, from)
-
-      // It hears this each time that it asks, so it mustn't go through all the writes again.
-      @release(setup, @writes_in_front, edit out)
+      for call in @held.take_lookups(setup) { @dispatch(setup, call, edit out) }
     }
     :serving => {
       @route = @route.after(:says_serving, from)
-      @release(setup, 0, edit out)
+      for call in @held.take_all() { @dispatch(setup, call, edit out) }
     }
     else => panic("a router was sent another node's message")
   }
@@ -74,25 +71,6 @@ pub fn Router.wake(edit self, setup: Setup, timer: RouterTimer, edit out: Outbox
       if not @held.is_empty() { @ask_who_serves(setup, edit out) }
     }
   }
-}
-
-fn Router.route_for(self, setup: Setup, call: Call) -> Side? {
-  @route.side_for(setup.is_lookup(call))
-}
-
-// Sends each held call from this position on that now has somewhere to go, as every lookup has.
-fn Router.release(edit self, setup: Setup, first: Size, edit out: Outbox) {
-  calls = List.filled_by(@held.size - first, at => @held.value_at(first + at))
-  for call in reverse calls { @held.swap_remove(call.id) }
-  for call in calls {
-    if @route_for(setup, call) is none {
-      @held[call.id] = call
-    } else {
-      @dispatch(setup, call, edit out)
-    }
-  }
-
-  @writes_in_front = @held.size
 }
 
 fn Router.retry(edit self, setup: Setup, id: CallId, sign: Sign, edit out: Outbox) {

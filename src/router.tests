@@ -102,7 +102,7 @@ test "each answer that the owner has paused releases the latest lookups, and the
   _ = router.hear(:legacy, :refused(CallId(4)))
   for id in 5..=6 { _ = router.accept(id) }
   expect sent_to(old_system, router.hear(:legacy, :paused)) == [:call(lookup(4))]
-  expect router.held.keys().map(id => Int(id)) == [1, 2, 3, 5, 6]
+  expect held_calls.ids_of(router.held) == [1, 2, 3, 5, 6]
 
   // A late answer to the first call moves the lookup into its place.
   _ = router.hear(:legacy, :refused(CallId(4)))

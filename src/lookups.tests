@@ -1,51 +1,24 @@
 // Lookups are answered during a pause, and cost neither that pause nor their callers more than the
 // rules allow. These go by the clock, and by comparing runs that differ only in their lookups.
 import random
-import ./audit { Audit }
 import ./plan { GroupId }
-import ./protocol { Call, Node }
+import ./protocol { Node }
 import ./random_scripts
 import ./replica { CallId, Side }
+import ./runs { Answer, Run, play }
 import ./script { Script }
-import ./summary { Ending, Pause, Summary }
+import ./summary { Ending, Pause }
 import ./world { Envelope }
-
-data Answer { call: Call, arrived: Duration, at: Duration }
-
-// The answers are in the order that their calls arrived.
-data Run { script: Script, answers: List<Answer>, summary: Summary }
-
-// It also expects no rule to be broken, which includes that each call is answered just once.
-fn run_of(text: Str) -> Run {
-  parsed = script.parse(text)
-  plan = parsed.setup.plan
-  var checker = Audit(plan), figures = Summary(parsed.setup)
-  var arrivals = Map<Call, Duration>(), answers = List<Answer>()
-  cluster = world.play(parsed, 1, (now, happening, nodes) => {
-    if happening is :arrived(call) { arrivals[call] = now }
-    if happening is :noted(_, _, :answered(call)) {
-      answers.push(Answer { call, arrived: arrivals[call], at: now })
-    }
-
-    checker.observe(plan, now, happening, nodes)
-    figures.observe(parsed.setup, now, happening)
-  })
-
-  checker.finish(plan, cluster)
-  expect checker.breaches.values().map(breach => "{breach}, in:\n{text}") == []
-  Run {
-    script: parsed,
-    answers: answers.sorted_by(answer => Int(answer.call.id)),
-    summary: figures,
-  }
-}
 
 fn Run.pauses(self, group: GroupId) -> List<Pause> { @summary.groups[group].pauses }
 
 fn end_of(pause: Pause) -> Duration { pause.end?.0 else panic("a pause never ended") }
 
-// These scripts declare `look` first, so it's function 0, in group 0.
-fn Run.looks(self) -> List<Answer> { @answers.filter(answer => answer.call.function == 0) }
+// These scripts declare `look` first, so it's function 0, in group 0. Its answers are in the order
+// that the calls arrived.
+fn Run.looks(self) -> List<Answer> {
+  @answers.filter(answer => answer.call.function == 0).sorted_by(answer => Int(answer.call.id))
+}
 
 // Puts `look` and a busy function that it needs in front of a storm's declarations.
 fn with_look(declarations: Str, seed: Int) -> Text {
@@ -74,12 +47,12 @@ test "lookups that are taken during a pause never make it longer, or change its 
     sure_faults = storm.faults.lines().filter(line => line.contains(" 100% ")).join("\n")
     cues = storm.calls + storm.orders + storm.crashes + "{sure_faults}\nat 300ms move busy\n"
     var text = random_scripts.with_limits(with_look(storm.declarations, seed) + cues, seed)
-    first = run_of(text).pauses(0).first()?.began else continue
+    first = play(text).pauses(0).first()?.began else continue
     if seed % 4 > 0 { text += "at {first.ms() + 1}ms {mishaps[seed % 4]}\n" }
 
-    quiet = run_of(text)
+    quiet = play(text)
     pause = quiet.pauses(0)[0]
-    crowded = run_of(text + looks_during(pause, quiet.script.setup.latency)).pauses(0)[0]
+    crowded = play(text + looks_during(pause, quiet.script.setup.latency)).pauses(0)[0]
     expect Pause { ..crowded, late_calls: pause.late_calls, worst_delay: pause.worst_delay }
       == pause
     endings.push(pause.end?.1)
@@ -98,7 +71,7 @@ test "with no faults or later order, no lookup is over a round trip later than i
     order = "at 900ms {if is_retreat { "retreat" } else { "move" }} busy"
     limit = ["", " limit 500ms"][seed % 2]
     ordered = with_look(storm.declarations, seed) + storm.calls + "{earlier}{order}{limit}\n"
-    quiet = run_of(ordered)
+    quiet = play(ordered)
     pause = quiet.pauses(0).first_where(pause => pause.began > 900ms) else continue
     latency = quiet.script.setup.latency
 
@@ -111,8 +84,8 @@ test "with no faults or later order, no lookup is over a round trip later than i
         looks_during(pause, latency)
       }
 
-    taken = run_of(with_looks).looks()
-    held = run_of(with_looks.replace("ms current t0\nfunction busy", "ms writes t0\nfunction busy"))
+    taken = play(with_looks).looks()
+    held = play(with_looks.replace("ms current t0\nfunction busy", "ms writes t0\nfunction busy"))
       .looks()
     expect taken.size == held.size
     for at, answer in taken {
@@ -129,7 +102,7 @@ test "with no faults, only a handover makes a lookup late, whatever the orders" 
   var answered_in_pauses = 0
   for seed in 0..300 {
     storm = random_scripts.storm(seed)
-    run = run_of(
+    run = play(
       random_scripts.with_limits(
         with_look(storm.declarations, seed)
           + storm.calls
@@ -171,11 +144,11 @@ fn stormy_looks(seed: Int) -> Text {
 
 test "every rule holds in a storm in which a group goes to and fro under lookups" (seed: Int) {
   set_time_limit(120s)
-  _ = run_of(stormy_looks(seed))
+  _ = play(stormy_looks(seed))
 }
 
 test "so it does in the first 500 such storms" {
-  for seed in 0..500 { _ = run_of(stormy_looks(seed)) }
+  for seed in 0..500 { _ = play(stormy_looks(seed)) }
 }
 
 // Holding lookups
@@ -186,14 +159,15 @@ data Span { from: Duration, to: Duration }
 data Hold { router: Node, span: Span }
 
 // The group's holds, and the times for which its owner was up and paused.
-fn holds_and_pauses(parsed: Script, seed: Int) -> (List<Hold>, List<Span>) {
+fn holds_and_pauses(text: Str, seed: Int) -> (List<Hold>, List<Span>) {
+  setup = script.parse(text).setup
   var holds = List<Hold>(), pauses = List<Span>()
   var lookups = Set<CallId>(), held = Map<CallId, (Node, Duration)>()
   var paused: (Side, Duration)? = none
-  _ = world.play(parsed, seed, (now, happening, _) => {
+  _ = runs.watch(text, seed, none, (now, happening, _) => {
     var let_go = List<CallId>(), stopped: Side? = none
     match happening {
-      :arrived(call) => if parsed.setup.is_lookup(call) { lookups.add(call.id) }
+      :arrived(call) => if setup.is_lookup(call) { lookups.add(call.id) }
       :noted(router, 0, :held(id)) => if lookups.has(id) { held[id] = (router, now) }
       :sent(Envelope { message: :call(call), .. }, _) | :noted(_, _, :answered(call)) =>
         let_go.push(call.id)
@@ -257,9 +231,10 @@ fn shaken_looks(seed: Int) -> Text {
 
 // Returns how many holds came within a round trip of the bound.
 fn expect_brief_holds(seed: Int) -> Int {
-  parsed = script.parse(shaken_looks(seed))
+  text = shaken_looks(seed)
+  parsed = script.parse(text)
   round_trip = parsed.setup.latency * 2
-  (holds, pauses) = holds_and_pauses(parsed, seed)
+  (holds, pauses) = holds_and_pauses(text, seed)
   var near_the_bound = 0
   for hold in holds {
     for pause in pauses {

@@ -7,6 +7,7 @@ import ./plan { GroupId }
 import ./protocol { Order }
 import ./random_scripts
 import ./replica { CallId, Side, other }
+import ./runs
 import ./script
 import ./world { Envelope, Happening }
 
@@ -145,23 +146,19 @@ fn idle_with_outage(seed: Int) -> Text {
   text
 }
 
-fn watch(text: Str, seed: Int) -> Watcher {
+fn watcher_after(text: Str, seed: Int) -> Watcher {
   var watcher = Watcher {}
-  _ = world.play(script.parse(text), seed, (now, happening, nodes) => {
-    if now > 20s or happening is :overdue { panic("the run should have settled by now") }
-    watcher.observe(now, happening, nodes)
-  })
-
+  _ = runs.watch(text, seed, 20s, (now, happening, nodes) => watcher.observe(now, happening, nodes))
   watcher
 }
 
 fn needless_pauses(seed: Int) -> List<Duration> {
-  watch(storm_with_outage(seed), seed).needless_pauses
+  watcher_after(storm_with_outage(seed), seed).needless_pauses
 }
 
 fn blind_handovers(seed: Int) -> List<Duration> {
-  watch(storm_with_outage(seed), seed).blind_handovers
-    + watch(drain_with_outage(seed), seed).blind_handovers
+  watcher_after(storm_with_outage(seed), seed).blind_handovers
+    + watcher_after(drain_with_outage(seed), seed).blind_handovers
 }
 
 test "no group pauses for a system that has been down since before its order" (seed: Int) {
@@ -183,7 +180,7 @@ test "nor is any with the first 500 seeds" {
 test "both rules hold with limits, which let an owner try again after a drain" {
   for seed in 0..500 {
     for text in [storm_with_outage(seed), drain_with_outage(seed)] {
-      watcher = watch(random_scripts.with_limits(text, seed), seed)
+      watcher = watcher_after(random_scripts.with_limits(text, seed), seed)
       expect watcher.needless_pauses == [] and watcher.blind_handovers == []
     }
   }
@@ -194,7 +191,7 @@ fn expect_no_long_absence(seed: Int) -> Int {
   var near_misses = 0
   for plain in [storm_with_outage(seed), drain_with_outage(seed), idle_with_outage(seed)] {
     for text in [plain, random_scripts.with_limits(plain, seed)] {
-      for absence in watch(text, seed).absences {
+      for absence in watcher_after(text, seed).absences {
         expect absence <= script.parse(text).setup.latency * 2 + 40ms
         if absence > 0s { near_misses += 1 }
       }

@@ -5,8 +5,9 @@ import ./plan { GroupId }
 import ./protocol { Call, Message, Node, Order, Stamp }
 import ./random_scripts
 import ./replica { Entry, Side, other }
-import ./script { Script }
-import ./summary { Ending, Handover, Lag, Pause, PutOff, Summary }
+import ./runs { Answer, Run }
+import ./script
+import ./summary { Ending, Handover, Lag, Pause, PutOff }
 import ./world { Envelope, Happening }
 
 // A happening, and the length of each system's log of each group after its step. If a pause begins
@@ -14,14 +15,12 @@ import ./world { Envelope, Happening }
 data Sight { at: Duration, happening: Happening, log_sizes: List<[Int; 2]>, running: List<Call> }
 
 // The logs are each group's as the run left them.
-data History { script: Script, sights: List<Sight>, logs: List<List<Entry>>, summary: Summary }
+data History { run: Run, sights: List<Sight>, logs: List<List<Entry>> }
 
 fn history_of(text: Str, seed: Int) -> History {
-  parsed = script.parse(text)
-  groups = parsed.setup.plan.groups.size
-  var sights = List<Sight>(), figures = Summary(parsed.setup), calls = List<Call>()
-  cluster = world.play(parsed, seed, (at, happening, nodes) => {
-    if at > 10s or happening is :overdue { panic("the run should have settled by now:\n{text}") }
+  groups = script.parse(text).setup.plan.groups.size
+  var sights = List<Sight>(), calls = List<Call>()
+  run = runs.watch(text, seed, 10s, (at, happening, nodes) => {
     log_sizes = List.filled_by(groups, group => [
       nodes.replica(group, :legacy).log.size,
       nodes.replica(group, :modern).log.size,
@@ -34,11 +33,10 @@ fn history_of(text: Str, seed: Int) -> History {
     }
 
     sights.push(Sight { at, happening, log_sizes, running })
-    figures.observe(parsed.setup, at, happening)
   })
 
-  logs = List.filled_by(groups, group => copy cluster.replica(group, :legacy).log)
-  History { script: parsed, sights, logs, summary: figures }
+  logs = List.filled_by(groups, group => copy run.cluster.replica(group, :legacy).log)
+  History { run, sights, logs }
 }
 
 // The system that told the first router this about the group, if that's what happened.
@@ -62,36 +60,6 @@ fn Sight.ships(self, group: GroupId, side: Side, log_size: Int) -> Bool {
 
 fn is_change(entry: Entry) -> Bool { entry.action is :change(_) }
 
-// A call that was answered, and how long it takes when nothing holds it up.
-data Answer { arrived: Duration, at: Duration, usual: Duration }
-
-fn Answer.delay(self) -> Duration { @at - @arrived - @usual }
-
-fn History.calls(self, group: GroupId) -> Map<Call, Duration> {
-  var arrivals = Map<Call, Duration>()
-  for sight in @sights {
-    if sight.happening is :arrived(call) and @script.setup.plan.group_of[call.function] == group {
-      arrivals[call] = sight.at
-    }
-  }
-
-  arrivals
-}
-
-fn History.answers(self, group: GroupId) -> List<Answer> {
-  calls = @calls(group)
-  var answers = List<Answer>()
-  for sight in @sights {
-    if sight.happening is :noted(_, _, :answered(call)) and calls.get(call) is some(arrived) {
-      latency = @script.setup.latency
-      usual = latency + @script.setup.plan.functions[call.function].takes + latency
-      answers.push(Answer { arrived, at: sight.at, usual })
-    }
-  }
-
-  answers
-}
-
 // The latest of the script's orders that the system had acknowledged before that sight.
 fn History.order_heard(self, group: GroupId, side: Side, before: Size) -> Order {
   var number: Size = 0
@@ -103,11 +71,11 @@ fn History.order_heard(self, group: GroupId, side: Side, before: Size) -> Order 
     }
   }
 
-  cues = @script.cues
+  cues = @run.script.cues
     .sorted_by(cue => cue.at)
     .filter(
       cue => cue.act is :order(ids, _, _)
-        and ids.any(id => @script.setup.plan.group_of[id] == group)
+        and ids.any(id => @run.script.setup.plan.group_of[id] == group)
     )
   :order(_, target, limit) = cues[number - 1].act else panic("only orders were kept")
   Order { number, target, limit }
@@ -115,7 +83,7 @@ fn History.order_heard(self, group: GroupId, side: Side, before: Size) -> Order 
 
 // A pause lasts from when a system tells the routers so, until either says that it's serving.
 fn History.pauses(self, group: GroupId) -> List<Pause> {
-  answers = @answers(group)
+  answers = @run.answers_in(group)
   var pauses = List<Pause>(), end = 0
   for start, first in @sights {
     owner = first.teller(group, :paused) else continue
@@ -135,7 +103,7 @@ fn History.pauses(self, group: GroupId) -> List<Pause> {
       :reached_limit
     }
 
-    latency = @script.setup.latency
+    latency = @run.script.setup.latency
     delays = answers
       .filter(answer => answer.arrived <= last.at + latency)
       .map(answer => Answer { ..answer, arrived: max(answer.arrived, first.at - latency) }.delay())
@@ -187,7 +155,7 @@ fn History.overdue_at(self, group: GroupId, owner: Side, at: Duration) -> List<B
     match envelope.message {
       :entries(_, stamp) if envelope.from == :system(owner) => sent_at[stamp] = sight.at
       :copied(_, stamp) if envelope.to == :system(owner) and arrivals.has(at) =>
-        overdue.push(at - sent_at[stamp] > @script.setup.latency * 2 + 40ms)
+        overdue.push(at - sent_at[stamp] > @run.script.setup.latency * 2 + 40ms)
       else => {}
     }
   }
@@ -245,7 +213,7 @@ fn History.put_offs(self, group: GroupId) -> List<PutOff> {
 
 // A plain read misses the changes to its table that are only in the other system's log.
 fn History.lags(self, group: GroupId) -> Map<Text, Lag> {
-  plan = @script.setup.plan
+  plan = @run.script.setup.plan
   var misses = Map<Text, List<Int>>()
   for sight in @sights {
     :noted(:system(side), ran_in, :ran(call, _)) = sight.happening else continue
@@ -266,7 +234,7 @@ fn History.lags(self, group: GroupId) -> Map<Text, Lag> {
 }
 
 fn History.is_down(self, node: Node, at: Duration) -> Bool {
-  @script.cues.any(
+  @run.script.cues.any(
     cue => cue.act is :crash(victim, lasts) and victim == node and cue.at <= at < cue.at + lasts
   )
 }
@@ -281,21 +249,25 @@ fn History.copies_received(self, group: GroupId) -> Int {
   })
 }
 
+fn History.calls_taken(self, group: GroupId) -> Int {
+  @run.arrivals.count((call, _) => @run.script.setup.plan.group_of[call.function] == group)
+}
+
 fn History.calls_in_script(self, group: GroupId) -> Int {
-  @script.cues.sum(cue => {
+  @run.script.cues.sum(cue => {
     :call(traffic) = cue.act else return 0
-    traffic.rounds * traffic.functions.count(id => @script.setup.plan.group_of[id] == group)
+    traffic.rounds * traffic.functions.count(id => @run.script.setup.plan.group_of[id] == group)
   })
 }
 
 fn expect_same_figures(history: History) {
-  for group, figures in history.summary.groups {
+  for group, figures in history.run.summary.groups {
     expect figures.pauses == history.pauses(group)
     expect figures.put_offs == history.put_offs(group)
     expect figures.lags == history.lags(group)
 
-    calls = history.calls(group).size
-    answered = history.answers(group).size
+    calls = history.calls_taken(group)
+    answered = history.run.answers_in(group).size
     expect (figures.answered, figures.cut_off, figures.turned_away)
       == (answered, calls - answered, history.calls_in_script(group) - calls)
 
@@ -319,7 +291,7 @@ test "so are those of the first 300 storms, which have every kind of pause witho
   for seed in 0..300 {
     history = history_of(random_scripts.storm(seed).text(), seed)
     expect_same_figures(history)
-    for group in history.summary.groups {
+    for group in history.run.summary.groups {
       pauses += group.pauses
       lags += group.lags.values()
     }
@@ -341,13 +313,13 @@ test "so are those of the first 300 storms, which have every kind of pause witho
 // This goes by the clock, and not by the messages. An owner that stays up never waits longer than
 // its timeout to try again.
 fn expect_tries_to_fill_handovers(history: History) {
-  for pause in history.summary.groups.flat_map(group => group.pauses) {
+  for pause in history.run.summary.groups.flat_map(group => group.pauses) {
     (some(handover), some((ended, _))) = (pause.handover, pause.end) else continue
     has_crashed = history.sights.any(
       sight => sight.happening == :crashed(:system(pause.owner))
         and handover.at <= sight.at <= ended
     )
-    expect has_crashed or ended - handover.at <= history.script.setup.timeout() * handover.tries
+    expect has_crashed or ended - handover.at <= history.run.script.setup.timeout() * handover.tries
   }
 }
 
@@ -366,7 +338,7 @@ test "a handover's tries account for its length, in storms that leave many chang
     )
     expect_tries_to_fill_handovers(history)
     expect_same_figures(history)
-    for group in history.summary.groups {
+    for group in history.run.summary.groups {
       handovers += group.pauses.filter_map(pause => pause.handover)
     }
   }
@@ -378,10 +350,10 @@ test "a handover's tries account for its length, in storms that leave many chang
 test "no pause is blamed for time that a call lost more than a latency before it began" {
   for seed in 0..300 {
     history = history_of(random_scripts.storm(seed).text(), seed)
-    for group, figures in history.summary.groups {
-      answers = history.answers(group)
+    for group, figures in history.run.summary.groups {
+      answers = history.run.answers_in(group)
       for pause in figures.pauses {
-        earliest = pause.began - history.script.setup.latency
+        earliest = pause.began - history.run.script.setup.latency
 
         // The most that each late call can have lost since then.
         losses =
@@ -397,9 +369,10 @@ test "with no faults, a group's only pause is blamed for all that its calls lost
   for seed in 0..300 {
     storm = random_scripts.storm(seed)
     history = history_of(storm.declarations + storm.calls + storm.orders, seed)
-    for group, figures in history.summary.groups {
+    for group, figures in history.run.summary.groups {
       [pause] = figures.pauses else continue
-      delays = history.answers(group).map(answer => answer.delay()).filter(delay => delay > 0s)
+      delays =
+        history.run.answers_in(group).map(answer => answer.delay()).filter(delay => delay > 0s)
       expect (pause.late_calls, pause.worst_delay) == (delays.size, delays.max() else 0s)
       late_calls += delays.size
     }
@@ -423,8 +396,8 @@ fn limited_history(seed: Int) -> History {
 
 // These go by the messages and the disks, and by the script for each limit.
 fn expect_limits_to_be_kept(history: History) {
-  latency = history.script.setup.latency
-  for group in 0..history.summary.groups.size {
+  latency = history.run.script.setup.latency
+  for group in 0..history.run.summary.groups.size {
     for pause in history.pauses(group) {
       (some(limit), some((ended, ending))) = (pause.limit, pause.end) else continue
       runs_out = pause.began + limit
@@ -485,7 +458,7 @@ test "so do the first 200 storms with limits, which have every kind of pause" {
     history = limited_history(seed)
     expect_same_figures(history)
     expect_limits_to_be_kept(history)
-    for group in history.summary.groups {
+    for group in history.run.summary.groups {
       pauses += group.pauses.filter(pause => pause.limit is not none)
       put_offs += group.put_offs
     }
@@ -533,7 +506,7 @@ test "with no faults, no pause outlasts its limit or is ended by it" {
   var full_pauses = 0
   for seed in 0..500 {
     history = calm_limited_history(seed)
-    for group in 0..history.summary.groups.size {
+    for group in 0..history.run.summary.groups.size {
       for pause in history.pauses(group) {
         (some(limit), some((ended, ending))) = (pause.limit, pause.end) else continue
         expect ended - pause.began <= limit and ending != :reached_limit
@@ -551,7 +524,7 @@ test "with no faults, an owner looks at each round trip, and only waits for call
   var looks = 0
   for seed in 0..200 {
     history = calm_limited_history(seed)
-    setup = history.script.setup
+    setup = history.run.script.setup
     for index, look in history.sights {
       :noted(:system(owner), group, :put_off(named)) = look.happening else continue
       limit = history.order_heard(group, owner, index).limit else panic("only a limit puts off")

@@ -1,9 +1,9 @@
 import ./cluster { Cluster }
 import ./helpers { new_system, shop }
 import ./random_scripts
+import ./runs { Run }
 import ./summary { Lag }
 import ./words
-import ./world
 
 test "a broken rule is shown with its first breach" {
   var audit = Audit(shop().plan)
@@ -75,12 +75,11 @@ test last_title {
 }
 
 // Each group's orders and pauses, read back from the report's rows.
-fn timelines_of(parsed: Script, seed: Int) -> List<List<Item>> {
-  var figures = Summary(parsed.setup), timelines = List<List<Item>>()
-  _ = world.play(parsed, seed, (now, happening, _) => figures.observe(parsed.setup, now, happening))
-  for id, group in figures.groups {
+fn timelines_of(run: Run) -> List<List<Item>> {
+  var timelines = List<List<Item>>()
+  for id, group in run.summary.groups {
     var items = List<Item>()
-    for row in timeline(parsed, id, group) {
+    for row in timeline(run.script, id, group) {
       if row[0].is_empty() {
         items[items.size - 1].details.push(row[1].trim_prefix("- "))
       } else {
@@ -101,8 +100,8 @@ fn Item.is_wait(self) -> Bool {
 test "an order has the meanwhile lines of a pause as long as its stall, and no others" {
   var stalls = List<Text>(), prompt_despite_faults = 0
   for seed in 0..500 {
-    parsed = script.parse(random_scripts.with_limits(random_scripts.storm(seed).text(), seed))
-    for items in timelines_of(parsed, seed) {
+    run = runs.play(random_scripts.with_limits(random_scripts.storm(seed).text(), seed), seed)
+    for items in timelines_of(run) {
       for at, order in items {
         if order.is_wait() { continue }
         if items.get(at + 1)?.is_wait() != true {
@@ -113,8 +112,8 @@ test "an order has the meanwhile lines of a pause as long as its stall, and no o
         next = items[at + 1]
         pause = Pause { owner: :legacy, began: order.at, running_calls: 0, end: (next.at, :moved) }
         lines =
-          describe_pause(parsed.cues, pause).details.filter(line => line.contains("meanwhile"))
-        if next.at <= order.at + parsed.setup.latency * 3 {
+          describe_pause(run.script.cues, pause).details.filter(line => line.contains("meanwhile"))
+        if next.at <= order.at + run.script.setup.latency * 3 {
           expect order.details == []
           if lines != [] { prompt_despite_faults += 1 }
         } else {

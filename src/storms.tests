@@ -1,11 +1,8 @@
 // Plays whole scripts with many faults, and has the audit check every rule on each.
 import random
-import ./audit { Audit }
 import ./random_scripts
 import ./run_report
-import ./script
-import ./summary { Summary }
-import ./world
+import ./runs
 
 // Three groups: a chain of three functions, one writer, and one function that only reads.
 const functions = """
@@ -17,26 +14,14 @@ const functions = """
 
   """
 
-fn breaches_in(cues: Str, seed: Int) -> List<Text> { breaches_in_script(functions + cues, seed) }
-
-// It also expects the report to account for every call, change and pause.
-fn breaches_in_script(text: Str, seed: Int) -> List<Text> {
-  parsed = script.parse(text)
-  plan = parsed.setup.plan
-  var checker = Audit(plan), figures = Summary(parsed.setup), calls = 0
-  cluster = world.play(parsed, seed, (now, happening, nodes) => {
-    if now > 10s { panic("the run should have settled by now:\n{text}") }
-    if happening is :arrived(_) { calls += 1 }
-    checker.observe(plan, now, happening, nodes)
-    figures.observe(parsed.setup, now, happening)
-  })
-
-  checker.finish(plan, cluster)
-  expect figures.groups.sum(group => group.answered + group.cut_off) == calls
-  expect figures.groups.all(group => group.copied_to.sum() == group.changes)
-  report = run_report.describe_run(parsed, seed, figures, checker)
-  expect report.count("paused for") == figures.groups.sum(group => group.pauses.size)
-  checker.breaches.values().map(breach => "{breach}, in:\n{text}")
+// Besides the audit's rules, it expects the report to account for every call, change and pause.
+fn expect_sound(text: Str, seed: Int = 1) {
+  run = runs.play(text, seed, settles_by: 10s)
+  groups = run.summary.groups
+  expect groups.sum(group => group.answered + group.cut_off) == run.arrivals.size
+  expect groups.all(group => group.copied_to.sum() == group.changes)
+  report = run_report.describe_run(run.script, seed, run.summary, run.audit)
+  expect report.count("paused for") == groups.sum(group => group.pauses.size)
 }
 
 const move_under_load = "at 0ms call a b c every 15ms for 120ms\nat 20ms move a\n"
@@ -54,7 +39,7 @@ test "a move survives each mishap at every millisecond" {
     "retreat c",
   )
 
-  for ms in 15..90 { expect breaches_in("{move}at {ms}ms {mishap}", 1) == [] }
+  for ms in 15..90 { expect_sound(functions + "{move}at {ms}ms {mishap}") }
 }
 
 test "a retreat at any stage of a move survives a crash at any stage" {
@@ -62,7 +47,7 @@ test "a retreat at any stage of a move survives a crash at any stage" {
   for retreat in 20..90 by 5 {
     for crash in 22..130 by 5 {
       cues = "at {retreat}ms retreat b\nat {crash}ms crash {victim} for 12ms"
-      expect breaches_in(move_under_load + cues, 1) == []
+      expect_sound(functions + move_under_load + cues)
     }
   }
 }
@@ -90,18 +75,16 @@ test "every rule holds in a random storm of moves, retreats, crashes and faults"
   var cues = "latency {rng.between(1, 20)}ms\n"
   cues += "at 0ms call a b c d e every {rng.between(15, 200)}ms for {rng.between(1, 1000)}ms\n"
   for _ in 0..rng.between(1, 40) { cues += random_cue(edit rng) }
-  expect breaches_in(cues, seed) == []
+  expect_sound(functions + cues, seed)
 }
 
 test "every rule holds in storms with any functions, routers and lengths of call" (seed: Int) {
-  expect breaches_in_script(random_scripts.storm(seed).text(), seed) == []
+  expect_sound(random_scripts.storm(seed).text(), seed)
 }
 
 // Unlike the generated seeds, these are all tried on every run.
 test "every rule holds in the first 1,000 such storms" {
-  for seed in 0..1000 {
-    expect breaches_in_script(random_scripts.storm(seed).text(), seed) == []
-  }
+  for seed in 0..1000 { expect_sound(random_scripts.storm(seed).text(), seed) }
 }
 
 fn limited_storm(seed: Int) -> Text {
@@ -109,9 +92,9 @@ fn limited_storm(seed: Int) -> Text {
 }
 
 test "every rule holds in storms with limits" (seed: Int) {
-  expect breaches_in_script(limited_storm(seed), seed) == []
+  expect_sound(limited_storm(seed), seed)
 }
 
 test "every rule holds in the first 1,000 storms with limits" {
-  for seed in 0..1000 { expect breaches_in_script(limited_storm(seed), seed) == [] }
+  for seed in 0..1000 { expect_sound(limited_storm(seed), seed) }
 }

@@ -1,10 +1,8 @@
 // Each figure here was worked out by hand. A message takes 5ms, and a call of f takes 100ms.
+import ./runs
 
 fn groups_after(cues: Str) -> List<GroupSummary> {
-  parsed = script.parse("function f writes t takes 100ms\nfunction g reads t\n{cues}")
-  var summary = Summary(parsed.setup)
-  _ = world.play(parsed, 1, (now, happening, _) => summary.observe(parsed.setup, now, happening))
-  summary.groups
+  runs.play("function f writes t takes 100ms\nfunction g reads t\n{cues}").summary.groups
 }
 
 // The call runs from 5ms to 105ms, and the drain starts at 25ms.

@@ -1,16 +1,14 @@
 import ./helpers { new_system, old_system }
 import ./replica { Side }
+import ./runs
 
 data Played { cluster: Cluster, history: List<(Duration, Happening)> }
 
 fn played(cues: Str) -> Played {
   var history = List<(Duration, Happening)>()
-  cluster = play(
-    script.parse("function f writes t\n{cues}"),
-    1,
-    (at, happening, _) => history.push((at, happening)),
-  )
-  Played { cluster, history }
+  text = "function f writes t\n{cues}"
+  run = runs.watch(text, 1, none, (at, happening, _) => history.push((at, happening)))
+  Played { cluster: run.cluster, history }
 }
 
 fn Played.times(self, is_wanted: fn(Happening) -> Bool) -> List<Duration> {

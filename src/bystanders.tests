@@ -1,7 +1,7 @@
 // Moving one group doesn't hold up the calls of any other.
 import ./plan { GroupId }
 import ./protocol { Call }
-import ./random_scripts { Storm }
+import ./random_scripts
 import ./runs
 import ./script
 
@@ -45,8 +45,7 @@ test "a move makes its own group's calls late, and no other's, though they read 
 
 test "with no faults, each call of a group that stays is on time, however the others move" {
   for seed in 0..200 {
-    storm = random_scripts.storm(seed)
-    text = storm.declarations + storm.calls + storm.orders
+    text = random_scripts.storm(seed).without_faults().text()
     setup = script.parse(text).setup
     for group in 0..setup.plan.groups.size {
       waited = waits(with_orders_for(text, moved => moved != group), group)
@@ -58,14 +57,10 @@ test "with no faults, each call of a group that stays is on time, however the ot
   }
 }
 
-// Only the faults that hit every message are kept. For the others, all groups draw from the same
-// random numbers, so one group's messages change which of another's are hit.
 test "through its own moves, crashes and cut links, a group's calls take as long as if no other moved" {
   has_limits = each(false, true)
   for seed in 0..200 {
-    storm = random_scripts.storm(seed)
-    sure_faults = storm.faults.lines().filter(line => line.contains(" 100% ")).join("\n")
-    plain = Storm { ..storm, faults: sure_faults }.text()
+    plain = random_scripts.storm(seed).with_sure_faults().text()
     text = if has_limits { random_scripts.with_limits(plain, seed) } else { plain }
     for group in 0..script.parse(text).setup.plan.groups.size {
       expect waits(text, group) == waits(with_orders_for(text, moved => moved == group), group)

@@ -3,7 +3,7 @@
 import random
 import ./plan { GroupId }
 import ./protocol { Node }
-import ./random_scripts
+import ./random_scripts { Storm }
 import ./replica { CallId, Side }
 import ./runs { Answer, Run, play }
 import ./script { Script }
@@ -20,15 +20,17 @@ fn Run.looks(self) -> List<Answer> {
   @answers.filter(answer => answer.call.function == 0).sorted_by(answer => Int(answer.call.id))
 }
 
-// Puts `look` and a busy function that it needs in front of a storm's declarations.
-fn with_look(declarations: Str, seed: Int) -> Text {
+// A storm with `look`, and a busy function that it needs, in front of its declarations.
+fn storm_with_look(seed: Int) -> Storm {
+  storm = random_scripts.storm(seed)
   var rng = random.new(seed)
-  """
+  declarations = """
     function look takes {rng.between(1, [10, 60, 600][rng.below(3)])}ms current t0
     function busy takes {rng.between(1, 400)}ms writes t0
-    {declarations}at 0s call busy every {rng.between(20, 200)}ms for 1s
+    {storm.declarations}at 0s call busy every {rng.between(20, 200)}ms for 1s
 
     """
+  Storm { ..storm, declarations }
 }
 
 // Calls of `look` that reach the owner from just after the pause begins until some time after it.
@@ -38,15 +40,12 @@ fn looks_during(pause: Pause, latency: Duration) -> Text {
   "at {first.ms()}ms call look via r0 every {span / 40 + 1}ms for {span}ms\n"
 }
 
-// Only the faults that hit every message are kept, since more messages would change the others.
 test "lookups that are taken during a pause never make it longer, or change its drain" {
   mishaps = ["", "lose 100% to new for 1s", "retreat busy", "crash old for 5ms"]
   var endings = List<Ending?>()
   for seed in 0..400 {
-    storm = random_scripts.storm(seed)
-    sure_faults = storm.faults.lines().filter(line => line.contains(" 100% ")).join("\n")
-    cues = storm.calls + storm.orders + storm.crashes + "{sure_faults}\nat 300ms move busy\n"
-    var text = random_scripts.with_limits(with_look(storm.declarations, seed) + cues, seed)
+    plain = storm_with_look(seed).with_sure_faults().text() + "at 300ms move busy\n"
+    var text = random_scripts.with_limits(plain, seed)
     first = play(text).pauses(0).first()?.began else continue
     if seed % 4 > 0 { text += "at {first.ms() + 1}ms {mishaps[seed % 4]}\n" }
 
@@ -66,11 +65,11 @@ test "with no faults or later order, no lookup is over a round trip later than i
   var sooner = 0, at_the_bound = 0
   is_retreat = each(false, true)
   for seed in 0..300 {
-    storm = random_scripts.storm(seed)
+    storm = storm_with_look(seed)
     earlier = if is_retreat { "at 0s move busy\n" } else { "" }
     order = "at 900ms {if is_retreat { "retreat" } else { "move" }} busy"
     limit = ["", " limit 500ms"][seed % 2]
-    ordered = with_look(storm.declarations, seed) + storm.calls + "{earlier}{order}{limit}\n"
+    ordered = storm.declarations + storm.calls + "{earlier}{order}{limit}\n"
     quiet = play(ordered)
     pause = quiet.pauses(0).first_where(pause => pause.began > 900ms) else continue
     latency = quiet.script.setup.latency
@@ -101,16 +100,9 @@ test "with no faults or later order, no lookup is over a round trip later than i
 test "with no faults, only a handover makes a lookup late, whatever the orders" {
   var answered_in_pauses = 0
   for seed in 0..300 {
-    storm = random_scripts.storm(seed)
-    run = play(
-      random_scripts.with_limits(
-        with_look(storm.declarations, seed)
-          + storm.calls
-          + storm.orders
-          + "at 0s call look every 13ms for 1s\nat 300ms move busy\n",
-        seed,
-      )
-    )
+    plain = storm_with_look(seed).without_faults().text()
+      + "at 0s call look every 13ms for 1s\nat 300ms move busy\n"
+    run = play(random_scripts.with_limits(plain, seed))
     setup = run.script.setup
     for answer in run.answers {
       function = setup.plan.functions[answer.call.function]
@@ -135,8 +127,7 @@ test "with no faults, only a handover makes a lookup late, whatever the orders" 
 }
 
 fn stormy_looks(seed: Int) -> Text {
-  storm = random_scripts.storm(seed)
-  text = random_scripts.Storm { ..storm, declarations: with_look(storm.declarations, seed) }.text()
+  text = storm_with_look(seed).text()
     + "at 0s call look every 13ms for 1500ms\n"
     + List.filled_by(6, at => "at {200 + at * 150}ms {["move", "retreat"][at % 2]} busy\n").join("")
   random_scripts.with_limits(text, seed)

@@ -1,5 +1,4 @@
-// Makes scripts in which everything is drawn: the functions and their tables, the routers, the
-// latency, the calls, the orders and the faults.
+// Makes the random scripts that tests share, which are called storms.
 import random
 import ./script
 
@@ -14,9 +13,19 @@ pub data Storm {
 
 pub fn Storm.text(self) -> Text { @declarations + @calls + @orders + @crashes + @faults }
 
+pub fn Storm.without_faults(self) -> Storm { Storm { ..self, crashes: "", faults: "" } }
+
+// Keeps the crashes, and only the faults that hit every message. The others all draw on the same
+// random numbers, so two runs that differ in one message would differ in which others are hit.
+pub fn Storm.with_sure_faults(self) -> Storm {
+  sure = @faults.lines().filter(line => line.contains(" 100% "))
+  Storm { ..self, faults: sure.map(line => "{line}\n").join("") }
+}
+
 type Maker { rng: random.Rng, functions: List<Text>, routers: List<Text>, tick: Int }
 
-// Every cue is over within 2s, and no call takes longer than 1s.
+// Everything is drawn: the functions and their tables, the routers, the latency, the calls, the
+// orders and the faults. Every cue is over within 2s, and no call takes longer than 1s.
 pub fn storm(seed: Int) -> Storm {
   var rng = random.new(seed)
   functions = List.filled_by(rng.between(1, 7), id => "f{id}")
@@ -27,6 +36,25 @@ pub fn storm(seed: Int) -> Storm {
   var maker = Maker { rng, functions, routers, tick }
   maker.storm()
 }
+
+// Three groups: a chain of three functions, one writer, and one function that only reads.
+pub const three_groups = """
+  function a writes x reads z takes 7ms
+  function b writes x y takes 30ms
+  function c current y takes 12ms
+  function d writes z reads x
+  function e reads x z
+
+  """
+
+// Up to 40 orders, crashes and faults within a second, all on those three groups.
+pub fn dense_storm(seed: Int) -> Text {
+  functions: List<Text> = ["a", "b", "c", "d", "e"]
+  var maker = Maker { rng: random.new(seed), functions, routers: ["r1", "r2"], tick: 1 }
+  three_groups + maker.dense_cues()
+}
+
+pub fn limited_storm(seed: Int) -> Text { with_limits(storm(seed).text(), seed) }
 
 // Gives most of a script's orders a limit. Some are at or beside a bound that the rules care about.
 pub fn with_limits(text: Str, seed: Int) -> Text {
@@ -73,6 +101,32 @@ fn Maker.storm(edit self) -> Storm {
   }
 
   made
+}
+
+fn Maker.dense_cues(edit self) -> Text {
+  var cues = "latency {@rng.between(1, 20)}ms\n"
+  cues += "at 0ms call {@functions.join(" ")} every {@rng.between(15, 200)}ms"
+  cues += " for {@rng.between(1, 1000)}ms\n"
+  for _ in 0..@rng.between(1, 40) {
+    act = @disturbance()
+    cues += "at {@rng.below(900)}ms {act}\n"
+  }
+
+  cues
+}
+
+fn Maker.disturbance(edit self) -> Text {
+  function = @pick(@functions)
+  links = @pick(["", "", "between old new", "from old", "to new", "from console", "to r1"])
+  lasts = "for {@rng.between(1, 300)}ms"
+  match @rng.below(9) {
+    0 | 1 => "move {function}"
+    2 | 3 => "retreat {function}"
+    4 | 5 => "crash {@pick(["old", "new"] + @routers)} for {@rng.between(1, 80)}ms"
+    6 => "lose {@rng.between(10, 100)}% {links} {lasts}"
+    7 => "duplicate {@rng.between(10, 100)}% {links} {lasts}"
+    else => "delay {@rng.between(1, 400)}ms {links} {lasts}"
+  }
 }
 
 fn Maker.pick(edit self, choices: [Text]) -> Text { choices[@rng.below(choices.size)] }

@@ -367,8 +367,7 @@ test "no pause is blamed for time that a call lost more than a latency before it
 test "with no faults, a group's only pause is blamed for all that its calls lost" {
   var late_calls = 0
   for seed in 0..300 {
-    storm = random_scripts.storm(seed)
-    history = history_of(storm.declarations + storm.calls + storm.orders, seed)
+    history = history_of(random_scripts.storm(seed).without_faults().text(), seed)
     for group, figures in history.run.summary.groups {
       [pause] = figures.pauses else continue
       delays =
@@ -495,11 +494,8 @@ test "an owner serves its time after a limit, however often the order is repeate
 }
 
 fn calm_limited_history(seed: Int) -> History {
-  storm = random_scripts.storm(seed)
-  history_of(
-    random_scripts.with_limits(storm.declarations + storm.calls + storm.orders, seed),
-    seed,
-  )
+  text = random_scripts.storm(seed).without_faults().text()
+  history_of(random_scripts.with_limits(text, seed), seed)
 }
 
 test "with no faults, no pause outlasts its limit or is ended by it" {

@@ -100,7 +100,7 @@ fn Item.is_wait(self) -> Bool {
 test "an order has the meanwhile lines of a pause as long as its stall, and no others" {
   var stalls = List<Text>(), prompt_despite_faults = 0
   for seed in 0..500 {
-    run = runs.play(random_scripts.with_limits(random_scripts.storm(seed).text(), seed), seed)
+    run = runs.play(random_scripts.limited_storm(seed), seed)
     for items in timelines_of(run) {
       for at, order in items {
         if order.is_wait() { continue }

@@ -1,18 +1,7 @@
 // Plays whole scripts with many faults, and has the audit check every rule on each.
-import random
-import ./random_scripts
+import ./random_scripts { limited_storm, three_groups }
 import ./run_report
 import ./runs
-
-// Three groups: a chain of three functions, one writer, and one function that only reads.
-const functions = """
-  function a writes x reads z takes 7ms
-  function b writes x y takes 30ms
-  function c current y takes 12ms
-  function d writes z reads x
-  function e reads x z
-
-  """
 
 // Besides the audit's rules, it expects the report to account for every call, change and pause.
 fn expect_sound(text: Str, seed: Int = 1) {
@@ -39,7 +28,7 @@ test "a move survives each mishap at every millisecond" {
     "retreat c",
   )
 
-  for ms in 15..90 { expect_sound(functions + "{move}at {ms}ms {mishap}") }
+  for ms in 15..90 { expect_sound(three_groups + "{move}at {ms}ms {mishap}") }
 }
 
 test "a retreat at any stage of a move survives a crash at any stage" {
@@ -47,35 +36,13 @@ test "a retreat at any stage of a move survives a crash at any stage" {
   for retreat in 20..90 by 5 {
     for crash in 22..130 by 5 {
       cues = "at {retreat}ms retreat b\nat {crash}ms crash {victim} for 12ms"
-      expect_sound(functions + move_under_load + cues)
+      expect_sound(three_groups + move_under_load + cues)
     }
   }
 }
 
-fn pick(edit rng: random.Rng, choices: [Str]) -> Text { choices[rng.below(choices.size)] }
-
-fn random_cue(edit rng: random.Rng) -> Text {
-  function = pick(edit rng, ["a", "b", "c", "d", "e"])
-  links = pick(edit rng, ["", "", "between old new", "from old", "to new", "from console", "to r1"])
-  lasts = "for {rng.between(1, 300)}ms"
-  act = match rng.below(9) {
-    0 | 1 => "move {function}"
-    2 | 3 => "retreat {function}"
-    4 | 5 => "crash {pick(edit rng, ["old", "new", "r1", "r2"])} for {rng.between(1, 80)}ms"
-    6 => "lose {rng.between(10, 100)}% {links} {lasts}"
-    7 => "duplicate {rng.between(10, 100)}% {links} {lasts}"
-    else => "delay {rng.between(1, 400)}ms {links} {lasts}"
-  }
-
-  "at {rng.below(900)}ms {act}\n"
-}
-
 test "every rule holds in a random storm of moves, retreats, crashes and faults" (seed: Int) {
-  var rng = random.new(seed)
-  var cues = "latency {rng.between(1, 20)}ms\n"
-  cues += "at 0ms call a b c d e every {rng.between(15, 200)}ms for {rng.between(1, 1000)}ms\n"
-  for _ in 0..rng.between(1, 40) { cues += random_cue(edit rng) }
-  expect_sound(functions + cues, seed)
+  expect_sound(random_scripts.dense_storm(seed), seed)
 }
 
 test "every rule holds in storms with any functions, routers and lengths of call" (seed: Int) {
@@ -85,10 +52,6 @@ test "every rule holds in storms with any functions, routers and lengths of call
 // Unlike the generated seeds, these are all tried on every run.
 test "every rule holds in the first 1,000 such storms" {
   for seed in 0..1000 { expect_sound(random_scripts.storm(seed).text(), seed) }
-}
-
-fn limited_storm(seed: Int) -> Text {
-  random_scripts.with_limits(random_scripts.storm(seed).text(), seed)
 }
 
 test "every rule holds in storms with limits" (seed: Int) {

@@ -56,6 +56,17 @@ pub fn dense_storm(seed: Int) -> Text {
 
 pub fn limited_storm(seed: Int) -> Text { with_limits(storm(seed).text(), seed) }
 
+// The two systems are also cut apart during a move, so that more pauses reach their limits.
+pub fn limited_storm_with_cut(seed: Int) -> Text {
+  text = storm(seed).text() + """
+    function busy writes t0 takes 40ms
+    at 0s call busy every 15ms for 900ms
+    at 300ms move busy
+    at {310 + seed.floor_mod(100)}ms lose 100% between old new for 200ms
+    """
+  with_limits(text, seed)
+}
+
 // Gives most of a script's orders a limit. Some are at or beside a bound that the rules care about.
 pub fn with_limits(text: Str, seed: Int) -> Text {
   var rng = random.new(seed), limited = ""

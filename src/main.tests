@@ -159,18 +159,16 @@ const all_ok = """
 
   """
 
-// Expects the script to give this report, and to break no rule.
-fn expect_report(input: Str, report: Str) {
-  with_tool(() => {
-    expect run_command("run -", input: input) == CommandResult { stdout: "{report}\n\n{all_ok}" }
-  })
-}
+// Expects the script to give this report, and to break no rule. One with a limit has one more
+// check.
+fn expect_report(input: Str, report: Str, command: Str = "run -") {
+  var stdout = "{report}\n\n{all_ok}"
+  if input.contains(" limit ") {
+    stdout += "  ok  No owner kept a group paused beyond its limit\n"
+  }
 
-// The same for a script that has a limit, and so one more check.
-fn expect_limited_report(input: Str, report: Str) {
-  stdout = "{report}\n\n{all_ok}  ok  No owner kept a group paused beyond its limit\n"
   with_tool(() => {
-    expect run_command("run -", input: input) == CommandResult { stdout }
+    expect run_command(command, input: input) == CommandResult { stdout }
   })
 }
 
@@ -193,107 +191,104 @@ const every_ending = """
   at 2030ms crash new for 10ms
   """
 
-const every_ending_report = """
-  2 functions in 1 group, played with seed 1
-
-  Group 1: pay, audit
-    Tables that move with it
-      ledger  written by pay; needed current by audit
-    Orders and pauses
-      10ms    move pay, which takes 1 other function along
-      25ms    paused for 195ms, until new took over and began copying to old
-              - 80ms to drain 1 running call
-              - 110ms waiting to hear from new
-              - 5ms to hand over, in 1 try, with 0 changes left to copy
-              - meanwhile: at 100ms crash new for 100ms
-              - 1 call was late, by up to 185ms
-      500ms   move pay audit, which changes nothing for this group
-      1.01s   retreat pay audit
-      1.025s  paused for 30ms, until a later order kept it on new
-              - the drain of 1 running call was cut short
-              - no call was late
-      1.05s   move pay audit
-      2.01s   retreat pay audit
-      2.025s  paused for 15ms, until new restarted and took calls again
-              - the drain of 1 running call was cut short
-              - meanwhile: at 2.03s crash new for 10ms
-              - 1 call was late, by up to 145ms
-      2.05s   paused for 5ms, until old took over and began copying to new
-              - there were no calls to drain
-              - 5ms to hand over, in 1 try, with 0 changes left to copy
-              - 1 call was late, by up to 120ms
-    In the end
-      runs on  old
-      calls    4 answered, 1 cut off by a router's crash, 1 turned away
-      changes  2 copied to new, 2 to old, 2 repeats ignored
-  """
-
 test "run explains each way that a pause can end" with scenarios {
-  expect_report(every_ending, every_ending_report)
+  report = """
+    2 functions in 1 group, played with seed 1
+
+    Group 1: pay, audit
+      Tables that move with it
+        ledger  written by pay; needed current by audit
+      Orders and pauses
+        10ms    move pay, which takes 1 other function along
+        25ms    paused for 195ms, until new took over and began copying to old
+                - 80ms to drain 1 running call
+                - 110ms waiting to hear from new
+                - 5ms to hand over, in 1 try, with 0 changes left to copy
+                - meanwhile: at 100ms crash new for 100ms
+                - 1 call was late, by up to 185ms
+        500ms   move pay audit, which changes nothing for this group
+        1.01s   retreat pay audit
+        1.025s  paused for 30ms, until a later order kept it on new
+                - the drain of 1 running call was cut short
+                - no call was late
+        1.05s   move pay audit
+        2.01s   retreat pay audit
+        2.025s  paused for 15ms, until new restarted and took calls again
+                - the drain of 1 running call was cut short
+                - meanwhile: at 2.03s crash new for 10ms
+                - 1 call was late, by up to 145ms
+        2.05s   paused for 5ms, until old took over and began copying to new
+                - there were no calls to drain
+                - 5ms to hand over, in 1 try, with 0 changes left to copy
+                - 1 call was late, by up to 120ms
+      In the end
+        runs on  old
+        calls    4 answered, 1 cut off by a router's crash, 1 turned away
+        changes  2 copied to new, 2 to old, 2 repeats ignored
+    """
+  expect_report(every_ending, report)
 }
 
 test "a retreat ends the pause if the other system went down during the drain" with scenarios {
-  expect_report(
+  input = """
+    function report writes x takes 30s
+    function pay writes x
+    at 0s call report
+    at 1s move pay
+    at 2s crash new for 10m
+    at 35s call pay
+    at 40s retreat pay
     """
-      function report writes x takes 30s
-      function pay writes x
-      at 0s call report
-      at 1s move pay
-      at 2s crash new for 10m
-      at 35s call pay
-      at 40s retreat pay
-      """,
-    """
-      2 functions in 1 group, played with seed 1
+  report = """
+    2 functions in 1 group, played with seed 1
 
-      Group 1: report, pay
-        Tables that move with it
-          x  written by report, pay
-        Orders and pauses
-          1s      move pay, which takes 1 other function along
-          1.015s  paused for 38.99s, until a later order kept it on old
-                  - 28.99s to drain 1 running call
-                  - 10s waiting to hear from new
-                  - meanwhile: at 2s crash new for 10m
-                  - 1 call was late, by up to 5.01s
-          40s     retreat pay, which takes 1 other function along
-        In the end
-          runs on  old
-          calls    2 answered
-          changes  2 copied to new, 0 to old
-      """,
-  )
+    Group 1: report, pay
+      Tables that move with it
+        x  written by report, pay
+      Orders and pauses
+        1s      move pay, which takes 1 other function along
+        1.015s  paused for 38.99s, until a later order kept it on old
+                - 28.99s to drain 1 running call
+                - 10s waiting to hear from new
+                - meanwhile: at 2s crash new for 10m
+                - 1 call was late, by up to 5.01s
+        40s     retreat pay, which takes 1 other function along
+      In the end
+        runs on  old
+        calls    2 answered
+        changes  2 copied to new, 0 to old
+    """
+  expect_report(input, report)
 }
 
 test "the owner waits for a system that went down during the drain, and then hands over"
     with scenarios {
-  expect_report(
+  input = """
+    function report writes x takes 1s
+    at 0s call report
+    at 100ms move report
+    at 200ms crash new for 2s
     """
-      function report writes x takes 1s
-      at 0s call report
-      at 100ms move report
-      at 200ms crash new for 2s
-      """,
-    """
-      1 function in 1 group, played with seed 1
+  report = """
+    1 function in 1 group, played with seed 1
 
-      Group 1: report
-        Tables that move with it
-          x  written by report
-        Orders and pauses
-          100ms  move report
-          115ms  paused for 2.105s, until new took over and began copying to old
-                 - 890ms to drain 1 running call
-                 - 1.21s waiting to hear from new
-                 - 5ms to hand over, in 1 try, with 0 changes left to copy
-                 - meanwhile: at 200ms crash new for 2s
-                 - no call was late
-        In the end
-          runs on  new
-          calls    1 answered
-          changes  1 copied to new, 0 to old
-      """,
-  )
+    Group 1: report
+      Tables that move with it
+        x  written by report
+      Orders and pauses
+        100ms  move report
+        115ms  paused for 2.105s, until new took over and began copying to old
+               - 890ms to drain 1 running call
+               - 1.21s waiting to hear from new
+               - 5ms to hand over, in 1 try, with 0 changes left to copy
+               - meanwhile: at 200ms crash new for 2s
+               - no call was late
+      In the end
+        runs on  new
+        calls    1 answered
+        changes  1 copied to new, 0 to old
+    """
+  expect_report(input, report)
 }
 
 test "after an overdue answer, an idle owner waits to hear, and a retreat ends that pause"
@@ -361,7 +356,7 @@ test "so does a limit" with scenarios {
         calls    0 answered
         changes  0 copied to new, 0 to old
     """
-  expect_limited_report(input, report)
+  expect_report(input, report)
 }
 
 test "an answer that takes just a round trip and 40ms hands an idle group over at once"
@@ -425,33 +420,32 @@ test "an owner that restarts during a drain pauses again, and a call is late in 
 }
 
 test "a pause isn't blamed for an earlier outage" with scenarios {
-  expect_report(
+  input = """
+    function pay writes x
+    at 0s crash old for 1h
+    at 1s call pay
+    at 2s move pay
     """
-      function pay writes x
-      at 0s crash old for 1h
-      at 1s call pay
-      at 2s move pay
-      """,
-    """
-      1 function in 1 group, played with seed 1
+  report = """
+    1 function in 1 group, played with seed 1
 
-      Group 1: pay
-        Tables that move with it
-          x  written by pay
-        Orders and pauses
-          2s         move pay
-                     - meanwhile: at 0s crash old for 1h
-          3600.015s  paused for 30ms, until new took over and began copying to old
-                     - 15ms to drain 1 running call
-                     - 10ms waiting to hear from new
-                     - 5ms to hand over, in 1 try, with 0 changes left to copy
-                     - no call was late
-        In the end
-          runs on  new
-          calls    1 answered
-          changes  1 copied to new, 0 to old
-      """,
-  )
+    Group 1: pay
+      Tables that move with it
+        x  written by pay
+      Orders and pauses
+        2s         move pay
+                   - meanwhile: at 0s crash old for 1h
+        3600.015s  paused for 30ms, until new took over and began copying to old
+                   - 15ms to drain 1 running call
+                   - 10ms waiting to hear from new
+                   - 5ms to hand over, in 1 try, with 0 changes left to copy
+                   - no call was late
+      In the end
+        runs on  new
+        calls    1 answered
+        changes  1 copied to new, 0 to old
+    """
+  expect_report(input, report)
 }
 
 test "an order that stalls lists what was wrong with the systems meanwhile" with scenarios {
@@ -484,133 +478,129 @@ test "an order that stalls lists what was wrong with the systems meanwhile" with
 }
 
 test "a call is late if a router held it until it heard that the pause was over" with scenarios {
-  expect_report(
+  input = """
+    function pay writes x
+    at 1s move pay
+    at 1022ms call pay
     """
-      function pay writes x
-      at 1s move pay
-      at 1022ms call pay
-      """,
-    """
-      1 function in 1 group, played with seed 1
+  report = """
+    1 function in 1 group, played with seed 1
 
-      Group 1: pay
-        Tables that move with it
-          x  written by pay
-        Orders and pauses
-          1s      move pay
-          1.015s  paused for 5ms, until new took over and began copying to old
-                  - there were no calls to drain
-                  - 5ms to hand over, in 1 try, with 0 changes left to copy
-                  - 1 call was late, by up to 3ms
-        In the end
-          runs on  new
-          calls    1 answered
-          changes  0 copied to new, 1 to old
-      """,
-  )
+    Group 1: pay
+      Tables that move with it
+        x  written by pay
+      Orders and pauses
+        1s      move pay
+        1.015s  paused for 5ms, until new took over and began copying to old
+                - there were no calls to drain
+                - 5ms to hand over, in 1 try, with 0 changes left to copy
+                - 1 call was late, by up to 3ms
+      In the end
+        runs on  new
+        calls    1 answered
+        changes  0 copied to new, 1 to old
+    """
+  expect_report(input, report)
 }
 
 test "a call is late if it was on its way when the pause began" with scenarios {
-  expect_report(
+  input = """
+    function look current x takes 100ms
+    function pay writes x
+    at 0s move pay
+    at 1s call look
+    at 1010ms retreat pay
+    at 1021ms call pay
     """
-      function look current x takes 100ms
-      function pay writes x
-      at 0s move pay
-      at 1s call look
-      at 1010ms retreat pay
-      at 1021ms call pay
-      """,
-    """
-      2 functions in 1 group, played with seed 1
+  report = """
+    2 functions in 1 group, played with seed 1
 
-      Group 1: look, pay
-        Tables that move with it
-          x  written by pay; needed current by look
-        Orders and pauses
-          0s      move pay, which takes 1 other function along
-          15ms    paused for 5ms, until new took over and began copying to old
-                  - there were no calls to drain
-                  - 5ms to hand over, in 1 try, with 0 changes left to copy
-                  - no call was late
-          1.01s   retreat pay, which takes 1 other function along
-          1.025s  paused for 95ms, until old took over and began copying to new
-                  - 80ms to drain 1 running call
-                  - 10ms waiting to hear from old
-                  - 5ms to hand over, in 1 try, with 0 changes left to copy
-                  - 1 call was late, by up to 104ms
-        In the end
-          runs on  old
-          calls    2 answered
-          changes  1 copied to new, 0 to old
-      """,
-  )
+    Group 1: look, pay
+      Tables that move with it
+        x  written by pay; needed current by look
+      Orders and pauses
+        0s      move pay, which takes 1 other function along
+        15ms    paused for 5ms, until new took over and began copying to old
+                - there were no calls to drain
+                - 5ms to hand over, in 1 try, with 0 changes left to copy
+                - no call was late
+        1.01s   retreat pay, which takes 1 other function along
+        1.025s  paused for 95ms, until old took over and began copying to new
+                - 80ms to drain 1 running call
+                - 10ms waiting to hear from old
+                - 5ms to hand over, in 1 try, with 0 changes left to copy
+                - 1 call was late, by up to 104ms
+      In the end
+        runs on  old
+        calls    2 answered
+        changes  1 copied to new, 0 to old
+    """
+  expect_report(input, report)
 }
 
 test "a limit ends the pause if the other system went down during the drain" with scenarios {
-  expect_limited_report(
+  input = """
+    function pay writes x takes 110ms
+    at 1s call pay
+    at 1s move pay limit 200ms
+    at 1050ms crash new for 10s
+    at 1100ms call pay
     """
-      function pay writes x takes 110ms
-      at 1s call pay
-      at 1s move pay limit 200ms
-      at 1050ms crash new for 10s
-      at 1100ms call pay
-      """,
-    """
-      1 function in 1 group, played with seed 1
+  report = """
+    1 function in 1 group, played with seed 1
 
-      Group 1: pay
-        Tables that move with it
-          x  written by pay
-        Orders and pauses
-          1s       move pay limit 200ms
-          1.015s   paused for 200ms, until it reached its limit and old took calls again
-                   - 100ms to drain 1 running call
-                   - 100ms waiting to hear from new
-                   - meanwhile: at 1.05s crash new for 10s
-                   - 1 call was late, by up to 120ms
-          11.075s  paused for 5ms, until new took over and began copying to old
-                   - there were no calls to drain
-                   - 5ms to hand over, in 1 try, with 0 changes left to copy
-                   - no call was late
-        In the end
-          runs on  new
-          calls    2 answered
-          changes  2 copied to new, 0 to old
-      """,
-  )
+    Group 1: pay
+      Tables that move with it
+        x  written by pay
+      Orders and pauses
+        1s       move pay limit 200ms
+        1.015s   paused for 200ms, until it reached its limit and old took calls again
+                 - 100ms to drain 1 running call
+                 - 100ms waiting to hear from new
+                 - meanwhile: at 1.05s crash new for 10s
+                 - 1 call was late, by up to 120ms
+        11.075s  paused for 5ms, until new took over and began copying to old
+                 - there were no calls to drain
+                 - 5ms to hand over, in 1 try, with 0 changes left to copy
+                 - no call was late
+      In the end
+        runs on  new
+        calls    2 answered
+        changes  2 copied to new, 0 to old
+    """
+  expect_report(input, report)
 }
 
 test "the next pause waits until the owner has served for as long as the limit" with scenarios {
-  expect_limited_report(
+  input = """
+    function pay writes x takes 110ms
+    at 1s call pay
+    at 1s move pay limit 1m
+    at 1050ms crash new for 1m
     """
-      function pay writes x takes 110ms
-      at 1s call pay
-      at 1s move pay limit 1m
-      at 1050ms crash new for 1m
-      """,
-    """
-      1 function in 1 group, played with seed 1
+  report = """
+    1 function in 1 group, played with seed 1
 
-      Group 1: pay
-        Tables that move with it
-          x  written by pay
-        Orders and pauses
-          1s        move pay limit 1m
-          1.015s    paused for 60s, until it reached its limit and old took calls again
-                    - 100ms to drain 1 running call
-                    - 59.9s waiting to hear from new
-                    - meanwhile: at 1.05s crash new for 1m
-                    - no call was late
-          121.015s  paused for 5ms, until new took over and began copying to old
-                    - there were no calls to drain
-                    - 5ms to hand over, in 1 try, with 0 changes left to copy
-                    - no call was late
-        In the end
-          runs on  new
-          calls    1 answered
-          changes  1 copied to new, 0 to old
-      """,
-  )
+    Group 1: pay
+      Tables that move with it
+        x  written by pay
+      Orders and pauses
+        1s        move pay limit 1m
+        1.015s    paused for 60s, until it reached its limit and old took calls again
+                  - 100ms to drain 1 running call
+                  - 59.9s waiting to hear from new
+                  - meanwhile: at 1.05s crash new for 1m
+                  - no call was late
+        121.015s  paused for 5ms, until new took over and began copying to old
+                  - there were no calls to drain
+                  - 5ms to hand over, in 1 try, with 0 changes left to copy
+                  - no call was late
+      In the end
+        runs on  new
+        calls    1 answered
+        changes  1 copied to new, 0 to old
+    """
+  expect_report(input, report)
 }
 
 test "an order that changes nothing doesn't cut that time short" with scenarios {
@@ -644,154 +634,150 @@ test "an order that changes nothing doesn't cut that time short" with scenarios 
         calls    1 answered
         changes  1 copied to new, 0 to old
     """
-  expect_limited_report(input, report)
+  expect_report(input, report)
 }
 
 test "a fault in the handover takes a pause over its limit, and breaks no rule" with scenarios {
-  expect_limited_report(
+  input = """
+    function pay writes x
+    at 1s move pay limit 50ms
+    at 1012ms crash new for 1s
     """
-      function pay writes x
-      at 1s move pay limit 50ms
-      at 1012ms crash new for 1s
-      """,
-    """
-      1 function in 1 group, played with seed 1
+  report = """
+    1 function in 1 group, played with seed 1
 
-      Group 1: pay
-        Tables that move with it
-          x  written by pay
-        Orders and pauses
-          1s      move pay limit 50ms
-          1.015s  paused for 1.005s, until new took over and began copying to old
-                  - there were no calls to drain
-                  - 1.005s to hand over, in 21 tries, with 0 changes left to copy
-                  - meanwhile: at 1.012s crash new for 1s
-                  - 955ms over its limit of 50ms
-                  - no call was late
-        In the end
-          runs on  new
-          calls    0 answered
-          changes  0 copied to new, 0 to old
-      """,
-  )
+    Group 1: pay
+      Tables that move with it
+        x  written by pay
+      Orders and pauses
+        1s      move pay limit 50ms
+        1.015s  paused for 1.005s, until new took over and began copying to old
+                - there were no calls to drain
+                - 1.005s to hand over, in 21 tries, with 0 changes left to copy
+                - meanwhile: at 1.012s crash new for 1s
+                - 955ms over its limit of 50ms
+                - no call was late
+      In the end
+        runs on  new
+        calls    0 answered
+        changes  0 copied to new, 0 to old
+    """
+  expect_report(input, report)
 }
 
 test "a long call puts a move off, and the group goes on serving" with scenarios {
-  expect_limited_report(
+  input = """
+    function pay writes ledger
+    function statement current ledger takes 30s
+    at 0s call statement
+    at 1s move pay limit 200ms
+    at 10s call pay
+    at 29.9s call pay
     """
-      function pay writes ledger
-      function statement current ledger takes 30s
-      at 0s call statement
-      at 1s move pay limit 200ms
-      at 10s call pay
-      at 29.9s call pay
-      """,
-    """
-      2 functions in 1 group, played with seed 1
+  report = """
+    2 functions in 1 group, played with seed 1
 
-      Group 1: pay, statement
-        Tables that move with it
-          ledger  written by pay; needed current by statement
-        Orders and pauses
-          1s       move pay limit 200ms, which takes 1 other function along
-          1.015s   put off for 28.81s, by calls of statement
-          29.825s  paused for 195ms, until new took over and began copying to old
-                   - 180ms to drain 1 running call
-                   - 10ms waiting to hear from new
-                   - 5ms to hand over, in 1 try, with 0 changes left to copy
-                   - 1 call was late, by up to 125ms
-        In the end
-          runs on  new
-          calls    3 answered
-          changes  1 copied to new, 1 to old
-      """,
-  )
+    Group 1: pay, statement
+      Tables that move with it
+        ledger  written by pay; needed current by statement
+      Orders and pauses
+        1s       move pay limit 200ms, which takes 1 other function along
+        1.015s   put off for 28.81s, by calls of statement
+        29.825s  paused for 195ms, until new took over and began copying to old
+                 - 180ms to drain 1 running call
+                 - 10ms waiting to hear from new
+                 - 5ms to hand over, in 1 try, with 0 changes left to copy
+                 - 1 call was late, by up to 125ms
+      In the end
+        runs on  new
+        calls    3 answered
+        changes  1 copied to new, 1 to old
+    """
+  expect_report(input, report)
 }
 
 test "a later order replaces a limit, even with none" with scenarios {
-  expect_limited_report(
+  input = """
+    function pay writes x
+    function export current x takes 10s
+    function audit current x takes 5s
+    at 0s move pay
+    at 1s call audit export
+    at 2s retreat pay limit 100ms
+    at 2s call pay
+    at 3002ms retreat pay
     """
-      function pay writes x
-      function export current x takes 10s
-      function audit current x takes 5s
-      at 0s move pay
-      at 1s call audit export
-      at 2s retreat pay limit 100ms
-      at 2s call pay
-      at 3002ms retreat pay
-      """,
-    """
-      3 functions in 1 group, played with seed 1
+  report = """
+    3 functions in 1 group, played with seed 1
 
-      Group 1: pay, export, audit
-        Tables that move with it
-          x  written by pay; needed current by export, audit
-        Orders and pauses
-          0s      move pay, which takes 2 other functions along
-          15ms    paused for 5ms, until new took over and began copying to old
-                  - there were no calls to drain
-                  - 5ms to hand over, in 1 try, with 0 changes left to copy
-                  - no call was late
-          2s      retreat pay limit 100ms, which takes 2 other functions along
-          2.015s  put off for 1s, by calls of export, audit
-          3.002s  retreat pay, which only changes the limit
-          3.015s  paused for 8.005s, until old took over and began copying to new
-                  - 7.99s to drain 2 running calls
-                  - 10ms waiting to hear from old
-                  - 5ms to hand over, in 1 try, with 0 changes left to copy
-                  - no call was late
-        In the end
-          runs on  old
-          calls    3 answered
-          changes  0 copied to new, 1 to old
-      """,
-  )
+    Group 1: pay, export, audit
+      Tables that move with it
+        x  written by pay; needed current by export, audit
+      Orders and pauses
+        0s      move pay, which takes 2 other functions along
+        15ms    paused for 5ms, until new took over and began copying to old
+                - there were no calls to drain
+                - 5ms to hand over, in 1 try, with 0 changes left to copy
+                - no call was late
+        2s      retreat pay limit 100ms, which takes 2 other functions along
+        2.015s  put off for 1s, by calls of export, audit
+        3.002s  retreat pay, which only changes the limit
+        3.015s  paused for 8.005s, until old took over and began copying to new
+                - 7.99s to drain 2 running calls
+                - 10ms waiting to hear from old
+                - 5ms to hand over, in 1 try, with 0 changes left to copy
+                - no call was late
+      In the end
+        runs on  old
+        calls    3 answered
+        changes  0 copied to new, 1 to old
+    """
+  expect_report(input, report)
 }
 
 test "a pause begins if its calls leave three latencies of the limit, and not if they leave less"
     with scenarios {
-  expect_limited_report(
+  input = """
+    function a writes x takes 195ms
+    function b writes y takes 196ms
+    at 1s call a b
+    at 1s move a b limit 200ms
     """
-      function a writes x takes 195ms
-      function b writes y takes 196ms
-      at 1s call a b
-      at 1s move a b limit 200ms
-      """,
+  report = """
+    2 functions in 2 groups, played with seed 1
+
+    Group 1: a
+      Tables that move with it
+        x  written by a
+      Orders and pauses
+        1s      move a b limit 200ms
+        1.015s  paused for 200ms, until new took over and began copying to old
+                - 185ms to drain 1 running call
+                - 10ms waiting to hear from new
+                - 5ms to hand over, in 1 try, with 0 changes left to copy
+                - no call was late
+      In the end
+        runs on  new
+        calls    1 answered
+        changes  1 copied to new, 0 to old
+
+    Group 2: b
+      Tables that move with it
+        y  written by b
+      Orders and pauses
+        1s      move a b limit 200ms
+        1.015s  put off for 10ms, by calls of b
+        1.025s  paused for 191ms, until new took over and began copying to old
+                - 176ms to drain 1 running call
+                - 10ms waiting to hear from new
+                - 5ms to hand over, in 1 try, with 0 changes left to copy
+                - no call was late
+      In the end
+        runs on  new
+        calls    1 answered
+        changes  1 copied to new, 0 to old
     """
-      2 functions in 2 groups, played with seed 1
-
-      Group 1: a
-        Tables that move with it
-          x  written by a
-        Orders and pauses
-          1s      move a b limit 200ms
-          1.015s  paused for 200ms, until new took over and began copying to old
-                  - 185ms to drain 1 running call
-                  - 10ms waiting to hear from new
-                  - 5ms to hand over, in 1 try, with 0 changes left to copy
-                  - no call was late
-        In the end
-          runs on  new
-          calls    1 answered
-          changes  1 copied to new, 0 to old
-
-      Group 2: b
-        Tables that move with it
-          y  written by b
-        Orders and pauses
-          1s      move a b limit 200ms
-          1.015s  put off for 10ms, by calls of b
-          1.025s  paused for 191ms, until new took over and began copying to old
-                  - 176ms to drain 1 running call
-                  - 10ms waiting to hear from new
-                  - 5ms to hand over, in 1 try, with 0 changes left to copy
-                  - no call was late
-        In the end
-          runs on  new
-          calls    1 answered
-          changes  1 copied to new, 0 to old
-      """,
-  )
+  expect_report(input, report)
 }
 
 test "a limit of one latency puts a move off until no call is running" with scenarios {
@@ -818,35 +804,34 @@ test "a limit of one latency puts a move off until no call is running" with scen
         calls    1 answered
         changes  1 copied to new, 0 to old
     """
-  expect_limited_report(input, report)
+  expect_report(input, report)
 }
 
 test "a retreat ends a move that's put off" with scenarios {
-  expect_limited_report(
+  input = """
+    function report writes x takes 30s
+    at 0s call report
+    at 1s move report limit 1s
+    at 2s crash new for 1s
+    at 5s retreat report
     """
-      function report writes x takes 30s
-      at 0s call report
-      at 1s move report limit 1s
-      at 2s crash new for 1s
-      at 5s retreat report
-      """,
-    """
-      1 function in 1 group, played with seed 1
+  report = """
+    1 function in 1 group, played with seed 1
 
-      Group 1: report
-        Tables that move with it
-          x  written by report
-        Orders and pauses
-          1s      move report limit 1s
-          1.015s  put off for 3.99s, by calls of report
-                  - meanwhile: at 2s crash new for 1s
-          5s      retreat report
-        In the end
-          runs on  old
-          calls    1 answered
-          changes  1 copied to new, 0 to old
-      """,
-  )
+    Group 1: report
+      Tables that move with it
+        x  written by report
+      Orders and pauses
+        1s      move report limit 1s
+        1.015s  put off for 3.99s, by calls of report
+                - meanwhile: at 2s crash new for 1s
+        5s      retreat report
+      In the end
+        runs on  old
+        calls    1 answered
+        changes  1 copied to new, 0 to old
+    """
+  expect_report(input, report)
 }
 
 test "lookups are answered on time during a drain" with scenarios {
@@ -1098,7 +1083,7 @@ test "a lookup that outlives a pause's limit puts off the next pause" with scena
         calls    2 answered
         changes  1 copied to new, 0 to old
     """
-  expect_limited_report(input, report)
+  expect_report(input, report)
 }
 
 test "a lookup that outlives a pause that's called off is drained by the next one" with scenarios {
@@ -1262,10 +1247,7 @@ test "the totals count repeated changes, and the reads that lagged" with scenari
         changes  0 copied to new, 0 to old
         lag      1 read of prices, by up to 2 changes
     """
-  with_tool(() => {
-    expect run_command("run - --seed 7", input: input)
-      == CommandResult { stdout: "{report}\n\n{all_ok}" }
-  })
+  expect_report(input, report, "run - --seed 7")
 }
 
 test "a seed repeats its run, and another seed gives another" with scenarios {
@@ -1366,10 +1348,7 @@ test "--trace shows a restarted router holding calls, and then sending them in o
         calls    3 answered
         changes  2 copied to new, 0 to old
     """
-  stdout = "{restarted_router_trace.join("\n")}\n\n{report}\n\n{all_ok}"
-  with_tool(() => {
-    expect run_command("run - --trace", input: input) == CommandResult { stdout }
-  })
+  expect_report(input, "{restarted_router_trace.join("\n")}\n\n{report}", "run - --trace")
 }
 
 const every_ending_steps: List<Text> = [

@@ -179,7 +179,7 @@ test "an owner that keeps a group paused beyond its limit is noticed, however it
     == "at 1.101s, group 1 had been kept paused 1ms beyond its limit"
 }
 
-test "so is one that never does, though the other system has crashed" {
+test "an owner that never lets go of a limited pause is noticed, though the other system has crashed" {
   var audit = audit_of_pause()
   audit.observe(shop().plan, 1s, :crashed(new_system), Cluster(shop()))
   audit.finish(shop().plan, Cluster(shop()))

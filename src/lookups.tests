@@ -138,7 +138,7 @@ test "every rule holds in a storm in which a group goes to and fro under lookups
   _ = play(stormy_looks(seed))
 }
 
-test "so it does in the first 500 such storms" {
+test "every rule holds in the first 500 storms in which a group goes to and fro under lookups" {
   for seed in 0..500 { _ = play(stormy_looks(seed)) }
 }
 
@@ -246,6 +246,6 @@ test "while an owner is up and paused, sound links hold a lookup for two round t
   _ = expect_brief_holds(seed)
 }
 
-test "so it is in the first 500 storms that shake a router" {
+test "no lookup is held too long for a paused owner in the first 500 storms that shake a router" {
   expect List.filled_by(500, seed => expect_brief_holds(seed)).sum() >= 20
 }

@@ -325,7 +325,8 @@ test "after an overdue answer, an idle owner waits to hear, and a retreat ends t
   expect_report(input, report)
 }
 
-test "so does a limit" with scenarios {
+test "after an overdue answer, an idle owner waits to hear, and a limit ends that pause"
+    with scenarios {
   input = """
     function pay writes ledger
     at 0s delay 20s from new to old for 1015ms
@@ -603,7 +604,8 @@ test "the next pause waits until the owner has served for as long as the limit" 
   expect_report(input, report)
 }
 
-test "an order that changes nothing doesn't cut that time short" with scenarios {
+test "an order that changes nothing doesn't cut short the time to serve after a limit"
+    with scenarios {
   input = """
     function pay writes ledger
     at 1s call pay
@@ -961,7 +963,8 @@ test "a lost lookup only holds up the others until its router has asked again" w
   expect_report(input, report)
 }
 
-test "so does a router's stale news of the owner" with scenarios {
+test "a router's stale news of the owner only holds up lookups until it has asked again"
+    with scenarios {
   input = """
     function pay writes ledger
     function balance current ledger
@@ -999,7 +1002,7 @@ test "so does a router's stale news of the owner" with scenarios {
   expect_report(input, report)
 }
 
-test "so does a router's restart" with scenarios {
+test "a router's restart only holds up lookups until it has asked who is serving" with scenarios {
   input = """
     function pay writes ledger
     function balance current ledger

@@ -165,7 +165,7 @@ test "no group pauses for a system that has been down since before its order" (s
   expect needless_pauses(seed) == []
 }
 
-test "nor does any in the first 500 storms with an outage" {
+test "no group pauses for a system that was down before its order, in the first 500 outages" {
   expect List.filled_by(500, seed => seed).filter(seed => needless_pauses(seed) != []) == []
 }
 
@@ -173,11 +173,11 @@ test "no group is given to a system that has been down since before its drain en
   expect blind_handovers(seed) == []
 }
 
-test "nor is any with the first 500 seeds" {
+test "no group is given to a system that was down before its drain ended, with the first 500 seeds" {
   expect List.filled_by(500, seed => seed).filter(seed => blind_handovers(seed) != []) == []
 }
 
-test "both rules hold with limits, which let an owner try again after a drain" {
+test "an owner that tries again after a limit neither pauses for an absent system nor hands over to one" {
   for seed in 0..500 {
     for text in [storm_with_outage(seed), drain_with_outage(seed)] {
       watcher = watcher_after(random_scripts.with_limits(text, seed), seed)
@@ -208,6 +208,6 @@ test "no group is given to a system that was down over a round trip and 40ms bef
   _ = expect_no_long_absence(seed)
 }
 
-test "nor is any with the first 500 seeds, though some systems go down just before" {
+test "no group is given to a system that was down well before its pause, with the first 500 seeds" {
   expect List.filled_by(500, seed => expect_no_long_absence(seed)).sum() >= 20
 }

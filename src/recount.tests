@@ -290,7 +290,7 @@ test "a storm's figures are the same when they're worked out from its history" (
   expect_same_figures(history_of(random_scripts.storm(seed).text(), seed))
 }
 
-test "so are those of the first 300 storms, which have every kind of pause without a limit" {
+test "the recount agrees in the first 300 storms, which have every kind of pause without a limit" {
   var pauses = List<Pause>(), lags = List<Lag>()
   for seed in 0..300 {
     history = history_of(random_scripts.storm(seed).text(), seed)
@@ -384,11 +384,11 @@ test "with no faults, a group's only pause is blamed for all that its calls lost
   expect late_calls >= 100
 }
 
-test "the figures are the same in a storm with limits" (seed: Int) {
+test "the recount agrees in a storm with limits" (seed: Int) {
   expect_same_figures(history_of(random_scripts.limited_storm_with_cut(seed), seed))
 }
 
-test "the figures are the same in the first 200 storms with limits" {
+test "the recount agrees in the first 200 storms with limits" {
   for seed in 0..200 {
     expect_same_figures(history_of(random_scripts.limited_storm_with_cut(seed), seed))
   }

@@ -50,7 +50,7 @@ test "a pause that never ended says so" {
   expect describe_pause([], pause) == Item { at: 1s, title: "paused, and never resumed" }
 }
 
-test "so does a move that was put off for good" {
+test "a move that was put off for good says so" {
   put_off = PutOff { began: 1s, too_long: Set.of([0]) }
   expect describe_put_off(script.parse("function f"), put_off)
     == Item { at: 1s, title: "put off for good, by calls of f" }

@@ -50,7 +50,7 @@ test "every rule holds in storms with any functions, routers and lengths of call
 }
 
 // Unlike the generated seeds, these are all tried on every run.
-test "every rule holds in the first 1,000 such storms" {
+test "every rule holds in the first 1,000 storms with any functions, routers and lengths of call" {
   for seed in 0..1000 { expect_sound(random_scripts.storm(seed).text(), seed) }
 }
 

@@ -60,7 +60,7 @@ test "a retreat or a restart ends a pause without a move" {
     == [(60ms, :restarted), (75ms, :moved)]
 }
 
-test "so does either of them while the owner waits to hear" {
+test "a retreat or a restart ends a pause while the owner waits to hear" {
   (cue, ending) = each(
     ("at 145ms retreat f", Ending.called_off),
     ("at 140ms crash old for 10ms", Ending.restarted),

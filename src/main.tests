@@ -2,7 +2,7 @@ import server/scenarios { CommandResult, run_command, write_file }
 
 const shop: Str = embed "../examples/shop.cutover"
 
-fn with_tool(scene: fn()) {
+pub fn with_tool(scene: fn()) {
   scenarios.run(main, autostart: false, files: [("shop", shop)], scene)
 }
 
@@ -161,7 +161,7 @@ const all_ok = """
 
 // Expects the script to give this report, and to break no rule. One with a limit has one more
 // check.
-fn expect_report(input: Str, report: Str, command: Str = "run -") {
+pub fn expect_report(input: Str, report: Str, command: Str = "run -") {
   var stdout = "{report}\n\n{all_ok}"
   if input.contains(" limit ") {
     stdout += "  ok  No owner kept a group paused beyond its limit\n"
@@ -172,7 +172,7 @@ fn expect_report(input: Str, report: Str, command: Str = "run -") {
   })
 }
 
-const every_ending = """
+pub const every_ending = """
   function pay writes ledger takes 100ms
   function audit current ledger
   at 0ms call pay via r1
@@ -836,359 +836,6 @@ test "a retreat ends a move that's put off" with scenarios {
   expect_report(input, report)
 }
 
-test "lookups are answered on time during a drain" with scenarios {
-  input = """
-    function pay writes ledger takes 200ms
-    function balance current ledger
-    at 990ms call pay
-    at 1s move pay
-    at 1012ms call balance every 20ms for 100ms
-    """
-  report = """
-    2 functions in 1 group, played with seed 1
-
-    Group 1: pay, balance
-      Tables that move with it
-        ledger  written by pay; needed current by balance
-      Orders and pauses
-        1s      move pay, which takes 1 other function along
-        1.015s  paused for 195ms, until new took over and began copying to old
-                - 180ms to drain 1 running call
-                - 10ms waiting to hear from new
-                - 5ms to hand over, in 1 try, with 0 changes left to copy
-                - no call was late
-      In the end
-        runs on  new
-        calls    6 answered
-        changes  1 copied to new, 0 to old
-    """
-  expect_report(input, report)
-}
-
-test "a call that writes is held, and its refusal doesn't hold up the lookups behind it"
-    with scenarios {
-  input = """
-    function pay writes ledger takes 200ms
-    function balance current ledger
-    function receipt writes receipts current ledger
-    at 990ms call pay
-    at 1s move pay
-    at 1012ms call receipt via r1
-    at 1050ms call balance via r1
-    at 1060ms call pay via r1
-    at 1100ms call balance via r1
-    """
-  report = """
-    3 functions in 1 group, played with seed 1
-
-    Group 1: pay, balance, receipt
-      Tables that move with it
-        ledger    written by pay; needed current by balance, receipt
-        receipts  written by receipt
-      Orders and pauses
-        1s      move pay, which takes 2 other functions along
-        1.015s  paused for 195ms, until new took over and began copying to old
-                - 180ms to drain 1 running call
-                - 10ms waiting to hear from new
-                - 5ms to hand over, in 1 try, with 0 changes left to copy
-                - 2 calls were late, by up to 203ms
-      In the end
-        runs on  new
-        calls    5 answered
-        changes  1 copied to new, 2 to old
-    """
-  expect_report(input, report)
-}
-
-test "lookups are answered while the owner waits for a system that's down" with scenarios {
-  input = """
-    function pay writes ledger
-    function balance current ledger
-    at 1s call pay
-    at 1s move pay
-    at 1020ms crash new for 2s
-    at 1100ms call balance every 5ms for 1800ms
-    """
-  report = """
-    2 functions in 1 group, played with seed 1
-
-    Group 1: pay, balance
-      Tables that move with it
-        ledger  written by pay; needed current by balance
-      Orders and pauses
-        1s      move pay, which takes 1 other function along
-        1.015s  paused for 2.025s, until new took over and began copying to old
-                - 10ms to drain 1 running call
-                - 2.01s waiting to hear from new
-                - 5ms to hand over, in 1 try, with 0 changes left to copy
-                - meanwhile: at 1.02s crash new for 2s
-                - no call was late
-      In the end
-        runs on  new
-        calls    361 answered
-        changes  1 copied to new, 0 to old
-    """
-  expect_report(input, report)
-}
-
-test "a lost lookup only holds up the others until its router has asked again" with scenarios {
-  input = """
-    function pay writes ledger
-    function balance current ledger
-    at 1s call pay
-    at 1s move pay
-    at 1020ms crash new for 2s
-    at 1100ms call balance every 5ms for 1800ms
-    at 1205ms lose 100% from r1 to old for 1ms
-    """
-  report = """
-    2 functions in 1 group, played with seed 1
-
-    Group 1: pay, balance
-      Tables that move with it
-        ledger  written by pay; needed current by balance
-      Orders and pauses
-        1s      move pay, which takes 1 other function along
-        1.015s  paused for 2.025s, until new took over and began copying to old
-                - 10ms to drain 1 running call
-                - 2.01s waiting to hear from new
-                - 5ms to hand over, in 1 try, with 0 changes left to copy
-                - meanwhile: at 1.02s crash new for 2s
-                - 2 calls were late, by up to 80ms
-      In the end
-        runs on  new
-        calls    361 answered
-        changes  1 copied to new, 0 to old
-    """
-  expect_report(input, report)
-}
-
-test "a router's stale news of the owner only holds up lookups until it has asked again"
-    with scenarios {
-  input = """
-    function pay writes ledger
-    function balance current ledger
-    at 0s move pay
-    at 0s lose 100% to r1 for 1020ms
-    at 1s call pay via r2
-    at 1s retreat pay
-    at 1020ms crash old for 2s
-    at 1100ms call balance via r1 every 5ms for 1800ms
-    """
-  report = """
-    2 functions in 1 group, played with seed 1
-
-    Group 1: pay, balance
-      Tables that move with it
-        ledger  written by pay; needed current by balance
-      Orders and pauses
-        0s      move pay, which takes 1 other function along
-        15ms    paused for 5ms, until new took over and began copying to old
-                - there were no calls to drain
-                - 5ms to hand over, in 1 try, with 0 changes left to copy
-                - no call was late
-        1s      retreat pay, which takes 1 other function along
-        1.015s  paused for 2.025s, until old took over and began copying to new
-                - 10ms to drain 1 running call
-                - 2.01s waiting to hear from old
-                - 5ms to hand over, in 1 try, with 0 changes left to copy
-                - meanwhile: at 1.02s crash old for 2s
-                - 16 calls were late, by up to 80ms
-      In the end
-        runs on  old
-        calls    361 answered
-        changes  0 copied to new, 1 to old
-    """
-  expect_report(input, report)
-}
-
-test "a router's restart only holds up lookups until it has asked who is serving" with scenarios {
-  input = """
-    function pay writes ledger
-    function balance current ledger
-    at 1s call pay
-    at 1s move pay
-    at 1020ms crash new for 2s
-    at 1050ms crash r1 for 1ms
-    at 1100ms call balance via r1 every 20ms for 1800ms
-    """
-  with_tool(() => {
-    expect run_command("run -", input: input).stdout.contains("- 1 call was late, by up to 10ms\n")
-  })
-}
-
-test "a retreat drains a lookup that was running, and answers others meanwhile" with scenarios {
-  input = """
-    function pay writes ledger
-    function statement current ledger takes 300ms
-    function balance current ledger
-    at 0s move pay
-    at 1s call statement
-    at 1s retreat pay
-    at 1100ms call balance every 50ms for 150ms
-    """
-  report = """
-    3 functions in 1 group, played with seed 1
-
-    Group 1: pay, statement, balance
-      Tables that move with it
-        ledger  written by pay; needed current by statement, balance
-      Orders and pauses
-        0s      move pay, which takes 2 other functions along
-        15ms    paused for 5ms, until new took over and began copying to old
-                - there were no calls to drain
-                - 5ms to hand over, in 1 try, with 0 changes left to copy
-                - no call was late
-        1s      retreat pay, which takes 2 other functions along
-        1.015s  paused for 305ms, until old took over and began copying to new
-                - 290ms to drain 1 running call
-                - 10ms waiting to hear from old
-                - 5ms to hand over, in 1 try, with 0 changes left to copy
-                - no call was late
-      In the end
-        runs on  old
-        calls    4 answered
-        changes  0 copied to new, 0 to old
-    """
-  expect_report(input, report)
-}
-
-test "a lookup that outlives a pause's limit puts off the next pause" with scenarios {
-  input = """
-    function pay writes ledger
-    function statement current ledger takes 500ms
-    at 1s call pay
-    at 1s move pay limit 100ms
-    at 1015ms call statement
-    at 1020ms crash new for 100ms
-    """
-  report = """
-    2 functions in 1 group, played with seed 1
-
-    Group 1: pay, statement
-      Tables that move with it
-        ledger  written by pay; needed current by statement
-      Orders and pauses
-        1s      move pay limit 100ms, which takes 1 other function along
-        1.015s  paused for 100ms, until it reached its limit and old took calls again
-                - 10ms to drain 1 running call
-                - 90ms waiting to hear from new
-                - meanwhile: at 1.02s crash new for 100ms
-                - no call was late
-        1.215s  put off for 220ms, by calls of statement
-        1.435s  paused for 100ms, until new took over and began copying to old
-                - 85ms to drain 1 running call
-                - 10ms waiting to hear from new
-                - 5ms to hand over, in 1 try, with 0 changes left to copy
-                - no call was late
-      In the end
-        runs on  new
-        calls    2 answered
-        changes  1 copied to new, 0 to old
-    """
-  expect_report(input, report)
-}
-
-test "a lookup that outlives a pause that's called off is drained by the next one" with scenarios {
-  input = """
-    function pay writes ledger takes 200ms
-    function statement current ledger takes 500ms
-    at 990ms call pay
-    at 1s move pay
-    at 1050ms call statement
-    at 1100ms retreat pay
-    at 1300ms move pay
-    """
-  report = """
-    2 functions in 1 group, played with seed 1
-
-    Group 1: pay, statement
-      Tables that move with it
-        ledger  written by pay; needed current by statement
-      Orders and pauses
-        1s      move pay, which takes 1 other function along
-        1.015s  paused for 90ms, until a later order kept it on old
-                - the drain of 1 running call was cut short
-                - no call was late
-        1.1s    retreat pay, which takes 1 other function along
-        1.3s    move pay, which takes 1 other function along
-        1.315s  paused for 255ms, until new took over and began copying to old
-                - 240ms to drain 1 running call
-                - 10ms waiting to hear from new
-                - 5ms to hand over, in 1 try, with 0 changes left to copy
-                - no call was late
-      In the end
-        runs on  new
-        calls    2 answered
-        changes  1 copied to new, 0 to old
-    """
-  expect_report(input, report)
-}
-
-test "a lookup that's still running at the handover starts again, and doesn't lengthen the pause"
-    with scenarios {
-  input = """
-    function pay writes ledger takes 200ms
-    function statement current ledger takes 500ms
-    at 990ms call pay
-    at 1s move pay
-    at 1100ms call statement
-    """
-  report = """
-    2 functions in 1 group, played with seed 1
-
-    Group 1: pay, statement
-      Tables that move with it
-        ledger  written by pay; needed current by statement
-      Orders and pauses
-        1s      move pay, which takes 1 other function along
-        1.015s  paused for 195ms, until new took over and began copying to old
-                - 180ms to drain 1 running call
-                - 10ms waiting to hear from new
-                - 5ms to hand over, in 1 try, with 0 changes left to copy
-                - 1 call was late, by up to 115ms
-      In the end
-        runs on  new
-        calls    2 answered
-        changes  1 copied to new, 0 to old
-    """
-  expect_report(input, report)
-}
-
-// The first lookup starts again as soon as a held one would have. The second is sent to old just
-// before its router hears from new, which costs it a round trip. The third is on time.
-test "a lookup that meets the handover runs on the other system, and is counted as late"
-    with scenarios {
-  input = """
-    function pay writes ledger takes 200ms
-    function statement current ledger takes 500ms
-    at 990ms call pay
-    at 1s move pay
-    at 1100ms call statement
-    at 1214ms call statement
-    at 1216ms call statement
-    """
-  report = """
-    2 functions in 1 group, played with seed 1
-
-    Group 1: pay, statement
-      Tables that move with it
-        ledger  written by pay; needed current by statement
-      Orders and pauses
-        1s      move pay, which takes 1 other function along
-        1.015s  paused for 195ms, until new took over and began copying to old
-                - 180ms to drain 1 running call
-                - 10ms waiting to hear from new
-                - 5ms to hand over, in 1 try, with 0 changes left to copy
-                - 2 calls were late, by up to 115ms
-      In the end
-        runs on  new
-        calls    4 answered
-        changes  1 copied to new, 0 to old
-    """
-  expect_report(input, report)
-}
-
 test "the totals count the calls that a router's crash cuts off or turns away" with scenarios {
   input = """
     routers north south
@@ -1258,148 +905,5 @@ test "a seed repeats its run, and another seed gives another" with scenarios {
     first = run_command("run shop --seed 7")
     expect first.exit_code == 0 and run_command("run shop --seed 7") == first
     expect run_command("run shop --seed 8").stdout.lines()[1..] != first.stdout.lines()[1..]
-  })
-}
-
-const lost_order = """
-  routers r
-  function f
-  at 0ms lose 100% to new for 1ms
-  at 0ms move f
-  """
-
-const lost_order_trace: List<Text> = [
-  "     0ms  script: lose 100% to new for 1ms",
-  "     0ms  script: move f",
-  "     0ms  group 1: console issues order 1",
-  "     0ms  group 1: console -> old: order 1, run on new (due at 5ms)",
-  "     0ms  group 1: console -> new: order 1, run on new (lost)",
-  "     5ms  group 1: old -> console: has order 1 (due at 10ms)",
-  "     5ms  group 1: old -> new: are you level? (due at 10ms)",
-  "    10ms  group 1: new -> old: has 0 entries (due at 15ms)",
-  "    15ms  group 1: old stops taking calls, with 0 running",
-  "    15ms  group 1: old -> r: paused (due at 20ms)",
-  "    15ms  group 1: old gives up the group",
-  "    15ms  group 1: old -> new: 1 entry, from entry 1 (due at 20ms)",
-  "    20ms  group 1: new applies the handover for order 1",
-  "    20ms  group 1: new takes over",
-  "    20ms  group 1: new -> r: serving (due at 25ms)",
-  "    20ms  group 1: new -> old: has 1 entry (due at 25ms)",
-  "    50ms  group 1: console -> new: order 1, run on new (due at 55ms)",
-  "    55ms  group 1: new -> console: has order 1 (due at 60ms)",
-]
-
-test "--trace prints every step, and then the same report" with scenarios {
-  with_tool(() => {
-    report = run_command("run -", input: lost_order).stdout
-    expect run_command("run - --trace", input: lost_order)
-      == CommandResult { stdout: "{lost_order_trace.join("\n")}\n\n{report}" }
-  })
-}
-
-const restarted_router_trace: List<Text> = [
-  "     0ms  script: crash r for 1ms",
-  "     0ms  r crashes",
-  "     1ms  r restarts",
-  "     1ms  script: call pay balance pay",
-  "     1ms  r gets call 1 of pay",
-  "     1ms  group 1: r holds call 1",
-  "     1ms  group 1: r -> old: who is serving? (due at 6ms)",
-  "     1ms  group 1: r -> new: who is serving? (due at 6ms)",
-  "     1ms  r gets call 2 of balance",
-  "     1ms  group 1: r holds call 2",
-  "     1ms  r gets call 3 of pay",
-  "     1ms  group 1: r holds call 3",
-  "     6ms  group 1: old -> r: serving (due at 11ms)",
-  "    11ms  group 1: r -> old: call 1 of pay (due at 16ms)",
-  "    11ms  group 1: r -> old: call 2 of balance (due at 16ms)",
-  "    11ms  group 1: r -> old: call 3 of pay (due at 16ms)",
-  "    36ms  group 1: old finishes call 1 of pay",
-  "    36ms  group 1: old -> r: call 1 is done (due at 41ms)",
-  "    36ms  group 1: old -> new: 1 entry, from entry 1 (due at 41ms)",
-  "    36ms  group 1: old finishes call 2 of balance",
-  "    36ms  group 1: old -> r: call 2 is done (due at 41ms)",
-  "    36ms  group 1: old finishes call 3 of pay",
-  "    36ms  group 1: old -> r: call 3 is done (due at 41ms)",
-  "    41ms  group 1: r answers call 1 of pay",
-  "    41ms  group 1: new applies call 1's change to ledger",
-  "    41ms  group 1: new -> old: has 1 entry (due at 46ms)",
-  "    41ms  group 1: r answers call 2 of balance",
-  "    41ms  group 1: r answers call 3 of pay",
-  "    46ms  group 1: old -> new: 1 entry, from entry 2 (due at 51ms)",
-  "    51ms  group 1: new applies call 3's change to ledger",
-  "    51ms  group 1: new -> old: has 2 entries (due at 56ms)",
-]
-
-test "--trace shows a restarted router holding calls, and then sending them in order"
-    with scenarios {
-  input = """
-    routers r
-    function pay writes ledger
-    function balance current ledger
-    at 0s crash r for 1ms
-    at 1ms call pay balance pay
-    """
-  report = """
-    2 functions in 1 group, played with seed 1
-
-    Group 1: pay, balance
-      Tables that move with it
-        ledger  written by pay; needed current by balance
-      In the end
-        runs on  old
-        calls    3 answered
-        changes  2 copied to new, 0 to old
-    """
-  expect_report(input, "{restarted_router_trace.join("\n")}\n\n{report}", "run - --trace")
-}
-
-const every_ending_steps: List<Text> = [
-  "0ms  r1 gets call 1 of pay",
-  "0ms  group 1: r1 -> old: call 1 of pay (due at 5ms)",
-  "40ms  group 1: r1 holds call 2",
-  "40ms  group 1: r1 -> old: who is serving? (due at 45ms)",
-  "100ms  new crashes",
-  "105ms  group 1: old finishes call 1 of pay",
-  "105ms  group 1: old -> r1: call 1 is done (due at 110ms)",
-  "105ms  group 1: old has drained, and waits to hear from the other system",
-  "110ms  group 1: r1 answers call 1 of pay",
-  "110ms  group 1: old -> new: 1 entry, from entry 1 (finds it down)",
-  "200ms  new restarts",
-  "210ms  group 1: new applies call 1's change to ledger",
-  "1035ms  a call of pay is turned away",
-  "1055ms  group 1: new calls the move off",
-  "2040ms  group 1: new is serving again",
-]
-
-const limited_move = """
-  function a writes x takes 100ms
-  function b writes x takes 100ms
-  at 0ms call b a
-  at 0ms move a limit 100ms
-  at 30ms crash new for 1s
-  """
-
-const limited_move_steps: List<Text> = [
-  "0ms  group 1: console -> old: order 1, run on new, limit 100ms (due at 5ms)",
-  "15ms  group 1: old puts the pause off, for calls of a, b",
-  "25ms  group 1: old stops taking calls, with 2 running",
-  "125ms  group 1: old reaches the pause's limit, and is serving again",
-  "125ms  group 1: old -> r1: serving (due at 130ms)",
-]
-
-test "--trace has words for a limit" with scenarios {
-  with_tool(() => {
-    trace =
-      run_command("run - --trace", input: limited_move).stdout.lines().map(line => "{line.trim()}")
-    for line in limited_move_steps { expect trace.has(line) }
-  })
-}
-
-test "--trace has words for calls, crashes and a move that's called off" with scenarios {
-  with_tool(() => {
-    trace =
-      run_command("run - --trace", input: every_ending).stdout.lines().map(line => "{line.trim()}")
-    for line in every_ending_steps { expect trace.has(line) }
   })
 }

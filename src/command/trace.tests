@@ -1,6 +1,7 @@
 // What `run --trace` prints.
 import server/scenarios { CommandResult, run_command }
-import ../main { every_ending, expect_report, with_tool }
+import ../main { expect_report, with_tool }
+import ./pauses { every_ending }
 
 const lost_order = """
   routers r

@@ -86,6 +86,9 @@ pub fn Replica.rows(self, name: Text) -> [CallId] {
 // This is true whichever system ran the call, once its change has been copied.
 pub fn Replica.has_run(self, call: CallId) -> Bool { @calls.has(call) }
 
+// Here and in `hand_over`, the requirement is stated twice, since the two forms do different jobs.
+// Every caller has to prove a `proved require`, but it never runs. The plain one stops the program
+// before it spoils the log, even in a build that hasn't been proved, as in the tests.
 pub fn Replica.write(edit self, change: Change) {
   require @is_owner() and not @has_run(change.call)
   proved require @is_owner() and not @has_run(change.call)
@@ -94,6 +97,7 @@ pub fn Replica.write(edit self, change: Change) {
   @append(Entry { author: @side, action: :change(change) })
 }
 
+// `write` says why the requirement comes twice.
 pub fn Replica.hand_over(edit self, order: Size) {
   require @is_owner()
   proved require @is_owner()

@@ -73,12 +73,17 @@ fn exact_nanos(word: Str) -> Int? {
 
     // ISO 8601 has capitals, and a T between the days and the hours.
     unit = runs[at].utf8_lossy().lower_ascii()
-    thousand = time.parse_duration("1000{unit.trim_suffix("t")}")
-      else panic("a valid time only has valid units")
-    total += try exact_product(runs[at - 1], thousand.micros())
+    total += try exact_product(runs[at - 1], nanos_in(unit.trim_suffix("t")))
   }
 
   total
+}
+
+// This asks the library, so that there's no second list of its units to keep. It would round 1ns
+// down to nothing, but a thousand of any unit are as many microseconds as one is nanoseconds.
+fn nanos_in(unit: Str) -> Int {
+  thousand = time.parse_duration("1000{unit}") else panic("a valid time only has valid units")
+  thousand.micros()
 }
 
 fn is_in_number(byte: u8) -> Bool { byte.is_digit() or byte == '.' }

@@ -33,14 +33,20 @@ fn verdicts(audit: Audit, has_limits: Bool) -> Text {
   text
 }
 
-data Item { at: Duration, title: Text, details: List<Text> = [], is_order: Bool = false }
+data Item { at: Duration, title: Text, details: List<Text> = [] }
 
 fn timeline(script: Script, id: GroupId, group: GroupSummary) -> List<List<Text>> {
-  var items = describe_orders(script.setup.plan.groups[id].functions, group.orders)
+  titles = order_titles(script.setup.plan.groups[id].functions, group.orders)
+  var items = List<Item>()
+  for at, title in take titles {
+    items.push(Item { at: group.orders[at].at, title, details: describe_stall(script, group, at) })
+  }
+
   for put_off in group.put_offs { items.push(describe_put_off(script, put_off)) }
   for pause in group.pauses { items.push(describe_pause(script.cues, pause)) }
+
+  // The sort is stable, so an order comes before whatever begins in the same instant.
   items.sort_by(item => item.at)
-  explain_stalls(script, edit items)
 
   var rows = List<List<Text>>()
   for item in items {
@@ -52,24 +58,31 @@ fn timeline(script: Script, id: GroupId, group: GroupSummary) -> List<List<Text>
 }
 
 // An order takes a trip to reach the owner, which then takes a round trip to hear from the other
-// system. If a pause or a put-off is longer than that in coming, the order says what was wrong.
-fn explain_stalls(script: Script, edit items: [Item]) {
-  for at in 1..items.size {
-    (from, to) = (items[at - 1].at, items[at].at)
-    if items[at - 1].is_order and not items[at].is_order and to - from > script.setup.latency * 3 {
-      items[at - 1].details = describe_meanwhile(script.cues, from, to)
-    }
-  }
+// system. If a pause or a put-off is longer than that in coming, the order says what was wrong,
+// unless another order comes first.
+fn describe_stall(script: Script, group: GroupSummary, order: Size) -> List<Text> {
+  from = group.orders[order].at
+  to = next_wait(group, from) else return []
+  is_replaced = group.orders.get(order + 1) is some(next) and next.at <= to
+  if is_replaced or to - from <= script.setup.latency * 3 { return [] }
+  describe_meanwhile(script.cues, from, to)
 }
 
-fn describe_orders(members: [FunctionId], orders: [Cue]) -> List<Item> {
-  var items = List<Item>(), last_target = Side.legacy, last_limit: Duration? = none
+// When the first pause or put-off from that time on began.
+fn next_wait(group: GroupSummary, from: Duration) -> Duration? {
+  pause = group.pauses.get(group.pauses.partition_point(it => it.began < from))?.began
+  put_off = group.put_offs.get(group.put_offs.partition_point(it => it.began < from))?.began
+  if (pause, put_off) is (some(a), some(b)) { min(a, b) } else { pause else put_off }
+}
+
+fn order_titles(members: [FunctionId], orders: [Cue]) -> List<Text> {
+  var titles = List<Text>(), last_target = Side.legacy, last_limit: Duration? = none
   for cue in orders {
     :order(named, target, limit) =
       cue.act else panic("a summary only lists the cues that are orders")
     unnamed = members.count(id => not named.has(id))
     var title = cue.text
-    if target == last_target and limit != last_limit and not items.is_empty() {
+    if target == last_target and limit != last_limit and not titles.is_empty() {
       title += ", which only changes the limit"
     } else if target == last_target {
       title += ", which changes nothing for this group"
@@ -77,12 +90,12 @@ fn describe_orders(members: [FunctionId], orders: [Cue]) -> List<Item> {
       title += ", which takes {unnamed.with_noun("other function", "other functions")} along"
     }
 
-    items.push(Item { at: cue.at, title, is_order: true })
+    titles.push(title)
     last_target = target
     last_limit = limit
   }
 
-  items
+  titles
 }
 
 fn describe_put_off(script: Script, put_off: PutOff) -> Item {

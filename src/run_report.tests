@@ -59,8 +59,8 @@ test "a move that was put off for good says so" {
 // The title of the last of these orders, for a group of f and g.
 fn last_title(orders: Str) -> Text {
   cues = orders.split(',').map(order => "at 1s {order}\n").join("")
-  items = describe_orders([0, 1], script.parse("function f\nfunction g\n{cues}").cues)
-  items[items.size - 1].title
+  titles = order_titles([0, 1], script.parse("function f\nfunction g\n{cues}").cues)
+  titles[titles.size - 1]
 }
 
 test last_title {

@@ -40,7 +40,8 @@ data Memory {
 }
 
 // How far an owner has got with giving the group away. Catching up holds the order that began it.
-// The group is paused in the last two phases, and stays so until the other system takes over.
+// The owner keeps the group paused in the last two phases, and goes back to steady as it hands
+// over.
 type Phase = steady | catching_up(since_order: Size) | draining | waiting_to_hear
 
 data Limit { length: Duration, runs_out: Duration }
